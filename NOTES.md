@@ -1,0 +1,36 @@
+# Notes
+
+## Open questions
+The brief leaves these open. Each has the answer that the app gives today.
+
+- **How much may a liaison work out about someone else's ceiling?** The app has to show who remains, and that gives bounds: a broadcaster that remains can pay its fee, and one that's priced out couldn't. A liaison can narrow those bounds by changing their own answers, though each change stays in a history that producers can read. So liaisons see who remains and the final fees, but only producers see the rounds and the previews.
+- **May a producer see ceilings?** Yes, all of them, since previews would give them away anyway.
+- **May a producer record an answer?** Only after making themselves that broadcaster's liaison.
+- **Who shares the cost?** Those who have confirmed, and those who are wavering. One that hasn't answered isn't counted on.
+- **Can a broadcaster take part without naming a ceiling?** No. Taking a blank for "no limit" would hide the very departures that the app is there to show.
+- **Who pays the odd euros?** Every share is rounded down, and the euros left over go to the largest fractions. In a tie, the broadcaster that was added first pays. That one euro can price a broadcaster out.
+
+## Rules that always hold
+### Fees
+1. Fees are whole amounts, and they add up to the cost whenever anyone remains.
+2. Each fee is less than one euro from the broadcaster's exact share by weight.
+3. Nobody pays less than a broadcaster with a smaller weight.
+4. Each round removes everyone who is over their ceiling, together, and nobody else. A fee that equals the ceiling is affordable.
+5. Nobody who remains is asked for more than their ceiling.
+
+### Previews
+6. A preview never changes a recorded answer.
+7. A preview shows just what would happen if those withdrawals were recorded.
+
+### Who may see and do what
+8. Only people whom a producer has invited can see anything.
+9. Everyone on the team sees the cost, the weights, each broadcaster's answer, who remains and their fees.
+10. A liaison sees ceilings, notes and histories only for their own broadcasters. A producer sees them all.
+11. Only a broadcaster's liaison records its answer, and in their own name.
+12. A recorded answer is never rewritten. A new one is added after it, and they go only if the broadcaster is removed.
+13. Only a producer sets the cost and the weights, changes the list of broadcasters, chooses their liaisons, manages the team, or sees the rounds and previews.
+
+## Other rules
+- One server runs one contest, and its amounts are euros, up to 1,000,000,000.
+- There are four sizes, and each has a whole weight from 1 to 1,000.
+- Being priced out is worked out afresh from the answers, and is never recorded. A broadcaster is back as soon as the numbers allow it.
