@@ -1,6 +1,8 @@
 // What the screens share.
 import avatar { Avatar }
 import icons { Icon }
+import router
+import widgets/toasts
 import ../../src/account
 import ./sign_in { SignInAgain }
 
@@ -22,6 +24,8 @@ pub view VisitorLayout(children: view()) in Layout { <main class="flow narrow">c
 // Goes around the team's screens.
 pub view Shell(children: view()) in Layout {
   live name = await Server.account.my_name()
+  live is_producer = await Server.account.is_producer()
+  live section = router.segments().first() else ""
 
   // One liaison's answer changes everyone's figures, so every screen follows along.
   task live { await Server.follow_changes() }
@@ -29,13 +33,24 @@ pub view Shell(children: view()) in Layout {
   <div class="shell">
     <header class="dark">
       <a class="brand" href="/"><Icon name={icons.mic_vocal}/>"Who Can Afford to Enter"</a>
-      <div class="row end">
+      <nav>
+        <a href="/" aria-current={if @section == "" { "page" }}>
+          <Icon name={icons.list_music}/>"Line-up"
+        </a>
+        if @is_producer {
+          <a href="/people" aria-current={if @section == "people" { "page" }}>
+            <Icon name={icons.users}/>"Team"
+          </a>
+        }
+      </nav>
+      <div class="row">
         <a href="/account" aria-label="Your account"><Avatar name={@name}/></a>
         <button class="ghost" on.click={Server.sign_out("/")}>"Sign out"</button>
       </div>
     </header>
     <main class="flow">children()</main>
   </div>
+  <toasts.ToastList/>
 }
 
 // An input and its label. If what's typed is refused, Stet puts the reason after the label, inside
