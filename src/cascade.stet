@@ -1,0 +1,74 @@
+// Removes those who are priced out and divides the cost again, until everyone left can pay.
+import ../share/terms { Euros, Weight }
+import ./fees
+
+pub data Entrant { id: Text, weight: Weight, ceiling: Euros }
+pub data Share { entrant: Entrant, fee: Int }
+
+pub fn Share.is_affordable(self) -> Bool { @fee <= @entrant.ceiling }
+
+// One division of the cost, among those who are still in.
+pub data Round { shares: List<Share> }
+
+// `rounds` are those in which somebody left, and `settled` is the one in which nobody did.
+pub data Outcome { rounds: List<Round>, settled: Round }
+
+pub fn run(cost: Euros, entrants: [Entrant]) -> Outcome {
+  spec all = result.rounds + [result.settled]
+
+  // Everyone starts, and each round keeps exactly those who could pay in the one before.
+  claim all[0].shares.map(share => share.entrant) == entrants
+  claim every i, round in result.rounds {
+    all[i + 1].shares.map(share => share.entrant) == within_ceiling(round)
+  }
+
+  claim every round in result.rounds {
+    any share in round.shares { share.fee > share.entrant.ceiling }
+  }
+
+  claim every round in all { is_fair_division(round, cost) }
+
+  // Nobody ends up with a fee that they can't pay.
+  claim every share in result.settled.shares { share.fee <= share.entrant.ceiling }
+  claim terminates
+
+  var rounds = List<Round>()
+  var current = divide(cost, entrants)
+  while current.shares.any(share => not share.is_affordable()) {
+    decreases current.shares.size
+
+    staying = current.shares.filter(share => share.is_affordable()).map(share => share.entrant)
+    rounds.push(current)
+    current = divide(cost, staying)
+  }
+
+  Outcome { rounds, settled: current }
+}
+
+fn divide(cost: Euros, entrants: [Entrant]) -> Round {
+  claim result.shares.map(share => share.entrant) == entrants
+  claim is_fair_division(result, cost)
+
+  amounts = fees.split(cost, entrants.map(entrant => entrant.weight))
+  Round {
+    shares: List.filled_by(entrants.size, i => Share { entrant: entrants[i], fee: amounts[i] }),
+  }
+}
+
+spec fn within_ceiling(round: Round) -> [Entrant] {
+  round.shares.filter(share => share.fee <= share.entrant.ceiling).map(share => share.entrant)
+}
+
+// The fees add up to the cost, and each is less than a euro from its exact share.
+spec fn is_fair_division(round: Round, cost: Int) -> Bool {
+  total = round.shares.sum(share => share.entrant.weight)
+  (round.shares.is_empty() or round.shares.sum(share => share.fee) == cost)
+    and every share in round.shares {
+      (cost * share.entrant.weight - share.fee * total).abs() < total
+    }
+}
+
+// Returns none for a broadcaster that doesn't remain.
+pub fn Outcome.fee_of(self, id: Str) -> Int? {
+  @settled.shares.first_where(share => share.entrant.id == id)?.fee
+}
