@@ -15,3 +15,5 @@ fieldset[name=code] { display: contents }
 @media (min-width: 60rem) {
   .with-aside { grid-template-columns: minmax(0, 1fr) 22rem }
 }
+
+.weights { display: grid; gap: 1rem; grid-template-columns: repeat(auto-fit, minmax(6rem, 1fr)) }

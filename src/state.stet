@@ -4,6 +4,7 @@ import server/members
 import server/saved_state
 import server/store
 import ../share/broadcaster { Broadcaster }
+import ../share/terms { Terms }
 import ./roles { Role }
 
 // A form shows the message that follows each `where`.
@@ -13,6 +14,7 @@ pub type UserName = Text
 pub type State {
   // By user id. Show these to others, and not email addresses.
   pub names: store.Table<Text, UserName> = store.Table(),
+  pub terms: Terms = Terms {},
   pub broadcasters: store.Table<Text, Broadcaster> = store.Table(),  // by id
 }
 
@@ -38,12 +40,16 @@ pub State is saved_state.Stored {
   // This runs after every change, whichever mutation, job or sign-up made it. If a rule is broken,
   // nothing is saved.
   fn rules(before: State, after: State, edit tx: saved_state.Tx) {
-    State { names, broadcasters: _ } = after
+    State { names, terms: _, broadcasters: _ } = after
+    is_producer = roles.is_producer(tx.role)
 
     only_own_name = names.all_changes(before.names, (member_id, _, _) => member_id == tx.user_id)
-    tx.guard_rule(
-      "only a producer can set someone else's name",
-      only_own_name or roles.is_producer(tx.role),
+    tx.guard_rule("only a producer can set someone else's name", only_own_name or is_producer)
+
+    kept_terms = tx.keeps_rule(
+      "only a producer sets the cost and the weights",
+      is_producer or after.terms == before.terms,
     )
+    proved require kept_terms
   }
 }

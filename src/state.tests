@@ -15,3 +15,9 @@ test "only a producer can set someone else's name" {
   expect not is_allowed("bo", current => current.names.put("ann", "Ann"))
   expect is_allowed("bo", Role.producer.rank(), current => current.names.put("ann", "Ann"))
 }
+
+test "only a producer sets the cost and the weights" {
+  expect is_allowed("pia", Role.producer.rank(), current => { current.terms.cost = 5 })
+  expect not is_allowed("ann", current => { current.terms.cost = 5 })
+  expect not is_allowed("ann", current => { current.terms.weights.small = 5 })
+}

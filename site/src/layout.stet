@@ -38,6 +38,9 @@ pub view Shell(children: view()) in Layout {
           <Icon name={icons.list_music}/>"Line-up"
         </a>
         if @is_producer {
+          <a href="/terms" aria-current={if @section == "terms" { "page" }}>
+            <Icon name={icons.scale}/>"Cost"
+          </a>
           <a href="/people" aria-current={if @section == "people" { "page" }}>
             <Icon name={icons.users}/>"Team"
           </a>
@@ -56,3 +59,15 @@ pub view Shell(children: view()) in Layout {
 // An input and its label. If what's typed is refused, Stet puts the reason after the label, inside
 // the div.
 pub view Field(label: Str, ...input) {<div><label>{label} <input .../></label></div>}
+
+pub view EurosField(label: Str, ...input) {
+  <div>
+    <label>
+      {label}
+      <span class="input">
+        <span aria-hidden="true">"€"</span>
+        <input inputmode="numeric" autocomplete="off" aria-label={label} .../>
+      </span>
+    </label>
+  </div>
+}
