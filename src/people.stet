@@ -69,6 +69,9 @@ Invitation is backend.Change {
 export mutation withdraw(staff: Staff, edit db: State, edit tx: Tx, id: Text) {
   members.withdraw_invitation(edit tx, id, members.as_staff(staff), database)
   db.names.remove(id)
+  for broadcaster_id in db.broadcasters.all_with_key(it => it.liaison, id).keys() {
+    _ = db.broadcasters.update(broadcaster_id, broadcaster => { broadcaster.liaison_id = none })
+  }
 }
 
 export mutation set_role(staff: Staff, edit _db: State, edit tx: Tx, id: Text, role: Role) {

@@ -1,5 +1,6 @@
 // What the server saves, and the rules that it follows. Rows are held in memory, and each change is
 // synced to a log on disk before the reply is sent.
+import unicode
 import server/members
 import server/saved_state
 import server/store
@@ -11,11 +12,26 @@ import ./roles { Role }
 pub type UserName = Text
   where not it.is_blank() and it.char_count() <= 100, "Enter a name of up to 100 characters."
 
+// A broadcaster that was listed twice would be charged twice.
+pub fn identity_of(broadcaster: Broadcaster) -> (Text, Text) {
+  (unicode.name_key(broadcaster.country), unicode.name_key(broadcaster.name))
+}
+
+pub data BroadcasterIndexes { identity: store.Index<(Text, Text)>, liaison: store.Index<Text> }
+
+pub BroadcasterIndexes is store.Indexes<Text, Broadcaster> {
+  fn add_keys(edit self, _id: Text, broadcaster: Broadcaster) {
+    @identity.add_unique(identity_of(broadcaster))
+    if broadcaster.liaison_id is some(id) { @liaison.add(id) }
+  }
+}
+
 pub type State {
   // By user id. Show these to others, and not email addresses.
   pub names: store.Table<Text, UserName> = store.Table(),
   pub terms: Terms = Terms {},
-  pub broadcasters: store.Table<Text, Broadcaster> = store.Table(),  // by id
+  pub broadcasters: store.Table<Text, Broadcaster, store.InMemory, BroadcasterIndexes> =
+    store.Table(),
 }
 
 pub State is store.Tables
@@ -40,7 +56,7 @@ pub State is saved_state.Stored {
   // This runs after every change, whichever mutation, job or sign-up made it. If a rule is broken,
   // nothing is saved.
   fn rules(before: State, after: State, edit tx: saved_state.Tx) {
-    State { names, terms: _, broadcasters: _ } = after
+    State { names, terms: _, broadcasters } = after
     is_producer = roles.is_producer(tx.role)
 
     only_own_name = names.all_changes(before.names, (member_id, _, _) => member_id == tx.user_id)
@@ -51,5 +67,9 @@ pub State is saved_state.Stored {
       is_producer or after.terms == before.terms,
     )
     proved require kept_terms
+
+    is_same_list = broadcasters.all_changes(before.broadcasters, (_, _, _) => false)
+    kept_list = tx.keeps_rule("only a producer changes the list", is_producer or is_same_list)
+    proved require kept_list
   }
 }

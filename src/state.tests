@@ -1,9 +1,12 @@
 // These tests break each rule in `State.rules` on purpose. The mutations never do, so nothing else
 // would notice if a rule were weakened or removed.
 
-// Returns whether the rules let `user_id` make this edit.
+const aurora = Broadcaster { name: "Aurora", country: "Norway", band: :small, liaison_id: "ann" }
+
+// Returns whether the rules let `user_id` make this edit, where Ann is Aurora's liaison.
 fn is_allowed(user_id: Str, role: Int = 0, make_edit: fn(edit State)) -> Bool {
-  before = State {}
+  var before = State {}
+  before.broadcasters.insert("aurora", aurora)
   var after = copy before, tx = saved_state.fake_tx(user_id, Moment.epoch(), role)
   make_edit(edit after)
   saved_state.run_rules(before, after, edit tx)
@@ -20,4 +23,15 @@ test "only a producer sets the cost and the weights" {
   expect is_allowed("pia", Role.producer.rank(), current => { current.terms.cost = 5 })
   expect not is_allowed("ann", current => { current.terms.cost = 5 })
   expect not is_allowed("ann", current => { current.terms.weights.small = 5 })
+}
+
+test "only a producer changes the list" {
+  given_to_bo = Broadcaster { ..aurora, liaison_id: "bo" }
+  expect is_allowed(
+    "pia",
+    Role.producer.rank(),
+    current => current.broadcasters.put("aurora", given_to_bo),
+  )
+  expect not is_allowed("bo", current => current.broadcasters.put("aurora", given_to_bo))
+  expect not is_allowed("ann", current => current.broadcasters.remove("aurora"))
 }

@@ -1,0 +1,63 @@
+// How a producer keeps the list of invited broadcasters.
+import calls { Edit, Seen }
+import server/backend { Tx, User }
+import ../share/broadcaster { Broadcaster }
+import ./access
+import ./state { State }
+
+// Every screen works the fees out afresh, which takes much longer as the list grows.
+const max_broadcasters = 200
+
+// allow(mass-assignment): every part of a broadcaster is the producer's to set.
+export mutation add(user: User, edit db: State, edit tx: Tx, details: Broadcaster) -> Text {
+  access.check_producer(user)
+  if db.broadcasters.size() >= max_broadcasters {
+    fail calls.invalid("The list is full, at {max_broadcasters} broadcasters.")
+  }
+
+  id = tx.new_id()
+  check_unlisted(db, id, details)
+  check_liaison(tx, details)
+  db.broadcasters.insert(id, details)
+  id
+}
+
+// allow(mass-assignment): every part of a broadcaster is the producer's to set.
+export mutation update(
+  user: User,
+  edit db: State,
+  edit tx: Tx,
+  id: Text,
+  change: Edit<Broadcaster>,
+) -> Broadcaster {
+  access.check_producer(user)
+  saved = access.listed(db, id)
+  details = change.over(saved)
+  check_unlisted(db, id, details)
+  if details.liaison_id != saved.liaison_id { check_liaison(tx, details) }
+  db.broadcasters.put(id, details)
+  details
+}
+
+// What a producer saw when they chose to remove a broadcaster.
+pub data Removal { id: Text, name: Text }
+
+export mutation remove(user: User, edit db: State, seen: Seen<Removal>) {
+  access.check_producer(user)
+  id = seen.value.id
+  seen.check_unchanged(Removal { id, name: access.listed(db, id).name })
+  db.broadcasters.remove(id)
+}
+
+fn check_unlisted(db: State, id: Str, details: Broadcaster) {
+  if db.broadcasters.find(it => it.identity, state.identity_of(details)) is some((other_id, other))
+      and other_id != id {
+    fail calls.invalid("{other.name} of {other.country} is already on the list.", field: "name")
+  }
+}
+
+fn check_liaison(tx: Tx, details: Broadcaster) {
+  if details.liaison_id is some(id) and tx.members.get(id)?.disabled != false {
+    fail calls.invalid("That person is no longer on the team.", field: "liaison_id")
+  }
+}
