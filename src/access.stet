@@ -2,9 +2,12 @@
 // test the user themselves.
 import calls
 import server/backend { User }
+import server/private_rows
 import ../share/broadcaster { Broadcaster }
+import ../share/position { Answer, Position }
+import ./account
 import ./roles
-import ./state { State }
+import ./state { Entry, State }
 
 pub fn check_producer(user: User) {
   claim succeeds == roles.is_producer(user.role)
@@ -15,4 +18,57 @@ pub fn check_producer(user: User) {
 // The whole team may read this row.
 pub fn listed(db: State, id: Str) -> Broadcaster {
   db.broadcasters.get(id) else fail calls.not_found("That broadcaster isn't on the list.")
+}
+
+// ## Answers
+
+// The rule about who may see a broadcaster's ceiling, notes and history, for claims to refer to.
+pub spec fn is_trusted(db: State, user: User, id: Str) -> Bool {
+  roles.is_producer(user.role)
+    or (db.broadcasters.row(id) is some(row) and row.liaison_id == some(user.id))
+}
+
+pub fn is_liaison(db: State, user: User, id: Str) -> Bool {
+  db.broadcasters.get(id)?.liaison_id == user.id
+}
+
+fn may_see(db: State, user: User, id: Str) -> Bool {
+  roles.is_producer(user.role) or is_liaison(db, user, id)
+}
+
+// This tests nothing, so it has to stay private. main.stet claims that there's no other way in.
+fn unseal(entry: Entry) -> Position {
+  reader = private_rows.read_as(entry.position.owner)
+  entry.position.read(reader) else panic("the reader is for this owner")
+}
+
+fn latest(db: State, id: Str) -> Position {
+  newest = db.answers.all().under(id).reversed().limit(1).values()
+  if newest.first() is some(entry) { unseal(entry) } else { Position {} }
+}
+
+// The whole team may know this much of a position.
+pub fn answer_of(db: State, id: Str) -> Answer { latest(db, id).answer }
+
+pub fn position_to_change(db: State, user: User, id: Str) -> Position {
+  claim succeeds == (db.broadcasters.row(id) is some(row) and row.liaison_id == some(user.id))
+
+  _ = listed(db, id)
+  if not is_liaison(db, user, id) {
+    fail calls.forbidden("Only this broadcaster's liaison can record its answer.")
+  }
+
+  latest(db, id)
+}
+
+pub data Recorded { author: Text, at: Moment, position: Position }
+
+pub fn history_of(db: State, user: User, id: Str) -> List<Recorded>? {
+  if not may_see(db, user, id) { return none }
+  newest_first = db.answers.all().under(id).reversed().values()
+  newest_first.map(entry => Recorded {
+    author: account.name_of(db, entry.author_id),
+    at: entry.at,
+    position: unseal(entry),
+  })
 }

@@ -1,7 +1,10 @@
 import server/access_test { Customer }
 import server/scenarios { anonymous }
 import server/two_worlds
+import ../share/broadcaster { Broadcaster }
 import ./account { joined, signed_in }
+import ./answers { recording }
+import ./broadcasters
 import ./main { play }
 import ./people { invited }
 
@@ -12,6 +15,7 @@ test "each route keeps users apart" with scenarios {
   access_test.run(play, set_up_users, [
     :shared("/_calls/account/join"),
     :shared("/_calls/reset/*"),
+    :shared("/_calls/answers/dossier"),
     :shared("/_calls/lineup/current"),
   ])
 }
@@ -34,9 +38,12 @@ test "only a producer can tell what a liaison's email address is" with scenarios
 // This is called for each of two users, on one server. If the test can't make an export work, it
 // prints a line to add here, and a release waits for that.
 fn set_up_users(name: Str) -> Customer {
-  (user, signed_out, admin) = (joined(name), joined("old-{name}"), signed_in("admin"))
+  ((user, user_id), signed_out, admin) = (invited(name), joined("old-{name}"), signed_in("admin"))
   expect signed_out.post("/_calls/sign_out", "").status() == 204
   (leaver, leaver_id) = invited("left-{name}", :producer)
+  theirs = Broadcaster { name: "{name} TV", country: "Norway", band: :small, liaison_id: user_id }
+  id = admin.send(Server.broadcasters.add(theirs))
+  _ = user.send(recording(user, id, :wavering, 700, note: "A note by {name}"))
   Customer {
     people: [user],
     staff: [copy admin],  // They may see every user's data.

@@ -2,6 +2,7 @@
 import calls { Edit, Seen }
 import server/backend { Tx, User }
 import ../share/broadcaster { Broadcaster }
+import ../share/position { Answer }
 import ./access
 import ./state { State }
 
@@ -40,12 +41,14 @@ export mutation update(
 }
 
 // What a producer saw when they chose to remove a broadcaster.
-pub data Removal { id: Text, name: Text }
+pub data Removal { id: Text, name: Text, answer: Answer }
 
 export mutation remove(user: User, edit db: State, seen: Seen<Removal>) {
   access.check_producer(user)
   id = seen.value.id
-  seen.check_unchanged(Removal { id, name: access.listed(db, id).name })
+  name = access.listed(db, id).name
+  seen.check_unchanged(Removal { id, name, answer: access.answer_of(db, id) })
+  for key in db.answers.all().under(id).keys() { db.answers.remove(key) }
   db.broadcasters.remove(id)
 }
 

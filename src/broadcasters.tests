@@ -44,8 +44,11 @@ test "a liaison can't change the list, even for their own broadcaster" {
     expect ann.send(Server.broadcasters.add(Broadcaster { ..hers, name: "Other" })) fails e
       and e.kind is :forbidden
     expect ann.send(Server.broadcasters.update(id, change)) fails e and e.kind is :forbidden
-    expect ann.send(Server.broadcasters.remove(Seen.of(Removal { id, name: "Aurora" }))) fails e
-      and e.kind is :forbidden
+    expect ann.send(Server.broadcasters.remove(Seen.of(Removal {
+      id,
+      name: "Aurora",
+      answer: :awaiting,
+    }))) fails e and e.kind is :forbidden
   })
 }
 

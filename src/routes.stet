@@ -3,6 +3,7 @@ import server/backend
 import server/http
 import ./account
 import ./account_mail
+import ./answers
 import ./broadcasters
 import ./contest
 import ./lineup
@@ -20,6 +21,7 @@ pub fn config() -> http.Config {
 // A file's add_routes serves its queries and mutations.
 pub fn add(edit router: backend.Router) {
   account.add_routes(edit router)
+  answers.add_routes(edit router)
   broadcasters.add_routes(edit router)
   contest.add_routes(edit router)
   lineup.add_routes(edit router)

@@ -2,9 +2,11 @@
 // synced to a log on disk before the reply is sent.
 import unicode
 import server/members
+import server/private_rows { Private }
 import server/saved_state
 import server/store
 import ../share/broadcaster { Broadcaster }
+import ../share/position { Position }
 import ../share/terms { Terms }
 import ./roles { Role }
 
@@ -26,12 +28,18 @@ pub BroadcasterIndexes is store.Indexes<Text, Broadcaster> {
   }
 }
 
+// One recorded answer. Its position's owner is the broadcaster, and only access.stet can open it.
+pub data Entry { author_id: Text, at: Moment, position: Private<Position> }
+
+// Fees aren't saved. They're worked out from these rows whenever they're shown.
 pub type State {
   // By user id. Show these to others, and not email addresses.
   pub names: store.Table<Text, UserName> = store.Table(),
   pub terms: Terms = Terms {},
   pub broadcasters: store.Table<Text, Broadcaster, store.InMemory, BroadcasterIndexes> =
     store.Table(),
+  // By the broadcaster's id and then the entry's, so a broadcaster's last entry is its answer now.
+  pub answers: store.Table<(Text, Text), Entry> = store.Table(),
 }
 
 pub State is store.Tables
@@ -56,7 +64,7 @@ pub State is saved_state.Stored {
   // This runs after every change, whichever mutation, job or sign-up made it. If a rule is broken,
   // nothing is saved.
   fn rules(before: State, after: State, edit tx: saved_state.Tx) {
-    State { names, terms: _, broadcasters } = after
+    State { names, terms: _, broadcasters, answers } = after
     is_producer = roles.is_producer(tx.role)
 
     only_own_name = names.all_changes(before.names, (member_id, _, _) => member_id == tx.user_id)
@@ -71,5 +79,26 @@ pub State is saved_state.Stored {
     is_same_list = broadcasters.all_changes(before.broadcasters, (_, _, _) => false)
     kept_list = tx.keeps_rule("only a producer changes the list", is_producer or is_same_list)
     proved require kept_list
+
+    is_by_liaison = answers.all_changes(before.answers, (key, _, new_entry) => {
+      entry = new_entry else return true
+      entry.author_id == tx.user_id and before.broadcasters.get(key.0)?.liaison_id == tx.user_id
+    })
+
+    kept_authors = tx.keeps_rule("only its liaison records a broadcaster's answer", is_by_liaison)
+    proved require kept_authors
+
+    is_only_added_to = answers.all_changes(before.answers, (key, old_entry, new_entry) => {
+      old_entry is none or (new_entry is none and not broadcasters.has(key.0))
+    })
+
+    kept_history = tx.keeps_rule("a recorded answer is never rewritten", is_only_added_to)
+    proved require kept_history
+
+    leaves_nothing = broadcasters.all_changes(before.broadcasters, (id, _, _) => {
+      broadcasters.has(id) or answers.count_under(id) == 0
+    })
+
+    tx.guard_rule("a broadcaster's answers are removed with it", leaves_nothing)
   }
 }

@@ -3,10 +3,16 @@
 
 const aurora = Broadcaster { name: "Aurora", country: "Norway", band: :small, liaison_id: "ann" }
 
-// Returns whether the rules let `user_id` make this edit, where Ann is Aurora's liaison.
+fn record_as(edit current: State, author_id: Str, entry_id: Str, note: Str = "") {
+  entry = Entry { author_id, at: Moment.epoch(), position: Private("aurora", Position { note }) }
+  current.answers.put(("aurora", entry_id), entry)
+}
+
+// Returns whether the rules let `user_id` make this edit, once Ann has recorded Aurora's answer.
 fn is_allowed(user_id: Str, role: Int = 0, make_edit: fn(edit State)) -> Bool {
   var before = State {}
   before.broadcasters.insert("aurora", aurora)
+  record_as(edit before, "ann", "1")
   var after = copy before, tx = saved_state.fake_tx(user_id, Moment.epoch(), role)
   make_edit(edit after)
   saved_state.run_rules(before, after, edit tx)
@@ -34,4 +40,28 @@ test "only a producer changes the list" {
   )
   expect not is_allowed("bo", current => current.broadcasters.put("aurora", given_to_bo))
   expect not is_allowed("ann", current => current.broadcasters.remove("aurora"))
+}
+
+test "only its liaison records a broadcaster's answer, and in their own name" {
+  expect is_allowed("ann", current => record_as(edit current, "ann", "2"))
+  expect not is_allowed("ann", current => record_as(edit current, "bo", "2"))
+  expect not is_allowed("bo", current => record_as(edit current, "bo", "2"))
+  expect not is_allowed("pia", Role.producer.rank(), current => record_as(edit current, "pia", "2"))
+}
+
+test "a recorded answer is never rewritten" {
+  expect not is_allowed("ann", current => record_as(edit current, "ann", "1", note: "Edited"))
+  expect not is_allowed("ann", current => current.answers.remove(("aurora", "1")))
+}
+
+test "a broadcaster's answers are removed with it" {
+  expect not is_allowed(
+    "pia",
+    Role.producer.rank(),
+    current => current.broadcasters.remove("aurora"),
+  )
+  expect is_allowed("pia", Role.producer.rank(), current => {
+    current.broadcasters.remove("aurora")
+    current.answers.remove(("aurora", "1"))
+  })
 }

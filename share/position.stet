@@ -1,0 +1,21 @@
+// What a liaison records about a broadcaster. A form shows the message after each `where`.
+import json { Json }
+import ./terms { Euros }
+
+// Only those who are counted share the cost.
+pub table Answer | label: Str      | is_counted: Bool {
+  confirmed      | "Confirmed"     | true
+  wavering       | "Wavering"      | true
+  awaiting       | "No answer yet" | false
+  declined       | "Declined"      | false
+}
+
+pub type Note = Text where it.char_count() <= 500, "Keep the note to 500 characters."
+
+// `ceiling` is the highest fee that the broadcaster can pay. That and the note are confidential.
+pub data Position { answer: Answer = :awaiting, ceiling: Euros? = none, note: Note = "" }
+  where ceiling is not none or not answer.is_counted, "Enter the highest fee that they can pay."
+
+// A liaison reads and sets all of this record, so it must never get a field that's the server's
+// own.
+pub Position is Json

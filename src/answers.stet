@@ -1,0 +1,37 @@
+// One broadcaster's file, and how its liaison records what it has said.
+import calls { Edit }
+import server/backend { Tx, User }
+import server/private_rows { Private }
+import ../share/broadcaster { Broadcaster }
+import ../share/position { Position }
+import ./access { Recorded }
+import ./state { Entry, State }
+
+// `history` has the newest answer first. It's none for someone who may not see it.
+pub data Dossier { details: Broadcaster, history: List<Recorded>? }
+
+export query dossier(user: User, db: State, id: Text) -> Dossier {
+  claim if succeeds {
+    (result.history is not none) == access.is_trusted(db, user, id)
+  }
+
+  Dossier { details: access.listed(db, id), history: access.history_of(db, user, id) }
+}
+
+// allow(mass-assignment): every part of a position is the liaison's to set.
+export mutation record(
+  user: User,
+  edit db: State,
+  edit tx: Tx,
+  id: Text,
+  change: Edit<Position>,
+) -> Position {
+  saved = access.position_to_change(db, user, id)
+  changed = change.over(saved)
+  if changed != saved {
+    entry = Entry { author_id: user.id, at: tx.now, position: Private(id, changed) }
+    db.answers.insert((id, tx.new_id()), entry)
+  }
+
+  changed
+}
