@@ -10,6 +10,13 @@ pub table Answer | label: Str      | is_counted: Bool {
   declined       | "Declined"      | false
 }
 
+// What follows from everyone's answers. It's worked out, and never recorded.
+pub table Outlook | label: Str {
+  remains         | "Remains"
+  priced_out      | "Priced out"
+  not_counted     | "Not counted"
+}
+
 pub type Note = Text where it.char_count() <= 500, "Keep the note to 500 characters."
 
 // `ceiling` is the highest fee that the broadcaster can pay. That and the note are confidential.

@@ -6,6 +6,7 @@ import server/private_rows
 import ../share/broadcaster { Broadcaster }
 import ../share/position { Answer, Position }
 import ./account
+import ./cascade { Entrant, Outcome }
 import ./roles
 import ./state { Entry, State }
 
@@ -71,4 +72,34 @@ pub fn history_of(db: State, user: User, id: Str) -> List<Recorded>? {
     at: entry.at,
     position: unseal(entry),
   })
+}
+
+// ## Fees
+
+// Everyone who is counted, in the order that they were added.
+fn entrants(db: State) -> List<Entrant> {
+  db.broadcasters.all().to_list().filter_map(((id, details)) => {
+    Position { answer, ceiling, .. } = latest(db, id)
+    if not answer.is_counted { return none }
+    Entrant {
+      id,
+      weight: db.terms.weights.for_band(details.band),
+      ceiling: ceiling else panic("a counted position has a ceiling"),
+    }
+  })
+}
+
+pub data Standing { id: Text, answer: Answer, fee: Int?, ceiling: Int? = none, margin: Int? = none }
+
+// The fees depend on everyone's ceilings, so they're worked out here, where those can stay.
+pub fn standings(db: State, user: User) -> List<Standing> {
+  outcome = cascade.run(db.terms.cost, entrants(db))
+  db.broadcasters.all().keys().map(id => standing_of(db, user, outcome, id))
+}
+
+fn standing_of(db: State, user: User, outcome: Outcome, id: Str) -> Standing {
+  standing = Standing { id, answer: answer_of(db, id), fee: outcome.fee_of(id) }
+  if not may_see(db, user, id) { return standing }
+  share = outcome.last_share_of(id) else return standing
+  Standing { ..standing, ceiling: share.entrant.ceiling, margin: share.entrant.ceiling - share.fee }
 }

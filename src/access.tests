@@ -1,12 +1,15 @@
+import calls { Edit }
 import server/access_test { Customer }
 import server/scenarios { anonymous }
 import server/two_worlds
 import ../share/broadcaster { Broadcaster }
+import ../share/position { Position }
 import ./account { joined, signed_in }
 import ./answers { recording }
 import ./broadcasters
 import ./main { play }
 import ./people { invited }
+import ./starlight { starlight }
 
 // This finds each export by itself, and fails if a liaison can see or change what's another's, or
 // use what's only for producers.
@@ -32,6 +35,28 @@ test "only a producer can tell what a liaison's email address is" with scenarios
       () => admin.post_call(Server.people.invite("Ann", "ann@example.com", :liaison)),
       () => admin.post_call(Server.people.invite("Ann", "amy@example.com", :liaison)),
     )
+  })
+}
+
+// Delta remains with either of its ceilings, and Fjord is priced out with either of its own.
+test "a liaison can't tell what another's broadcaster can pay, or read its notes" with scenarios {
+  set_time_limit(5m)
+  (name, low, high) = each(("Delta", 121_000, 500_000), ("Fjord", 10, 57_000))
+  two_worlds.run(play, worlds => {
+    team = starlight()
+    (ann, id) = (team.ann, team.ids[name])
+    _ = worlds.secretly_either(
+      owner: ann,
+      outsiders: [team.bo, anonymous()],
+      () => ann.post_call(recording(ann, id, :confirmed, low, note: "Tight")),
+      () => ann.post_call(recording(ann, id, :confirmed, high, note: "Easy")),
+    )
+
+    // An edit is compared with what's saved, so Bo tries one that begins from a right guess.
+    guess = Position { answer: :confirmed, ceiling: low, note: "Tight" }
+    for outsider in [team.bo, anonymous()] {
+      _ = outsider.post_call(Server.answers.record(id, Edit.of(guess, Position {})))
+    }
   })
 }
 

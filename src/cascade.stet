@@ -68,7 +68,12 @@ spec fn is_fair_division(round: Round, cost: Int) -> Bool {
     }
 }
 
+fn Round.share_of(self, id: Str) -> Share? { @shares.first_where(share => share.entrant.id == id) }
+
 // Returns none for a broadcaster that doesn't remain.
-pub fn Outcome.fee_of(self, id: Str) -> Int? {
-  @settled.shares.first_where(share => share.entrant.id == id)?.fee
+pub fn Outcome.fee_of(self, id: Str) -> Int? { @settled.share_of(id)?.fee }
+
+// The share that a broadcaster ends up with, or else the one that priced it out.
+pub fn Outcome.last_share_of(self, id: Str) -> Share? {
+  (@rounds + [@settled]).filter_map(round => round.share_of(id)).last()
 }
