@@ -1,6 +1,9 @@
 // What the whole team knows about a broadcaster. A form shows the message after each `where`.
 import json { Json }
 
+// Every screen works the fees out afresh, which takes much longer as the list grows.
+pub const max_broadcasters = 200
+
 // A broadcaster's size. Stet has a type of its own called Size.
 pub table Band | label: Str {
   small        | "Small"

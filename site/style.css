@@ -17,3 +17,11 @@ fieldset[name=code] { display: contents }
 }
 
 .weights { display: grid; gap: 1rem; grid-template-columns: repeat(auto-fit, minmax(6rem, 1fr)) }
+
+.spread { justify-content: space-between }
+
+/* The top bar is lit like a stage. */
+.shell > header { background: linear-gradient(100deg, #1d0b3a, #43177a 60%, #7a1a6e) }
+.shell > header nav a[aria-current] { background: rgb(255 255 255 / 0.14) }
+.shell > header nav a[aria-current] svg { color: #f5bd4f }
+.shell > main { gap: 2rem }

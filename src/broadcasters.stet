@@ -1,13 +1,10 @@
 // How a producer keeps the list of invited broadcasters.
 import calls { Edit, Seen }
 import server/backend { Tx, User }
-import ../share/broadcaster { Broadcaster }
+import ../share/broadcaster { Broadcaster, max_broadcasters }
 import ../share/position { Answer }
 import ./access
 import ./state { State }
-
-// Every screen works the fees out afresh, which takes much longer as the list grows.
-const max_broadcasters = 200
 
 // allow(mass-assignment): every part of a broadcaster is the producer's to set.
 export mutation add(user: User, edit db: State, edit tx: Tx, details: Broadcaster) -> Text {

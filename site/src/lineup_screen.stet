@@ -1,16 +1,91 @@
-// The first screen: every invited broadcaster.
-import ../../src/lineup
+// The first screen: who remains on today's answers, and what each of them pays.
+import extra/data_table { Query }
+import ../../share/broadcaster { max_broadcasters }
+import ../../src/lineup { Lineup, Row }
+import ./cost_bar { CostBar, Legend, Piece }
+import ./figures { euros, some_names, Stat }
 import ./layout { Shell }
+import ./lineup_table { LineupTable }
 
-view LineupScreen() at "/" in Shell {
+view LineupScreen(
+  edit search: Text = "",
+  edit filter: Text = "",
+  edit sort: Text = "",
+) at "/" in Shell {
   live current = await Server.lineup.current()
 
   <title>"Line-up"</title>
-  <h1>"Line-up"</h1>
+  <header>
+    <hgroup>
+      <h1>{@current.terms.title}</h1><p>"Who remains on today's answers, and what they pay."</p>
+    </hgroup>
+  </header>
+  if @current.terms.cost == 0 {
+    <p class="alert warning">"The production cost hasn't been set yet, so every fee is zero."</p>
+  }
   if @current.rows.is_empty() {
     <p class="empty">"No broadcasters have been invited yet."</p>
+  } else {
+    <Totals current={@current}/>
+    <WhoPays rows={@current.rows}/>
+    <LineupTable
+      rows={@current.rows}
+      query={Query { search: @search, filter: @filter, sort: @sort, page_size: max_broadcasters }}
+      on.query={(@search, @filter, @sort) = (value.search, value.filter, value.sort)}
+    />
   }
-  <ul class="list">
-    for row in @current.rows { <li>"{row.name}, {row.country}"</li> }
-  </ul>
+}
+
+view Totals(current: Lineup) {
+  live rows = current.rows
+  live remaining = @rows.filter(row => row.outlook is :remains)
+  live priced_out = @rows.filter(row => row.outlook is :priced_out).map(row => row.name)
+  live wavering = @remaining.filter(row => row.answer is :wavering)
+
+  <dl class="stats">
+    <Stat label="Production cost" figure={euros(current.terms.cost)}>
+      if @remaining.is_empty() {
+        <span class="danger">"Nobody to pay it"</span>
+      } else {
+        "Covered by the fees"
+      }
+    </Stat>
+    <Stat label="Remaining" figure="{@remaining.size} of {@rows.size}">
+      "{@rows.count(row => row.answer is :awaiting)} yet to answer, {@rows.count(row => row.answer is :declined)} declined"
+    </Stat>
+    <Stat label="Priced out" figure="{@priced_out.size}">
+      if @priced_out.is_empty() {
+        "Nobody is over their ceiling"
+      } else {
+        {some_names(@priced_out)}
+      }
+    </Stat>
+    <Stat label="In doubt" figure={euros(@wavering.filter_map(row => row.fee).sum())}>
+      "From {@wavering.size.with_noun("wavering broadcaster", "wavering broadcasters")}"
+    </Stat>
+  </dl>
+}
+
+fn piece_for(row: Row) -> Piece? {
+  Piece {
+    id: row.id,
+    name: row.name,
+    fee: try row.fee,
+    tone: if row.answer is :wavering { :wavering } else { :firm },
+  }
+}
+
+view WhoPays(rows: List<Row>) {
+  live pieces = rows.filter_map(piece_for)
+
+  if not @pieces.is_empty() {
+    <div class="stack">
+      <div class="row spread"><h2>"Who pays"</h2><Legend tones={[:firm, :wavering]}/></div>
+      <CostBar label="Who pays" pieces={@pieces}/>
+    </div>
+  } else if rows.any(row => row.outlook is :priced_out) {
+    <p class="alert danger">
+      "Nobody remains. Each departure raised the fees until everyone was priced out."
+    </p>
+  }
 }

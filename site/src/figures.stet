@@ -1,0 +1,42 @@
+// How amounts, answers and outlooks look, on every screen.
+import locale
+import ../../share/position { Answer, Outlook }
+
+pub fn euros(amount: Int) -> Text { locale.money(amount, "EUR", decimals: 0) }
+
+// Names as many as fit in a short line.
+pub fn some_names(names: [Text]) -> Text {
+  if names.size <= 4 { return locale.list(names) }
+  locale.list(names[..3] + ["{names.size - 3} others"])
+}
+
+pub view AnswerStatus(answer: Answer) {
+  <span
+    class="status"
+    class.success={answer is :confirmed}
+    class.warning={answer is :wavering}
+    class.danger={answer is :declined}
+  >
+    {answer.label}
+  </span>
+}
+
+pub view OutlookBadge(outlook: Outlook) {
+  <span class="badge" class.primary={outlook is :remains} class.danger={outlook is :priced_out}>
+    {outlook.label}
+  </span>
+}
+
+// How far a fee is under or over a ceiling.
+pub view Margin(amount: Int) {
+  if amount < 0 {
+    <span class="danger">"{euros(-amount)} short"</span>
+  } else {
+    <span>"{euros(amount)} spare"</span>
+  }
+}
+
+// One figure in a `<dl class="stats">`, with a line about it.
+pub view Stat(label: Str, figure: Str, children: view()) {
+  <div><dt>{label}</dt><dd>{figure}</dd><dd>children()</dd></div>
+}
