@@ -97,9 +97,13 @@ pub fn standings(db: State, user: User) -> List<Standing> {
   db.broadcasters.all().keys().map(id => standing_of(db, user, outcome, id))
 }
 
+pub fn standing(db: State, user: User, id: Str) -> Standing {
+  standing_of(db, user, cascade.run(db.terms.cost, entrants(db)), id)
+}
+
 fn standing_of(db: State, user: User, outcome: Outcome, id: Str) -> Standing {
-  standing = Standing { id, answer: answer_of(db, id), fee: outcome.fee_of(id) }
-  if not may_see(db, user, id) { return standing }
-  share = outcome.last_share_of(id) else return standing
-  Standing { ..standing, ceiling: share.entrant.ceiling, margin: share.entrant.ceiling - share.fee }
+  public = Standing { id, answer: answer_of(db, id), fee: outcome.fee_of(id) }
+  if not may_see(db, user, id) { return public }
+  share = outcome.last_share_of(id) else return public
+  Standing { ..public, ceiling: share.entrant.ceiling, margin: share.entrant.ceiling - share.fee }
 }

@@ -5,17 +5,23 @@ import server/private_rows { Private }
 import ../share/broadcaster { Broadcaster }
 import ../share/position { Position }
 import ./access { Recorded }
+import ./lineup { Row }
 import ./state { Entry, State }
 
 // `history` has the newest answer first. It's none for someone who may not see it.
-pub data Dossier { details: Broadcaster, history: List<Recorded>? }
+pub data Dossier { row: Row, details: Broadcaster, history: List<Recorded>? }
 
 export query dossier(user: User, db: State, id: Text) -> Dossier {
   claim if succeeds {
     (result.history is not none) == access.is_trusted(db, user, id)
   }
 
-  Dossier { details: access.listed(db, id), history: access.history_of(db, user, id) }
+  claim if succeeds {
+    access.is_trusted(db, user, id) or (result.row.ceiling is none and result.row.margin is none)
+  }
+
+  row = lineup.row_for(db, user, access.standing(db, user, id))
+  Dossier { row, details: access.listed(db, id), history: access.history_of(db, user, id) }
 }
 
 // allow(mass-assignment): every part of a position is the liaison's to set.

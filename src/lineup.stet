@@ -39,7 +39,7 @@ export query current(user: User, db: State) -> Lineup {
   Lineup { terms: db.terms, rows }
 }
 
-fn row_for(db: State, user: User, standing: Standing) -> Row {
+pub fn row_for(db: State, user: User, standing: Standing) -> Row {
   Standing { id, answer, fee, ceiling, margin } = standing
   listed = access.listed(db, id)
   Row {

@@ -1,7 +1,10 @@
 // The first screen: who remains on today's answers, and what each of them pays.
+import icons { Icon }
 import extra/data_table { Query }
 import ../../share/broadcaster { max_broadcasters }
+import ../../src/account
 import ../../src/lineup { Lineup, Row }
+import ./broadcaster_dialogs { AddDialog }
 import ./cost_bar { CostBar, Legend, Piece }
 import ./figures { euros, some_names, Stat }
 import ./layout { Shell }
@@ -13,15 +16,26 @@ view LineupScreen(
   edit sort: Text = "",
 ) at "/" in Shell {
   live current = await Server.lineup.current()
+  live is_producer = await Server.account.is_producer()
+  var is_adding = false
 
   <title>"Line-up"</title>
   <header>
     <hgroup>
       <h1>{@current.terms.title}</h1><p>"Who remains on today's answers, and what they pay."</p>
     </hgroup>
+    if @is_producer {
+      <button class="primary" on.click={@is_adding = true}>
+        <Icon name={icons.plus}/>"Add broadcasters"
+      </button>
+    }
   </header>
+  if @is_adding { <AddDialog on.close={@is_adding = false}/> }
   if @current.terms.cost == 0 {
-    <p class="alert warning">"The production cost hasn't been set yet, so every fee is zero."</p>
+    <p class="alert warning">
+      "The production cost hasn't been set yet, so every fee is zero. "
+      if @is_producer { <a href="/terms">"Set the cost"</a> }
+    </p>
   }
   if @current.rows.is_empty() {
     <p class="empty">"No broadcasters have been invited yet."</p>

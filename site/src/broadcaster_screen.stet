@@ -1,0 +1,78 @@
+// One broadcaster: where it stands, and what has been recorded about it.
+import calls
+import icons { Icon }
+import router
+import widgets/dialog
+import ../../share/broadcaster { Broadcaster }
+import ../../src/account
+import ../../src/answers
+import ../../src/broadcasters { Removal }
+import ../../src/lineup { Row }
+import ./broadcaster_dialogs { EditDialog }
+import ./figures { euros, Margin, Stat }
+import ./layout { Shell }
+
+view BroadcasterScreen(id: Text) at "/broadcasters/{id}" in Shell {
+  live dossier = await Server.answers.dossier(id)
+  live is_producer = await Server.account.is_producer()
+  live row = @dossier.row
+
+  <title>{@row.name}</title>
+  <header>
+    <hgroup>
+      <h1>{@row.name}</h1>
+      <p>"{@row.country} · {@row.band.label} · Liaison: {@row.liaison}"</p>
+    </hgroup>
+    if @is_producer { <ProducerButtons row={@row} details={@dossier.details}/> }
+  </header>
+  <Standing row={@row}/>
+}
+
+view Standing(row: Row) {
+  <dl class="stats">
+    <Stat label="Answer" figure={row.answer.label}>
+      match row.outlook {
+        :remains => "Remains in the contest"
+        :priced_out => <span class="danger">"Priced out"</span>
+        :not_counted => "Doesn't share the cost"
+      }
+    </Stat>
+    if row.fee is some(fee) {
+      <Stat label="Fee" figure={euros(fee)}>"On today's answers"</Stat>
+    } else if row.ceiling is some(ceiling) and row.margin is some(margin) {
+      <Stat label="Fee" figure={euros(ceiling - margin)}>"In the round that priced it out"</Stat>
+    }
+    if row.ceiling is some(ceiling) and row.margin is some(margin) {
+      <Stat label="Ceiling" figure={euros(ceiling)}><Margin amount={margin}/></Stat>
+    }
+  </dl>
+}
+
+view ProducerButtons(row: Row, details: Broadcaster) {
+  live decision = calls.deciding_on(Removal { id: row.id, name: row.name, answer: row.answer })
+  var is_editing = false
+
+  <div class="row">
+    <button on.click={@is_editing = true}><Icon name={icons.pencil}/>"Edit"</button>
+    <button
+      class="ghost"
+      on.click={
+        detail = "Its answers and notes will be deleted for good. If it has withdrawn, have its liaison record that instead."
+        if await dialog.confirm(
+          "Remove {row.name}?",
+          detail,
+          accept: "Remove it",
+          is_destructive: true,
+        ) {
+          await Server.broadcasters.remove(@decision.seen)
+          router.replace("/")
+        }
+      }
+    >
+      <Icon name={icons.trash}/>"Remove"
+    </button>
+  </div>
+  if @is_editing {
+    <EditDialog id={row.id} details={details} on.close={@is_editing = false}/>
+  }
+}
