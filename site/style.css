@@ -24,4 +24,38 @@ fieldset[name=code] { display: contents }
 .shell > header { background: linear-gradient(100deg, #1d0b3a, #43177a 60%, #7a1a6e) }
 .shell > header nav a[aria-current] { background: rgb(255 255 255 / 0.14) }
 .shell > header nav a[aria-current] svg { color: #f5bd4f }
-.shell > main { gap: 2rem }
+.shell > header nav a:not([aria-current]) { color: #dccdf0 }
+.shell > main > * + * { margin-top: 2rem }
+
+/* A radio button or a checkbox that's drawn as a tile. */
+.choices { display: grid; gap: 0.5rem; grid-template-columns: repeat(auto-fit, minmax(9.25rem, 1fr)) }
+.choice { padding: 0.625rem 0.75rem; border: 1px solid var(--border); border-radius: var(--radius); cursor: pointer }
+.choice:has(:checked) { border-color: var(--primary); background: var(--selected) }
+
+/* Steps that follow one another, joined by a line. */
+.timeline { margin: 0; padding: 0; list-style: none }
+.timeline > li {
+  position: relative;
+  display: grid;
+  grid-template-columns: minmax(0, 1fr);
+  gap: 0.375rem;
+  margin: 0 0 0 0.3rem;
+  padding: 0 0 1.5rem 1.25rem;
+  border-left: 2px solid var(--border);
+}
+.timeline > li:last-child { padding-bottom: 0; border-color: transparent }
+.timeline > li::before {
+  content: "";
+  position: absolute;
+  top: 0.3rem;
+  left: calc(-0.375rem - 1px);
+  width: 0.75rem;
+  height: 0.75rem;
+  border: 2px solid var(--primary);
+  border-radius: 50%;
+  background: var(--background);
+  box-shadow: 0 0 0 0.35rem var(--background);
+}
+.timeline > li > * { margin: 0 }
+.timeline .status { vertical-align: top }
+.note { white-space: pre-line; overflow-wrap: anywhere }

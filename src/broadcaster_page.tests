@@ -1,7 +1,8 @@
 // What producers and liaisons do to a broadcaster through the page. starlight.tests has the sums.
 import test_tabs { css }
-import server/scenarios
+import server/scenarios { becomes_true, wait }
 import ./account { signed_in }
+import ./answers { positions, recording }
 import ./lineup_page { table_rows }
 import ./main { play }
 import ./people { invited }
@@ -62,5 +63,100 @@ test "a producer is asked before a broadcaster is removed" {
     tab.click("Remove")
     tab.click("Remove it")
     expect tab.address() == "/" and tab.is_visible("4 of 7")
+  })
+}
+
+test "a liaison's own broadcasters are listed, with the most urgent first" {
+  play(() => {
+    tab = starlight().ann.open_tab("/")
+    tab.click("Mine")
+    expect tab.texts(css(".card h2")) == ["Fjord", "Gala", "Aurora", "Delta"]
+    expect tab.texts(css(".card p span")) == [
+      "Fee €57,143",
+      "€7,143 short",
+      "Fee €480,000",
+      "€420,000 spare",
+      "Fee €120,000",
+      "€20,000 spare",
+    ]
+  })
+}
+
+test "a liaison raises a ceiling to just the fee, and the broadcaster is back" {
+  play(() => {
+    tab = starlight().ann.open_tab("/")
+    tab.click("Fjord")
+    expect tab.texts(css(".stats dd")) == [
+      "Confirmed",
+      "Priced out",
+      "€57,143",
+      "In the round that priced it out",
+      "€50,000",
+      "€7,143 short",
+    ]
+
+    tab.click("Wavering")
+    tab.type("Highest fee they can pay", "57143")
+    tab.type("Note", "Found a sponsor")
+    tab.click("Record answer")
+    expect tab.texts(css(".stats dd")) == [
+      "Wavering",
+      "Remains in the contest",
+      "€57,143",
+      "On today's answers",
+      "€57,143",
+      "€0 spare",
+    ]
+    expect tab.texts(css(".timeline p"))
+      == ["Wavering, up to €57,143", "Found a sponsor", "Confirmed, up to €50,000"]
+  })
+}
+
+test "a yes needs a ceiling, but a no doesn't" {
+  play(() => {
+    team = starlight()
+    tab = team.ann.open_tab("/broadcasters/{team.ids["Gala"]}")
+    tab.click("Confirmed")
+    tab.click("Record answer")
+    expect tab.count(css(".field-error")) == 1 and positions(team.ann, team.ids["Gala"]).is_empty()
+    tab.click("Declined")
+    tab.click("Record answer")
+    expect tab.texts(css(".timeline p")) == ["Declined"]
+  })
+}
+
+test "another liaison's broadcaster shows its fee, and nothing confidential or to change" {
+  play(() => {
+    tab = starlight().ann.open_tab("/")
+    expect tab.texts(css("nav a")) == ["Line-up", "Mine"] and not tab.is_visible("Add broadcasters")
+    tab.click("Boreal")
+    expect tab.texts(css(".stats dd"))
+      == ["Wavering", "Remains in the contest", "€240,000", "On today's answers"]
+    expect tab.count(css("main button")) == 0 and not tab.is_visible("History")
+  })
+}
+
+test "an answer is recorded once, whatever the network does" {
+  play(() => {
+    team = starlight()
+    tab = team.ann.open_tab("/broadcasters/{team.ids["Gala"]}")
+    tab.click("Declined")
+    tab.set_network(each(:lost_request(1), :lost_reply(1), :repeat(5s)))
+    tab.click("Record answer")
+    wait(45s)
+    expect tab.texts(css(".timeline p")) == ["Declined"] and tab.count(css(".form-error")) == 0
+  })
+}
+
+test "a liaison is asked before they overwrite a ceiling from their other device" {
+  play(() => {
+    team = starlight()
+    (ann, id) = (team.ann, team.ids["Delta"])
+    tab = ann.open_tab("/broadcasters/{id}")
+    tab.type("Highest fee they can pay", "130000")
+    _ = ann.send(recording(ann, id, :confirmed, 155_000))
+    tab.click("Record answer")
+    expect tab.has_text(css("form"), "while you were editing")
+    expect positions(ann, id)[0].ceiling == 155_000
   })
 }

@@ -6,6 +6,7 @@ import ./layout { Layout }
 import ./account_screen
 import ./broadcaster_screen
 import ./lineup_screen
+import ./mine_screen
 import ./people_screen
 import ./reset_screens
 import ./sign_in { SignInForm }

@@ -4,10 +4,12 @@ import icons { Icon }
 import router
 import widgets/dialog
 import ../../share/broadcaster { Broadcaster }
+import ../../share/position { Position }
 import ../../src/account
 import ../../src/answers
 import ../../src/broadcasters { Removal }
 import ../../src/lineup { Row }
+import ./answer_form { AnswerForm, History }
 import ./broadcaster_dialogs { EditDialog }
 import ./figures { euros, Margin, Stat }
 import ./layout { Shell }
@@ -26,6 +28,18 @@ view BroadcasterScreen(id: Text) at "/broadcasters/{id}" in Shell {
     if @is_producer { <ProducerButtons row={@row} details={@dossier.details}/> }
   </header>
   <Standing row={@row}/>
+  if @dossier.history is some(entries) {
+    <div class="with-aside">
+      if @row.is_mine {
+        <AnswerForm id={id} saved={entries.first()?.position else Position {}}/>
+      }
+      <History entries={entries}/>
+    </div>
+  } else {
+    <p class="empty">
+      <Icon name={icons.lock}/>"Only its liaison and the producers can see its ceiling and notes."
+    </p>
+  }
 }
 
 view Standing(row: Row) {

@@ -27,7 +27,6 @@ pub view VisitorLayout(children: view()) in Layout { <main class="flow narrow">c
 pub view Shell(children: view()) in Layout {
   live name = await Server.account.my_name()
   live is_producer = await Server.account.is_producer()
-  live section = router.segments().first() else ""
 
   // One liaison's answer changes everyone's figures, so every screen follows along.
   task live { await Server.follow_changes() }
@@ -35,19 +34,7 @@ pub view Shell(children: view()) in Layout {
   <div class="shell">
     <header class="dark">
       <a class="brand" href="/"><Icon name={icons.mic_vocal}/>"Who Can Afford to Enter"</a>
-      <nav>
-        <a href="/" aria-current={if @section == "" { "page" }}>
-          <Icon name={icons.list_music}/>"Line-up"
-        </a>
-        if @is_producer {
-          <a href="/terms" aria-current={if @section == "terms" { "page" }}>
-            <Icon name={icons.scale}/>"Cost"
-          </a>
-          <a href="/people" aria-current={if @section == "people" { "page" }}>
-            <Icon name={icons.users}/>"Team"
-          </a>
-        }
-      </nav>
+      <Sections is_producer={@is_producer}/>
       <div class="row">
         <a href="/account" aria-label="Your account"><Avatar name={@name}/></a>
         <button class="ghost" on.click={Server.sign_out("/")}>"Sign out"</button>
@@ -58,6 +45,25 @@ pub view Shell(children: view()) in Layout {
   <dialog.ConfirmDialog/>
   <toasts.ToastList/>
   <tooltips.Tooltips/>
+}
+
+view Sections(is_producer: Bool) {
+  <nav>
+    <SectionLink section=""><Icon name={icons.list_music}/>"Line-up"</SectionLink>
+    <SectionLink section="mine"><Icon name={icons.radio_tower}/>"Mine"</SectionLink>
+    if is_producer {
+      <SectionLink section="terms"><Icon name={icons.scale}/>"Cost"</SectionLink>
+      <SectionLink section="people"><Icon name={icons.users}/>"Team"</SectionLink>
+    }
+  </nav>
+}
+
+view SectionLink(section: Str, children: view()) {
+  live is_current = (router.segments().first() else "") == section
+
+  <a href="/{section}" aria-current={if @is_current { "page" }}>
+    children()
+  </a>
 }
 
 // An input and its label. If what's typed is refused, Stet puts the reason after the label, inside
