@@ -3,7 +3,7 @@
 ## Open questions
 The brief leaves these open. Each has the answer that the app gives today.
 
-- **How much may a liaison work out about someone else's ceiling?** The app has to show who remains, and that gives bounds: a broadcaster that remains can pay its fee, and one that's priced out couldn't. A liaison can narrow those bounds by changing their own answers, though each change stays in a history that producers can read. So liaisons see who remains and the final fees, but only producers see the rounds and the previews.
+- **How much may a liaison work out about someone else's ceiling?** The app has to show who remains, and that gives bounds: a broadcaster that remains can pay its fee, and one that's priced out couldn't. A liaison who records false answers for their own broadcasters can move the fees, watch who drops out, and so estimate a ceiling that's near its fee quite closely. Only hiding their own fees from them would stop that. Each such change stays in a history that producers can read. So liaisons see who remains and the final fees, but only producers see the rounds and the previews.
 - **May a producer see ceilings?** Yes, all of them, since previews would give them away anyway.
 - **May a producer record an answer?** Only after making themselves that broadcaster's liaison.
 - **Who shares the cost?** Those who have confirmed, and those who are wavering. One that hasn't answered isn't counted on.

@@ -20,3 +20,4 @@ pub data Terms { title: Name = "Song contest", cost: Euros = 0, weights: Weights
 
 // The page reads and sets all of this record, so it must never get a field that's the server's own.
 pub Terms is Json
+pub Weights is Json

@@ -5,6 +5,7 @@ import server/backend { User }
 import server/private_rows
 import ../share/broadcaster { Broadcaster }
 import ../share/position { Answer, Position }
+import ../share/terms { Weights }
 import ./account
 import ./cascade { Entrant, Outcome }
 import ./roles
@@ -77,28 +78,35 @@ pub fn history_of(db: State, user: User, id: Str) -> List<Recorded>? {
 // ## Fees
 
 // Everyone who is counted, in the order that they were added.
-fn entrants(db: State) -> List<Entrant> {
+fn entrants(db: State, weights: Weights) -> List<Entrant> {
   db.broadcasters.all().to_list().filter_map(((id, details)) => {
     Position { answer, ceiling, .. } = latest(db, id)
     if not answer.is_counted { return none }
     Entrant {
       id,
-      weight: db.terms.weights.for_band(details.band),
+      weight: weights.for_band(details.band),
       ceiling: ceiling else panic("a counted position has a ceiling"),
     }
   })
+}
+
+pub fn all_entrants(db: State, user: User, weights: Weights) -> List<Entrant> {
+  claim succeeds == roles.is_producer(user.role)
+
+  check_producer(user)
+  entrants(db, weights)
 }
 
 pub data Standing { id: Text, answer: Answer, fee: Int?, ceiling: Int? = none, margin: Int? = none }
 
 // The fees depend on everyone's ceilings, so they're worked out here, where those can stay.
 pub fn standings(db: State, user: User) -> List<Standing> {
-  outcome = cascade.run(db.terms.cost, entrants(db))
+  outcome = cascade.run(db.terms.cost, entrants(db, db.terms.weights))
   db.broadcasters.all().keys().map(id => standing_of(db, user, outcome, id))
 }
 
 pub fn standing(db: State, user: User, id: Str) -> Standing {
-  standing_of(db, user, cascade.run(db.terms.cost, entrants(db)), id)
+  standing_of(db, user, cascade.run(db.terms.cost, entrants(db, db.terms.weights)), id)
 }
 
 fn standing_of(db: State, user: User, outcome: Outcome, id: Str) -> Standing {

@@ -39,3 +39,18 @@ test "a broadcaster that could pay the whole cost always remains" (
   entrants = others.map(((weight, ceiling)) => entering("other", weight, Int(ceiling)))
   expect run(Int(cost), entrants + [entering("rich", 3, Int(cost))]).fee_of("rich") is not none
 }
+
+expect affordable_cost([entering("a", 2, 41), entering("b", 1, 100)]) == 61
+expect affordable_cost([]) is none
+
+test "an affordable cost keeps them all, whoever else enters" (
+  kept: List<(Weight, u8)>,
+  others: List<(Weight, u8)>,
+) {
+  var entrants = List<Entrant>()
+  for i, (weight, ceiling) in others + kept { entrants.push(entering("{i}", weight, Int(ceiling))) }
+  to_keep = entrants[others.size..]
+  cost = affordable_cost(to_keep) else return
+  outcome = run(cost, entrants)
+  expect to_keep.all(entrant => outcome.keeps(entrant))
+}

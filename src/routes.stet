@@ -10,6 +10,7 @@ import ./lineup
 import ./people
 import ./reset
 import ./state { database }
+import ./what_if
 
 // To keep one user from filling the server, add `calls_per_tenant` (`stet doc OVERLOAD`).
 pub fn config() -> http.Config {
@@ -27,6 +28,7 @@ pub fn add(edit router: backend.Router) {
   lineup.add_routes(edit router)
   people.add_routes(edit router)
   reset.add_routes(edit router)
+  what_if.add_routes(edit router)
   backend.add_sign_out(edit router, database)
   router.background(() => account_mail.send_codes(database))
   router.background(() => account_mail.send_links(database))
