@@ -37,3 +37,5 @@ The brief leaves these open. Each has the answer that the app gives today.
 - A broadcaster that's priced out is shown as short of the fee in the round that it left. Finding just that much may not be enough, if others' departures then raise the fee again.
 - A broadcaster's history goes with it to a new liaison, and the old one can no longer see it.
 - The list holds up to 200 broadcasters, and no two have the same name and country.
+- A preview starts again from the first round, as the real line-up would, so its rounds also show those who are already priced out.
+- The cut in the cost that a preview suggests is enough to keep everyone else who remains today. A slightly smaller one may do too.

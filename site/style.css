@@ -2,6 +2,8 @@
 
 @palette { color: #8b2fc9 }
 
+:root { --gold: #f5bd4f; --on-gold: #3d2800 }
+
 .sign-in { width: 100%; max-width: 24rem; margin-inline: auto }
 .signed-out { visibility: hidden }
 .sign-in-again { width: 26rem; border: 0; background: none; box-shadow: none }
@@ -14,16 +16,22 @@ fieldset[name=code] { display: contents }
 .with-aside { display: grid; gap: 2rem; grid-template-columns: minmax(0, 1fr); align-items: start }
 @media (min-width: 60rem) {
   .with-aside { grid-template-columns: minmax(0, 1fr) 22rem }
+  .with-aside.aside-first { grid-template-columns: 18rem minmax(0, 1fr) }
 }
 
 .weights { display: grid; gap: 1rem; grid-template-columns: repeat(auto-fit, minmax(6rem, 1fr)) }
 
 .spread { justify-content: space-between }
+.bottom > button { align-self: end }
+.tight { gap: 0.5rem }
+.roomy { gap: 1.75rem }
 
-/* The top bar is lit like a stage. */
-.shell > header { background: linear-gradient(100deg, #1d0b3a, #43177a 60%, #7a1a6e) }
+/* The top bar and a preview's verdict are lit like a stage. */
+.verdict { padding: 1.5rem; border-radius: calc(var(--radius) * 1.5); --muted-foreground: #dccdf0; --border: #ffffff33 }
+.verdict button { background: var(--gold); color: var(--on-gold); font-weight: 600 }
+.verdict, .shell > header { background: linear-gradient(100deg, #1d0b3a, #43177a 60%, #7a1a6e) }
 .shell > header nav a[aria-current] { background: rgb(255 255 255 / 0.14) }
-.shell > header nav a[aria-current] svg { color: #f5bd4f }
+.shell > header nav a[aria-current] svg { color: var(--gold) }
 .shell > header nav a:not([aria-current]) { color: #dccdf0 }
 .shell > main > * + * { margin-top: 2rem }
 

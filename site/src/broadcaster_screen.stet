@@ -67,6 +67,11 @@ view ProducerButtons(row: Row, details: Broadcaster) {
   var is_editing = false
 
   <div class="row">
+    if row.outlook is :remains {
+      <a class="button" href="/what-if?leaving={row.id}">
+        <Icon name={icons.git_fork}/>"What if it leaves?"
+      </a>
+    }
     <button on.click={@is_editing = true}><Icon name={icons.pencil}/>"Edit"</button>
     <button
       class="ghost"

@@ -27,5 +27,5 @@
 .legend i { width: 0.75rem; height: 0.75rem; border-radius: 3px }
 
 .tone-firm { background: #6d35b8; color: white }
-.tone-wavering { background: #f5bd4f; color: #3d2800 }
+.tone-wavering { background: var(--gold); color: var(--on-gold) }
 .tone-over { background: repeating-linear-gradient(135deg, #d42a4c 0 5px, #b01c3b 5px 10px); color: white }

@@ -52,6 +52,7 @@ view Sections(is_producer: Bool) {
     <SectionLink section=""><Icon name={icons.list_music}/>"Line-up"</SectionLink>
     <SectionLink section="mine"><Icon name={icons.radio_tower}/>"Mine"</SectionLink>
     if is_producer {
+      <SectionLink section="what-if"><Icon name={icons.git_fork}/>"What if"</SectionLink>
       <SectionLink section="terms"><Icon name={icons.scale}/>"Cost"</SectionLink>
       <SectionLink section="people"><Icon name={icons.users}/>"Team"</SectionLink>
     }

@@ -1,0 +1,66 @@
+// A producer's preview of who would follow whom out. The choices are in the address, to share.
+import icons { Icon }
+import ../../share/terms { Euros }
+import ../../src/what_if
+import ./chain { Chain }
+import ./consequences { Consequences, FeeChanges }
+import ./layout { EurosField, Shell }
+import ./leaver_picker { LeaverPicker }
+
+fn ids_in(text: Str) -> List<Text> { text.words().list().map(id => Text(id)) }
+
+view WhatIfScreen(edit leaving: Text = "", edit cost: Euros? = none) at "/what-if" in Shell {
+  live candidates = await Server.what_if.candidates()
+  live preview = await Server.what_if.preview(ids_in(@leaving), @cost, none)
+  live leavers = @candidates.filter(candidate => ids_in(@leaving).has(candidate.id))
+  live is_today = @leavers.is_empty() and @cost is none
+
+  <title>"What if"</title>
+  <header>
+    <hgroup>
+      <h1>"What if someone leaves?"</h1>
+      <p>"This is only a preview. It never changes a recorded answer."</p>
+    </hgroup>
+    if not @is_today {
+      <button class="ghost" on.click={(@leaving, @cost) = ("", none)}>
+        <Icon name={icons.rotate_ccw}/>"Start over"
+      </button>
+    }
+  </header>
+  if @candidates.is_empty() {
+    <p class="empty">
+      "There's nothing to preview until a broadcaster has confirmed or is wavering."
+    </p>
+    return
+  }
+  <div class="with-aside aside-first">
+    <div class="stack roomy">
+      <LeaverPicker
+        candidates={@candidates}
+        leavers={@leavers}
+        on.change={@leaving = value.join(" ")}
+      />
+      <CostForm key={@cost} cost={@cost} on.try_cost={@cost = value}/>
+    </div>
+    <div class="stack roomy">
+      <Consequences
+        preview={@preview}
+        leavers={@leavers.map(leaver => leaver.name)}
+        is_today={@is_today}
+        on.try_cost={@cost = Euros.of(value)}
+      />
+      <Chain preview={@preview}/>
+      if not @preview.settled.is_empty() { <FeeChanges charges={@preview.settled}/> }
+    </div>
+  </div>
+}
+
+view CostForm(cost: Euros?, on.try_cost: Euros?) {
+  fn send(amount: Euros?) { on.try_cost(amount) }
+
+  // allow(unchecked-edit): this saves nothing, and only changes the address.
+  <form class="row bottom" on.submit={send(form)}>
+    <EurosField label="Another cost" name="amount" value={cost}/>
+    <button>"Try"</button>
+  </form>
+}
