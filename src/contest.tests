@@ -1,9 +1,10 @@
 import test_tabs { css }
-import server/scenarios { kill, start }
+import server/scenarios { becomes_true, kill, start }
 import ../share/terms { Weights }
 import ./account { joined, signed_in }
 import ./main { play }
 import ./people { invited }
+import ./starlight { starlight }
 
 with scenarios
 
@@ -54,5 +55,20 @@ test "a producer whose screen is behind doesn't undo another's change" {
     late = Server.contest.set_terms(Edit.of(Terms {}, Terms { cost: 700 }))
     expect second.send(late) fails e and e.code == "changed_elsewhere"
     expect second.send(Server.contest.terms_to_edit()).cost == 500
+  })
+}
+
+// The weights come to 19, which prices out Delta and Fjord, and then 16, which prices out Echo.
+// That leaves 14, at 100,000 each, and the odd euro goes to Aurora.
+test "a producer sees what new numbers would do before they're saved" with test_tabs {
+  play(() => {
+    producer = starlight().producer
+    tab = producer.open_tab("/terms")
+    expect tab.texts(css("aside strong")) == ["Nobody", "€120,000", "€240,000", "€480,000"]
+    tab.type("Production cost", "1,400,001")
+    tab.type("Major", "6")
+    expect becomes_true(5s, () => tab.is_visible("3 would remain. This prices out Delta and Echo."))
+    expect tab.texts(css("aside strong")) == ["Nobody", "Nobody", "€400,000", "€600,001"]
+    expect producer.send(Server.contest.terms_to_edit()).cost == 1_200_000
   })
 }

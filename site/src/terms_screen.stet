@@ -1,7 +1,11 @@
 // Where a producer sets the cost and the weights.
 import editing { Draft }
 import widgets/toasts
+import ../../share/broadcaster { Band }
+import ../../share/terms { Euros, Weights }
 import ../../src/contest
+import ../../src/what_if { Charge }
+import ./figures { euros, some_names }
 import ./layout { EurosField, Field, Shell }
 
 view TermsScreen() at "/terms" in Shell {
@@ -38,5 +42,41 @@ view TermsScreen() at "/terms" in Shell {
       </fieldset>
       <footer><button class="primary">"Save"</button></footer>
     </form>
+    <aside class="stack">
+      <h2>"With these numbers"</h2>
+      if @draft.cost.value() is some(cost) and @draft.weights.value() is some(weights) {
+        <Trial cost={cost} weights={weights}/>
+      } else {
+        <p class="muted">"Enter a cost and all four weights, to see what each size would pay."</p>
+      }
+    </aside>
   </div>
+}
+
+// Shows what the typed numbers would do, before they're saved.
+view Trial(cost: Euros, weights: Weights) {
+  live outcome = Server.what_if.preview([], cost, weights)
+
+  preview = @outcome else return
+
+  <ul class="list">
+    for band in Band.all {
+      <li><div>{band.label}</div><strong>{fee_range(preview.settled, band)}</strong></li>
+    }
+  </ul>
+  <p class="alert" class.danger={not preview.lost.is_empty()}>
+    "{preview.settled.size} would remain. "
+    if preview.lost.is_empty() {
+      "Nobody new is priced out."
+    } else {
+      "This prices out {some_names(preview.lost)}."
+    }
+  </p>
+}
+
+// Rounding can leave broadcasters of one size a euro apart.
+fn fee_range(charges: [Charge], band: Band) -> Text {
+  fees = charges.filter(charge => charge.band == band).map(charge => charge.fee)
+  (some(low), some(high)) = (fees.min(), fees.max()) else return "Nobody"
+  if low == high { euros(low) } else { "{euros(low)} or {euros(high)}" }
 }
