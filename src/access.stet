@@ -97,16 +97,28 @@ pub fn all_entrants(db: State, user: User, weights: Weights) -> List<Entrant> {
   entrants(db, weights)
 }
 
+// The fees depend on everyone's ceilings, so they're worked out here, where those can stay.
+fn todays_outcome(db: State) -> Outcome {
+  cascade.run(db.terms.cost, entrants(db, db.terms.weights))
+}
+
+// The id and the fee of each broadcaster that remains, which the whole team may know.
+pub fn fees(db: State) -> List<(Text, Int)> {
+  claim result.is_empty() or result.sum(charged => charged.1) == db.terms.cost
+
+  todays_outcome(db).settled.shares.map(share => (share.entrant.id, share.fee))
+}
+
+// `ceiling` and `margin` are none for a user who may not see them.
 pub data Standing { id: Text, answer: Answer, fee: Int?, ceiling: Int? = none, margin: Int? = none }
 
-// The fees depend on everyone's ceilings, so they're worked out here, where those can stay.
 pub fn standings(db: State, user: User) -> List<Standing> {
-  outcome = cascade.run(db.terms.cost, entrants(db, db.terms.weights))
+  outcome = todays_outcome(db)
   db.broadcasters.all().keys().map(id => standing_of(db, user, outcome, id))
 }
 
 pub fn standing(db: State, user: User, id: Str) -> Standing {
-  standing_of(db, user, cascade.run(db.terms.cost, entrants(db, db.terms.weights)), id)
+  standing_of(db, user, todays_outcome(db), id)
 }
 
 fn standing_of(db: State, user: User, outcome: Outcome, id: Str) -> Standing {

@@ -19,6 +19,7 @@ test "each route keeps users apart" with scenarios {
     :shared("/_calls/account/join"),
     :shared("/_calls/reset/*"),
     :shared("/_calls/answers/dossier"),
+    :shared("/fees.csv"),
     :shared("/_calls/lineup/current"),
   ])
 }

@@ -6,6 +6,7 @@ import ./account_mail
 import ./answers
 import ./broadcasters
 import ./contest
+import ./fee_sheet
 import ./lineup
 import ./people
 import ./reset
@@ -25,6 +26,7 @@ pub fn add(edit router: backend.Router) {
   answers.add_routes(edit router)
   broadcasters.add_routes(edit router)
   contest.add_routes(edit router)
+  fee_sheet.add_route(edit router)
   lineup.add_routes(edit router)
   people.add_routes(edit router)
   reset.add_routes(edit router)

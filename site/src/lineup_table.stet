@@ -34,7 +34,11 @@ pub view LineupTable(rows: List<Row>, query: Query, on.query: Query) {
   )
 
   <div class="stack">
-    <data_table.Toolbar table={@table}/>
+    <data_table.Toolbar table={@table}>
+      <a class="button" href="/fees.csv" rel="external">
+        <Icon name={icons.download}/>"Download fees"
+      </a>
+    </data_table.Toolbar>
     <data_table.Table table={@table} label="Broadcasters" cell={LineupCell}/>
   </div>
 }
