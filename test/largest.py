@@ -1,0 +1,81 @@
+#!/usr/bin/env python3
+"""Runs the built server on its hardest list: 200 wavering broadcasters who leave one per round."""
+import json
+import os
+import subprocess
+import time
+import urllib.error
+import urllib.request
+import uuid
+
+URL = os.environ["URL"]
+COST = 1_000_000_000
+COUNT = 200
+browser = urllib.request.build_opener(urllib.request.ProxyHandler({}))
+cookie = ""
+
+
+def call(export, **arguments):
+    global cookie
+    headers = {
+        "content-type": "application/json",
+        "origin": URL,
+        "cookie": cookie,
+        "idempotency-key": str(uuid.uuid4()),
+    }
+    body = json.dumps(arguments).encode()
+    with browser.open(urllib.request.Request(f"{URL}/_calls/{export}", body, headers)) as reply:
+        cookie = reply.headers.get("set-cookie", cookie).split(";")[0]
+        return json.loads(reply.read() or "null")
+
+
+def wait_for_server():
+    for _ in range(300):
+        try:
+            return browser.open(f"{URL}/healthz").close()
+        except OSError:
+            time.sleep(0.1)
+    raise SystemExit("the server didn't start")
+
+
+def add(number, liaison_id):
+    details = {"name": f"TV {number}", "country": "Norway", "band": "major"}
+    return call("broadcasters/add", details={**details, "liaison_id": liaison_id})
+
+
+def fill_the_list():
+    me = call("people/list")[0]["id"]
+    terms = call("contest/terms_to_edit")
+    largest = {**terms, "cost": COST, "weights": {**terms["weights"], "major": 1000}}
+    call("contest/set_terms", change={"was": terms, "now": largest})
+    for number in range(1, COUNT + 1):
+        # Each is a euro short once it's sharing with only those before it, but the first can pay all.
+        ceiling = COST if number == 1 else COST // number - 1
+        change = {"was": {}, "now": {"answer": "wavering", "ceiling": ceiling}}
+        call("answers/record", id=add(number, me), change=change)
+    try:
+        add(COUNT + 1, me)
+        raise SystemExit("a full list took another broadcaster")
+    except urllib.error.HTTPError as refusal:
+        assert b"The list is full" in refusal.read()
+
+
+def timed(export, **arguments):
+    start = time.monotonic()
+    result = call(export, **arguments)
+    print(f"{export} took {time.monotonic() - start:.2f} s")
+    return result
+
+
+settings = {"ADMIN_EMAIL": "pia@example.com", "ADMIN_PASSWORD": str(uuid.uuid4())}
+server = subprocess.Popen([os.environ["PROGRAM"]], env={**os.environ, **settings})
+try:
+    wait_for_server()
+    call("account/sign_in", email=settings["ADMIN_EMAIL"], password=settings["ADMIN_PASSWORD"])
+    fill_the_list()
+    assert [row["fee"] for row in timed("lineup/current")["rows"] if "fee" in row] == [COST]
+    assert len(timed("what_if/preview", leaving=[])["rounds"]) == COUNT - 1
+    assert [each["followers"] for each in timed("what_if/candidates")] == [0] * COUNT
+finally:
+    server.terminate()
+    server.wait()
