@@ -32,6 +32,7 @@ pub data Person {
   role: Role,
   is_invited: Bool,
   is_disabled: Bool,
+  broadcaster_count: Int,
   may_change: Bool,
 }
 
@@ -43,6 +44,7 @@ export query list(staff: Staff) -> List<Person> {
     role: roles.with_rank(member.role),
     is_invited: member.invited,
     is_disabled: member.disabled,
+    broadcaster_count: database.state().broadcasters.count_by(it => it.liaison, member.id),
     may_change: member.id != staff.id,
   })
 }

@@ -1,10 +1,12 @@
-import test_tabs { open_tab }
+import test_tabs { css, open_tab }
 import server/scenarios { TestClient, anonymous, checkpoint }
 import ./account { mailed_code, signed_in }
+import ./answers { recording }
 import ./main { play }
 import ./people
 import ./reset
 import ./roles { Role }
+import ./starlight { starlight }
 
 // Returns someone whom the first producer has invited, and their account's id.
 pub fn invited(name: Str, role: Role = :liaison) -> (TestClient, Text) {
@@ -57,5 +59,20 @@ test "a producer can disable another, even the first, but not themselves" with s
     ann.send(Server.people.set_disabled(id_of(ann, "admin"), true))
     expect first.send(Server.people.list()) fails e and e.kind is :signed_out
     expect ann.send(Server.people.set_disabled(ann_id, true)) fails e and e.kind is :forbidden
+  })
+}
+
+test "a disabled liaison is shut out, and the team shows what they leave to hand over"
+    with scenarios, test_tabs {
+  play(() => {
+    team = starlight()
+    (ann, id) = (team.ann, team.ids["Delta"])
+    from_old_screen = recording(ann, id, :declined, none)
+    tab = team.producer.open_tab("/people")
+    tab.click("Disable ann@example.com")
+    expect tab.is_visible("ann@example.com · 4 broadcasters")
+    expect tab.is_visible("admin@example.com · 0 broadcasters")
+    expect ann.send(Server.answers.dossier(id)) fails e and e.kind is :signed_out
+    expect ann.send(from_old_screen) fails e and e.kind is :signed_out
   })
 }

@@ -48,7 +48,12 @@ view InvitationForm() {
 view PersonRow(person: Person) {
   <li tabindex="-1">
     <Avatar name={person.name}/>
-    <div>{person.name}<small>{person.email}</small></div>
+    <div>
+      {person.name}
+      <small>
+        "{person.email} · {person.broadcaster_count.with_noun("broadcaster", "broadcasters")}"
+      </small>
+    </div>
     if person.role is :producer { <span class="badge primary">"Producer"</span> }
     if person.is_invited { <span class="badge">"Invited"</span> }
     if person.is_disabled { <span class="badge danger">"Disabled"</span> }
