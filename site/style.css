@@ -26,14 +26,24 @@ fieldset[name=code] { display: contents }
 .tight { gap: 0.5rem }
 .roomy { gap: 1.75rem }
 
-/* The top bar and a preview's verdict are lit like a stage. */
-.verdict { padding: 1.5rem; border-radius: calc(var(--radius) * 1.5); --muted-foreground: #dccdf0; --border: #ffffff33 }
+.stage { background: linear-gradient(100deg, #1d0b3a, #43177a 60%, #7a1a6e) }
+
+.verdict { padding: 1.5rem; border-radius: calc(var(--radius) * 1.5) }
 .verdict button { background: var(--gold); color: var(--on-gold); font-weight: 600 }
-.verdict, .shell > header { background: linear-gradient(100deg, #1d0b3a, #43177a 60%, #7a1a6e) }
+@media screen {
+  .verdict { --muted-foreground: #dccdf0; --border: #ffffff33 }
+}
+
 .shell > header nav a[aria-current] { background: rgb(255 255 255 / 0.14) }
 .shell > header nav a[aria-current] svg { color: var(--gold) }
 .shell > header nav a:not([aria-current]) { color: #dccdf0 }
 .shell > main > * + * { margin-top: 2rem }
+.columns { align-items: start }
+
+/* On a tablet, the top bar has no room for both the name and the sections. */
+@media (40rem <= width < 56rem) {
+  .brand > span { display: none }
+}
 
 /* A radio button or a checkbox that's drawn as a tile. */
 .choices { display: grid; gap: 0.5rem; grid-template-columns: repeat(auto-fit, minmax(9.25rem, 1fr)) }

@@ -9,8 +9,8 @@ import ./lineup_screen
 import ./mine_screen
 import ./people_screen
 import ./reset_screens
-import ./sign_in { SignInForm }
 import ./terms_screen
+import ./welcome { Welcome }
 import ./what_if_screen
 
 // The page's settings, which an ordinary app leaves as they are.
@@ -19,13 +19,10 @@ const config = site.Config {}
 // This takes a screen's place if there's no such address, or if a query that the screen awaits is
 // refused.
 view ErrorPage(error: CallError) at else in Layout {
-  <main class="flow narrow">
-    // If a session has just ended, the layout is already offering a sign-in.
-    if error.kind is :signed_out and not Server.session_ended {
-      <SignInForm/>
-    } else {
-      <h1>{error.message}</h1>
-      <a href="/">"Go to the line-up"</a>
-    }
-  </main>
+  // If a session has just ended, the layout is already offering a sign-in.
+  if error.kind is :signed_out and not Server.session_ended {
+    <Welcome/>
+  } else {
+    <main class="flow narrow"><h1>{error.message}</h1><a href="/">"Go to the line-up"</a></main>
+  }
 }

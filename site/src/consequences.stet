@@ -6,7 +6,7 @@ import ../../src/what_if { Charge, Preview }
 import ./figures { euros, Margin, some_names, Stat }
 
 pub view Consequences(preview: Preview, leavers: List<Text>, is_today: Bool, on.try_cost: Int) {
-  <div class="stack verdict dark" aria-live="polite">
+  <div class="stack verdict stage dark" aria-live="polite">
     <h2>
       if is_today {
         "As things stand"

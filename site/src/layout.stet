@@ -32,8 +32,10 @@ pub view Shell(children: view()) in Layout {
   task live { await Server.follow_changes() }
 
   <div class="shell">
-    <header class="dark">
-      <a class="brand" href="/"><Icon name={icons.mic_vocal}/>"Who Can Afford to Enter"</a>
+    <header class="stage dark">
+      <a class="brand" href="/" aria-label="Home">
+        <Icon name={icons.mic_vocal}/><span>"Who Can Afford to Enter"</span>
+      </a>
       <Sections is_producer={@is_producer}/>
       <div class="row">
         <a href="/account" aria-label="Your account"><Avatar name={@name}/></a>
