@@ -76,3 +76,13 @@ test "a disabled liaison is shut out, and the team shows what they leave to hand
     expect ann.send(from_old_screen) fails e and e.kind is :signed_out
   })
 }
+
+test "a producer is asked before a liaison gets to see every ceiling" with scenarios, test_tabs {
+  play(() => {
+    ((ann, _), tab) = (invited("ann"), signed_in("admin").open_tab("/people"))
+    tab.click("Make ann@example.com producer")
+    expect not ann.send(Server.account.is_producer())
+    tab.click("Promote")
+    expect ann.send(Server.account.is_producer())
+  })
+}

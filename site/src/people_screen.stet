@@ -1,9 +1,13 @@
 // The team's accounts. For a liaison the query is refused, and they get the error page.
 import avatar { Avatar }
+import widgets/dialog
 import widgets/toasts
 import ../../src/people { Person }
 import ../../src/roles { Role }
 import ./layout { Field, Shell }
+
+const producer_powers =
+  "A producer sees every ceiling, and can demote or disable any other producer, including you."
 
 view PeopleScreen() at "/people" in Shell {
   live everyone = await Server.people.list()
@@ -38,9 +42,7 @@ view InvitationForm() {
         for role in Role.all { <option value={role}>{role.name}</option> }
       </select>
     </label>
-    <p class="muted">
-      "A producer sees every ceiling, and can demote or disable any other producer, including you."
-    </p>
+    <p class="muted">{producer_powers}</p>
     <button class="primary">"Invite"</button>
   </form>
 }
@@ -66,7 +68,12 @@ view PersonButtons(person: Person) {
     <button
       class="ghost small"
       aria-label="Make {person.email} {role.name}"
-      on.click={await Server.people.set_role(person.id, role)}
+      on.click={
+        question = "Make {person.name} a producer?"
+        if role is :liaison or await dialog.confirm(question, producer_powers, accept: "Promote") {
+          await Server.people.set_role(person.id, role)
+        }
+      }
     >
       "Make {role.name}"
     </button>
