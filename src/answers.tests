@@ -104,3 +104,19 @@ test "a broadcaster that has answered since the producer looked isn't removed un
     expect ann.send(from_old_screen) fails e and e.message == "That broadcaster isn't on the list."
   })
 }
+
+test "the server refuses a ceiling that the page wouldn't send" {
+  play(() => {
+    (ann, id) = ann_and_aurora()
+    for (ceiling, is_valid) in [
+      ("null", false), ("-1", false), ("0.5", false), ("1000000001", false), ("0", true),
+    ] {
+      change = `{"was":{},"now":{"answer":"confirmed","ceiling":` + ceiling + "}}"
+      reply = ann.with_header("idempotency-key", "try{ceiling}")
+        .post("/_calls/answers/record", `{"id":"` + id + `","change":` + change + "}")
+      expect reply.status() == if is_valid { 200 } else { 400 }
+    }
+
+    expect positions(ann, id) == [Position { answer: :confirmed, ceiling: 0 }]
+  })
+}

@@ -60,3 +60,13 @@ test "an open line-up follows a withdrawal that prices out everyone" {
     expect tab.is_visible("From 0 wavering broadcasters") and tab.count(css(".cost-bar")) == 0
   })
 }
+
+test "a search by country is still there after a look at a broadcaster" {
+  play(() => {
+    tab = starlight().ann.open_tab("/")
+    tab.type("Search", "land")
+    tab.click("Fjord")
+    tab.back()
+    expect tab.texts(css("tbody a")) == ["Boreal", "Fjord"]
+  })
+}

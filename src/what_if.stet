@@ -5,6 +5,7 @@ import ../share/broadcaster { Band }
 import ../share/terms { Euros, Weights }
 import ./access
 import ./cascade { Entrant, Outcome, Round, Share }
+import ./roles
 import ./state { State }
 
 // What one broadcaster is asked for in one round. It's priced out if `margin` is negative.
@@ -46,6 +47,7 @@ export query preview(
   cost: Euros?,
   weights: Weights?,
 ) -> Preview {
+  claim fails or roles.is_producer(user.role)
   claim if succeeds {
     result.settled.is_empty()
       or result.settled.sum(charge => charge.fee) == (cost else db.terms.cost)
@@ -77,6 +79,8 @@ pub data Candidate { key id: Text, name: Text, country: Text, followers: Int? }
 
 // Those whose leaving would do the most harm come first.
 export query candidates(user: User, db: State) -> List<Candidate> {
+  claim fails or roles.is_producer(user.role)
+
   entrants = access.all_entrants(db, user, db.terms.weights)
   today = cascade.run(db.terms.cost, entrants)
   var found = List<Candidate>()
