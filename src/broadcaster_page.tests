@@ -71,6 +71,9 @@ test "a liaison's own broadcasters are listed, with the most urgent first" {
     tab = starlight().ann.open_tab("/")
     tab.click("Mine")
     expect tab.texts(css(".card h2")) == ["Fjord", "Gala", "Aurora", "Delta"]
+    deltas_gauge = css(".card:last-child progress")
+    expect tab.attribute(deltas_gauge, "value") == "120000"
+    expect tab.attribute(deltas_gauge, "max") == "140000"
     expect tab.texts(css(".card p span")) == [
       "Fee €57,143",
       "€7,143 short",
@@ -158,5 +161,15 @@ test "a liaison is asked before they overwrite a ceiling from their other device
     tab.click("Record answer")
     expect tab.has_text(css("form"), "while you were editing")
     expect positions(ann, id)[0].ceiling == 155_000
+  })
+}
+
+test "a producer reads who recorded an answer and when, but has no form for it" {
+  play(() => {
+    tab = starlight().producer.open_tab("/")
+    tab.click("Boreal")
+    expect tab.texts(css(".timeline p")) == ["Wavering, up to €400,000"]
+    expect tab.has_text(css(".timeline small"), "bo · Mar 1, 2027")
+    expect not tab.is_visible("Record answer")
   })
 }

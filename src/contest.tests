@@ -65,6 +65,9 @@ test "a producer sees what new numbers would do before they're saved" with test_
     producer = starlight().producer
     tab = producer.open_tab("/terms")
     expect tab.texts(css("aside strong")) == ["Nobody", "€120,000", "€240,000", "€480,000"]
+    tab.type("Production cost", "1,200,002")
+    expect becomes_true(5s, () => tab.is_visible("€240,000 or €240,001"))
+
     tab.type("Production cost", "1,400,001")
     tab.type("Major", "6")
     expect becomes_true(5s, () => tab.is_visible("3 would remain. This prices out Delta and Echo."))

@@ -38,6 +38,8 @@ test "one withdrawal sets off a chain" {
       "Settled: 2 remain and can pay",
     ]
     expect tab.texts(css(".cost-bar .tone-over")) == ["Delta", "Fjord", "Echo"]
+    auroras_piece = css(".timeline > li:nth-child(2) .cost-bar li:first-child")
+    expect tab.attribute(auroras_piece, "aria-label") == "Aurora: €685,714"
     expect table_rows(tab) == [
       "Coral Portugal|€240,000|€400,000|+€160,000|€50,000 spare",
       "Aurora Norway|€480,000|€800,000|+€320,000|€100,000 spare",
