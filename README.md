@@ -25,7 +25,7 @@ A preview can't change a recorded answer, because it's a query, and the compiler
 - That a preview matches what happens when the withdrawal is recorded, and that its suggested cut is enough.
 - That no other reply gives a ceiling or a note away. **Who remains does give bounds on a ceiling,** and a liaison can narrow them (NOTES.md).
 - Accounts and invitations, screens that are out of date, people acting at once, lost replies and crashes.
-- Everything that the page shows, against a contest that was worked out by hand in src/starlight.tests.
+- The page's figures, lists and bars, against a contest that was worked out by hand in src/starlight.tests.
 
 `stet test --scripts` runs all of those. It also opens the built page in Chromium, and gives the built server its hardest list, of 200 broadcasters who leave one at a time.
 

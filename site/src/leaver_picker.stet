@@ -22,7 +22,13 @@ pub view LeaverPicker(
 
   <div class="stack tight">
     <h2>"Wavering"</h2>
-    if not candidates.any(is_wavering) { <p class="muted">"Nobody is wavering."</p> }
+    <p class="muted">
+      if candidates.any(is_wavering) {
+        "How many would follow, if just that one left."
+      } else {
+        "Nobody is wavering."
+      }
+    </p>
     for candidate in candidates {
       followers = candidate.followers else continue
       others = @ids.filter(id => id != candidate.id)
