@@ -34,7 +34,7 @@ The brief leaves these open. Each has the answer that the app gives today.
 - One server runs one contest, and its amounts are euros, up to 1,000,000,000.
 - There are four sizes, and each has a whole weight from 1 to 1,000.
 - Being priced out is worked out afresh from the answers, and is never recorded. A broadcaster is back as soon as the numbers allow it.
-- A broadcaster that's priced out is shown as short of the fee in the round that it left. Finding just that much may not be enough, if others' departures then raise the fee again.
+- A broadcaster that's priced out is shown as short of its share if it joined those who remain, rounded up. Only a preview shows its fee in the round that it left.
 - A broadcaster's history goes with it to a new liaison, and the old one can no longer see it.
 - The list holds up to 200 broadcasters, and no two have the same name and country.
 - A preview starts again from the first round, as the real line-up would, so its rounds also show those who are already priced out.

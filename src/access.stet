@@ -5,9 +5,9 @@ import server/backend { User }
 import server/private_rows
 import ../share/broadcaster { Broadcaster }
 import ../share/position { Answer, Position }
-import ../share/terms { Weights }
+import ../share/terms { Weight, Weights }
 import ./account
-import ./cascade { Entrant, Outcome }
+import ./cascade { Entrant }
 import ./roles
 import ./state { Entry, State }
 
@@ -51,6 +51,13 @@ fn latest(db: State, id: Str) -> Position {
 
 // The whole team may know this much of a position.
 pub fn answer_of(db: State, id: Str) -> Answer { latest(db, id).answer }
+
+// Returns none for a broadcaster that isn't counted, and for a user who may not see it.
+pub fn ceiling_of(db: State, user: User, id: Str) -> Int? {
+  if not may_see(db, user, id) { return none }
+  position = latest(db, id)
+  if position.answer.is_counted { try position.ceiling } else { none }
+}
 
 pub fn position_to_change(db: State, user: User, id: Str) -> Position {
   claim succeeds == (db.broadcasters.row(id) is some(row) and row.liaison_id == some(user.id))
@@ -97,33 +104,18 @@ pub fn all_entrants(db: State, user: User, weights: Weights) -> List<Entrant> {
   entrants(db, weights)
 }
 
-// The fees depend on everyone's ceilings, so they're worked out here, where those can stay.
-fn todays_outcome(db: State) -> Outcome {
-  cascade.run(db.terms.cost, entrants(db, db.terms.weights))
-}
+// A broadcaster that remains. The whole team may know this much.
+pub data Payer { id: Text, weight: Weight, fee: Int }
 
-// The id and the fee of each broadcaster that remains, which the whole team may know.
-pub fn fees(db: State) -> List<(Text, Int)> {
-  claim result.is_empty() or result.sum(charged => charged.1) == db.terms.cost
+// The fees depend on everyone's ceilings, so they're worked out here, where those and the rounds
+// can stay.
+pub fn payers(db: State) -> List<Payer> {
+  claim result.is_empty() or result.sum(payer => payer.fee) == db.terms.cost
 
-  todays_outcome(db).settled.shares.map(share => (share.entrant.id, share.fee))
-}
-
-// `ceiling` and `margin` are none for a user who may not see them.
-pub data Standing { id: Text, answer: Answer, fee: Int?, ceiling: Int? = none, margin: Int? = none }
-
-pub fn standings(db: State, user: User) -> List<Standing> {
-  outcome = todays_outcome(db)
-  db.broadcasters.all().keys().map(id => standing_of(db, user, outcome, id))
-}
-
-pub fn standing(db: State, user: User, id: Str) -> Standing {
-  standing_of(db, user, todays_outcome(db), id)
-}
-
-fn standing_of(db: State, user: User, outcome: Outcome, id: Str) -> Standing {
-  public = Standing { id, answer: answer_of(db, id), fee: outcome.fee_of(id) }
-  if not may_see(db, user, id) { return public }
-  share = outcome.last_share_of(id) else return public
-  Standing { ..public, ceiling: share.entrant.ceiling, margin: share.entrant.ceiling - share.fee }
+  settled = cascade.run(db.terms.cost, entrants(db, db.terms.weights)).settled
+  settled.shares.map(share => Payer {
+    id: share.entrant.id,
+    weight: share.entrant.weight,
+    fee: share.fee,
+  })
 }

@@ -1,12 +1,14 @@
 import calls { Edit }
 import server/access_test { Customer }
-import server/scenarios { anonymous }
+import server/scenarios { TestClient, anonymous }
 import server/two_worlds
 import ../share/broadcaster { Broadcaster }
 import ../share/position { Position }
+import ../share/terms { Terms }
 import ./account { joined, signed_in }
 import ./answers { recording }
 import ./broadcasters
+import ./contest
 import ./main { play }
 import ./people { invited }
 import ./starlight { starlight }
@@ -72,6 +74,37 @@ fn record_secretly(edit worlds: two_worlds.Worlds, name: Str, low: Int, high: In
   guess = Position { answer: :confirmed, ceiling: low, note: "Tight" }
   _ = team.bo.post_call(Server.answers.record(id, Edit.of(guess, Position {})))
   _ = team.bo.post_call(Server.account.rename(Edit.of("bo", "ann")))
+}
+
+// Only Aurora remains in either world. Bo's Delta leaves when it's asked for 60 in the first, and
+// for 40 in the second, so his margin can't come from that round.
+test "a liaison can't tell which round priced out their broadcaster" with scenarios {
+  set_time_limit(5m)
+  two_worlds.run(play, worlds => price_out_in_either_round(edit worlds), except: [
+    "POST /_calls/answers/record",
+  ])
+}
+
+fn price_out_in_either_round(edit worlds: two_worlds.Worlds) {
+  (producer, (ann, ann_id), (bo, bo_id)) = (signed_in("admin"), invited("ann"), invited("bo"))
+  _ = producer.send(Server.contest.set_terms(Edit.of(Terms {}, Terms { cost: 120 })))
+  for (name, ceiling) in [("Aurora", 120), ("Boreal", 0)] {
+    _ = ann.send(recording(ann, add_small(producer, name, ann_id), :confirmed, ceiling))
+  }
+
+  coral = add_small(producer, "Coral", ann_id)
+  _ = bo.send(recording(bo, add_small(producer, "Delta", bo_id), :confirmed, 39))
+  _ = worlds.secretly_either(
+    owner: ann,
+    outsiders: [bo],
+    () => ann.post_call(recording(ann, coral, :confirmed, 20)),
+    () => ann.post_call(recording(ann, coral, :confirmed, 35)),
+  )
+}
+
+fn add_small(producer: TestClient, name: Str, liaison_id: Str) -> Text {
+  details = Broadcaster { name, country: "Norway", band: :small, liaison_id }
+  producer.send(Server.broadcasters.add(details))
 }
 
 // This is called for each of two users, on one server. If the test can't make an export work, it

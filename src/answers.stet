@@ -20,7 +20,7 @@ export query dossier(user: User, db: State, id: Text) -> Dossier {
     access.is_trusted(db, user, id) or (result.row.ceiling is none and result.row.margin is none)
   }
 
-  row = lineup.row_for(db, user, access.standing(db, user, id))
+  row = lineup.row_for(db, user, access.payers(db), id)
   Dossier { row, details: access.listed(db, id), history: access.history_of(db, user, id) }
 }
 

@@ -93,7 +93,7 @@ test "a liaison raises a ceiling to just the fee, and the broadcaster is back" {
       "Confirmed",
       "Priced out",
       "€57,143",
-      "In the round that priced it out",
+      "If it joined those who remain",
       "€50,000",
       "€7,143 short",
     ]

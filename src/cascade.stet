@@ -75,11 +75,6 @@ pub fn Outcome.fee_of(self, id: Str) -> Int? { @settled.share_of(id)?.fee }
 
 pub fn Outcome.keeps(self, entrant: Entrant) -> Bool { @fee_of(entrant.id) is not none }
 
-// The share that a broadcaster ends up with, or else the one that priced it out.
-pub fn Outcome.last_share_of(self, id: Str) -> Share? {
-  (@rounds + [@settled]).filter_map(round => round.share_of(id)).last()
-}
-
 // Returns a cost at which all of these would remain, whoever else enters. It's the highest at which
 // nobody's exact share is over their ceiling, and rounding can't take a fee past a whole number.
 pub fn affordable_cost(entrants: [Entrant]) -> Int? {

@@ -4,7 +4,7 @@ import server/backend
 import server/http { Request, SignedIn }
 import server/sheets
 import server/verbs { Verbs }
-import ./access
+import ./access { Payer }
 import ./state { database, State }
 
 pub fn add_route(edit router: backend.Router) {
@@ -16,7 +16,8 @@ pub fn add_route(edit router: backend.Router) {
 fn sheet_of(db: State) -> csv.Writer {
   var sheet = csv.Writer.for_people(',', [:words, :words])
   sheet.write_row(["Broadcaster", "Country", "Size", "Answer", "Fee (EUR)"])
-  for (id, fee) in access.fees(db) {
+  for payer in access.payers(db) {
+    Payer { id, fee, .. } = payer
     listed = db.broadcasters.get(id) else panic("only a listed broadcaster has a fee")
     answer = access.answer_of(db, id)
     sheet.write_row([listed.name, listed.country, listed.band.label, answer.label, "{fee}"])

@@ -3,13 +3,14 @@ import fields
 import server/backend { User }
 import ../share/broadcaster { Band }
 import ../share/position { Answer, Outlook }
-import ../share/terms { Terms }
-import ./access { Standing }
+import ../share/terms { Euros, Terms, Weight }
+import ./access { Payer }
 import ./account
 import ./state { State }
 
-// `fee` is none unless the broadcaster remains. `margin` is how far its fee is under its ceiling,
-// so it's negative for one that's priced out. That and `ceiling` are none if they're confidential.
+// `fee` is none unless the broadcaster remains. `margin` is how far its fee is under its ceiling.
+// For one that's priced out it's negative, and goes by the fee for joining those who remain. That
+// and `ceiling` are none if they're confidential.
 pub data Row {
   key id: Text,
   name: Text,
@@ -35,13 +36,17 @@ export query current(user: User, db: State) -> Lineup {
     }
   }
 
-  rows = access.standings(db, user).map(standing => row_for(db, user, standing))
+  payers = access.payers(db)
+  rows = db.broadcasters.all().keys().map(id => row_for(db, user, payers, id))
   Lineup { terms: db.terms, rows }
 }
 
-pub fn row_for(db: State, user: User, standing: Standing) -> Row {
-  Standing { id, answer, fee, ceiling, margin } = standing
+pub fn row_for(db: State, user: User, payers: [Payer], id: Str) -> Row {
   listed = access.listed(db, id)
+  answer = access.answer_of(db, id)
+  fee = payers.first_where(payer => payer.id == id)?.fee
+  asked = fee else fee_to_join(db.terms.cost, payers, db.terms.weights.for_band(listed.band))
+  ceiling = access.ceiling_of(db, user, id)
   Row {
     id,
     name: listed.name,
@@ -53,8 +58,14 @@ pub fn row_for(db: State, user: User, standing: Standing) -> Row {
     outlook: outlook_for(answer.is_counted, has_fee: fee is not none),
     fee,
     ceiling,
-    margin,
+    margin: ceiling.map(highest => highest - asked),
   }
+}
+
+// One more broadcaster's share beside these payers, rounded up. The fee in the round that it left
+// can't be shown in its place, since that would tell its liaison about others' ceilings.
+fn fee_to_join(cost: Euros, payers: [Payer], weight: Weight) -> Int {
+  (cost * weight).ceil_div(payers.sum(payer => payer.weight) + weight)
 }
 
 table outlook_for(is_counted: Bool, has_fee: Bool) -> Outlook {

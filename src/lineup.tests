@@ -42,6 +42,18 @@ test "a liaison sees their own broadcasters' ceilings, and a producer sees them 
   })
 }
 
+// They leave in two rounds, but each is measured against the weight of 12 that's left: Delta and
+// Echo would pay 2/14 of the cost, which rounds up to 171,429, and Fjord 1/13, or 92,308.
+test "a broadcaster that's priced out is short of the fee for joining those who remain" {
+  play(() => {
+    team = starlight()
+    _ = team.bo.send(recording(team.bo, team.ids["Boreal"], :declined, none))
+    expect figures(team.producer, row => row.margin)
+      == "Aurora 100000, Coral 50000, Delta -31429, Echo -11429, Fjord -42308"
+    expect figures(team.ann, row => row.margin) == "Aurora 100000, Delta -31429, Fjord -42308"
+  })
+}
+
 test "a broadcaster that was priced out is back once another's yes lowers the fees" {
   play(() => {
     team = starlight()

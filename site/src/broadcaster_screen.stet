@@ -54,7 +54,7 @@ view Standing(row: Row) {
     if row.fee is some(fee) {
       <Stat label="Fee" figure={euros(fee)}>"On today's answers"</Stat>
     } else if row.ceiling is some(ceiling) and row.margin is some(margin) {
-      <Stat label="Fee" figure={euros(ceiling - margin)}>"In the round that priced it out"</Stat>
+      <Stat label="Fee" figure={euros(ceiling - margin)}>"If it joined those who remain"</Stat>
     }
     if row.ceiling is some(ceiling) and row.margin is some(margin) {
       <Stat label="Ceiling" figure={euros(ceiling)}><Margin amount={margin}/></Stat>
