@@ -8,6 +8,7 @@ import ../share/position { Answer, Position }
 import ../share/terms { Weight, Weights }
 import ./account
 import ./cascade { Entrant }
+import ./facts
 import ./roles
 import ./state { Entry, State }
 
@@ -45,8 +46,18 @@ fn unseal(entry: Entry) -> Position {
 }
 
 fn latest(db: State, id: Str) -> Position {
-  newest = db.answers.all().under(id).reversed().limit(1).values()
-  if newest.first() is some(entry) { unseal(entry) } else { Position {} }
+  claim result == facts.position(db, id)
+
+  newest = db.answers.all().under(id).reversed().limit(1).to_list()
+  (key, entry) = newest.first() else return Position {}
+  prove key.0 == id
+  prove every row in db.answers.entries() {
+    if row.0.0 == id { row.0 <= key }
+  }
+
+  prove any row in db.answers.entries() { row.0 == key }
+  prove db.answers.entries().last_where(row => row.0.0 == id) is some(found) and found.0 == key
+  unseal(entry)
 }
 
 // The whole team may know this much of a position.
@@ -86,6 +97,9 @@ pub fn history_of(db: State, user: User, id: Str) -> List<Recorded>? {
 
 // Everyone who is counted, in the order that they were added.
 fn entrants(db: State, weights: Weights) -> List<Entrant> {
+  claim result == facts.entrants(db, weights)
+  claim result.all_distinct(entrant => entrant.id)
+
   db.broadcasters.all().to_list().filter_map(((id, details)) => {
     Position { answer, ceiling, .. } = latest(db, id)
     if not answer.is_counted { return none }
@@ -99,6 +113,7 @@ fn entrants(db: State, weights: Weights) -> List<Entrant> {
 
 pub fn all_entrants(db: State, user: User, weights: Weights) -> List<Entrant> {
   claim succeeds == roles.is_producer(user.role)
+  claim if succeeds { result == facts.entrants(db, weights) }
 
   check_producer(user)
   entrants(db, weights)
@@ -111,6 +126,11 @@ pub data Payer { id: Text, weight: Weight, fee: Int }
 // can stay.
 pub fn payers(db: State) -> List<Payer> {
   claim result.is_empty() or result.sum(payer => payer.fee) == db.terms.cost
+
+  // They're the ones who are left by the rounds, starting from what's saved.
+  claim result
+    == cascade.run(db.terms.cost, facts.entrants(db, db.terms.weights)).settled.shares
+      .map(share => Payer { id: share.entrant.id, weight: share.entrant.weight, fee: share.fee })
 
   settled = cascade.run(db.terms.cost, entrants(db, db.terms.weights)).settled
   settled.shares.map(share => Payer {

@@ -1,0 +1,41 @@
+// What the saved rows say, in words for claims to use. None of this runs, and it calls none of the
+// code that it judges, so that one slip can't change both.
+import server/private_rows
+import ../share/broadcaster { Band }
+import ../share/position { Position }
+import ../share/terms { Euros, Weight, Weights }
+import ./cascade { Entrant }
+import ./state { State }
+
+// A broadcaster's last entry is its answer now. With none, it's yet to answer.
+pub spec fn position(db: State, id: Str) -> Position {
+  opaque
+
+  (_, entry) = db.answers.entries().last_where(row => row.0.0 == id) else return Position {}
+  entry.position.read(private_rows.read_as(entry.position.owner)) else Position {}
+}
+
+pub spec fn takes_part(db: State, id: Str) -> Bool {
+  position(db, id).answer is :confirmed | :wavering
+}
+
+// One that takes part always has a ceiling.
+pub spec fn ceiling(db: State, id: Str) -> Euros { position(db, id).ceiling else 0 }
+
+pub spec fn weight(weights: Weights, band: Band) -> Weight {
+  match band {
+    :small => weights.small
+    :medium => weights.medium
+    :large => weights.large
+    :major => weights.major
+  }
+}
+
+// The confirmed and wavering broadcasters, in the order that they were added, each with its latest
+// ceiling and the weight of its size.
+pub spec fn entrants(db: State, weights: Weights) -> [Entrant] {
+  db.broadcasters.entries().filter_map(((id, details)) => {
+    if not takes_part(db, id) { return none }
+    Entrant { id, weight: weight(weights, details.band), ceiling: ceiling(db, id) }
+  })
+}
