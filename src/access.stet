@@ -126,6 +126,11 @@ pub data Payer { id: Text, weight: Weight, fee: Int }
 // can stay.
 pub fn payers(db: State) -> List<Payer> {
   claim result.is_empty() or result.sum(payer => payer.fee) == db.terms.cost
+  claim result.all_distinct(payer => payer.id)
+  claim every payer in result { facts.can_pay(db, payer.id, payer.fee) }
+  claim every (id, details) in db.broadcasters.entries() {
+    pays_or_is_short(db, result, id, details)
+  }
 
   // They're the ones who are left by the rounds, starting from what's saved.
   claim result
@@ -133,9 +138,27 @@ pub fn payers(db: State) -> List<Payer> {
       .map(share => Payer { id: share.entrant.id, weight: share.entrant.weight, fee: share.fee })
 
   settled = cascade.run(db.terms.cost, entrants(db, db.terms.weights)).settled
-  settled.shares.map(share => Payer {
+  remaining = settled.shares.map(share => Payer {
     id: share.entrant.id,
     weight: share.entrant.weight,
     fee: share.fee,
   })
+
+  prove remaining.sum(payer => payer.weight) == settled.shares.sum(share => share.entrant.weight)
+  prove every entrant in facts.entrants(db, db.terms.weights) {
+    remaining.any(payer => payer.id == entrant.id)
+      or entrant.ceiling * (remaining.sum(payer => payer.weight) + entrant.weight)
+        < db.terms.cost * entrant.weight
+  }
+
+  remaining
+}
+
+// One that takes part is only left out if it couldn't pay its exact share beside the payers.
+pub spec fn pays_or_is_short(db: State, remaining: [Payer], id: Str, details: Broadcaster) -> Bool {
+  weight = facts.weight(db.terms.weights, details.band)
+  not facts.takes_part(db, id)
+    or remaining.any(payer => payer.id == id)
+    or facts.ceiling(db, id) * (remaining.sum(payer => payer.weight) + weight)
+      < db.terms.cost * weight
 }

@@ -29,17 +29,33 @@ pub fn run(cost: Euros, entrants: [Entrant]) -> Outcome {
   claim every round in all { is_fair_division(round, cost) }
 
   // Nobody ends up with a fee that they can't pay.
-  claim every share in result.settled.shares { share.fee <= share.entrant.ceiling }
+  claim every share in result.settled.shares { 0 <= share.fee <= share.entrant.ceiling }
+
+  // Nobody remains who didn't enter, or is charged twice.
+  claim every share in result.settled.shares { entrants.has(share.entrant) }
+  claim if entrants.all_distinct(entrant => entrant.id) {
+    result.settled.shares.all_distinct(share => share.entrant.id)
+  }
+
+  // Nobody is left out who could pay their exact share beside those who remain.
+  claim every entrant in entrants { is_in_or_short(entrant, result.settled, cost) }
   claim terminates
 
   var rounds = List<Round>()
   var current = divide(cost, entrants)
   while current.shares.any(share => not share.is_affordable()) {
     decreases current.shares.size
+    invariant every entrant in entrants { is_in_or_short(entrant, current, cost) }
+    invariant every share in current.shares { entrants.has(share.entrant) }
+    invariant if entrants.all_distinct(entrant => entrant.id) {
+      current.shares.all_distinct(share => share.entrant.id)
+    }
 
     staying = current.shares.filter(share => share.is_affordable()).map(share => share.entrant)
+    spec before = current
     rounds.push(current)
     current = divide(cost, staying)
+    proof leavers_are_short(before, current, cost)
   }
 
   Outcome { rounds, settled: current }
@@ -55,16 +71,53 @@ fn divide(cost: Euros, entrants: [Entrant]) -> Round {
   }
 }
 
+spec fn weight_of(round: Round) -> Int { round.shares.sum(share => share.entrant.weight) }
+
+spec fn is_in_or_short(entrant: Entrant, round: Round, cost: Int) -> Bool {
+  round.shares.any(share => share.entrant == entrant)
+    or entrant.ceiling * (weight_of(round) + entrant.weight) < cost * entrant.weight
+}
+
+// A round only makes the others' shares larger, so whoever was short is still short.
+proof fn leavers_are_short(round: Round, next: Round, cost: Euros) {
+  require is_fair_division(round, cost)
+  require next.shares.map(share => share.entrant) == within_ceiling(round)
+  claim weight_of(next) <= weight_of(round)
+  claim every share in round.shares { is_in_or_short(share.entrant, next, cost) }
+
+  kept = round.shares.filter(share => share.fee <= share.entrant.ceiling)
+  gone = round.shares.filter(share => not (share.fee <= share.entrant.ceiling))
+  prove weight_of(next) == within_ceiling(round).sum(entrant => entrant.weight)
+  prove weight_of(next) == kept.sum(share => share.entrant.weight)
+  filter_sum(
+    round.shares,
+    share => share.fee <= share.entrant.ceiling,
+    share => share.entrant.weight,
+  )
+  prove weight_of(next) + gone.sum(share => share.entrant.weight) == weight_of(round)
+  prove every share in gone { weight_of(next) + share.entrant.weight <= weight_of(round) }
+  prove every share in gone {
+    share.entrant.ceiling * weight_of(round) < cost * share.entrant.weight
+  }
+
+  prove every share in gone { is_in_or_short(share.entrant, next, cost) }
+  prove every share in kept { is_in_or_short(share.entrant, next, cost) }
+}
+
 spec fn within_ceiling(round: Round) -> [Entrant] {
   round.shares.filter(share => share.fee <= share.entrant.ceiling).map(share => share.entrant)
 }
 
-// The fees add up to the cost, and each is less than a euro from its exact share.
+// The fees add up to the cost, each is less than a euro from its exact share, and nobody pays less
+// than someone smaller.
 spec fn is_fair_division(round: Round, cost: Int) -> Bool {
-  total = round.shares.sum(share => share.entrant.weight)
+  total = weight_of(round)
   (round.shares.is_empty() or round.shares.sum(share => share.fee) == cost)
     and every share in round.shares {
       (cost * share.entrant.weight - share.fee * total).abs() < total
+        and every other in round.shares {
+          if share.entrant.weight > other.entrant.weight { share.fee >= other.fee }
+        }
     }
 }
 

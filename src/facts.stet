@@ -22,6 +22,10 @@ pub spec fn takes_part(db: State, id: Str) -> Bool {
 // One that takes part always has a ceiling.
 pub spec fn ceiling(db: State, id: Str) -> Euros { position(db, id).ceiling else 0 }
 
+pub spec fn can_pay(db: State, id: Str, fee: Int) -> Bool {
+  db.broadcasters.row(id) is not none and takes_part(db, id) and 0 <= fee <= ceiling(db, id)
+}
+
 pub spec fn weight(weights: Weights, band: Band) -> Weight {
   match band {
     :small => weights.small
@@ -34,6 +38,12 @@ pub spec fn weight(weights: Weights, band: Band) -> Weight {
 // The confirmed and wavering broadcasters, in the order that they were added, each with its latest
 // ceiling and the weight of its size.
 pub spec fn entrants(db: State, weights: Weights) -> [Entrant] {
+  claim every (id, details) in db.broadcasters.entries() {
+    if takes_part(db, id) {
+      result.has(Entrant { id, weight: weight(weights, details.band), ceiling: ceiling(db, id) })
+    }
+  }
+
   db.broadcasters.entries().filter_map(((id, details)) => {
     if not takes_part(db, id) { return none }
     Entrant { id, weight: weight(weights, details.band), ceiling: ceiling(db, id) }

@@ -6,6 +6,7 @@ import ../share/position { Answer, Outlook }
 import ../share/terms { Euros, Terms, Weight }
 import ./access { Payer }
 import ./account
+import ./facts
 import ./state { State }
 
 // `fee` is none unless the broadcaster remains. `margin` is how far its fee is under its ceiling.
@@ -30,18 +31,63 @@ pub Row is fields.Fields
 pub data Lineup { terms: Terms, rows: List<Row> }
 
 export query current(user: User, db: State) -> Lineup {
+  // Anyone on the team gets a row for each broadcaster, and the saved cost and weights.
+  claim succeeds and result.terms == db.terms
+  claim if succeeds {
+    result.rows.map(row => row.id) == db.broadcasters.entries().map(row => row.0)
+  }
+
+  // Each fee is the one that the rounds end with, and it's beside the right name.
   claim if succeeds {
     every row in result.rows {
-      access.is_trusted(db, user, row.id) or (row.ceiling is none and row.margin is none)
+      row.fee == fee_among(access.payers(db), row.id) and is_as_saved(db, row)
     }
+  }
+
+  // The fees add up to the cost whenever anyone remains.
+  claim if succeeds and result.rows.any(row => row.fee is not none) {
+    result.rows.sum(row => row.fee else 0) == db.terms.cost
+  }
+
+  // Nobody is charged unless they take part, or for more than their latest ceiling.
+  claim if succeeds {
+    every row in result.rows {
+      if row.fee is some(fee) { facts.can_pay(db, row.id, fee) }
+    }
+  }
+
+  // A margin that's shown is negative just when the broadcaster is priced out.
+  claim if succeeds {
+    every row in result.rows { margin_fits_outlook(row) }
+  }
+
+  claim if succeeds {
+    every row in result.rows { shows_ceiling_to_trusted(db, user, row) }
   }
 
   payers = access.payers(db)
   rows = db.broadcasters.all().keys().map(id => row_for(db, user, payers, id))
+  spec ids = db.broadcasters.entries().map(row => row.0)
+  prove rows.map(row => row.id) == ids
+  proof each_fee_is_listed_once(ids, payers)
+  prove rows.map(row => row.fee else 0) == ids.map(id => fee_among(payers, id) else 0)
   Lineup { terms: db.terms, rows }
 }
 
 pub fn row_for(db: State, user: User, payers: [Payer], id: Str) -> Row {
+  claim succeeds == (db.broadcasters.row(id) is not none)
+  claim if succeeds { result.id == id and result.fee == fee_among(payers, id) }
+  claim if succeeds {
+    is_as_saved(db, result) and shows_ceiling_to_trusted(db, user, result)
+  }
+
+  claim if succeeds
+      and db.broadcasters.row(id) is some(details)
+      and access.pays_or_is_short(db, payers, id, details)
+      and every payer in payers { facts.can_pay(db, payer.id, payer.fee) } {
+    margin_fits_outlook(result)
+  }
+
   listed = access.listed(db, id)
   answer = access.answer_of(db, id)
   fee = payers.first_where(payer => payer.id == id)?.fee
@@ -59,6 +105,48 @@ pub fn row_for(db: State, user: User, payers: [Payer], id: Str) -> Row {
     fee,
     ceiling,
     margin: ceiling.map(highest => highest - asked),
+  }
+}
+
+spec fn is_as_saved(db: State, row: Row) -> Bool {
+  db.broadcasters.row(row.id) is some(saved)
+    and (row.name, row.country, row.band) == (saved.name, saved.country, saved.band)
+    and row.answer == facts.position(db, row.id).answer
+    and (row.outlook is :not_counted) != facts.takes_part(db, row.id)
+    and (row.outlook is :not_counted or (row.outlook is :remains) == (row.fee is not none))
+}
+
+// A producer and the broadcaster's liaison get its ceiling and its margin, and nobody else does.
+spec fn shows_ceiling_to_trusted(db: State, user: User, row: Row) -> Bool {
+  if access.is_trusted(db, user, row.id) and facts.takes_part(db, row.id) {
+    row.ceiling == facts.ceiling(db, row.id)
+      and if row.fee is some(fee) { row.margin == facts.ceiling(db, row.id) - fee }
+  } else {
+    row.ceiling is none and row.margin is none
+  }
+}
+
+spec fn margin_fits_outlook(row: Row) -> Bool {
+  if row.margin is some(margin) { (margin < 0) == (row.outlook is :priced_out) }
+}
+
+spec fn fee_among(payers: [Payer], id: Str) -> Int? {
+  payers.first_where(payer => payer.id == id)?.fee
+}
+
+proof fn each_fee_is_listed_once(ids: [Text], payers: [Payer]) {
+  require ids.all_distinct(id => id), payers.all_distinct(payer => payer.id)
+  require every payer in payers { ids.has(payer.id) }
+  claim ids.sum(id => fee_among(payers, id) else 0) == payers.sum(payer => payer.fee)
+
+  if payers.first() is some(first) {
+    each_fee_is_listed_once(ids, payers[1..])
+    prove every id in ids {
+      (fee_among(payers, id) else 0)
+        == (fee_among(payers[1..], id) else 0) + (if id == first.id { first.fee } else { 0 })
+    }
+
+    prove ids.sum(id => if id == first.id { first.fee } else { 0 }) == first.fee
   }
 }
 
