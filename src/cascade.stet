@@ -31,8 +31,8 @@ pub fn run(cost: Euros, entrants: [Entrant]) -> Outcome {
   // Nobody ends up with a fee that they can't pay.
   claim every share in result.settled.shares { 0 <= share.fee <= share.entrant.ceiling }
 
-  // Nobody remains who didn't enter, or is charged twice.
-  claim every share in result.settled.shares { entrants.has(share.entrant) }
+  // Nobody is charged who didn't enter, and nobody remains twice.
+  claim every round in all { is_among(round, entrants) }
   claim if entrants.all_distinct(entrant => entrant.id) {
     result.settled.shares.all_distinct(share => share.entrant.id)
   }
@@ -46,7 +46,7 @@ pub fn run(cost: Euros, entrants: [Entrant]) -> Outcome {
   while current.shares.any(share => not share.is_affordable()) {
     decreases current.shares.size
     invariant every entrant in entrants { is_in_or_short(entrant, current, cost) }
-    invariant every share in current.shares { entrants.has(share.entrant) }
+    invariant is_among(current, entrants) and every round in rounds { is_among(round, entrants) }
     invariant if entrants.all_distinct(entrant => entrant.id) {
       current.shares.all_distinct(share => share.entrant.id)
     }
@@ -69,6 +69,10 @@ fn divide(cost: Euros, entrants: [Entrant]) -> Round {
   Round {
     shares: List.filled_by(entrants.size, i => Share { entrant: entrants[i], fee: amounts[i] }),
   }
+}
+
+pub spec fn is_among(round: Round, entrants: [Entrant]) -> Bool {
+  every share in round.shares { entrants.has(share.entrant) }
 }
 
 spec fn weight_of(round: Round) -> Int { round.shares.sum(share => share.entrant.weight) }
@@ -104,7 +108,7 @@ proof fn leavers_are_short(round: Round, next: Round, cost: Euros) {
   prove every share in kept { is_in_or_short(share.entrant, next, cost) }
 }
 
-spec fn within_ceiling(round: Round) -> [Entrant] {
+pub spec fn within_ceiling(round: Round) -> [Entrant] {
   round.shares.filter(share => share.fee <= share.entrant.ceiling).map(share => share.entrant)
 }
 

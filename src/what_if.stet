@@ -7,6 +7,7 @@ import ./access
 import ./cascade { Entrant, Outcome, Round, Share }
 import ./roles
 import ./state { State }
+import ./facts
 
 // What one broadcaster is asked for in one round. It's priced out if `margin` is negative.
 // `fee_today` and `rise` are none if it's priced out as things stand.
@@ -47,29 +48,121 @@ export query preview(
   cost: Euros?,
   weights: Weights?,
 ) -> Preview {
-  claim fails or roles.is_producer(user.role)
+  claim succeeds == roles.is_producer(user.role)
+
+  // It sends just the rounds that the line-up's own sums give for these terms and entrants.
+  spec entering = entrants_without(db, weights else db.terms.weights, leaving)
   claim if succeeds {
-    result.settled.is_empty()
-      or result.settled.sum(charge => charge.fee) == (cost else db.terms.cost)
+    shows_outcome(result, cascade.run(cost else db.terms.cost, entering))
+  }
+
+  // Each round removes everyone who is over their ceiling and nobody else, until none is.
+  claim if succeeds {
+    every i, round in result.rounds {
+      round.any(charge => charge.fee > charge.ceiling) and follows(all_rounds(result)[i + 1], round)
+    }
   }
 
   claim if succeeds {
     every charge in result.settled { charge.fee <= charge.ceiling }
   }
 
+  // No round charges a leaver, and the fees of each add up to the cost.
+  claim if succeeds {
+    every round in all_rounds(result) {
+      every charge in round { not leaving.has(charge.id) }
+    }
+  }
+
+  claim if succeeds {
+    every round in all_rounds(result) {
+      round.is_empty() or round.sum(charge => charge.fee) == (cost else db.terms.cost)
+    }
+  }
+
   today = cascade.run(db.terms.cost, access.all_entrants(db, user, db.terms.weights))
   trial_cost = cost else db.terms.cost
   staying = without(access.all_entrants(db, user, weights else db.terms.weights), leaving)
+  prove identical(staying, entering)
+  prove every entrant in staying {
+    db.broadcasters.row(entrant.id) is not none and not leaving.has(entrant.id)
+  }
+
   outcome = cascade.run(trial_cost, staying)
+  prove every round in outcome.rounds { cascade.is_among(round, staying) }
+  prove cascade.is_among(outcome.settled, staying)
+  prove every round in outcome.rounds { is_all_listed(db, round) }
+  prove is_all_listed(db, outcome.settled)
+  rounds = charges_by_round(db, today, outcome.rounds)
+  settled = charges(db, today, outcome.settled)
+  spec sent = rounds + [settled]
+  spec all = outcome.rounds + [outcome.settled]
+  prove every i, round in all { shows_round(sent[i], round) }
+  prove every i, round in rounds { follows(sent[i + 1], round) } by {
+    shown_round_follows(sent[i + 1], round, all[i + 1], outcome.rounds[i])
+  }
+
+  prove every i, round in sent {
+    every charge in round { not leaving.has(charge.id) }
+  } by {
+    prove cascade.is_among(all[i], staying) and shows_round(round, all[i])
+  }
+
   to_keep = staying.filter(entrant => today.keeps(entrant))
   lost = to_keep.filter(entrant => not outcome.keeps(entrant))
   Preview {
     cost: trial_cost,
-    rounds: outcome.rounds.map(round => charges(db, today, round)),
-    settled: charges(db, today, outcome.settled),
+    rounds,
+    settled,
     remaining_today: today.settled.shares.size,
     lost: lost.map(entrant => access.listed(db, entrant.id).name),
     rescue_cost: if lost.is_empty() { none } else { cascade.affordable_cost(to_keep) },
+  }
+}
+
+spec fn entrants_without(db: State, weights: Weights, leaving: [Text]) -> [Entrant] {
+  facts.entrants(db, weights).filter(entrant => not leaving.has(entrant.id))
+}
+
+spec fn all_rounds(sent: Preview) -> [List<Charge>] { sent.rounds + [sent.settled] }
+
+spec fn follows(next: [Charge], round: [Charge]) -> Bool {
+  next.map(charge => charge.id)
+    == round.filter(charge => charge.fee <= charge.ceiling).map(charge => charge.id)
+}
+
+spec fn shows_round(sent: [Charge], round: Round) -> Bool {
+  sent.size == round.shares.size
+    and sent.sum(charge => charge.fee) == round.shares.sum(share => share.fee)
+    and every i, share in round.shares {
+      (sent[i].id, sent[i].fee, sent[i].ceiling)
+          == (share.entrant.id, share.fee, share.entrant.ceiling)
+        and sent[i].margin == share.entrant.ceiling - share.fee
+    }
+}
+
+spec fn shows_outcome(sent: Preview, outcome: Outcome) -> Bool {
+  sent.rounds.size == outcome.rounds.size
+    and shows_round(sent.settled, outcome.settled)
+    and every i, round in outcome.rounds { shows_round(sent.rounds[i], round) }
+}
+
+spec fn is_all_listed(db: State, round: Round) -> Bool {
+  every share in round.shares { db.broadcasters.row(share.entrant.id) is not none }
+}
+
+proof fn shown_round_follows(sent_next: [Charge], sent: [Charge], next: Round, round: Round) {
+  require shows_round(sent_next, next), shows_round(sent, round)
+  require next.shares.map(share => share.entrant) == cascade.within_ceiling(round)
+  claim follows(sent_next, sent)
+
+  prove sent_next.map(charge => charge.id)
+    == cascade.within_ceiling(round).map(entrant => entrant.id)
+  prove every n in 0..=sent.size {
+    sent[..n].filter(charge => charge.fee <= charge.ceiling).map(charge => charge.id)
+      == round.shares[..n]
+        .filter(share => share.fee <= share.entrant.ceiling)
+        .map(share => share.entrant.id)
   }
 }
 
@@ -108,14 +201,18 @@ fn count_lost(cost: Euros, today: Outcome, staying: [Entrant]) -> Int {
   staying.count(entrant => today.keeps(entrant) and not outcome.keeps(entrant))
 }
 
-fn charges(db: State, today: Outcome, round: Round) -> List<Charge> {
+fn charges_by_round(db: State, today: Outcome, rounds: [Round]) -> List<List<Charge>> {
+  claim if every round in rounds { is_all_listed(db, round) } { succeeds }
   claim if succeeds {
-    result.map(charge => charge.fee) == round.shares.map(share => share.fee)
+    result.size == rounds.size and every i, round in rounds { shows_round(result[i], round) }
   }
 
-  claim if succeeds {
-    result.sum(charge => charge.fee) == round.shares.sum(share => share.fee)
-  }
+  rounds.map(round => charges(db, today, round))
+}
+
+fn charges(db: State, today: Outcome, round: Round) -> List<Charge> {
+  claim succeeds == is_all_listed(db, round)
+  claim if succeeds { shows_round(result, round) }
 
   round.shares.map(share => charge_for(db, share, today.fee_of(share.entrant.id)))
 }
