@@ -35,17 +35,17 @@ pub spec fn weight(weights: Weights, band: Band) -> Weight {
   }
 }
 
-// The confirmed and wavering broadcasters, in the order that they were added, each with its latest
-// ceiling and the weight of its size.
+// A confirmed or wavering broadcaster enters with its latest ceiling and the weight of its size.
+pub spec fn entrant(db: State, weights: Weights, id: Str, band: Band) -> Entrant? {
+  if not takes_part(db, id) { return none }
+  Entrant { id, weight: weight(weights, band), ceiling: ceiling(db, id) }
+}
+
+// All of those, in the order that they were added.
 pub spec fn entrants(db: State, weights: Weights) -> [Entrant] {
   claim every (id, details) in db.broadcasters.entries() {
-    if takes_part(db, id) {
-      result.has(Entrant { id, weight: weight(weights, details.band), ceiling: ceiling(db, id) })
-    }
+    if entrant(db, weights, id, details.band) is some(counted) { result.has(counted) }
   }
 
-  db.broadcasters.entries().filter_map(((id, details)) => {
-    if not takes_part(db, id) { return none }
-    Entrant { id, weight: weight(weights, details.band), ceiling: ceiling(db, id) }
-  })
+  db.broadcasters.entries().filter_map(row => entrant(db, weights, row.0, row.1.band))
 }
