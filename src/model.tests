@@ -1,0 +1,176 @@
+// Plays random contests on the server and on a plain model, which was written from SPEC.md and
+// NOTES.md and shares no sums with the server.
+import calls { Edit }
+import random
+import server/scenarios { TestClient }
+import ../share/broadcaster { Band, Broadcaster }
+import ../share/position { Answer }
+import ../share/terms { Terms, Weights }
+import ./account { signed_in }
+import ./answers { recording }
+import ./broadcasters
+import ./contest
+import ./lineup
+import ./main { play }
+import ./what_if
+import ./people
+
+with scenarios
+
+data Invitee { id: Text, name: Text, band: Band, answer: Answer, ceiling: Int }
+data Bill { name: Text, fee: Int }
+
+fn bills_for(terms: Terms, payers: [Invitee]) -> List<Bill> {
+  if payers.is_empty() { return [] }
+  Weights { small, medium, large, major } = terms.weights
+  weights: List<Int> = payers.map(payer => [small, medium, large, major][Int(payer.band)])
+  total = weights.sum()
+  var bills = List.filled_by(payers.size, i => Bill {
+    name: payers[i].name,
+    fee: terms.cost * weights[i] / total,
+  })
+
+  by_fraction =
+    List.filled_by(payers.size, i => i).sorted_by(i => -(terms.cost * weights[i] % total))
+  odd_euros = terms.cost - bills.sum(bill => bill.fee)
+  for i in by_fraction[..odd_euros] { bills[i].fee += 1 }
+  bills
+}
+
+// The last round is the one in which nobody leaves.
+fn rounds_for(terms: Terms, invitees: [Invitee]) -> List<List<Bill>> {
+  payers = invitees.filter(invitee => invitee.answer is :confirmed | :wavering)
+  bills = bills_for(terms, payers)
+  var rounds: List<List<Bill>> = [bills]
+  staying =
+    payers.filter(payer => bills.any(bill => bill.name == payer.name and bill.fee <= payer.ceiling))
+  if staying.size < payers.size { rounds.append(rounds_for(terms, staying)) }
+  rounds
+}
+
+fn final_bills(terms: Terms, invitees: [Invitee]) -> List<Bill> {
+  rounds_for(terms, invitees).last() else panic("there's always a round")
+}
+
+// Names those of `staying` who have a bill today, and would have none on these terms.
+fn lost_from(today: [Bill], terms: Terms, staying: [Invitee]) -> List<Text> {
+  (before, after) =
+    (today.map(bill => bill.name), final_bills(terms, staying).map(bill => bill.name))
+  staying.map(invitee => invitee.name).filter(name => before.has(name) and not after.has(name))
+}
+
+// The numbers are small, so that ties, odd euros and fees that equal a ceiling are common.
+fn random_terms(edit rng: random.Rng) -> Terms {
+  weights = Weights {
+    small: 1 + rng.below(4),
+    medium: 1 + rng.below(4),
+    large: 1 + rng.below(4),
+    major: 1 + rng.below(4),
+  }
+
+  Terms { cost: rng.below(60), weights }
+}
+
+// Each broadcaster answers twice, and only its second answer should count.
+fn random_invitees(edit rng: random.Rng, producer: TestClient) -> List<Invitee> {
+  liaison_id = producer.send(Server.people.list())[0].id
+  likely: [Answer] = [:confirmed, :confirmed, :wavering, :wavering, :wavering, :awaiting, :declined]
+  var invitees = List<Invitee>()
+  for name in ["Gala", "Aurora", "Echo", "Coral", "Halo", "Boreal", "Fjord", "Delta"] {
+    band = Band.all[rng.below(Band.all.size)]
+    id = producer.send(Server.broadcasters.add(Broadcaster {
+      name,
+      country: "Malta",
+      band,
+      liaison_id,
+    }))
+
+    _ = producer.send(recording(producer, id, likely[rng.below(likely.size)], rng.below(30)))
+    (answer, ceiling) = (likely[rng.below(likely.size)], rng.below(30))
+    _ = producer.send(recording(producer, id, answer, ceiling))
+    invitees.push(Invitee { id, name, band, answer, ceiling })
+  }
+
+  invitees
+}
+
+fn save_terms(producer: TestClient, terms: Terms) {
+  saved = producer.send(Server.contest.terms_to_edit())
+  _ = producer.send(Server.contest.set_terms(Edit.of(saved, terms)))
+}
+
+// Returns the line-up's fees, which the spreadsheet has to agree with.
+fn shown_bills(producer: TestClient) -> List<Bill> {
+  rows = producer.send(Server.lineup.current()).rows
+  expect producer.get("/fees.csv").body.lines()[1..].join("\n")
+    == rows
+      .filter_map(row => "{row.name},Malta,{row.band.label},{row.answer.label},{try row.fee}")
+      .join("\n")
+  rows.filter_map(row => Bill { name: row.name, fee: try row.fee })
+}
+
+test "a preview of any leavers, cost and weights shows what recording them does" (seed: u32) {
+  set_time_limit(2m)
+  play(() => {
+    producer = signed_in("admin")
+    var rng = random.new(seed)
+    (terms, trial) = (random_terms(edit rng), random_terms(edit rng))
+    invitees = random_invitees(edit rng, producer)
+    save_terms(producer, terms)
+    today = shown_bills(producer)
+    expect today == final_bills(terms, invitees)
+
+    leaving = invitees.map(invitee => invitee.id).filter(_ => rng.below(4) == 0)
+    staying = invitees.filter(invitee => not leaving.has(invitee.id))
+    previewed = producer.send(Server.what_if.preview(leaving, trial.cost, trial.weights))
+    rounds = previewed.rounds + [previewed.settled]
+    expect rounds.map(round => round.map(charge => Bill { name: charge.name, fee: charge.fee }))
+      == rounds_for(trial, staying)
+    expect previewed.cost == trial.cost and previewed.remaining_today == today.size
+    expect previewed.lost == lost_from(today, trial, staying)
+    expect (previewed.rescue_cost is none) == previewed.lost.is_empty()
+    for charge in rounds.flat_map(round => round) {
+      expect charge.fee_today == today.first_where(bill => bill.name == charge.name)?.fee
+      expect charge.rise == charge.fee_today.map(earlier => charge.fee - earlier)
+    }
+
+    for id in leaving { _ = producer.send(recording(producer, id, :declined, none)) }
+    save_terms(producer, trial)
+    expect shown_bills(producer) == final_bills(trial, staying)
+
+    cut_cost = previewed.rescue_cost else return
+    save_terms(producer, Terms { ..trial, cost: cut_cost })
+    kept = shown_bills(producer).map(bill => bill.name)
+    expect cut_cost < trial.cost
+    expect today.all(
+      bill => kept.has(bill.name) == staying.any(invitee => invitee.name == bill.name)
+    )
+  })
+}
+
+test "a waverer's followers are those who go when its withdrawal is recorded" (seed: u32) {
+  set_time_limit(2m)
+  play(() => {
+    producer = signed_in("admin")
+    var rng = random.new(seed)
+    save_terms(producer, random_terms(edit rng))
+    invitees = random_invitees(edit rng, producer)
+    today = shown_bills(producer)
+    candidates = producer.send(Server.what_if.candidates())
+    for invitee in invitees {
+      counts = candidates.filter(it => it.id == invitee.id).map(it => it.followers)
+      match invitee.answer {
+        :awaiting | :declined => expect counts.is_empty()
+        :confirmed => expect counts == [none]
+        :wavering => {
+          _ = producer.send(recording(producer, invitee.id, :declined, none))
+          kept = shown_bills(producer).map(bill => bill.name)
+          followers: Int =
+            today.count(bill => bill.name != invitee.name and not kept.has(bill.name))
+          expect counts == [some(followers)]
+          _ = producer.send(recording(producer, invitee.id, :wavering, invitee.ceiling))
+        }
+      }
+    }
+  })
+}
