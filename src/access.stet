@@ -61,10 +61,20 @@ fn latest(db: State, id: Str) -> Position {
 }
 
 // The whole team may know this much of a position.
-pub fn answer_of(db: State, id: Str) -> Answer { latest(db, id).answer }
+pub fn answer_of(db: State, id: Str) -> Answer {
+  claim result == facts.position(db, id).answer
+
+  latest(db, id).answer
+}
 
 // Returns none for a broadcaster that isn't counted, and for a user who may not see it.
 pub fn ceiling_of(db: State, user: User, id: Str) -> Int? {
+  claim if is_trusted(db, user, id) and facts.takes_part(db, id) {
+    result == facts.ceiling(db, id)
+  } else {
+    result is none
+  }
+
   if not may_see(db, user, id) { return none }
   position = latest(db, id)
   if position.answer.is_counted { try position.ceiling } else { none }
@@ -81,12 +91,30 @@ pub fn position_to_change(db: State, user: User, id: Str) -> Position {
   latest(db, id)
 }
 
+fn entries_of(db: State, id: Str) -> List<((Text, Text), Entry)> {
+  claim identical(result, facts.entries(db, id))
+
+  found = db.answers.all().under(id).to_list()
+  spec saved = facts.entries(db, id)
+  spec keys = found.map(row => row.0)
+  spec saved_keys = saved.map(row => row.0)
+  prove every i in 1..keys.size { keys[i - 1] < keys[i] }
+  prove every i in 0..db.answers.entries().size {
+    every j in 0..i { db.answers.entries()[j].0 < db.answers.entries()[i].0 }
+  }
+
+  prove every i in 1..saved.size { saved[i - 1].0 < saved[i].0 }
+  prove every key in keys { saved_keys.has(key) }
+  prove every key in saved_keys { keys.has(key) }
+  proof same_members_sorted(keys, saved_keys, (one, other) => one < other)
+  found
+}
+
 pub data Recorded { author: Text, at: Moment, position: Position }
 
 pub fn history_of(db: State, user: User, id: Str) -> List<Recorded>? {
   if not may_see(db, user, id) { return none }
-  newest_first = db.answers.all().under(id).reversed().values()
-  newest_first.map(entry => Recorded {
+  entries_of(db, id).reversed().map(((_, entry)) => Recorded {
     author: account.name_of(db, entry.author_id),
     at: entry.at,
     position: unseal(entry),
@@ -128,6 +156,11 @@ pub fn payers(db: State) -> List<Payer> {
   claim result.is_empty() or result.sum(payer => payer.fee) == db.terms.cost
   claim result.all_distinct(payer => payer.id)
   claim every payer in result { facts.can_pay(db, payer.id, payer.fee) }
+  claim every payer in result {
+    db.broadcasters.row(payer.id) is some(details)
+      and payer.weight == facts.weight(db.terms.weights, details.band)
+  }
+
   claim every (id, details) in db.broadcasters.entries() {
     pays_or_is_short(db, result, id, details)
   }

@@ -5,13 +5,18 @@ import ../share/broadcaster { Band }
 import ../share/position { Position }
 import ../share/terms { Euros, Weight, Weights }
 import ./cascade { Entrant }
-import ./state { State }
+import ./state { Entry, State }
+
+// One broadcaster's entries with their keys, oldest first.
+pub spec fn entries(db: State, id: Str) -> [((Text, Text), Entry)] {
+  db.answers.entries().filter(row => row.0.0 == id)
+}
 
 // A broadcaster's last entry is its answer now. With none, it's yet to answer.
 pub spec fn position(db: State, id: Str) -> Position {
   opaque
 
-  (_, entry) = db.answers.entries().last_where(row => row.0.0 == id) else return Position {}
+  (_, entry) = entries(db, id).last() else return Position {}
   entry.position.read(private_rows.read_as(entry.position.owner)) else Position {}
 }
 

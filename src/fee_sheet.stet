@@ -16,12 +16,14 @@ pub fn add_route(edit router: backend.Router) {
 fn sheet_of(db: State) -> csv.Writer {
   var sheet = csv.Writer.for_people(',', [:words, :words])
   sheet.write_row(["Broadcaster", "Country", "Size", "Answer", "Fee (EUR)"])
-  for payer in access.payers(db) {
-    Payer { id, fee, .. } = payer
-    listed = db.broadcasters.get(id) else panic("only a listed broadcaster has a fee")
-    answer = access.answer_of(db, id)
-    sheet.write_row([listed.name, listed.country, listed.band.label, answer.label, "{fee}"])
-  }
-
+  for row in rows_of(db) { sheet.write_row(row) }
   sheet
+}
+
+pub fn rows_of(db: State) -> List<List<Text>> { access.payers(db).map(payer => row_for(db, payer)) }
+
+fn row_for(db: State, payer: Payer) -> List<Text> {
+  listed = db.broadcasters.get(payer.id) else panic("only a listed broadcaster has a fee")
+  answer = access.answer_of(db, payer.id)
+  [listed.name, listed.country, listed.band.label, answer.label, "{payer.fee}"]
 }

@@ -1,0 +1,119 @@
+// Proves that what a liaison is sent depends only on what they may know. Nothing calls this code.
+// A new route that reads the answers needs a function here.
+import calls { Edit }
+import server/backend { Tx, User }
+import ../share/position { Position }
+import ../share/terms { Euros, Weights }
+import ./access
+import ./answers
+import ./facts
+import ./fee_sheet
+import ./lineup
+import ./roles { Role }
+import ./state { State }
+import ./what_if
+
+// The two contests agree on all that this liaison may know (NOTES.md, rule 14). They may differ in
+// others' ceilings, notes and earlier answers, and in the rounds that those lead to.
+spec fn look_alike(one: State, other: State, user: User) -> Bool {
+  user.role == Role.liaison.rank()
+    and identical(one.terms, other.terms)
+    and identical(one.names, other.names)
+    and identical(one.broadcasters, other.broadcasters)
+    and final_fees(one) == final_fees(other)
+    and every (id, details) in one.broadcasters.entries() {
+      facts.position(one, id).answer == facts.position(other, id).answer
+        and if details.liaison_id == user.id {
+          identical(facts.entries(one, id), facts.entries(other, id))
+        }
+    }
+}
+
+spec fn final_fees(db: State) -> [(Text, Int)] {
+  access.payers(db).map(payer => (payer.id, payer.fee))
+}
+
+// A refusal can give a secret away too, so those are compared as well.
+type Reply<T, E> = sent(T) | refused(E)
+
+fn reply_to<T, E>(call: fn() -> T fails E) -> Reply<T, E> {
+  :sent(call() catch refusal { return :refused(refusal) })
+}
+
+pub fn lineup_is_the_same(one: State, other: State, user: User) -> ProofOnly<Bool> fails nothing {
+  proved require look_alike(one, other, user)
+  claim result
+
+  (payers, other_payers) = (access.payers(one), access.payers(other))
+  prove identical(payers, other_payers)
+  first = lineup.current(user, one) catch _ { return proof_only(false) }
+  second = lineup.current(user, other) catch _ { return proof_only(false) }
+  prove first.rows.size == second.rows.size
+  prove every i, row in first.rows { row.id == second.rows[i].id }
+  prove every i, row in first.rows { row.ceiling == second.rows[i].ceiling }
+  prove every i, row in first.rows { identical(row, second.rows[i]) }
+  proof_only(identical(first, second))
+}
+
+pub fn dossier_is_the_same(one: State, other: State, user: User, id: Text) -> ProofOnly<Bool>
+    fails nothing {
+  proved require look_alike(one, other, user)
+  claim result
+
+  (payers, other_payers) = (access.payers(one), access.payers(other))
+  prove identical(payers, other_payers)
+  first = reply_to(() => answers.dossier(user, one, id))
+  second = reply_to(() => answers.dossier(user, other, id))
+  prove if first is :refused(_) { identical(first, second) }
+  prove if first is :sent(a) and second is :sent(b) { identical(a.row, b.row) }
+  prove if first is :sent(a) and second is :sent(b) { identical(a.history, b.history) }
+  proof_only(identical(first, second))
+}
+
+pub fn fee_sheet_is_the_same(one: State, other: State, user: User) -> Bool {
+  proved require look_alike(one, other, user)
+  claim result
+
+  (payers, other_payers) = (access.payers(one), access.payers(other))
+  prove identical(payers, other_payers)
+  fee_sheet.rows_of(one) == fee_sheet.rows_of(other)
+}
+
+pub fn previews_are_refused_alike(
+  one: State,
+  other: State,
+  user: User,
+  leaving: List<Text>,
+  cost: Euros?,
+  weights: Weights?,
+) -> ProofOnly<Bool> fails nothing {
+  proved require look_alike(one, other, user)
+  claim result
+
+  first = (
+    reply_to(() => what_if.preview(user, one, leaving, cost, weights)),
+    reply_to(() => what_if.candidates(user, one)),
+  )
+  second = (
+    reply_to(() => what_if.preview(user, other, leaving, cost, weights)),
+    reply_to(() => what_if.candidates(user, other)),
+  )
+  proof_only(identical(first, second))
+}
+
+// This is only about the reply. Once the answer is saved, who remains may differ.
+pub fn recording_is_answered_alike(
+  edit one: State,
+  edit other: State,
+  edit tx: Tx,
+  user: User,
+  id: Text,
+  change: Edit<Position>,
+) -> ProofOnly<Bool> fails nothing {
+  proved require look_alike(one, other, user)
+  claim result
+
+  first = reply_to(() => answers.record(user, edit one, edit tx, id, change))
+  second = reply_to(() => answers.record(user, edit other, edit tx, id, change))
+  proof_only(identical(first, second))
+}
