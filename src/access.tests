@@ -3,11 +3,11 @@ import server/access_test { Customer }
 import server/scenarios { TestClient, anonymous }
 import server/two_worlds
 import ../share/broadcaster { Broadcaster }
-import ../share/position { Position }
+import ../share/position { Answer, Position }
 import ../share/terms { Terms }
 import ./account { joined, signed_in }
 import ./answers { recording }
-import ./broadcasters
+import ./broadcasters { Removal }
 import ./contest
 import ./main { play }
 import ./people { invited }
@@ -105,6 +105,84 @@ fn price_out_in_either_round(edit worlds: two_worlds.Worlds) {
 fn add_small(producer: TestClient, name: Str, liaison_id: Str) -> Text {
   details = Broadcaster { name, country: "Norway", band: :small, liaison_id }
   producer.send(Server.broadcasters.add(details))
+}
+
+// In the next four, the secret can't change who remains, so every route has to keep it, including
+// any that's added later.
+test "a liaison can't tell the ceiling of a broadcaster that isn't counted" with scenarios {
+  set_time_limit(5m)
+  answer = each(Answer.declined, :awaiting)
+  two_worlds.run(play, worlds => {
+    ((ann, ann_id), (bo, _)) = (invited("ann"), invited("bo"))
+    id = add_small(signed_in("admin"), "Aurora", ann_id)
+    record_either(edit worlds, ann, id, answer, outsider: bo)
+    try_removing_and_renaming(bo, id)
+  })
+}
+
+test "a liaison can't tell what another's broadcaster said earlier, or how often" with scenarios {
+  set_time_limit(5m)
+  two_worlds.run(play, worlds => {
+    ((ann, ann_id), (bo, _)) = (invited("ann"), invited("bo"))
+    id = add_small(signed_in("admin"), "Aurora", ann_id)
+    _ = worlds.secretly(
+      owner: ann,
+      outsiders: [bo],
+      () => ann.post_call(recording(ann, id, :wavering, 700, note: "Tight")),
+    )
+
+    _ = ann.send(recording(ann, id, :confirmed, 800))
+    try_removing_and_renaming(bo, id)
+  })
+}
+
+test "a former liaison can't read what they recorded, or what came after" with scenarios {
+  set_time_limit(5m)
+  is_bos_secret = each(true, false)
+  two_worlds.run(play, worlds => {
+    (producer, (ann, ann_id), (bo, bo_id)) = (signed_in("admin"), invited("ann"), invited("bo"))
+    id = add_small(producer, "Aurora", bo_id)
+    _ = bo.send(recording(bo, id, :wavering, 800))
+    if is_bos_secret { record_either(edit worlds, bo, id, :confirmed, outsider: bo) }
+    details = producer.send(Server.answers.dossier(id)).details
+    handover = Edit.of(details, Broadcaster { ..details, liaison_id: ann_id })
+    _ = producer.send(Server.broadcasters.update(id, handover))
+    if not is_bos_secret {
+      record_either(edit worlds, ann, id, :confirmed, outsider: bo)
+    }
+  })
+}
+
+test "a demoted producer can't tell a ceiling, though they stay signed in" with scenarios {
+  set_time_limit(5m)
+  two_worlds.run(play, worlds => {
+    (producer, (ann, ann_id)) = (signed_in("admin"), invited("ann"))
+    (cy, cy_id) = invited("cy", :producer)
+    record_either(edit worlds, ann, add_small(cy, "Aurora", ann_id), :confirmed, outsider: cy)
+    producer.send(Server.people.set_role(cy_id, :liaison))
+  })
+}
+
+fn record_either(
+  edit worlds: two_worlds.Worlds,
+  liaison: TestClient,
+  id: Str,
+  answer: Answer,
+  outsider: TestClient,
+) {
+  _ = worlds.secretly_either(
+    owner: signed_in("admin"),
+    outsiders: [outsider],
+    () => liaison.post_call(recording(liaison, id, answer, 700, note: "Tight")),
+    () => liaison.post_call(recording(liaison, id, answer, 900, note: "Easy")),
+  )
+}
+
+// two_worlds can't always make these up. A removal is compared with the broadcaster's answer.
+fn try_removing_and_renaming(outsider: TestClient, id: Str) {
+  seen = calls.Seen.of(Removal { id, name: "Aurora", answer: :wavering })
+  _ = outsider.post_call(Server.broadcasters.remove(seen))
+  _ = outsider.post_call(Server.account.rename(Edit.of("bo", "Bo")))
 }
 
 // This is called for each of two users, on one server. If the test can't make an export work, it

@@ -13,14 +13,27 @@ import server/http
 import server/private_rows
 import server/saved_state
 import ./access
+import ./answers
+import ./broadcasters
+import ./fee_sheet
+import ./lineup
 import ./people
 import ./preview_proof
 import ./privacy_proof
 import ./routes
 import ./state { database }
+import ./what_if
 
 // Nothing outside access.stet can look inside a recorded position.
 claim never uses private_rows.read_as except [access.unseal]
+claim never uses private_rows.Private.read_for_index
+
+// Only these routes can have one opened, through any helper, and privacy_proof.stet covers each of
+// them. Add a route there before you add it here.
+claim never uses access.unseal except [
+  answers.dossier, answers.record, broadcasters.remove, fee_sheet.rows_of, lineup.current,
+  what_if.candidates, what_if.preview,
+]
 
 fn main() {
   system.private_file_modes()  // so that this machine's other users can't read what it saves

@@ -1,11 +1,12 @@
 // Proves that what a liaison is sent depends only on what they may know. Nothing calls this code.
-// A new route that reads the answers needs a function here.
-import calls { Edit }
+// It covers each route that main.stet lets open a position.
+import calls { Edit, Seen }
 import server/backend { Tx, User }
 import ../share/position { Position }
 import ../share/terms { Euros, Weights }
 import ./access
 import ./answers
+import ./broadcasters { Removal }
 import ./facts
 import ./fee_sheet
 import ./lineup
@@ -115,5 +116,19 @@ pub fn recording_is_answered_alike(
 
   first = reply_to(() => answers.record(user, edit one, edit tx, id, change))
   second = reply_to(() => answers.record(user, edit other, edit tx, id, change))
+  proof_only(identical(first, second))
+}
+
+pub fn removal_is_refused_alike(
+  edit one: State,
+  edit other: State,
+  user: User,
+  seen: Seen<Removal>,
+) -> ProofOnly<Bool> fails nothing {
+  proved require look_alike(one, other, user)
+  claim result
+
+  first = reply_to(() => broadcasters.remove(user, edit one, seen))
+  second = reply_to(() => broadcasters.remove(user, edit other, seen))
   proof_only(identical(first, second))
 }
