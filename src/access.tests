@@ -185,6 +185,8 @@ fn try_removing_and_renaming(outsider: TestClient, id: Str) {
   _ = outsider.post_call(Server.account.rename(Edit.of("bo", "Bo")))
 }
 
+const open_to_visitors = "/_calls/account/join /_calls/account/sign_in /_calls/reset/*"
+
 // This is called for each of two users, on one server. If the test can't make an export work, it
 // prints a line to add here, and a release waits for that.
 fn set_up_users(name: Str) -> Customer {
@@ -200,7 +202,7 @@ fn set_up_users(name: Str) -> Customer {
     staff_only: [
       "/_calls/people/*", "/_calls/contest/*", "/_calls/what_if/*", "/_calls/broadcasters/*",
     ],
-    refused: [(signed_out, "/_calls/account/my_name")],
+    refused: [(signed_out, "/fees.csv /_calls/* except {open_to_visitors}")],
     leavers: [(leaver, admin.new_call(Server.people.set_disabled(leaver_id, true)))],
   }
 }

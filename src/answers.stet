@@ -7,6 +7,7 @@ import ../share/position { Position }
 import ./access { Recorded }
 import ./lineup { Row }
 import ./state { Entry, State }
+import ./facts
 
 // `history` has the newest answer first. It's none for someone who may not see it.
 pub data Dossier { row: Row, details: Broadcaster, history: List<Recorded>? }
@@ -18,6 +19,12 @@ export query dossier(user: User, db: State, id: Text) -> Dossier {
 
   claim if succeeds {
     access.is_trusted(db, user, id) or (result.row.ceiling is none and result.row.margin is none)
+  }
+
+  // Anyone on the team can open any listed broadcaster, and gets the line-up's row for it.
+  claim succeeds == (db.broadcasters.row(id) is not none)
+  claim if succeeds {
+    result.row == lineup.row_for(db, user, access.payers(db), id)
   }
 
   row = lineup.row_for(db, user, access.payers(db), id)
@@ -32,6 +39,18 @@ export mutation record(
   id: Text,
   change: Edit<Position>,
 ) -> Position {
+  // What it returns has been saved as a new entry, unless that was the answer already.
+  claim if succeeds and result != facts.position(old db, id) {
+    any entry_id: Text {
+      (old db).answers.row((id, entry_id)) is none
+        and db.answers.row((id, entry_id)) is some(added)
+        and added.position == Private(id, result)
+    }
+  }
+
+  // It copies nothing to where the rest of the team could read it.
+  claim identical(db, State { ..old db, answers: db.answers })
+
   saved = access.position_to_change(db, user, id)
   changed = change.over(saved)
   if changed != saved {

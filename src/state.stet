@@ -95,6 +95,14 @@ pub State is saved_state.Stored {
     kept_history = tx.keeps_rule("a recorded answer is never rewritten", is_only_added_to)
     proved require kept_history
 
+    // A broadcaster's last entry is taken as its answer, so one that sorted earlier would be
+    // ignored.
+    is_added_last = answers.all_changes(before.answers, (key, old_entry, _) => {
+      old_entry is not none or before.answers.all().under(key.0).after(key).count() == 0
+    })
+
+    tx.guard_rule("a new answer comes after the earlier ones", is_added_last)
+
     leaves_nothing = broadcasters.all_changes(before.broadcasters, (id, _, _) => {
       broadcasters.has(id) or answers.count_under(id) == 0
     })

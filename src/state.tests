@@ -54,6 +54,10 @@ test "a recorded answer is never rewritten" {
   expect not is_allowed("ann", current => current.answers.remove(("aurora", "1")))
 }
 
+test "a new answer comes after the earlier ones" {
+  expect not is_allowed("ann", current => record_as(edit current, "ann", "0"))
+}
+
 test "a broadcaster's answers are removed with it" {
   expect not is_allowed(
     "pia",
