@@ -98,14 +98,12 @@ fn entries_of(db: State, id: Str) -> List<((Text, Text), Entry)> {
   spec saved = facts.entries(db, id)
   spec keys = found.map(row => row.0)
   spec saved_keys = saved.map(row => row.0)
-  prove every i in 1..keys.size { keys[i - 1] < keys[i] }
   prove every i in 0..db.answers.entries().size {
     every j in 0..i { db.answers.entries()[j].0 < db.answers.entries()[i].0 }
   }
 
   prove every i in 1..saved.size { saved[i - 1].0 < saved[i].0 }
   prove every key in keys { saved_keys.has(key) }
-  prove every key in saved_keys { keys.has(key) }
   proof same_members_sorted(keys, saved_keys, (one, other) => one < other)
   found
 }

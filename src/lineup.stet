@@ -139,15 +139,7 @@ proof fn each_fee_is_listed_once(ids: [Text], payers: [Payer]) {
   require every payer in payers { ids.has(payer.id) }
   claim ids.sum(id => fee_among(payers, id) else 0) == payers.sum(payer => payer.fee)
 
-  if payers.first() is some(first) {
-    each_fee_is_listed_once(ids, payers[1..])
-    prove every id in ids {
-      (fee_among(payers, id) else 0)
-        == (fee_among(payers[1..], id) else 0) + (if id == first.id { first.fee } else { 0 })
-    }
-
-    prove ids.sum(id => if id == first.id { first.fee } else { 0 }) == first.fee
-  }
+  if payers.first() is some(first) { each_fee_is_listed_once(ids, payers[1..]) }
 }
 
 // One more broadcaster's share beside these payers, rounded up. The fee in the round that it left

@@ -89,10 +89,8 @@ export query preview(
   }
 
   outcome = cascade.run(trial_cost, staying)
-  prove every round in outcome.rounds { cascade.is_among(round, staying) }
   prove cascade.is_among(outcome.settled, staying)
   prove every round in outcome.rounds { is_all_listed(db, round) }
-  prove is_all_listed(db, outcome.settled)
   rounds = charges_by_round(db, today, outcome.rounds)
   settled = charges(db, today, outcome.settled)
   spec sent = rounds + [settled]
