@@ -3,7 +3,8 @@
 ## Open questions
 The brief leaves these open. Each has the answer that the app gives today.
 
-- **How much may a liaison work out about someone else's ceiling?** The app has to show who remains, and that gives bounds: a broadcaster that remains can pay its fee, and one that's priced out couldn't. A liaison who records false answers for their own broadcasters can move the fees, watch who drops out, and so estimate a ceiling that's near its fee quite closely. Only hiding their own fees from them would stop that. Each such change stays in a history that producers can read. So liaisons see who remains and the final fees, but only producers see the rounds and the previews.
+- **How much may a liaison work out about someone else's ceiling?** The app has to show who remains, and that gives bounds: a broadcaster that remains can pay its fee, and one that's priced out couldn't. A liaison who records false answers for their own broadcasters can move the fees, watch who drops out, and so estimate a ceiling that's near its fee quite closely. Only hiding their own fees from them would stop that. Each such change stays in a history that producers can read. So liaisons see who remains and the final fees, but only producers see the rounds and the previews. Rule 14 is the exact limit.
+- **How far short is a broadcaster that's priced out?** Its fee in the round that it left depends on others' ceilings, so showing that to its liaison would break rules 13 and 14. Its liaison and the producers are shown its share if it joined those who remain, rounded up. That's the whole cost if nobody remains. A preview still has each round's own figures.
 - **May a producer see ceilings?** Yes, all of them, since previews would give them away anyway.
 - **May a producer record an answer?** Only after making themselves that broadcaster's liaison.
 - **Who shares the cost?** Those who have confirmed, and those who are wavering. One that hasn't answered isn't counted on.
@@ -35,7 +36,6 @@ The brief leaves these open. Each has the answer that the app gives today.
 - One server runs one contest, and its amounts are euros, up to 1,000,000,000.
 - There are four sizes, and each has a whole weight from 1 to 1,000.
 - Being priced out is worked out afresh from the answers, and is never recorded. A broadcaster is back as soon as the numbers allow it.
-- A broadcaster that's priced out is shown as short of its share if it joined those who remain, rounded up. Only a preview shows its fee in the round that it left.
 - A broadcaster's history goes with it to a new liaison, and the old one can no longer see it.
 - The list holds up to 200 broadcasters, and no two have the same name and country.
 - A preview starts again from the first round, as the real line-up would, so its rounds also show those who are already priced out.

@@ -9,21 +9,31 @@ Open http://127.0.0.1:8081, and sign in with those to be the first producer. Set
 NOTES.md has the rules and the open questions. To read the code, start with src/fees.stet and src/cascade.stet, which do the sums, and then src/state.stet and src/access.stet. The screens are in site/src/.
 
 ## What's proved
-`stet prove` shows these for every input. It trusts Stet's store and its accounts.
+`stet prove` shows these for every input and any saved rows. It trusts Stet's store, and its accounts to say who is calling and in what role. It doesn't cover a call that panics, or what the page does with a reply. The numbers are those of the rules in NOTES.md.
 
-- **Dividing a cost** gives whole fees that add up to it, if there's anyone to pay. Each is less than a euro from its exact share, none is negative, and a larger weight never pays less than a smaller one.
-- **Each round** removes exactly those who are over their ceiling. The rounds come to an end, and nobody who remains is over their ceiling.
-- **A preview's final fees** add up to its cost whenever anyone remains, and nobody but a producer gets one.
-- **The line-up and a broadcaster's screen** are sent no ceiling, margin or history unless the user is a producer or that broadcaster's liaison. No code outside src/access.stet can open a saved ceiling or note.
-- **In every change,** only a producer alters the cost, the weights or the list, and only a broadcaster's liaison adds an answer, in their own name. An answer is never rewritten, and is only removed along with its broadcaster.
+- **Dividing a cost** (1 to 3) gives whole fees that add up to it, if there's anyone to pay. Each is less than a euro from its exact share, none is negative, and a larger weight never pays less than a smaller one.
+- **The rounds start from what's saved.** Exactly the confirmed and wavering broadcasters enter, once each, with the ceiling of their last answer and the weight of their size. src/facts.stet defines that.
+- **Each round** (4, 5) removes exactly those who are over their ceiling. The rounds come to an end, and nobody is left out who could pay their exact share beside those who remain.
+- **The line-up** (1, 5, 9) lists every broadcaster to everyone on the team, with its latest answer and the fee that the rounds end with. Those fees add up to the cost whenever anyone remains, and each is within the latest ceiling. A margin is negative just when its broadcaster is priced out. A broadcaster's screen gets the same row.
+- **A preview** (4, 13) goes to any producer and nobody else. Each round that it sends removes exactly those over their ceiling, charges no leaver, and adds up to its cost unless it's empty.
+- **A preview's final fees are the line-up's** (7) once the leavers have declined and its cost and weights are saved. That's for any leavers, cost and weights, in src/preview_proof.stet.
+- **Ceilings, margins and histories** (10) are on the line-up and a broadcaster's screen only for a producer or that broadcaster's liaison.
+- **A liaison's replies depend only on** (14) the terms, the team's names, the list, everyone's current answer, who remains and their final fees, and their own broadcasters' histories. src/privacy_proof.stet shows that of the line-up, a broadcaster's screen, the spreadsheet's rows, the reply to a recording, and the refusals of previews and removals. It doesn't cover timing, or an open page's hearing that something was saved. **Who remains does give bounds on a ceiling,** and a liaison can narrow them (NOTES.md).
+- **Recording** saves the answer that it returns, unless that's the answer already, and changes none of the contest but its answers.
+- **In every change** (11 to 13), only a producer alters the cost, the weights or the list, and only a broadcaster's liaison adds an answer, in their own name. An answer is never rewritten, and is only removed along with its broadcaster.
 
-A preview can't change a recorded answer, because it's a query, and the compiler doesn't let a query edit the saved data.
+## What the compiler checks
+- A preview can't change a recorded answer (6), because a query can't edit the saved data.
+- Only the routes that src/main.stet lists can have a saved answer opened, whatever helper they call. Today those are just the ones in the privacy proof. Nothing makes whoever adds to that list add to the proof. Any route can still count a broadcaster's answers, see their authors and times, or test an exact guess at one, which is left to the tests.
+
+## What's checked as the server runs
+A change is refused if a new answer wouldn't come after the earlier ones, if a removed broadcaster would leave answers behind, or if a liaison would set someone else's name.
 
 ## What's only tested
-- Feeding the rounds: that each broadcaster enters with its latest answer and the weight of its size, and that the line-up and the spreadsheet put each fee beside the right name.
-- That the odd euros go to the largest fractions.
-- That a preview matches what happens when the withdrawal is recorded, and that its suggested cut is enough.
-- That no other reply gives a ceiling or a note away. **Who remains does give bounds on a ceiling,** and a liaison can narrow them (NOTES.md).
+- That no other route gives away a ceiling, a note or a history. src/access.tests finds every route, including a new one, and compares an outsider's replies in two worlds. It tries a broadcaster that remains, is priced out, has declined or hasn't answered, an earlier answer, a former liaison and a demoted producer. It would miss a leak that takes a particular argument, such as a right guess.
+- That the odd euros go to the largest fractions, and the rest of a preview: its names, today's fees, who is lost, each waverer's followers, and that the suggested cut is enough. src/model.tests compares those with a plain model or with recording, on random contests, and the spreadsheet with the line-up.
+- How far short a priced-out broadcaster is, and what a history lists.
+- That someone who isn't signed in is refused (8), and that only producers manage the team.
 - Accounts and invitations, screens that are out of date, people acting at once, lost replies and crashes.
 - The page's figures, lists and bars, against a contest that was worked out by hand in src/starlight.tests.
 
