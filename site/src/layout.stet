@@ -51,20 +51,20 @@ pub view Shell(children: view()) in Layout {
 
 view Sections(is_producer: Bool) {
   <nav>
-    <SectionLink section=""><Icon name={icons.list_music}/>"Line-up"</SectionLink>
-    <SectionLink section="mine"><Icon name={icons.radio_tower}/>"Mine"</SectionLink>
+    <SectionLink href="/"><Icon name={icons.list_music}/>"Line-up"</SectionLink>
+    <SectionLink href="/mine"><Icon name={icons.radio_tower}/>"Mine"</SectionLink>
     if is_producer {
-      <SectionLink section="what-if"><Icon name={icons.git_fork}/>"What if"</SectionLink>
-      <SectionLink section="terms"><Icon name={icons.scale}/>"Cost"</SectionLink>
-      <SectionLink section="people"><Icon name={icons.users}/>"Team"</SectionLink>
+      <SectionLink href="/what-if"><Icon name={icons.git_fork}/>"What if"</SectionLink>
+      <SectionLink href="/terms"><Icon name={icons.scale}/>"Cost"</SectionLink>
+      <SectionLink href="/people"><Icon name={icons.users}/>"Team"</SectionLink>
     }
   </nav>
 }
 
-view SectionLink(section: Str, children: view()) {
-  live is_current = (router.segments().first() else "") == section
+view SectionLink(href: Href, children: view()) {
+  live is_current = "{href}" == "/{router.segments().first() else ""}"
 
-  <a href="/{section}" aria-current={if @is_current { "page" }}>
+  <a href={href} aria-current={if @is_current { "page" }}>
     children()
   </a>
 }
