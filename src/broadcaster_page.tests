@@ -66,6 +66,19 @@ test "a producer is asked before a broadcaster is removed" {
   })
 }
 
+test "a priced-out broadcaster isn't removed just after it has found the money" {
+  play(() => {
+    team = starlight()
+    (ann, id) = (team.ann, team.ids["Fjord"])
+    tab = team.producer.open_tab("/broadcasters/{id}")
+    tab.click("Remove")
+    _ = ann.send(recording(ann, id, :confirmed, 90_000, note: "Found a sponsor"))
+    wait(2s)
+    tab.click("Remove it")
+    expect positions(ann, id).size == 2
+  })
+}
+
 test "a liaison's own broadcasters are listed, with the most urgent first" {
   play(() => {
     tab = starlight().ann.open_tab("/")
