@@ -1,6 +1,7 @@
 // What producers and liaisons do to a broadcaster through the page. starlight.tests has the sums.
 import test_tabs { css }
 import server/scenarios { becomes_true, wait }
+import ../share/position { Answer }
 import ./account { signed_in }
 import ./answers { positions, recording }
 import ./lineup_page { table_rows }
@@ -76,6 +77,34 @@ test "a priced-out broadcaster isn't removed just after it has found the money" 
     wait(2s)
     tab.click("Remove it")
     expect positions(ann, id).size == 2
+  })
+}
+
+test "whatever is recorded while a producer decides on a removal, they have to decide again" {
+  set_time_limit(2m)
+  play(() => {
+    team = starlight()
+    (ann, id) = (team.ann, team.ids["Fjord"])
+    tab = team.producer.open_tab("/broadcasters/{id}")
+    tab.click("Remove")
+
+    // A hidden tab doesn't follow changes, so only the server can stop its removal.
+    if each(false, true) { tab.hide() }
+    (answer, ceiling, note) =
+      each((Answer.wavering, 50_000, ""), (:confirmed, 50_001, ""), (:confirmed, 50_000, "Wait"))
+    _ = ann.send(recording(ann, id, answer, ceiling, note))
+    is_changed_back = each(false, true)
+    if is_changed_back { _ = ann.send(recording(ann, id, :confirmed, 50_000)) }
+    recorded = positions(ann, id)
+    wait(2s)
+    tab.click("Remove it")
+    expect positions(ann, id) == recorded
+
+    tab.show()
+    wait(2s)
+    tab.click("Remove")
+    tab.click("Remove it")
+    expect tab.address() == "/" and tab.is_visible("5 of 7")
   })
 }
 
