@@ -37,6 +37,7 @@ The brief leaves these open. Each has the answer that the app gives today.
 - There are four sizes, and each has a whole weight from 1 to 1,000.
 - Being priced out is worked out afresh from the answers, and is never recorded. A broadcaster is back as soon as the numbers allow it.
 - A broadcaster's history goes with it to a new liaison, and the old one can no longer see it.
+- Removing a broadcaster is refused if anything has been recorded for it since the producer looked. They can then press again.
 - The list holds up to 200 broadcasters, and no two have the same name and country.
 - A preview starts again from the first round, as the real line-up would, so its rounds also show those who are already priced out.
 - The cut in the cost that a preview suggests is enough to keep everyone else who remains today. A slightly smaller one may do too.

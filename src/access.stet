@@ -108,6 +108,13 @@ fn entries_of(db: State, id: Str) -> List<((Text, Text), Entry)> {
   found
 }
 
+// How often a broadcaster has answered is part of its history, so others get none.
+pub fn answer_count(db: State, user: User, id: Str) -> Int? {
+  claim if is_trusted(db, user, id) { result == facts.entries(db, id).size } else { result is none }
+
+  if may_see(db, user, id) { entries_of(db, id).size } else { none }
+}
+
 pub data Recorded { author: Text, at: Moment, position: Position }
 
 pub fn history_of(db: State, user: User, id: Str) -> List<Recorded>? {

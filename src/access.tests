@@ -178,9 +178,9 @@ fn record_either(
   )
 }
 
-// two_worlds can't always make these up. A removal is compared with the broadcaster's answer.
+// two_worlds can't always make these up. A removal is compared with the number of answers.
 fn try_removing_and_renaming(outsider: TestClient, id: Str) {
-  seen = calls.Seen.of(Removal { id, name: "Aurora", answer: :wavering })
+  seen = calls.Seen.of(Removal { id, name: "Aurora", answer_count: 1 })
   _ = outsider.post_call(Server.broadcasters.remove(seen))
   _ = outsider.post_call(Server.account.rename(Edit.of("bo", "Bo")))
 }

@@ -96,11 +96,11 @@ test "a broadcaster that has answered since the producer looked isn't removed un
     ((ann, id), producer) = (ann_and_aurora(), signed_in("admin"))
     _ = ann.send(Server.answers.record(id, first_answer))
     from_old_screen = recording(ann, id, :declined, none)
-    seen = Removal { id, name: "Aurora", answer: :awaiting }
+    seen = Removal { id, name: "Aurora", answer_count: 0 }
     expect producer.send(Server.broadcasters.remove(calls.Seen.of(seen))) fails e
       and e.code == "changed_elsewhere"
 
-    producer.send(Server.broadcasters.remove(calls.Seen.of(Removal { ..seen, answer: :confirmed })))
+    producer.send(Server.broadcasters.remove(calls.Seen.of(Removal { ..seen, answer_count: 1 })))
     expect ann.send(from_old_screen) fails e and e.message == "That broadcaster isn't on the list."
   })
 }

@@ -88,20 +88,24 @@ test "whatever is recorded while a producer decides on a removal, they have to d
     tab = team.producer.open_tab("/broadcasters/{id}")
     tab.click("Remove")
 
-    // A hidden tab doesn't follow changes, so only the server can stop its removal.
-    if each(false, true) { tab.hide() }
+    // Only the server can stop a removal that's already on its way.
+    is_on_its_way = each(false, true)
+    if is_on_its_way {
+      tab.set_network(:offline)
+      tab.click("Remove it")
+    }
+
     (answer, ceiling, note) =
       each((Answer.wavering, 50_000, ""), (:confirmed, 50_001, ""), (:confirmed, 50_000, "Wait"))
     _ = ann.send(recording(ann, id, answer, ceiling, note))
     is_changed_back = each(false, true)
     if is_changed_back { _ = ann.send(recording(ann, id, :confirmed, 50_000)) }
     recorded = positions(ann, id)
-    wait(2s)
-    tab.click("Remove it")
-    expect positions(ann, id) == recorded
+    tab.set_network(:ok)
+    wait(20s)
+    if not is_on_its_way { tab.click("Remove it") }
+    expect positions(ann, id) == recorded and tab.screen().contains("has changed")
 
-    tab.show()
-    wait(2s)
     tab.click("Remove")
     tab.click("Remove it")
     expect tab.address() == "/" and tab.is_visible("5 of 7")

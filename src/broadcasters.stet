@@ -2,8 +2,8 @@
 import calls { Edit, Seen }
 import server/backend { Tx, User }
 import ../share/broadcaster { Broadcaster, max_broadcasters }
-import ../share/position { Answer }
 import ./access
+import ./facts
 import ./state { State }
 
 // allow(mass-assignment): every part of a broadcaster is the producer's to set.
@@ -37,14 +37,21 @@ export mutation update(
   details
 }
 
-// What a producer saw when they chose to remove a broadcaster.
-pub data Removal { id: Text, name: Text, answer: Answer }
+// What a producer saw when they chose to remove a broadcaster. Its history only grows, so the
+// number of answers in it changes with anything that's recorded.
+pub data Removal { id: Text, name: Text, answer_count: Int }
 
 export mutation remove(user: User, edit db: State, seen: Seen<Removal>) {
+  // It's refused if anything has been recorded since the producer looked.
+  claim if succeeds {
+    facts.entries(old db, seen.value.id).size == seen.value.answer_count
+  }
+
   access.check_producer(user)
   id = seen.value.id
   name = access.listed(db, id).name
-  seen.check_unchanged(Removal { id, name, answer: access.answer_of(db, id) })
+  answer_count = access.answer_count(db, user, id) else panic("a producer sees every history")
+  seen.check_unchanged(Removal { id, name, answer_count })
   for key in db.answers.all().under(id).keys() { db.answers.remove(key) }
   db.broadcasters.remove(id)
 }

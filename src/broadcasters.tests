@@ -47,7 +47,7 @@ test "a liaison can't change the list, even for their own broadcaster" {
     expect ann.send(Server.broadcasters.remove(Seen.of(Removal {
       id,
       name: "Aurora",
-      answer: :awaiting,
+      answer_count: 0,
     }))) fails e and e.kind is :forbidden
   })
 }

@@ -14,7 +14,6 @@ import server/private_rows
 import server/saved_state
 import ./access
 import ./answers
-import ./broadcasters
 import ./fee_sheet
 import ./lineup
 import ./people
@@ -31,7 +30,7 @@ claim never uses private_rows.Private.read_for_index
 // Only these routes can have one opened, through any helper, and privacy_proof.stet covers each of
 // them. Add a route there before you add it here.
 claim never uses access.unseal except [
-  answers.dossier, answers.record, broadcasters.remove, fee_sheet.rows_of, lineup.current,
+  answers.dossier, answers.record, fee_sheet.rows_of, lineup.current,
   what_if.candidates, what_if.preview,
 ]
 

@@ -25,7 +25,9 @@ view BroadcasterScreen(id: Text) at "/broadcasters/{id}" in Shell {
       <h1>{@row.name}</h1>
       <p>"{@row.country} · {@row.band.label} · Liaison: {@row.liaison}"</p>
     </hgroup>
-    if @is_producer { <ProducerButtons row={@row} details={@dossier.details}/> }
+    if @is_producer and @dossier.history is some(entries) {
+      <ProducerButtons row={@row} details={@dossier.details} answer_count={entries.size}/>
+    }
   </header>
   <Standing row={@row}/>
   if @dossier.history is some(entries) {
@@ -62,8 +64,8 @@ view Standing(row: Row) {
   </dl>
 }
 
-view ProducerButtons(row: Row, details: Broadcaster) {
-  live decision = calls.deciding_on(Removal { id: row.id, name: row.name, answer: row.answer })
+view ProducerButtons(row: Row, details: Broadcaster, answer_count: Int) {
+  live decision = calls.deciding_on(Removal { id: row.id, name: row.name, answer_count })
   var is_editing = false
 
   <div class="row">
