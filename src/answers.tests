@@ -43,6 +43,23 @@ test "each different answer is kept, newest first" {
   })
 }
 
+test "a history takes a thousand answers and no more, and can still be read and removed" {
+  set_time_limit(2m)
+  play(() => {
+    ((ann, id), producer) = (ann_and_aurora(), signed_in("admin"))
+    var saved = Position {}
+    for ceiling in 0..1_000 {
+      saved = ann.send(Server.answers.record(id, Edit.of(saved, Position { ceiling })))
+    }
+
+    expect ann.send(recording(ann, id, :declined, none)) fails e and e.kind is :invalid
+    expect ann.send(Server.answers.record(id, Edit.of(saved, saved))) == saved
+    expect positions(producer, id).size == 1_000
+    seen = calls.Seen.of(Removal { id, name: "Aurora", answer_count: 1_000 })
+    producer.send(Server.broadcasters.remove(seen))
+  })
+}
+
 test "neither another liaison nor a producer can record an answer" {
   play(() => {
     (ann, id) = ann_and_aurora()
