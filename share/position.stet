@@ -17,6 +17,10 @@ pub table Outlook | label: Str {
   not_counted     | "Not counted"
 }
 
+// A broadcaster's whole history is kept in memory, and is sent to its screen. This allows for two
+// answers a day for over a year.
+pub const max_answers = 1_000
+
 pub type Note = Text where it.char_count() <= 500, "Keep the note to 500 characters."
 
 // `ceiling` is the highest fee that the broadcaster can pay. That and the note are confidential.

@@ -5,8 +5,8 @@ import server/members
 import server/private_rows { Private }
 import server/saved_state
 import server/store
-import ../share/broadcaster { Broadcaster }
-import ../share/position { Position }
+import ../share/broadcaster { Broadcaster, max_broadcasters }
+import ../share/position { max_answers, Position }
 import ../share/terms { Terms }
 import ./roles { Role }
 
@@ -102,6 +102,17 @@ pub State is saved_state.Stored {
     })
 
     tx.guard_rule("a new answer comes after the earlier ones", is_added_last)
+
+    // These two limit what the contest can grow to. Rows that are already saved can stay.
+    list_has_room = broadcasters.size() <= max(max_broadcasters, before.broadcasters.size())
+    tx.guard_rule("the list doesn't grow past its limit", list_has_room)
+
+    histories_have_room = answers.all_changes(before.answers, (key, old_entry, _) => {
+      old_entry is not none or answers.count_under(key.0) <= max_answers
+    })
+
+    kept_short = tx.keeps_rule("no history grows past its limit", histories_have_room)
+    proved require kept_short
 
     leaves_nothing = broadcasters.all_changes(before.broadcasters, (id, _, _) => {
       broadcasters.has(id) or answers.count_under(id) == 0

@@ -58,6 +58,26 @@ test "a new answer comes after the earlier ones" {
   expect not is_allowed("ann", current => record_as(edit current, "ann", "0"))
 }
 
+test "the list doesn't grow past its limit" {
+  size = each(200, 201)
+  is_added = is_allowed("pia", Role.producer.rank(), current => {
+    for n in 2..=size {
+      current.broadcasters.insert("{n}", Broadcaster { ..aurora, name: "TV {n}" })
+    }
+  })
+
+  expect is_added == (size == 200)
+}
+
+test "no history grows past its limit" {
+  size = each(1_000, 1_001)
+  is_added = is_allowed("ann", current => {
+    for n in 2..=size { record_as(edit current, "ann", "{n}") }
+  })
+
+  expect is_added == (size == 1_000)
+}
+
 test "a broadcaster's answers are removed with it" {
   expect not is_allowed(
     "pia",
