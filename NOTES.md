@@ -10,6 +10,7 @@ The brief leaves these open. Each has the answer that the app gives today.
 - **Who shares the cost?** Those who have confirmed, and those who are wavering. One that hasn't answered isn't counted on.
 - **Can a broadcaster take part without naming a ceiling?** No. Taking a blank for "no limit" would hide the very departures that the app is there to show.
 - **Who pays the odd euros?** Every share is rounded down, and the euros left over go to the largest fractions. In a tie, the broadcaster that was added first pays. That one euro can price a broadcaster out.
+- **How many answers may one broadcaster have?** 1,000, so that one account can't fill the server. No more can then be recorded, even a withdrawal, until a producer removes the broadcaster and adds it again, which loses its history. The alternative is to drop the oldest answers, against rule 12.
 
 ## Rules that always hold
 ### Fees

@@ -21,14 +21,14 @@ NOTES.md has the rules and the open questions. To read the code, start with src/
 - **A liaison's replies depend only on** (14) the terms, the team's names, the list, everyone's current answer, who remains and their final fees, and their own broadcasters' histories. src/privacy_proof.stet shows that of the line-up, a broadcaster's screen, the spreadsheet's rows, the reply to a recording, and the refusals of previews and removals. It doesn't cover timing, or an open page's hearing that something was saved. **Who remains does give bounds on a ceiling,** and a liaison can narrow them (NOTES.md).
 - **Recording** saves the answer that it returns, unless that's the answer already, and changes none of the contest but its answers.
 - **A removal** only succeeds if the broadcaster has just as many answers as the producer's page says that it showed.
-- **In every change** (11 to 13), only a producer alters the cost, the weights or the list, and only a broadcaster's liaison adds an answer, in their own name. An answer is never rewritten, and is only removed along with its broadcaster.
+- **In every change** (11 to 13), only a producer alters the cost, the weights or the list, and only a broadcaster's liaison adds an answer, in their own name. An answer is never rewritten, and is only removed along with its broadcaster. No history grows past 1,000 answers.
 
 ## What the compiler checks
 - A preview can't change a recorded answer (6), because a query can't edit the saved data.
 - Only the routes that src/main.stet lists can have a saved answer opened, whatever helper they call. Today those are just the ones in the privacy proof. Nothing makes whoever adds to that list add to the proof. Any route can still count a broadcaster's answers, see their authors and times, or test an exact guess at one, which is left to the tests.
 
 ## What's checked as the server runs
-A change is refused if a new answer wouldn't come after the earlier ones, if a removed broadcaster would leave answers behind, or if a liaison would set someone else's name.
+A change is refused if a new answer wouldn't come after the earlier ones, if a removed broadcaster would leave answers behind, if the list would grow past 200, or if a liaison would set someone else's name.
 
 ## What's only tested
 - That no other route gives away a ceiling, a note or a history. src/access.tests finds every route, including a new one, and compares an outsider's replies in two worlds. It tries a broadcaster that remains, is priced out, has declined or hasn't answered, an earlier answer, a former liaison and a demoted producer. It would miss a leak that takes a particular argument, such as a right guess.

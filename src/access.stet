@@ -93,6 +93,7 @@ pub fn position_to_change(db: State, user: User, id: Str) -> Position {
 
 fn entries_of(db: State, id: Str) -> List<((Text, Text), Entry)> {
   claim identical(result, facts.entries(db, id))
+  claim result.size == db.answers.count_in(:under(id))
 
   found = db.answers.all().under(id).to_list()
   spec saved = facts.entries(db, id)
@@ -111,6 +112,7 @@ fn entries_of(db: State, id: Str) -> List<((Text, Text), Entry)> {
 // How often a broadcaster has answered is part of its history, so others get none.
 pub fn answer_count(db: State, user: User, id: Str) -> Int? {
   claim if is_trusted(db, user, id) { result == facts.entries(db, id).size } else { result is none }
+  claim if result is some(count) { count == db.answers.count_in(:under(id)) }
 
   if may_see(db, user, id) { entries_of(db, id).size } else { none }
 }

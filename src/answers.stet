@@ -3,7 +3,7 @@ import calls { Edit }
 import server/backend { Tx, User }
 import server/private_rows { Private }
 import ../share/broadcaster { Broadcaster }
-import ../share/position { Position }
+import ../share/position { max_answers, Position }
 import ./access { Recorded }
 import ./lineup { Row }
 import ./state { Entry, State }
@@ -54,6 +54,13 @@ export mutation record(
   saved = access.position_to_change(db, user, id)
   changed = change.over(saved)
   if changed != saved {
+    count = access.answer_count(db, user, id) else panic("a liaison sees their own histories")
+    if count >= max_answers {
+      fail calls.invalid(
+        "This broadcaster's history is full. Ask a producer to remove it and add it again."
+      )
+    }
+
     entry = Entry { author_id: user.id, at: tx.now, position: Private(id, changed) }
     db.answers.insert((id, tx.new_id()), entry)
   }

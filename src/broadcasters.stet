@@ -52,7 +52,7 @@ export mutation remove(user: User, edit db: State, seen: Seen<Removal>) {
   name = access.listed(db, id).name
   answer_count = access.answer_count(db, user, id) else panic("a producer sees every history")
   seen.check_unchanged(Removal { id, name, answer_count })
-  for key in db.answers.all().under(id).keys() { db.answers.remove(key) }
+  _ = db.answers.remove_range(:under(id))
   db.broadcasters.remove(id)
 }
 
