@@ -52,3 +52,15 @@ test "an old link that names someone who isn't counted previews the rest" {
     expect team.producer.send(Server.what_if.preview(leaving, none, none)).lost == ["Delta", "Echo"]
   })
 }
+
+// Halo can pay 41,000 for each of its weight, so it's priced out today. Delta and Echo alone can
+// bear a cost of 280,000, but with Halo and Fjord back there's a weight of 13 at 41,000 each.
+test "the suggested cut allows for those whom it would bring back" {
+  play(() => {
+    team = starlight()
+    _ = team.bo.send(recording(team.bo, team.ids["Halo"], :confirmed, 328_000))
+    leaving = [team.ids["Aurora"], team.ids["Boreal"], team.ids["Coral"]]
+    expect team.producer.send(Server.what_if.preview(leaving, none, none)).rescue_cost == 533_000
+    expect team.producer.send(Server.what_if.preview(leaving, 533_000, none)).lost.is_empty()
+  })
+}
