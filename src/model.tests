@@ -20,10 +20,14 @@ with scenarios
 data Invitee { id: Text, name: Text, band: Band, answer: Answer, ceiling: Int }
 data Bill { name: Text, fee: Int }
 
+fn weight_of(terms: Terms, invitee: Invitee) -> Int {
+  Weights { small, medium, large, major } = terms.weights
+  [small, medium, large, major][Int(invitee.band)]
+}
+
 fn bills_for(terms: Terms, payers: [Invitee]) -> List<Bill> {
   if payers.is_empty() { return [] }
-  Weights { small, medium, large, major } = terms.weights
-  weights: List<Int> = payers.map(payer => [small, medium, large, major][Int(payer.band)])
+  weights = payers.map(payer => weight_of(terms, payer))
   total = weights.sum()
   var bills = List.filled_by(payers.size, i => Bill {
     name: payers[i].name,
@@ -173,4 +177,36 @@ test "a waverer's followers are those who go when its withdrawal is recorded" (s
       }
     }
   })
+}
+
+test "the suggested cut is the smallest that stops the chain with no help from rounding" (
+  seed: u32,
+) {
+  set_time_limit(2m)
+  play(() => {
+    producer = signed_in("admin")
+    var rng = random.new(seed)
+    terms = random_terms(edit rng)
+    save_terms(producer, terms)
+    invitees = random_invitees(edit rng, producer)
+    today = final_bills(terms, invitees)
+    for count in 1..invitees.size {
+      (leaving, staying) = (invitees[..count].map(invitee => invitee.id), invitees[count..])
+      previewed = producer.send(Server.what_if.preview(leaving, none, none))
+      cut_cost = previewed.rescue_cost else continue
+      expect lost_from(today, Terms { ..terms, cost: cut_cost }, staying).is_empty()
+      for cost in cut_cost + 1..=terms.cost {
+        dearer = Terms { ..terms, cost }
+        expect not lost_from(today, dearer, staying).is_empty() or needs_rounding(dearer, staying)
+      }
+    }
+  })
+}
+
+// Whether someone only remains because their share was rounded down.
+fn needs_rounding(terms: Terms, invitees: [Invitee]) -> Bool {
+  names = final_bills(terms, invitees).map(bill => bill.name)
+  payers = invitees.filter(invitee => names.has(invitee.name))
+  total = payers.sum(payer => weight_of(terms, payer))
+  payers.any(payer => terms.cost * weight_of(terms, payer) > payer.ceiling * total)
 }
