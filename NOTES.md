@@ -41,7 +41,7 @@ The brief leaves these open. Each has the answer that the app gives today.
 - Removing a broadcaster is refused if anything has been recorded for it since the producer looked. They can then press again.
 - The list holds up to 200 broadcasters, and no two have the same name and country.
 - A preview starts again from the first round, as the real line-up would, so its rounds also show those who are already priced out.
-- The cut in the cost that a preview suggests is enough to keep everyone else who remains today. A slightly smaller one may do too.
+- The cut in the cost that a preview suggests is the smallest that keeps everyone else who remains today with nobody's exact share over their ceiling. It counts on any priced-out broadcasters whom it would bring back. A smaller one can only work by the way that shares are rounded.
 - A withdrawal can move an odd euro, so a fee whose exact share barely rises may fall by one.
 - A disabled liaison keeps their broadcasters until a producer hands them over. Deleting an invitation leaves that person's broadcasters with no liaison.
 - People can change their own names, and a history shows each author's current one.

@@ -32,7 +32,7 @@ A change is refused if a new answer wouldn't come after the earlier ones, if a r
 
 ## What's only tested
 - That no other route gives away a ceiling, a note or a history. src/access.tests finds every route, including a new one, and compares an outsider's replies in two worlds. It tries a broadcaster that remains, is priced out, has declined or hasn't answered, an earlier answer, a former liaison and a demoted producer. It would miss a leak that takes a particular argument, such as a right guess.
-- That the odd euros go to the largest fractions, and the rest of a preview: its names, today's fees, who is lost, each waverer's followers, and that the suggested cut is enough. src/model.tests compares those with a plain model or with recording, on random contests, and the spreadsheet with the line-up.
+- That the odd euros go to the largest fractions, and the rest of a preview: its names, today's fees, who is lost, each waverer's followers, and that the suggested cut is enough and no more. src/model.tests compares those with a plain model or with recording, on random contests, and the spreadsheet with the line-up.
 - How far short a priced-out broadcaster is, and what a history lists.
 - That someone who isn't signed in is refused (8), and that only producers manage the team.
 - Accounts and invitations, screens that are out of date, people acting at once, lost replies and crashes.

@@ -134,7 +134,19 @@ pub fn Outcome.keeps(self, entrant: Entrant) -> Bool { @fee_of(entrant.id) is no
 
 // Returns a cost at which all of these would remain, whoever else enters. It's the highest at which
 // nobody's exact share is over their ceiling, and rounding can't take a fee past a whole number.
-pub fn affordable_cost(entrants: [Entrant]) -> Int? {
+fn affordable_cost(entrants: [Entrant]) -> Int? {
   total = entrants.sum(entrant => entrant.weight)
   entrants.map(entrant => entrant.ceiling * total / entrant.weight).min()
+}
+
+// Returns the highest cost that's affordable for `kept` along with any of `others`. Those who can
+// pay the most for their weight help the most, so only they are tried.
+pub fn highest_cost_keeping(kept: [Entrant], others: [Entrant]) -> Int? {
+  var highest = try affordable_cost(kept)
+  for poorest in others {
+    helpers = others.filter(it => it.ceiling * poorest.weight >= poorest.ceiling * it.weight)
+    highest = max(highest, affordable_cost(kept + helpers) else panic("`kept` isn't empty"))
+  }
+
+  highest
 }

@@ -107,6 +107,7 @@ export query preview(
   }
 
   to_keep = staying.filter(entrant => today.keeps(entrant))
+  out_today = staying.filter(entrant => not today.keeps(entrant))
   lost = to_keep.filter(entrant => not outcome.keeps(entrant))
   Preview {
     cost: trial_cost,
@@ -114,7 +115,11 @@ export query preview(
     settled,
     remaining_today: today.settled.shares.size,
     lost: lost.map(entrant => access.listed(db, entrant.id).name),
-    rescue_cost: if lost.is_empty() { none } else { cascade.affordable_cost(to_keep) },
+    rescue_cost: if lost.is_empty() {
+      none
+    } else {
+      cascade.highest_cost_keeping(to_keep, out_today)
+    },
   }
 }
 
