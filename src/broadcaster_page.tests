@@ -210,6 +210,18 @@ test "a liaison is asked before they overwrite a ceiling from their other device
   })
 }
 
+test "a liaison is asked before a reload loses their note, but not once it's recorded" {
+  play(() => {
+    team = starlight()
+    tab = team.ann.open_tab("/broadcasters/{team.ids["Delta"]}")
+    tab.type("Note", "Their board meets on Friday")
+    is_recorded = each(false, true)
+    if is_recorded { tab.click("Record answer") }
+    tab.reload()
+    expect tab.browser_messages().is_empty() == is_recorded
+  })
+}
+
 test "a producer reads who recorded an answer and when, but has no form for it" {
   play(() => {
     tab = starlight().producer.open_tab("/")
