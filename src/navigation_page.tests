@@ -30,3 +30,29 @@ test "each section opens from the top bar, and every link on a screen has an add
     }
   })
 }
+
+test "in every form, a reload either asks first or keeps what was typed" {
+  set_time_limit(2m)
+  play(() => {
+    team = starlight()
+    delta = "/broadcasters/{team.ids["Delta"]}"
+    (person, address, button, field, text) = each(
+      (team.ann, delta, "", "Highest fee they can pay", "135791"),
+      (team.ann, delta, "", "Note", "Unsaved"),
+      (team.ann, "/account", "", "Your name", "Unsaved"),
+      (team.producer, "/terms", "", "Contest", "Unsaved"),
+      (team.producer, "/terms", "", "Production cost", "135791"),
+      (team.producer, "/people", "", "Their name", "Unsaved"),
+      (team.producer, "/people", "", "Their email", "unsaved@example.com"),
+      (team.producer, "/", "Add broadcasters", "Name", "Unsaved"),
+      (team.producer, delta, "Edit", "Country", "Unsaved"),
+    )
+
+    tab = person.open_tab(address)
+    if not button.is_empty() { tab.click(button) }
+    tab.type(field, text)
+    tab.reload()
+    is_kept = tab.screen().contains(text) or (tab.is_visible(field) and tab.value(field) == text)
+    expect is_kept or tab.browser_messages() == ["Leave site?"]
+  })
+}
