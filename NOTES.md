@@ -45,4 +45,5 @@ The brief leaves these open. Each has the answer that the app gives today.
 - A withdrawal can move an odd euro, so a fee whose exact share barely rises may fall by one.
 - A disabled liaison keeps their broadcasters until a producer hands them over. Deleting an invitation leaves that person's broadcasters with no liaison.
 - People can change their own names, and a history shows each author's current one.
+- An answer that's being typed is never stored on the device, and nor is an invitation's address. So the page asks before either is left unsaved, though a phone may not.
 - The spreadsheet lists those who remain and their fees. It has no ceilings, even for a producer.

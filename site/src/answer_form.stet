@@ -6,13 +6,15 @@ import ../../share/position { Answer, Position }
 import ../../src/access { Recorded }
 import ../../src/answers
 import ./figures { AnswerStatus, euros }
-import ./layout { EurosField }
+import ./layout { AskBeforeLosing, EurosField }
 
 pub view AnswerForm(id: Text, saved: Position) {
   var draft = Draft.of(saved)
   live is_counted = @draft.answer.value()?.is_counted == true
 
+  <AskBeforeLosing form_id="answer"/>
   <form
+    id="answer"
     class="card"
     data-never-store=""
     edits={edit @draft}

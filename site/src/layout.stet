@@ -1,5 +1,6 @@
 // What the screens share.
 import avatar { Avatar }
+import form_state
 import icons { Icon }
 import router
 import widgets/dialog
@@ -83,4 +84,13 @@ pub view EurosField(label: Str, ...input) {
       </span>
     </label>
   </div>
+}
+
+// For a form whose typing is kept off the device, so that the page can't put it back.
+pub view AskBeforeLosing(form_id: Str) {
+  task ask {
+    run while form_state.is_dirty(form_id)
+
+    await router.ask_before_leaving("Leave without saving what you've typed?")
+  }
 }

@@ -4,7 +4,7 @@ import widgets/dialog
 import widgets/toasts
 import ../../src/people { Person }
 import ../../src/roles { Role }
-import ./layout { Field, Shell }
+import ./layout { AskBeforeLosing, Field, Shell }
 
 const producer_powers =
   "A producer sees every ceiling, and can demote or disable any other producer, including you."
@@ -25,7 +25,9 @@ view PeopleScreen() at "/people" in Shell {
 }
 
 view InvitationForm() {
+  <AskBeforeLosing form_id="invitation"/>
   <form
+    id="invitation"
     class="card"
     on.submit={
       await Server.people.invite(form)
