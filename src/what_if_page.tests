@@ -1,6 +1,6 @@
 // Reads back what a preview shows. starlight.tests has the sums.
 import test_tabs { css }
-import server/scenarios { becomes_true }
+import server/scenarios { becomes_true, wait }
 import ./account { joined, signed_in }
 import ./answers { recording }
 import ./lineup_page { table_rows }
@@ -44,6 +44,18 @@ test "one withdrawal sets off a chain" {
       "Coral Portugal|€240,000|€400,000|+€160,000|€50,000 spare",
       "Aurora Norway|€480,000|€800,000|+€320,000|€100,000 spare",
     ]
+  })
+}
+
+test "the keyboard can bring up a fee from the middle of the chain" {
+  play(() => {
+    tab = starlight().producer.open_tab("/what-if")
+    tab.click("Boreal leaves")
+
+    // This is the last link before the second round's bar.
+    tab.press_in(css(".departures a", text: "Fjord"), "tab")
+    wait(1s)
+    expect tab.texts(css("[role=tooltip]")) == ["Aurora: €685,714"]
   })
 }
 
