@@ -1,6 +1,6 @@
 // How people get from one screen to another.
-import test_tabs { css }
-import server/scenarios
+import test_tabs { BrowserTab, css }
+import server/scenarios { wait }
 import ./account { joined }
 import ./main { play }
 import ./starlight { starlight }
@@ -55,4 +55,37 @@ test "in every form, a reload either asks first or keeps what was typed" {
     is_kept = tab.screen().contains(text) or (tab.is_visible(field) and tab.value(field) == text)
     expect is_kept or tab.browser_messages() == ["Leave site?"]
   })
+}
+
+test "Tab and the arrow keys bring up every tooltip" {
+  set_time_limit(2m)
+  play(() => {
+    team = starlight()
+    tab = team.producer.open_tab(each("/", "/what-if?leaving={team.ids["Boreal"]}"))
+    var shown = 0
+    tab.focus("Sign out")
+    loop {
+      tab.press("tab")
+      if tab.count(css("main :focus")) == 0 { break }
+      shown += count_tips_to_the_right(tab)
+    }
+
+    expect shown == tab.count(css("[data-tip]"))
+  })
+}
+
+// Starts with the element that has the focus.
+fn count_tips_to_the_right(tab: BrowserTab) -> Int {
+  focused = css("[data-tip]:focus")
+  var tips = Set<Text>()
+  while tab.count(focused) == 1
+      and tab.attribute(focused, "data-tip") is some(tip)
+      and not tips.has(tip) {
+    wait(1s)
+    expect tab.texts(css("[role=tooltip]")) == [tip]
+    tips.add(tip)
+    tab.press("right")
+  }
+
+  tips.size
 }
