@@ -41,7 +41,7 @@ A change is refused if a new answer wouldn't come after the earlier ones, if a r
 `stet test --scripts` runs all of those. It also opens the built page in Chromium, and gives the built server its hardest list, of 200 broadcasters who leave one at a time.
 
 ## Stet's parts
-The page uses the look, data_table, dialog, toasts, tooltips, combobox's MultiSelect, avatar and icons. The bar of who pays is written by hand, since there's no part for charts. It leaves out tabs, since each section has its own address, menus, since no row has more than three buttons, and panes, since the preview's picker has no use for more width. A history has exact times and not relative_time, since it's a record of who said what when.
+The page uses the look, data_table, dialog, toasts, tooltips, list_keys, combobox's MultiSelect, avatar and icons. The bar of who pays is written by hand, since there's no part for charts. It leaves out tabs, since each section has its own address, menus, since no row has more than three buttons, and panes, since the preview's picker has no use for more width. A history has exact times and not relative_time, since it's a record of who said what when.
 
 ## Putting it online
 Stet's pages are experimental, and `stet doc KNOWN.pages` lists their known bugs.

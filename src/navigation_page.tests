@@ -62,6 +62,9 @@ test "Tab and the arrow keys bring up every tooltip" {
   play(() => {
     team = starlight()
     tab = team.producer.open_tab(each("/", "/what-if?leaving={team.ids["Boreal"]}"))
+
+    // A scroll hides Stet's tooltip until the focus comes back, so this window needs none.
+    tab.resize(1280, 2000)
     var shown = 0
     tab.focus("Sign out")
     loop {

@@ -27,7 +27,7 @@ pub view Chain(preview: Preview) {
           <h3 class="danger">"Nobody is left to pay"</h3>
         } else {
           <h3>"Settled: {preview.settled.size.with_noun("remains", "remain")} and can pay"</h3>
-          <CostBar label="The settled fees" pieces={preview.settled.map(piece_for)}/>
+          <CostBar id="settled" label="The settled fees" pieces={preview.settled.map(piece_for)}/>
         }
       </li>
     </ol>
@@ -39,7 +39,11 @@ view Round(number: Int, charges: List<Charge>) {
 
   <li>
     <h3>"Round {number}: {@over.size} of {charges.size} can't pay"</h3>
-    <CostBar label="The fees in round {number}" pieces={charges.map(piece_for)}/>
+    <CostBar
+      id="round-{number}"
+      label="The fees in round {number}"
+      pieces={charges.map(piece_for)}
+    />
     <ul class="departures">
       for charge in @over {
         <li>

@@ -12,6 +12,7 @@
   font-weight: 600;
   line-height: 1.2;
 }
+.cost-bar li:focus-visible { outline: 2px solid currentColor; outline-offset: -4px }
 .cost-bar span { max-inline-size: 92%; overflow: hidden; text-overflow: ellipsis; white-space: nowrap }
 
 /* A name is turned on its side in a narrow piece, and left to the tooltip in a sliver. */

@@ -95,7 +95,7 @@ view WhoPays(rows: List<Row>) {
   if not @pieces.is_empty() {
     <div class="stack">
       <div class="row spread"><h2>"Who pays"</h2><Legend tones={[:firm, :wavering]}/></div>
-      <CostBar label="Who pays" pieces={@pieces}/>
+      <CostBar id="today" label="Who pays" pieces={@pieces}/>
     </div>
   } else if rows.any(row => row.outlook is :priced_out) {
     <p class="alert danger">
