@@ -31,7 +31,7 @@ The brief leaves these open. Each has the answer that the app gives today.
 11. Only a broadcaster's liaison records its answer, and in their own name.
 12. A recorded answer is never rewritten. A new one is added after it, and they go only if the broadcaster is removed.
 13. Only a producer sets the cost and the weights, changes the list of broadcasters, chooses their liaisons, manages the team, or sees the rounds and previews.
-14. What a liaison is sent about the contest, refusals included, depends only on its terms, the team's names, the list of broadcasters, each one's current answer, who remains and their final fees, and the histories of the broadcasters that are theirs now. So others' ceilings reach them only through who remains, and others' notes and earlier answers not at all. That goes for a former liaison and a demoted producer too.
+14. What a liaison is sent about the contest, refusals included, depends only on its terms, the team's names, the list of broadcasters, each one's current answer, who remains, and the histories of the broadcasters that are theirs now. So others' ceilings reach them only through who remains, and others' notes and earlier answers not at all. That goes for a former liaison and a demoted producer too.
 
 ## Other rules
 - One server runs one contest, and its amounts are euros, up to 1,000,000,000.

@@ -9,6 +9,7 @@ import ../share/terms { Weight, Weights }
 import ./account
 import ./cascade { Entrant }
 import ./facts
+import ./fees
 import ./roles
 import ./state { Entry, State }
 
@@ -171,6 +172,10 @@ pub fn payers(db: State) -> List<Payer> {
   claim every (id, details) in db.broadcasters.entries() {
     pays_or_is_short(db, result, id, details)
   }
+
+  // Their fees follow from their weights alone, so they tell no more than who remains does.
+  claim result.map(payer => payer.fee)
+    == fees.split(db.terms.cost, result.map(payer => payer.weight))
 
   // They're the ones who are left by the rounds, starting from what's saved.
   claim result

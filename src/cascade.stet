@@ -28,6 +28,9 @@ pub fn run(cost: Euros, entrants: [Entrant]) -> Outcome {
 
   claim every round in all { is_fair_division(round, cost) }
 
+  // The final fees go by the weights of those who remain, and not by anyone's ceiling.
+  claim is_split_by_weight(result.settled, cost)
+
   // Nobody ends up with a fee that they can't pay.
   claim every share in result.settled.shares { 0 <= share.fee <= share.entrant.ceiling }
 
@@ -63,7 +66,7 @@ pub fn run(cost: Euros, entrants: [Entrant]) -> Outcome {
 
 fn divide(cost: Euros, entrants: [Entrant]) -> Round {
   claim result.shares.map(share => share.entrant) == entrants
-  claim is_fair_division(result, cost)
+  claim is_fair_division(result, cost) and is_split_by_weight(result, cost)
 
   amounts = fees.split(cost, entrants.map(entrant => entrant.weight))
   Round {
@@ -73,6 +76,11 @@ fn divide(cost: Euros, entrants: [Entrant]) -> Round {
 
 pub spec fn is_among(round: Round, entrants: [Entrant]) -> Bool {
   every share in round.shares { entrants.has(share.entrant) }
+}
+
+spec fn is_split_by_weight(round: Round, cost: Euros) -> Bool {
+  round.shares.map(share => share.fee)
+    == fees.split(cost, round.shares.map(share => share.entrant.weight))
 }
 
 spec fn weight_of(round: Round) -> Int { round.shares.sum(share => share.entrant.weight) }

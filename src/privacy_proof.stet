@@ -21,7 +21,7 @@ spec fn look_alike(one: State, other: State, user: User) -> Bool {
     and identical(one.terms, other.terms)
     and identical(one.names, other.names)
     and identical(one.broadcasters, other.broadcasters)
-    and final_fees(one) == final_fees(other)
+    and who_remains(one) == who_remains(other)
     and every (id, details) in one.broadcasters.entries() {
       facts.position(one, id).answer == facts.position(other, id).answer
         and if details.liaison_id == user.id {
@@ -30,8 +30,17 @@ spec fn look_alike(one: State, other: State, user: User) -> Bool {
     }
 }
 
-spec fn final_fees(db: State) -> [(Text, Int)] {
-  access.payers(db).map(payer => (payer.id, payer.fee))
+spec fn who_remains(db: State) -> [Text] { access.payers(db).map(payer => payer.id) }
+
+// The same broadcasters remain, so they have the same weights, and so the same fees.
+proof fn same_payers(one: State, other: State, user: User) {
+  require look_alike(one, other, user)
+  claim identical(access.payers(one), access.payers(other))
+
+  (payers, other_payers) = (access.payers(one), access.payers(other))
+  prove every i, payer in payers { payer.id == other_payers[i].id }
+  prove identical(payers.map(payer => payer.weight), other_payers.map(payer => payer.weight))
+  prove payers.map(payer => payer.fee) == other_payers.map(payer => payer.fee)
 }
 
 // A refusal can give a secret away too, so those are compared as well.
@@ -46,7 +55,7 @@ pub fn lineup_is_the_same(one: State, other: State, user: User) -> ProofOnly<Boo
   claim result
 
   (payers, other_payers) = (access.payers(one), access.payers(other))
-  prove identical(payers, other_payers)
+  prove identical(payers, other_payers) by { same_payers(one, other, user) }
   first = lineup.current(user, one) catch _ { return proof_only(false) }
   second = lineup.current(user, other) catch _ { return proof_only(false) }
   prove first.rows.size == second.rows.size
@@ -62,7 +71,7 @@ pub fn dossier_is_the_same(one: State, other: State, user: User, id: Text) -> Pr
   claim result
 
   (payers, other_payers) = (access.payers(one), access.payers(other))
-  prove identical(payers, other_payers)
+  prove identical(payers, other_payers) by { same_payers(one, other, user) }
   first = reply_to(() => answers.dossier(user, one, id))
   second = reply_to(() => answers.dossier(user, other, id))
   prove if first is :refused(_) { identical(first, second) }
@@ -76,7 +85,7 @@ pub fn fee_sheet_is_the_same(one: State, other: State, user: User) -> Bool {
   claim result
 
   (payers, other_payers) = (access.payers(one), access.payers(other))
-  prove identical(payers, other_payers)
+  prove identical(payers, other_payers) by { same_payers(one, other, user) }
   fee_sheet.rows_of(one) == fee_sheet.rows_of(other)
 }
 
