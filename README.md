@@ -25,7 +25,8 @@ NOTES.md has the rules and the open questions. To read the code, start with src/
 
 ## What the compiler checks
 - A preview can't change a recorded answer (6), because a query can't edit the saved data.
-- Only the routes that src/main.stet lists can have a saved answer opened, whatever helper they call. Today those are just the ones in the privacy proof. Nothing makes whoever adds to that list add to the proof. Any route can still count a broadcaster's answers, see their authors and times, or test an exact guess at one, which is left to the tests.
+- A saved answer is only opened by way of the routes that src/main.stet lists, and the privacy proof covers each. No route in another file can call one of those that a liaison may use, and only recording can seal a position, which it would take to test a guess at one.
+- That leaves three things to the tests. Nothing makes whoever adds to that list add to the proof. A new route in the same file as a listed one can call it on an altered copy of the contest. And any route can count a broadcaster's answers, see their authors and times, or tell whether two are the same.
 
 ## What's checked as the server runs
 A change is refused if a new answer wouldn't come after the earlier ones, if a removed broadcaster would leave answers behind, if the list would grow past 200, or if a liaison would set someone else's name.

@@ -34,6 +34,16 @@ claim never uses access.unseal except [
   what_if.candidates, what_if.preview,
 ]
 
+// Nor can another route borrow one that a liaison may call, and hand it a contest of its own
+// making.
+claim never uses answers.dossier except [answers.add_routes]
+claim never uses answers.record except [answers.add_routes]
+claim never uses fee_sheet.rows_of except [fee_sheet.add_route]
+claim never uses lineup.current except [lineup.add_routes]
+
+// Sealed positions can be compared, so whoever can seal one can test a guess at another.
+claim never uses private_rows.Private.new except [answers.record]
+
 fn main() {
   system.private_file_modes()  // so that this machine's other users can't read what it saves
   host = settings.host("HOST") else "127.0.0.1"
