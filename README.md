@@ -19,7 +19,7 @@ NOTES.md has the rules and the open questions. To read the code, start with src/
 - **A preview's final fees are the line-up's** (7) once the leavers have declined and its cost and weights are saved. That's for any leavers, cost and weights, in src/preview_proof.stet.
 - **Ceilings, margins and histories** (10) are on the line-up and a broadcaster's screen only for a producer or that broadcaster's liaison.
 - **A liaison's replies depend only on** (14) the terms, the team's names, the list, everyone's current answer, who remains, and their own broadcasters' histories. src/privacy_proof.stet shows that of the line-up, a broadcaster's screen, the spreadsheet's rows, the reply to a recording, and the refusals of previews and removals. It doesn't cover timing, or an open page's hearing that something was saved. **Who remains does give bounds on a ceiling,** and a liaison can narrow them (NOTES.md).
-- **Recording** saves the answer that it returns, unless that's the answer already, and changes none of the contest but its answers.
+- **Recording** accepts the liaison's answer if their screen is up to date and the history has room. It saves what was typed, unless that's the answer already, and changes none of the contest but that broadcaster's answers.
 - **A removal** only succeeds if the broadcaster has just as many answers as the producer's page says that it showed.
 - **In every change** (11 to 13), only a producer alters the cost, the weights or the list, and only a broadcaster's liaison adds an answer, in their own name. An answer is never rewritten, and is only removed along with its broadcaster. No history grows past 1,000 answers.
 

@@ -39,6 +39,15 @@ export mutation record(
   id: Text,
   change: Edit<Position>,
 ) -> Position {
+  // It takes what the liaison typed, unless their screen is behind or the history is full.
+  spec typed = typed_over(change, facts.position(old db, id))
+  claim if succeeds { result == typed }
+  claim if (old db).broadcasters.row(id)?.liaison_id == user.id
+      and typed is not none
+      and facts.entries(old db, id).size < max_answers {
+    succeeds
+  }
+
   // What it returns has been saved as a new entry, unless that was the answer already.
   claim if succeeds and result != facts.position(old db, id) {
     any entry_id: Text {
@@ -46,6 +55,11 @@ export mutation record(
         and db.answers.row((id, entry_id)) is some(added)
         and added.position == Private(id, result)
     }
+  }
+
+  // It leaves every other broadcaster's answers alone.
+  claim every key: (Text, Text) {
+    key.0 == id or identical(db.answers.row(key), (old db).answers.row(key))
   }
 
   // It copies nothing to where the rest of the team could read it.
@@ -66,4 +80,9 @@ export mutation record(
   }
 
   changed
+}
+
+// This is none if the form began from another answer than the one that's saved.
+spec fn typed_over(change: Edit<Position>, saved: Position) -> Position? {
+  change.over(saved) catch _ { return none }
 }

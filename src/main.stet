@@ -34,8 +34,7 @@ claim never uses access.unseal except [
   what_if.candidates, what_if.preview,
 ]
 
-// Nor can another route borrow one that a liaison may call, and hand it a contest of its own
-// making.
+// Another file's route could hand these an altered contest, and so find out a ceiling.
 claim never uses answers.dossier except [answers.add_routes]
 claim never uses answers.record except [answers.add_routes]
 claim never uses fee_sheet.rows_of except [fee_sheet.add_route]
