@@ -38,6 +38,7 @@ A change is refused if a new answer wouldn't come after the earlier ones, if a r
 - That someone who isn't signed in is refused (8), and that only producers manage the team.
 - Accounts and invitations, screens that are out of date, people acting at once, lost replies and crashes.
 - The page's figures, lists and bars, against a contest that was worked out by hand in src/starlight.tests.
+- The page's links, its tooltips by keyboard, and that a reload keeps typing or asks first.
 
 `stet test --scripts` runs all of those. It also opens the built page in Chromium, and gives the built server its hardest list, of 200 broadcasters who leave one at a time.
 
