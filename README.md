@@ -14,7 +14,7 @@ NOTES.md has the rules and the open questions. To read the code, start with src/
 - **Dividing a cost** (1 to 3) gives whole fees that add up to it, if there's anyone to pay. Each is less than a euro from its exact share, none is negative, and a larger weight never pays less than a smaller one.
 - **The rounds start from what's saved.** Exactly the confirmed and wavering broadcasters enter, once each, with the ceiling of their last answer and the weight of their size. src/facts.stet defines that.
 - **Each round** (4, 5) removes exactly those who are over their ceiling. The rounds come to an end, and nobody is left out who could pay their exact share beside those who remain.
-- **The line-up** (1, 5, 9) lists every broadcaster to everyone on the team, with its latest answer and the fee that the rounds end with. Those fees add up to the cost whenever anyone remains, and each is within the latest ceiling. A margin is negative just when its broadcaster is priced out. A broadcaster's screen gets the same row.
+- **The line-up** (1, 5, 9) lists every broadcaster to everyone on the team, with its latest answer and the fee that the rounds end with. Those fees add up to the cost whenever anyone remains, and each is within the latest ceiling. A margin is negative just when its broadcaster is priced out, and then goes by its share beside those who remain. A broadcaster's screen gets the same row.
 - **A preview** (4, 13) goes to any producer and nobody else. Each round that it sends removes exactly those over their ceiling, charges no leaver, and adds up to its cost unless it's empty.
 - **A preview's final fees are the line-up's** (7) once the leavers have declined and its cost and weights are saved. That's for any leavers, cost and weights, in src/preview_proof.stet.
 - **Ceilings, margins and histories** (10) are on the line-up and a broadcaster's screen only for a producer or that broadcaster's liaison.
@@ -34,7 +34,7 @@ A change is refused if a new answer wouldn't come after the earlier ones, if a r
 ## What's only tested
 - That no other route gives away a ceiling, a note or a history. src/access.tests finds every route, including a new one, and compares an outsider's replies in two worlds. It tries a broadcaster that remains, is priced out, has declined or hasn't answered, an earlier answer, a former liaison and a demoted producer. It would miss a leak that takes a particular argument, such as a right guess.
 - That the odd euros go to the largest fractions, and the rest of a preview: its names, today's fees, who is lost, each waverer's followers, and that the suggested cut is enough and no more. src/model.tests compares those with a plain model or with recording, on random contests, and the spreadsheet with the line-up.
-- How far short a priced-out broadcaster is, and what a history lists.
+- What a history lists.
 - That someone who isn't signed in is refused (8), and that only producers manage the team.
 - Accounts and invitations, screens that are out of date, people acting at once, lost replies and crashes.
 - The page's figures, lists and bars, against a contest that was worked out by hand in src/starlight.tests.

@@ -65,6 +65,14 @@ export query current(user: User, db: State) -> Lineup {
     every row in result.rows { shows_ceiling_to_trusted(db, user, row) }
   }
 
+  claim if succeeds {
+    every row in result.rows { is_short_of_joining(db, access.payers(db), row) }
+  }
+
+  claim if succeeds {
+    every row in result.rows { names_liaison(db, user, row) }
+  }
+
   payers = access.payers(db)
   rows = db.broadcasters.all().keys().map(id => row_for(db, user, payers, id))
   spec ids = db.broadcasters.entries().map(row => row.0)
@@ -79,6 +87,10 @@ pub fn row_for(db: State, user: User, payers: [Payer], id: Str) -> Row {
   claim if succeeds { result.id == id and result.fee == fee_among(payers, id) }
   claim if succeeds {
     is_as_saved(db, result) and shows_ceiling_to_trusted(db, user, result)
+  }
+
+  claim if succeeds {
+    is_short_of_joining(db, payers, result) and names_liaison(db, user, result)
   }
 
   claim if succeeds
@@ -126,6 +138,27 @@ spec fn shows_ceiling_to_trusted(db: State, user: User, row: Row) -> Bool {
   }
 }
 
+// One that's priced out is measured against its share beside those who remain, rounded up.
+spec fn is_short_of_joining(db: State, payers: [Payer], row: Row) -> Bool {
+  weight = facts.weight(db.terms.weights, row.band)
+  if row.fee is none and row.ceiling is some(ceiling) {
+    row.margin == ceiling - share_rounded_up(db.terms.cost, weight, payers.sum(it => it.weight))
+  }
+}
+
+spec fn share_rounded_up(cost: Int, weight: Int, others_weight: Int) -> Int {
+  opaque
+
+  (cost * weight).ceil_div(others_weight + weight)
+}
+
+spec fn names_liaison(db: State, user: User, row: Row) -> Bool {
+  match db.broadcasters.row(row.id)?.liaison_id {
+    some(id) => row.liaison == (db.names.row(id) else "") and row.is_mine == (id == user.id)
+    none => row.liaison == "Nobody" and not row.is_mine
+  }
+}
+
 spec fn margin_fits_outlook(row: Row) -> Bool {
   if row.margin is some(margin) { (margin < 0) == (row.outlook is :priced_out) }
 }
@@ -145,6 +178,8 @@ proof fn each_fee_is_listed_once(ids: [Text], payers: [Payer]) {
 // One more broadcaster's share beside these payers, rounded up. The fee in the round that it left
 // can't be shown in its place, since that would tell its liaison about others' ceilings.
 fn fee_to_join(cost: Euros, payers: [Payer], weight: Weight) -> Int {
+  claim result == share_rounded_up(cost, weight, payers.sum(payer => payer.weight))
+
   (cost * weight).ceil_div(payers.sum(payer => payer.weight) + weight)
 }
 

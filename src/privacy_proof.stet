@@ -61,6 +61,7 @@ pub fn lineup_is_the_same(one: State, other: State, user: User) -> ProofOnly<Boo
   prove first.rows.size == second.rows.size
   prove every i, row in first.rows { row.id == second.rows[i].id }
   prove every i, row in first.rows { row.ceiling == second.rows[i].ceiling }
+  prove every i, row in first.rows { row.margin == second.rows[i].margin }
   prove every i, row in first.rows { identical(row, second.rows[i]) }
   proof_only(identical(first, second))
 }
@@ -75,6 +76,8 @@ pub fn dossier_is_the_same(one: State, other: State, user: User, id: Text) -> Pr
   first = reply_to(() => answers.dossier(user, one, id))
   second = reply_to(() => answers.dossier(user, other, id))
   prove if first is :refused(_) { identical(first, second) }
+  prove if first is :sent(a) and second is :sent(b) { a.row.ceiling == b.row.ceiling }
+  prove if first is :sent(a) and second is :sent(b) { a.row.margin == b.row.margin }
   prove if first is :sent(a) and second is :sent(b) { identical(a.row, b.row) }
   prove if first is :sent(a) and second is :sent(b) { identical(a.history, b.history) }
   proof_only(identical(first, second))
