@@ -150,6 +150,8 @@ test "a former liaison can't read what they recorded, or what came after" with s
     if not is_bos_secret {
       record_either(edit worlds, ann, id, :confirmed, outsider: bo)
     }
+
+    try_removing_and_renaming(bo, id)
   })
 }
 
@@ -158,8 +160,10 @@ test "a demoted producer can't tell a ceiling, though they stay signed in" with 
   two_worlds.run(play, worlds => {
     (producer, (ann, ann_id)) = (signed_in("admin"), invited("ann"))
     (cy, cy_id) = invited("cy", :producer)
-    record_either(edit worlds, ann, add_small(cy, "Aurora", ann_id), :confirmed, outsider: cy)
+    id = add_small(cy, "Aurora", ann_id)
+    record_either(edit worlds, ann, id, :confirmed, outsider: cy)
     producer.send(Server.people.set_role(cy_id, :liaison))
+    try_removing_and_renaming(cy, id)
   })
 }
 
