@@ -11,9 +11,10 @@ import ./starlight { starlight }
 // Returns someone whom the first producer has invited, and their account's id.
 pub fn invited(name: Str, role: Role = :liaison) -> (TestClient, Text) {
   (admin, since) = (signed_in("admin"), checkpoint())
-  admin.send(Server.people.invite(name, "{name}@example.com", role))
-  anonymous().send(Server.reset.set_password(mailed_code(name, since), "a-password"))
-  (signed_in(name), id_of(admin, name))
+  mailbox = name.lower_ascii()
+  admin.send(Server.people.invite(name, "{mailbox}@example.com", role))
+  anonymous().send(Server.reset.set_password(mailed_code(mailbox, since), "a-password"))
+  (signed_in(mailbox), id_of(admin, mailbox))
 }
 
 fn id_of(staff: TestClient, name: Str) -> Text {
