@@ -44,6 +44,16 @@ pub type State {
 
 pub State is store.Tables
 
+// Names are compared as broadcasters' are. Invited and disabled people have theirs here too.
+pub fn State.has_colleague_named(self, user_id: Str, name: Str) -> Bool {
+  claim result == any (id, other) in @names.entries() {
+    id != user_id and unicode.name_key(other) == unicode.name_key(name)
+  }
+
+  wanted = unicode.name_key(name)
+  @names.all().to_list().any(((id, other)) => id != user_id and unicode.name_key(other) == wanted)
+}
+
 pub const database = saved_state.Database<State>.new()
 
 // Users sign in with an email address that they've shown is theirs. Their session is in a cookie.
@@ -69,6 +79,15 @@ pub State is saved_state.Stored {
 
     only_own_name = names.all_changes(before.names, (member_id, _, _) => member_id == tx.user_id)
     tx.guard_rule("only a producer can set someone else's name", only_own_name or is_producer)
+
+    // A producer may still invite two people of one name.
+    borrows_no_name = names.all_changes(before.names, (member_id, old_name, new_name) => {
+      (some(was), some(name)) = (old_name, new_name) else return true
+      member_id != tx.user_id or name == was or not before.has_colleague_named(member_id, name)
+    })
+
+    kept_names = tx.keeps_rule("nobody changes their name to a colleague's", borrows_no_name)
+    proved require kept_names
 
     kept_terms = tx.keeps_rule(
       "only a producer sets the cost and the weights",

@@ -12,6 +12,8 @@ fn record_as(edit current: State, author_id: Str, entry_id: Str, note: Str = "")
 fn is_allowed(user_id: Str, role: Int = 0, make_edit: fn(edit State)) -> Bool {
   var before = State {}
   before.broadcasters.insert("aurora", aurora)
+  before.names.insert("ann", "Ann Berg")
+  before.names.insert("pia", "Pia")
   record_as(edit before, "ann", "1")
   var after = copy before, tx = saved_state.fake_tx(user_id, Moment.epoch(), role)
   make_edit(edit after)
@@ -23,6 +25,14 @@ test "only a producer can set someone else's name" {
   expect is_allowed("ann", current => current.names.put("ann", "Ann"))
   expect not is_allowed("bo", current => current.names.put("ann", "Ann"))
   expect is_allowed("bo", Role.producer.rank(), current => current.names.put("ann", "Ann"))
+}
+
+test "nobody changes their name to a colleague's, though a producer may invite a namesake" {
+  producer = Role.producer.rank()
+  expect not is_allowed("ann", current => current.names.put("ann", " PIA "))
+  expect not is_allowed("pia", producer, current => current.names.put("pia", "ann berg"))
+  expect is_allowed("ann", current => current.names.put("ann", "ANN BERG"))
+  expect is_allowed("pia", producer, current => current.names.put("cy", "Ann Berg"))
 }
 
 test "only a producer sets the cost and the weights" {
