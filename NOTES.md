@@ -34,6 +34,7 @@ The brief leaves these open. Each has the answer that the app gives today.
 12. A recorded answer is never rewritten. A new one is added after it, and they go only if the broadcaster is removed.
 13. Only a producer sets the cost and the weights, changes the list of broadcasters, chooses their liaisons, manages the team, or sees the rounds and previews.
 14. What a liaison is sent about the contest, refusals included, depends only on its terms, the team's names, the list of broadcasters, each one's current answer, who remains, and the histories of the broadcasters that are theirs now. So others' ceilings reach them only through who remains, and others' notes and earlier answers not at all. That goes for a former liaison and a demoted producer too.
+15. Nobody changes their name to one that someone else on the team has, even someone who is invited or disabled. Names are compared as broadcasters' are. A producer may still invite two people of one name.
 
 ## Other rules
 - One server runs one contest, and its amounts are euros, up to 1,000,000,000.
@@ -45,6 +46,8 @@ The brief leaves these open. Each has the answer that the app gives today.
 - A preview starts again from the first round, as the real line-up would, so its rounds also show those who are already priced out.
 - The cut in the cost that a preview suggests is the smallest that keeps everyone else who remains today with nobody's exact share over their ceiling. It counts on any priced-out broadcasters whom it would bring back. A smaller one can only work by the way that shares are rounded.
 - A withdrawal can move an odd euro, so a fee whose exact share barely rises may fall by one.
+- Two names are the same if they differ only in case, in spaces at their ends, or in how an accent was typed.
+- Someone who shares a name with a colleague can save it unchanged, but can't respell it, as from "ann" to "Ann".
 - A disabled liaison keeps their broadcasters until a producer hands them over. Deleting an invitation leaves that person's broadcasters with no liaison.
 - An answer that's being typed is never stored on the device, and nor is an invitation's address. So the page asks before either is left unsaved, though a phone may not.
 - The spreadsheet lists those who remain and their fees. It has no ceilings, even for a producer.

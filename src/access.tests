@@ -10,6 +10,7 @@ import ./answers { recording }
 import ./broadcasters { Removal }
 import ./contest
 import ./main { play }
+import ./names { renaming }
 import ./people { invited }
 import ./starlight { starlight }
 
@@ -73,7 +74,7 @@ fn record_secretly(edit worlds: two_worlds.Worlds, name: Str, low: Int, high: In
   // An edit is compared with what's saved, so Bo tries one that begins from a right guess.
   guess = Position { answer: :confirmed, ceiling: low, note: "Tight" }
   _ = team.bo.post_call(Server.answers.record(id, Edit.of(guess, Position {})))
-  _ = team.bo.post_call(Server.account.rename(Edit.of("bo", "ann")))
+  for wanted in ["ann", "Bo Lund"] { _ = team.bo.post_call(renaming(team.bo, wanted)) }
 }
 
 // Only Aurora remains in either world. Bo's Delta leaves when it's asked for 60 in the first, and
@@ -186,7 +187,7 @@ fn record_either(
 fn try_removing_and_renaming(outsider: TestClient, id: Str) {
   seen = calls.Seen.of(Removal { id, name: "Aurora", answer_count: 1 })
   _ = outsider.post_call(Server.broadcasters.remove(seen))
-  _ = outsider.post_call(Server.account.rename(Edit.of("bo", "Bo")))
+  _ = outsider.post_call(renaming(outsider, "Bo"))
 }
 
 const open_to_visitors = "/_calls/account/join /_calls/account/sign_in /_calls/reset/*"

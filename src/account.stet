@@ -3,6 +3,7 @@ import calls { Edit }
 import server/backend { Password, Session, User }
 import ../share/joining { anyone_may_join }
 import ./account_mail
+import ./facts
 import ./roles
 import ./state { database, State }
 
@@ -12,12 +13,26 @@ pub fn name_of(db: State, user_id: Str) -> Text { db.names.get(user_id) else "" 
 
 export query my_name(user: User, db: State) -> Text { name_of(db, user.id) }
 
+// A form can only show a refusal beside a record's field, and not beside a bare text.
+pub data Profile { name: UserName }
+
 // The first producer's account starts without a real name.
-export mutation rename(user: User, edit db: State, name: Edit<UserName>) -> UserName {
+export mutation rename(user: User, edit db: State, change: Edit<Profile>) -> Profile {
+  // It takes what was typed, unless that's a change to a name that a colleague has.
+  claim if (old db).names.row(user.id) is some(was)
+      and facts.typed_over(change, Profile { name: was }) is some(typed) {
+    succeeds == (typed.name == was or not (old db).has_colleague_named(user.id, typed.name))
+      and (fails or db.names.row(user.id) == typed.name)
+  }
+
   saved = db.names.get(user.id) else panic("every account is given a name")
-  new_name = name.over(saved)
-  db.names.put(user.id, new_name)
-  new_name
+  profile = change.over(Profile { name: saved })
+  if profile.name != saved and db.has_colleague_named(user.id, profile.name) {
+    fail calls.invalid("Someone else on the team has that name.", field: "name")
+  }
+
+  db.names.put(user.id, profile.name)
+  profile
 }
 
 export query is_producer(user: User) -> Bool { roles.is_producer(user.role) }

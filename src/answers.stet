@@ -40,7 +40,7 @@ export mutation record(
   change: Edit<Position>,
 ) -> Position {
   // It takes what the liaison typed, unless their screen is behind or the history is full.
-  spec typed = typed_over(change, facts.position(old db, id))
+  spec typed = facts.typed_over(change, facts.position(old db, id))
   claim if succeeds { result == typed }
   claim if (old db).broadcasters.row(id)?.liaison_id == user.id
       and typed is not none
@@ -80,9 +80,4 @@ export mutation record(
   }
 
   changed
-}
-
-// This is none if the form began from another answer than the one that's saved.
-spec fn typed_over(change: Edit<Position>, saved: Position) -> Position? {
-  change.over(saved) catch _ { return none }
 }

@@ -1,5 +1,6 @@
 // What the saved rows say, in words for claims to use. None of this runs, and it calls none of the
 // code that it judges, so that one slip can't change both.
+import calls { Edit }
 import server/private_rows
 import ../share/broadcaster { Band }
 import ../share/position { Position }
@@ -53,4 +54,9 @@ pub spec fn entrants(db: State, weights: Weights) -> [Entrant] {
   }
 
   db.broadcasters.entries().filter_map(row => entrant(db, weights, row.0, row.1.band))
+}
+
+// This is none if the form began from another value than the one that's saved.
+pub spec fn typed_over<T: Owned + Copy + Equal>(change: Edit<T>, saved: T) -> T? {
+  change.over(saved) catch _ { return none }
 }
