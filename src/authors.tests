@@ -1,0 +1,61 @@
+// Who a history says recorded each answer. trio.tests has the contest.
+import calls { Edit }
+import test_tabs { BrowserTab, css }
+import server/scenarios { TestClient, wait }
+import ../share/broadcaster { Broadcaster }
+import ./answers
+import ./broadcasters
+import ./main { play }
+import ./names { renaming }
+import ./people { invited }
+import ./trio { trio }
+
+with scenarios, test_tabs
+
+// Returns what's shown before each answer's time, newest first.
+fn authors(tab: BrowserTab) -> List<Text> {
+  tab.texts(css(".timeline small")).map(line => Text(line.cut_text(" · Mar 1, 2027").0))
+}
+
+pub fn hand_over(producer: TestClient, id: Str, liaison_id: Str) {
+  details = producer.send(Server.answers.dossier(id)).details
+  handover = Edit.of(details, Broadcaster { ..details, liaison_id })
+  _ = producer.send(Server.broadcasters.update(id, handover))
+}
+
+test "a producer sees each author's address, whoever has their name now, and a liaison doesn't" {
+  play(() => {
+    team = trio()
+    _ = team.ann.send(renaming(team.ann, "Ann Berg"))
+    _ = team.bo.send(renaming(team.bo, "Ann"))
+    expect authors(team.producer.open_tab("/broadcasters/{team.serbian}"))
+      == ["Ann (bo@example.com)"]
+    expect authors(team.producer.open_tab("/broadcasters/{team.aurora}"))
+      == ["Ann Berg (ann@example.com)"]
+
+    hand_over(team.producer, team.serbian, team.ann_id)
+    tab = team.ann.open_tab("/broadcasters/{team.serbian}")
+    expect authors(tab) == ["Ann"]
+    for section in ["Line-up", "Mine", "Your account"] { tab.click(section) }
+    expect not tab.received_text().contains("bo@")
+  })
+}
+
+test "a producer who is made a liaison is sent no more addresses, even on a page that's open" {
+  play(() => {
+    (team, (cy, cy_id)) = (trio(), invited("Cy", :producer))
+    hand_over(team.producer, team.serbian, cy_id)
+    tab = cy.open_tab("/broadcasters/{team.serbian}")
+    expect authors(tab) == ["Bo (bo@example.com)"]
+    as_producer = tab.received_text()
+
+    // A new name changes the history, so the open page has to be sent it again.
+    team.producer.send(Server.people.set_role(cy_id, :liaison))
+    _ = team.bo.send(renaming(team.bo, "Bo Lund"))
+    wait(15s)
+    expect authors(tab) == ["Bo Lund"]
+    tab.reload()
+    expect authors(tab) == ["Bo Lund"]
+    expect tab.received_text().split_text("bo@").size == as_producer.split_text("bo@").size
+  })
+}
