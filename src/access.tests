@@ -1,17 +1,19 @@
 import calls { Edit }
 import server/access_test { Customer }
-import server/scenarios { TestClient, anonymous }
+import server/scenarios { Reply, TestClient, anonymous }
 import server/two_worlds
 import ../share/broadcaster { Broadcaster }
 import ../share/position { Answer, Position }
 import ../share/terms { Terms }
 import ./account { joined, signed_in }
 import ./answers { recording }
+import ./authors { hand_over }
 import ./broadcasters { Removal }
 import ./contest
 import ./main { play }
 import ./names { renaming }
 import ./people { invited }
+import ./roles { Role }
 import ./starlight { starlight }
 
 // This finds each export by itself, and fails if a liaison can see or change what's another's, or
@@ -42,6 +44,38 @@ test "only a producer can tell what a liaison's email address is" with scenarios
 
     _ = bo.post_call(Server.answers.record("none", Edit.of(Position {}, Position {})))
   })
+}
+
+// two_worlds would give Bo the author's password to sign in with, so that's left to the test above.
+test "nor can a liaison who reads a colleague's answers, or a demoted producer" with scenarios {
+  set_time_limit(5m)
+  role = each(Role.liaison, :producer)
+  two_worlds.run(play, worlds => inherit_an_answer(edit worlds, role), except: [
+    "POST /_calls/account/sign_in",
+  ])
+}
+
+fn inherit_an_answer(edit worlds: two_worlds.Worlds, first_role: Role) {
+  (producer, (bo, bo_id)) = (signed_in("admin"), invited("bo", first_role))
+  id = add_small(producer, "Aurora", bo_id)
+  _ = worlds.secretly_either(
+    owner: producer,
+    outsiders: [bo],
+    () => answer_as_colleague(producer, id, mailbox: "ann"),
+    () => answer_as_colleague(producer, id, mailbox: "amy"),
+  )
+
+  hand_over(producer, id, bo_id)
+  producer.send(Server.people.set_role(bo_id, :liaison))
+  expect bo.send(Server.answers.dossier(id)).history?.size == 1
+  try_removing_and_renaming(bo, id)
+}
+
+fn answer_as_colleague(producer: TestClient, id: Str, mailbox: Str) -> Reply {
+  (colleague, colleague_id) = invited(mailbox)
+  _ = colleague.send(renaming(colleague, "Colleague"))
+  hand_over(producer, id, colleague_id)
+  colleague.post_call(recording(colleague, id, :confirmed, 700))
 }
 
 // Whatever Bo records, Delta can pay with either of these ceilings, and Fjord with neither.

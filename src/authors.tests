@@ -1,14 +1,17 @@
 // Who a history says recorded each answer. trio.tests has the contest.
 import calls { Edit }
+import random
 import test_tabs { BrowserTab, css }
 import server/scenarios { TestClient, wait }
 import ../share/broadcaster { Broadcaster }
-import ./answers
+import ./account { signed_in }
+import ./answers { recording }
 import ./broadcasters
 import ./main { play }
 import ./names { renaming }
 import ./people { invited }
-import ./trio { trio }
+import ./roles { Role }
+import ./trio { add_with_answer, trio }
 
 with scenarios, test_tabs
 
@@ -57,5 +60,32 @@ test "a producer who is made a liaison is sent no more addresses, even on a page
     tab.reload()
     expect authors(tab) == ["Bo Lund"]
     expect tab.received_text().split_text("bo@").size == as_producer.split_text("bo@").size
+  })
+}
+
+test "whatever people are called, and wherever they've gone, each answer leads to its account" (
+  seed: u32,
+) {
+  set_time_limit(2m)
+  play(() => {
+    (producer, mailboxes) = (signed_in("admin"), ["ann", "bo", "cy"])
+    people = mailboxes.map(mailbox => invited(mailbox))
+    id = add_with_answer(producer, people[0], "Aurora", "Norway", :confirmed, 0)
+    wanted_names = ["ann", "bo", "Аnn", "ann (ann@example.com)", "ann@example.com"]
+    var rng = random.new(seed), recorded_by: List<Int> = [0]
+    for ceiling in 1..8 {
+      who = rng.below(people.size)
+      (person, person_id) = people[who]
+      hand_over(producer, id, person_id)
+      _ = person.post_call(renaming(person, wanted_names[rng.below(wanted_names.size)]))
+      _ = person.send(recording(person, id, :confirmed, ceiling))
+      recorded_by.push(who)
+    }
+
+    names = people.map(person => person.0.send(Server.account.my_name()))
+    producer.send(Server.people.set_role(people[rng.below(3)].1, Role.all[rng.below(2)]))
+    producer.send(Server.people.set_disabled(people[rng.below(3)].1, true))
+    expect authors(producer.open_tab("/broadcasters/{id}"))
+      == recorded_by.reversed().map(who => "{names[who]} ({mailboxes[who]}@example.com)")
   })
 }
