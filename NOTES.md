@@ -35,6 +35,7 @@ The brief leaves these open. Each has the answer that the app gives today.
 13. Only a producer sets the cost and the weights, changes the list of broadcasters, chooses their liaisons, manages the team, or sees the rounds and previews.
 14. What a liaison is sent about the contest, refusals included, depends only on its terms, the team's names, the list of broadcasters, each one's current answer, who remains, and the histories of the broadcasters that are theirs now. So others' ceilings reach them only through who remains, and others' notes and earlier answers not at all. That goes for a former liaison and a demoted producer too.
 15. Nobody changes their name to one that someone else on the team has, even someone who is invited or disabled. Names are compared as broadcasters' are. A producer may still invite two people of one name.
+16. A producer can always tell which account recorded an answer, by the email address beside its author's current name. A liaison is never sent a colleague's address, even if they were once a producer.
 
 ## Other rules
 - One server runs one contest, and its amounts are euros, up to 1,000,000,000.

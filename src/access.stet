@@ -2,6 +2,7 @@
 // test the user themselves.
 import calls
 import server/backend { User }
+import server/members { Members }
 import server/private_rows
 import ../share/broadcaster { Broadcaster }
 import ../share/position { Answer, Position }
@@ -118,12 +119,15 @@ pub fn answer_count(db: State, user: User, id: Str) -> Int? {
   if may_see(db, user, id) { entries_of(db, id).size } else { none }
 }
 
-pub data Recorded { author: Text, at: Moment, position: Position }
+// `author` is a name that they chose, so only `author_email` is sure. It's none for a liaison.
+pub data Recorded { author: Text, author_email: Text?, at: Moment, position: Position }
 
-pub fn history_of(db: State, user: User, id: Str) -> List<Recorded>? {
+pub fn history_of(db: State, team: Members, user: User, id: Str) -> List<Recorded>? {
   if not may_see(db, user, id) { return none }
+  is_producer = roles.is_producer(user.role)
   entries_of(db, id).reversed().map(((_, entry)) => Recorded {
     author: account.name_of(db, entry.author_id),
+    author_email: if is_producer { team.get(entry.author_id)?.name } else { none },
     at: entry.at,
     position: unseal(entry),
   })

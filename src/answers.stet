@@ -1,24 +1,41 @@
 // One broadcaster's file, and how its liaison records what it has said.
 import calls { Edit }
-import server/backend { Tx, User }
+import server/backend { Request, Tx, User }
+import server/members { Members }
 import server/private_rows { Private }
 import ../share/broadcaster { Broadcaster }
 import ../share/position { max_answers, Position }
 import ./access { Recorded }
 import ./lineup { Row }
-import ./state { Entry, State }
+import ./roles
+import ./state { database, Entry, State }
 import ./facts
 
 // `history` has the newest answer first. It's none for someone who may not see it.
 pub data Dossier { row: Row, details: Broadcaster, history: List<Recorded>? }
 
-export query dossier(user: User, db: State, id: Text) -> Dossier {
+// The authors' addresses are with the accounts, which a query that takes `db` can't read.
+export query dossier(user: User, request: Request, id: Text) -> Dossier {
+  team = database.members()
+  database.read(request, db => dossier_for(user, db, team, id))
+}
+
+pub fn dossier_for(user: User, db: State, team: Members, id: Str) -> Dossier {
   claim if succeeds {
     (result.history is not none) == access.is_trusted(db, user, id)
   }
 
   claim if succeeds {
     access.is_trusted(db, user, id) or (result.row.ceiling is none and result.row.margin is none)
+  }
+
+  // A producer gets every answer, with the address of the account that recorded it.
+  spec newest_first = facts.entries(db, id).reversed()
+  claim if succeeds and roles.is_producer(user.role) and result.history is some(history) {
+    history.size == newest_first.size and every i, (_, entry) in newest_first {
+      history[i].author_email == team.get(entry.author_id)?.name
+        and history[i].position == facts.position_in(entry)
+    }
   }
 
   // Anyone on the team can open any listed broadcaster, and gets the line-up's row for it.
@@ -28,7 +45,7 @@ export query dossier(user: User, db: State, id: Text) -> Dossier {
   }
 
   row = lineup.row_for(db, user, access.payers(db), id)
-  Dossier { row, details: access.listed(db, id), history: access.history_of(db, user, id) }
+  Dossier { row, details: access.listed(db, id), history: access.history_of(db, team, user, id) }
 }
 
 // allow(mass-assignment): every part of a position is the liaison's to set.

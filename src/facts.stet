@@ -18,6 +18,10 @@ pub spec fn position(db: State, id: Str) -> Position {
   opaque
 
   (_, entry) = entries(db, id).last() else return Position {}
+  position_in(entry)
+}
+
+pub spec fn position_in(entry: Entry) -> Position {
   entry.position.read(private_rows.read_as(entry.position.owner)) else Position {}
 }
 

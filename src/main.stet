@@ -30,12 +30,13 @@ claim never uses private_rows.Private.read_for_index
 // Only these routes can have one opened, through any helper, and privacy_proof.stet covers each of
 // them. Add a route there before you add it here.
 claim never uses access.unseal except [
-  answers.dossier, answers.record, fee_sheet.rows_of, lineup.current,
+  answers.dossier_for, answers.record, fee_sheet.rows_of, lineup.current,
   what_if.candidates, what_if.preview,
 ]
 
 // Another file's route could hand these an altered contest, and so find out a ceiling.
 claim never uses answers.dossier except [answers.add_routes]
+claim never uses answers.dossier_for except [answers.dossier]
 claim never uses answers.record except [answers.add_routes]
 claim never uses fee_sheet.rows_of except [fee_sheet.add_route]
 claim never uses lineup.current except [lineup.add_routes]

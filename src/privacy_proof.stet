@@ -2,6 +2,7 @@
 // It covers each route that main.stet lets open a position.
 import calls { Edit, Seen }
 import server/backend { Tx, User }
+import server/members { Members }
 import ../share/position { Position }
 import ../share/terms { Euros, Weights }
 import ./access
@@ -66,15 +67,22 @@ pub fn lineup_is_the_same(one: State, other: State, user: User) -> ProofOnly<Boo
   proof_only(identical(first, second))
 }
 
-pub fn dossier_is_the_same(one: State, other: State, user: User, id: Text) -> ProofOnly<Bool>
-    fails nothing {
+// The two teams may differ in any way, so nothing that's sent comes from anyone's address.
+pub fn dossier_is_the_same(
+  one: State,
+  other: State,
+  team: Members,
+  other_team: Members,
+  user: User,
+  id: Text,
+) -> ProofOnly<Bool> fails nothing {
   proved require look_alike(one, other, user)
   claim result
 
   (payers, other_payers) = (access.payers(one), access.payers(other))
   prove identical(payers, other_payers) by { same_payers(one, other, user) }
-  first = reply_to(() => answers.dossier(user, one, id))
-  second = reply_to(() => answers.dossier(user, other, id))
+  first = reply_to(() => answers.dossier_for(user, one, team, id))
+  second = reply_to(() => answers.dossier_for(user, other, other_team, id))
   prove if first is :refused(_) { identical(first, second) }
   prove if first is :sent(a) and second is :sent(b) { a.row.ceiling == b.row.ceiling }
   prove if first is :sent(a) and second is :sent(b) { a.row.margin == b.row.margin }

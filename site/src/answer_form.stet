@@ -61,7 +61,11 @@ pub view History(entries: List<Recorded>) {
             if answer.is_counted and ceiling is some(amount) { ", up to {euros(amount)}" }
           </p>
           if not note.is_blank() { <p class="note">{note}</p> }
-          <small class="muted">"{entry.author} · {locale.date_time(entry.at)}"</small>
+          <small class="muted author">
+            <bdi>{entry.author}</bdi>
+            if entry.author_email is some(email) { " (" <strong>{email}</strong> ")" }
+            " · {locale.date_time(entry.at)}"
+          </small>
         </li>
       }
     </ol>
