@@ -1,9 +1,16 @@
 // How two broadcasters of one name are told apart. trio.tests has the contest.
-import test_tabs { BrowserTab, css, role }
+import calls { Edit }
+import random
+import test_tabs { BrowserTab, css }
 import server/scenarios
+import ../share/position { Answer, Outlook }
+import ../share/terms { Terms }
+import ./account { signed_in }
 import ./answers { recording }
 import ./main { play }
-import ./trio { trio }
+import ./trio { add_with_answer, trio }
+import ./people
+import ./contest
 
 with scenarios, test_tabs
 
@@ -52,5 +59,84 @@ test "the spreadsheet has the country in its own column, and adds none to a name
       "RTS,Serbia,Small,Wavering,100",
       "RTS,Switzerland,Small,Confirmed,100",
     ]
+  })
+}
+
+// Each has its own spelling, so a test can tell which one a screen means. The list takes those
+// with the same `family` for one name.
+data Station { name: Text, country: Text, family: Int }
+
+const stations: List<Station> = [
+  Station { name: "RTV", country: "Slovenia", family: 1 },
+  Station { name: "Rtv", country: "San Marino", family: 1 },
+  Station { name: " rtv", country: "Albania", family: 1 },
+  Station { name: "RÚV", country: "Iceland", family: 2 },
+  Station { name: "RU\u{301}V", country: "Faroes", family: 2 },
+  Station { name: "RUV", country: "Malta", family: 3 },
+]
+
+// Reads the screen, its title and its bars' tooltips. A namesake's country has to come straight
+// after it, or after the badge on its card, and nobody else's may be added in brackets.
+fn expect_told_apart(tab: BrowserTab, listed: [Station]) {
+  var shown = "{tab.title()}\n{tab.screen()}"
+  for bar in ["today", "settled", "round-1", "round-2"] {
+    for i in 0..tab.count(css("[id^=bar-{bar}-]")) {
+      shown.add("\n{tab.attribute(css("#bar-{bar}-{i}"), "data-tip") else never}")
+    }
+  }
+
+  for outlook in Outlook.all { shown = shown.replace(outlook.label, "") }
+  between = ascii_set(" \n|,[]")
+  for Station { name, country, family } in listed {
+    has_namesake = listed.count(other => other.family == family) > 1
+    for rest in shown.split_text(name.trim())[1..] {
+      is_bracketed = rest.starts_with(" ({country})")
+      is_beside = rest.bytes[rest.bytes.skip(0, between)..].starts_with(country)
+      expect if has_namesake { is_bracketed or is_beside } else { not is_bracketed }
+    }
+  }
+}
+
+test "no screen names a namesake without its country, or adds one to another name" (seed: u32) {
+  set_time_limit(2m)
+  play(() => {
+    producer = signed_in("admin")
+    liaison = (producer, producer.send(Server.people.list())[0].id)
+    _ = producer.send(Server.contest.set_terms(Edit.of(Terms {}, Terms { cost: 120 })))
+    likely: [Answer] = [:confirmed, :confirmed, :wavering, :wavering, :awaiting, :declined]
+    var rng = random.new(seed), listed = copy stations
+    rng.shuffle(edit listed)
+    newcomer = listed.pop() else never
+    listed.truncate(2 + rng.below(4))
+    ids = listed.map(it => {
+      (answer, ceiling) = (likely[rng.below(likely.size)], 20 + rng.below(110))
+      add_with_answer(producer, liaison, it.name, it.country, answer, ceiling)
+    })
+
+    tab = producer.open_tab("/broadcasters/{ids[0]}")
+    for (button, way_out) in [("Edit", "Cancel"), ("Remove", "Cancel")] {
+      tab.click(button)
+      expect_told_apart(tab, listed)
+      tab.click(way_out)
+    }
+
+    for section in tab.texts(css("nav a")) {
+      tab.click(css("nav a", text: section))
+      if section == "Cost" { tab.type("Production cost", "240") }
+      expect_told_apart(tab, listed)
+    }
+
+    tab.visit("/what-if?leaving={ids[0]}")
+    expect_told_apart(tab, listed)
+
+    tab.click("Line-up")
+    tab.click("Add broadcasters")
+    tab.type("Name", newcomer.name)
+    tab.type("Country", newcomer.country)
+    tab.type("Size", "Small")
+    tab.click("Add")
+    tab.click("Close")
+    expect tab.screen().contains("is on the list.")
+    expect_told_apart(tab, listed + [newcomer])
   })
 }
