@@ -37,6 +37,9 @@ The brief leaves these open. Each has the answer that the app gives today.
 15. Nobody changes their name to one that someone else on the team has, even someone who is invited or disabled. Names are compared as broadcasters' are. A producer may still invite two people of one name.
 16. A producer can always tell which account recorded an answer, by the email address beside its author's current name. A liaison is never sent a colleague's address, even if they were once a producer.
 
+### Namesakes
+17. Two broadcasters of the same name can be told apart on every screen. Whatever their answers, each is shown as "RTS (Serbia)" wherever its country isn't beside it. Other names stay bare, and so do the spreadsheet's.
+
 ## Other rules
 - One server runs one contest, and its amounts are euros, up to 1,000,000,000.
 - There are four sizes, and each has a whole weight from 1 to 1,000.

@@ -1,12 +1,13 @@
 // What the saved rows say, in words for claims to use. None of this runs, and it calls none of the
 // code that it judges, so that one slip can't change both.
 import calls { Edit }
+import unicode
 import server/private_rows
-import ../share/broadcaster { Band }
+import ../share/broadcaster { Band, Broadcaster }
 import ../share/position { Position }
 import ../share/terms { Euros, Weight, Weights }
 import ./cascade { Entrant }
-import ./state { Entry, State }
+import ./state { BroadcasterTable, Entry, State }
 
 // One broadcaster's entries with their keys, oldest first.
 pub spec fn entries(db: State, id: Str) -> [((Text, Text), Entry)] {
@@ -58,6 +59,22 @@ pub spec fn entrants(db: State, weights: Weights) -> [Entrant] {
   }
 
   db.broadcasters.entries().filter_map(row => entrant(db, weights, row.0, row.1.band))
+}
+
+// A name that's on the list twice, whatever their answers, has its country added.
+pub spec fn label(list: BroadcasterTable, listed: Broadcaster) -> Str {
+  opaque
+
+  name = unicode.name_key(listed.name)
+  is_shared = any one: Text, other: Text {
+    one != other and is_named(list, one, name) and is_named(list, other, name)
+  }
+
+  if is_shared { "{listed.name} ({listed.country})" } else { listed.name }
+}
+
+pub spec fn is_named(list: BroadcasterTable, id: Str, name_key: Str) -> Bool {
+  list.row(id) is some(row) and unicode.name_key(row.name) == name_key
 }
 
 // This is none if the form began from another value than the one that's saved.

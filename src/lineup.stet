@@ -16,6 +16,7 @@ pub data Row {
   key id: Text,
   name: Text,
   country: Text,
+  label: Text,  // Show this, and not `name`, unless `country` is beside it.
   band: Band,
   liaison: Text,
   is_mine: Bool,
@@ -109,6 +110,7 @@ pub fn row_for(db: State, user: User, payers: [Payer], id: Str) -> Row {
     id,
     name: listed.name,
     country: listed.country,
+    label: db.label_of(listed),
     band: listed.band,
     liaison: listed.liaison_id.map(liaison_id => account.name_of(db, liaison_id)) else "Nobody",
     is_mine: access.is_liaison(db, user, id),
@@ -123,6 +125,7 @@ pub fn row_for(db: State, user: User, payers: [Payer], id: Str) -> Row {
 spec fn is_as_saved(db: State, row: Row) -> Bool {
   db.broadcasters.row(row.id) is some(saved)
     and (row.name, row.country, row.band) == (saved.name, saved.country, saved.band)
+    and row.label == facts.label(db.broadcasters, saved)
     and row.answer == facts.position(db, row.id).answer
     and (row.outlook is :not_counted) != facts.takes_part(db, row.id)
     and (row.outlook is :not_counted or (row.outlook is :remains) == (row.fee is not none))

@@ -52,6 +52,29 @@ test "a namesake that has declined still counts, until it's removed" {
   })
 }
 
+test "a country is added as soon as a namesake is listed, and goes when that's renamed" {
+  play(() => {
+    tab = trio().producer.open_tab("/")
+    tab.click("Add broadcasters")
+    tab.type("Name", "AURORA")
+    tab.type("Country", "Malta")
+    tab.type("Size", "Small")
+    tab.click("Add")
+    tab.click("Close")
+    expect tab.is_visible("AURORA (Malta) is on the list.")
+    expect tab.texts(css(".cost-bar li"))
+      == ["Aurora (Norway)", "RTS (Serbia)", "RTS (Switzerland)"]
+
+    tab.click(css("tbody a", text: "AURORA"))
+    tab.click("Edit")
+    expect tab.is_visible("Edit AURORA (Malta)")
+    tab.type("Name", "Boreal")
+    tab.click("Save")
+    tab.click("Line-up")
+    expect tab.texts(css(".cost-bar li")) == ["Aurora", "RTS (Serbia)", "RTS (Switzerland)"]
+  })
+}
+
 test "the spreadsheet has the country in its own column, and adds none to a name" {
   play(() => {
     expect trio().ann.get("/fees.csv").body.lines()[1..] == [
@@ -76,7 +99,7 @@ const stations: List<Station> = [
 ]
 
 // Reads the screen, its title and its bars' tooltips. A namesake's country has to come straight
-// after it, or after the badge on its card, and nobody else's may be added in brackets.
+// after it, after the badge on its card or in the next field. Nobody else's may be added to a name.
 fn expect_told_apart(tab: BrowserTab, listed: [Station]) {
   var shown = "{tab.title()}\n{tab.screen()}"
   for bar in ["today", "settled", "round-1", "round-2"] {
@@ -86,6 +109,7 @@ fn expect_told_apart(tab: BrowserTab, listed: [Station]) {
   }
 
   for outlook in Outlook.all { shown = shown.replace(outlook.label, "") }
+  shown = shown.replace(`"> Country <Country: "`, " ")
   between = ascii_set(" \n|,[]")
   for Station { name, country, family } in listed {
     has_namesake = listed.count(other => other.family == family) > 1

@@ -8,6 +8,7 @@ import server/store
 import ../share/broadcaster { Broadcaster, max_broadcasters }
 import ../share/position { max_answers, Position }
 import ../share/terms { Terms }
+import ./facts
 import ./roles { Role }
 
 // A form shows the message that follows each `where`.
@@ -19,14 +20,21 @@ pub fn identity_of(broadcaster: Broadcaster) -> (Text, Text) {
   (unicode.name_key(broadcaster.country), unicode.name_key(broadcaster.name))
 }
 
-pub data BroadcasterIndexes { identity: store.Index<(Text, Text)>, liaison: store.Index<Text> }
+pub data BroadcasterIndexes {
+  identity: store.Index<(Text, Text)>,
+  name: store.Index<Text>,
+  liaison: store.Index<Text>,
+}
 
 pub BroadcasterIndexes is store.Indexes<Text, Broadcaster> {
   fn add_keys(edit self, _id: Text, broadcaster: Broadcaster) {
     @identity.add_unique(identity_of(broadcaster))
+    @name.add(unicode.name_key(broadcaster.name))
     if broadcaster.liaison_id is some(id) { @liaison.add(id) }
   }
 }
+
+pub type BroadcasterTable = store.Table<Text, Broadcaster, store.InMemory, BroadcasterIndexes>
 
 // One recorded answer. Its position's owner is the broadcaster, and only access.stet can open it.
 pub data Entry { author_id: Text, at: Moment, position: Private<Position> }
@@ -36,8 +44,7 @@ pub type State {
   // By user id. Show these to others, and not email addresses.
   pub names: store.Table<Text, UserName> = store.Table(),
   pub terms: Terms = Terms {},
-  pub broadcasters: store.Table<Text, Broadcaster, store.InMemory, BroadcasterIndexes> =
-    store.Table(),
+  pub broadcasters: BroadcasterTable = store.Table(),
   // By the broadcaster's id and then the entry's, so a broadcaster's last entry is its answer now.
   pub answers: store.Table<(Text, Text), Entry> = store.Table(),
 }
@@ -52,6 +59,24 @@ pub fn State.has_colleague_named(self, user_id: Str, name: Str) -> Bool {
 
   wanted = unicode.name_key(name)
   @names.all().to_list().any(((id, other)) => id != user_id and unicode.name_key(other) == wanted)
+}
+
+// What a screen calls a listed broadcaster, wherever its country isn't beside it.
+pub fn State.label_of(self, listed: Broadcaster) -> Text {
+  claim result == facts.label(@broadcasters, listed)
+
+  name = unicode.name_key(listed.name)
+  has_namesake = @broadcasters.count_by(it => it.name, name) > 1
+  spec ids = @broadcasters.rows_with(it => it.name, name).keys()
+  prove has_namesake == (ids.size > 1)
+  prove every id: Text { ids.has(id) == facts.is_named(@broadcasters, id, name) }
+  prove if has_namesake {
+    ids[0] != ids[1]
+      and facts.is_named(@broadcasters, ids[0], name)
+      and facts.is_named(@broadcasters, ids[1], name)
+  }
+
+  if has_namesake { "{listed.name} ({listed.country})" } else { listed.name }
 }
 
 pub const database = saved_state.Database<State>.new()

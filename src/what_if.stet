@@ -15,6 +15,7 @@ pub data Charge {
   key id: Text,
   name: Text,
   country: Text,
+  label: Text,  // Show this, and not `name`, unless `country` is beside it.
   band: Band,
   is_wavering: Bool,
   fee: Int,
@@ -67,6 +68,11 @@ export query preview(
     every charge in result.settled { charge.fee <= charge.ceiling }
   }
 
+  // Each round tells namesakes apart.
+  claim if succeeds {
+    every round in all_rounds(result) { is_labeled(db, round) }
+  }
+
   // No round charges a leaver, and the fees of each add up to the cost.
   claim if succeeds {
     every round in all_rounds(result) {
@@ -114,7 +120,7 @@ export query preview(
     rounds,
     settled,
     remaining_today: today.settled.shares.size,
-    lost: lost.map(entrant => access.listed(db, entrant.id).name),
+    lost: lost.map(entrant => db.label_of(access.listed(db, entrant.id))),
     rescue_cost: if lost.is_empty() {
       none
     } else {
@@ -150,6 +156,13 @@ spec fn shows_outcome(sent: Preview, outcome: Outcome) -> Bool {
     and every i, round in outcome.rounds { shows_round(sent.rounds[i], round) }
 }
 
+spec fn is_labeled(db: State, sent: [Charge]) -> Bool {
+  every charge in sent {
+    db.broadcasters.row(charge.id) is some(listed)
+      and charge.label == facts.label(db.broadcasters, listed)
+  }
+}
+
 spec fn is_all_listed(db: State, round: Round) -> Bool {
   every share in round.shares { db.broadcasters.row(share.entrant.id) is not none }
 }
@@ -171,7 +184,7 @@ proof fn shown_round_follows(sent_next: [Charge], sent: [Charge], next: Round, r
 
 // A broadcaster whose withdrawal can be previewed. `followers` is how many others its leaving would
 // price out, which is only worked out for one that's wavering.
-pub data Candidate { key id: Text, name: Text, country: Text, followers: Int? }
+pub data Candidate { key id: Text, name: Text, country: Text, label: Text, followers: Int? }
 
 // Those whose leaving would do the most harm come first.
 export query candidates(user: User, db: State) -> List<Candidate> {
@@ -189,7 +202,13 @@ export query candidates(user: User, db: State) -> List<Candidate> {
       none
     }
 
-    found.push(Candidate { id: entrant.id, name: listed.name, country: listed.country, followers })
+    found.push(Candidate {
+      id: entrant.id,
+      name: listed.name,
+      country: listed.country,
+      label: db.label_of(listed),
+      followers,
+    })
   }
 
   found.sorted_by(candidate => (-(candidate.followers else 0), candidate.name[..]))
@@ -210,12 +229,16 @@ fn charges_by_round(db: State, today: Outcome, rounds: [Round]) -> List<List<Cha
     result.size == rounds.size and every i, round in rounds { shows_round(result[i], round) }
   }
 
+  claim if succeeds {
+    every round in result { is_labeled(db, round) }
+  }
+
   rounds.map(round => charges(db, today, round))
 }
 
 fn charges(db: State, today: Outcome, round: Round) -> List<Charge> {
   claim succeeds == is_all_listed(db, round)
-  claim if succeeds { shows_round(result, round) }
+  claim if succeeds { shows_round(result, round) and is_labeled(db, result) }
 
   round.shares.map(share => charge_for(db, share, today.fee_of(share.entrant.id)))
 }
@@ -227,6 +250,7 @@ fn charge_for(db: State, share: Share, fee_today: Int?) -> Charge {
     id: entrant.id,
     name: listed.name,
     country: listed.country,
+    label: db.label_of(listed),
     band: listed.band,
     is_wavering: access.answer_of(db, entrant.id) is :wavering,
     fee,

@@ -1,14 +1,14 @@
 // The dialogs in which a producer adds a broadcaster, or changes one.
 import editing { Draft }
 import widgets/dialog { Dialog }
-import widgets/toasts
 import ../../share/broadcaster { Band, Broadcaster }
 import ../../src/broadcasters
 import ../../src/people
 import ./layout { Field }
 
-// This stays open after each one, since a new contest has dozens to add.
-pub view AddDialog(on.close) {
+// This stays open after each one, since a new contest has dozens to add. `on.added` is given
+// its id.
+pub view AddDialog(on.added: Text, on.close) {
   var draft = Draft<Broadcaster>.blank()
 
   <Dialog aria-label="Add broadcasters" on.close={on.close()}>
@@ -16,10 +16,9 @@ pub view AddDialog(on.close) {
       edits={edit @draft}
       key={1}
       on.submit={
-        name = Text(@draft.name.text())
-        _ = await Server.broadcasters.add(form)
+        id = await Server.broadcasters.add(form)
         form.reset()
-        toasts.show("{name} is on the list.", kind: :success)
+        await on.added(id)
         Window.focus("broadcaster-name")
       }
     >
@@ -33,10 +32,10 @@ pub view AddDialog(on.close) {
   </Dialog>
 }
 
-pub view EditDialog(id: Text, details: Broadcaster, on.close) {
+pub view EditDialog(id: Text, label: Str, details: Broadcaster, on.close) {
   var draft = Draft.of(details)
 
-  <Dialog aria-label="Edit {details.name}" on.close={on.close()}>
+  <Dialog aria-label="Edit {label}" on.close={on.close()}>
     <form
       edits={edit @draft}
       key={id}
@@ -45,7 +44,7 @@ pub view EditDialog(id: Text, details: Broadcaster, on.close) {
         on.close()
       }
     >
-      <h2>"Edit {details.name}"</h2>
+      <h2>"Edit {label}"</h2>
       <BroadcasterFields details={edit @draft}/>
       <footer>
         <button type="button" on.click={on.close()}>"Cancel"</button>

@@ -19,7 +19,7 @@ view BroadcasterScreen(id: Text) at "/broadcasters/{id}" in Shell {
   live is_producer = await Server.account.is_producer()
   live row = @dossier.row
 
-  <title>{@row.name}</title>
+  <title>{@row.label}</title>
   <header>
     <hgroup>
       <h1>{@row.name}</h1>
@@ -80,7 +80,7 @@ view ProducerButtons(row: Row, details: Broadcaster, answer_count: Int) {
       on.click={
         detail = "Its answers and notes will be deleted for good. If it has withdrawn, have its liaison record that instead."
         if await dialog.confirm(
-          "Remove {row.name}?",
+          "Remove {row.label}?",
           detail,
           accept: "Remove it",
           is_destructive: true,
@@ -94,6 +94,6 @@ view ProducerButtons(row: Row, details: Broadcaster, answer_count: Int) {
     </button>
   </div>
   if @is_editing {
-    <EditDialog id={row.id} details={details} on.close={@is_editing = false}/>
+    <EditDialog id={row.id} label={row.label} details={details} on.close={@is_editing = false}/>
   }
 }

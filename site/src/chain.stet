@@ -12,7 +12,7 @@ fn piece_for(charge: Charge) -> Piece {
     :firm
   }
 
-  Piece { id: charge.id, name: charge.name, fee: charge.fee, tone }
+  Piece { id: charge.id, label: charge.label, fee: charge.fee, tone }
 }
 
 pub view Chain(preview: Preview) {
@@ -48,7 +48,7 @@ view Round(number: Int, charges: List<Charge>) {
       for charge in @over {
         <li>
           <span>
-            <a href="/broadcasters/{charge.id}">{charge.name}</a>
+            <a href="/broadcasters/{charge.id}">{charge.label}</a>
             " is asked for {euros(charge.fee)} and can pay {euros(charge.ceiling)}"
           </span>
           if charge.fee_today is none {

@@ -8,7 +8,7 @@ pub table Tone | label: Str {
   over         | "Over its ceiling"
 }
 
-pub data Piece { key id: Text, name: Text, fee: Int, tone: Tone }
+pub data Piece { key id: Text, label: Text, fee: Int, tone: Tone }
 
 // A piece's fee is in its tooltip. Tab stops at one piece, and the arrow keys reach the rest.
 pub view CostBar(id: Str, label: Str, pieces: List<Piece>) {
@@ -24,7 +24,7 @@ pub view CostBar(id: Str, label: Str, pieces: List<Piece>) {
 
   <ul class="cost-bar" aria-label={label}>
     for i, piece in pieces.sorted_by(it => -it.fee) {
-      words = "{piece.name}: {euros(piece.fee)}"
+      words = "{piece.label}: {euros(piece.fee)}"
       <li
         id="bar-{id}-{i}"
         class="tone-{piece.tone.name}"
@@ -35,7 +35,7 @@ pub view CostBar(id: Str, label: Str, pieces: List<Piece>) {
         on.focus={@last_focused = i}
         on.keydown={move_focus(i, event)}
       >
-        <span aria-hidden="true">{piece.name}</span>
+        <span aria-hidden="true">{piece.label}</span>
       </li>
     }
   </ul>

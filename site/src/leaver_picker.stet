@@ -35,7 +35,7 @@ pub view LeaverPicker(
       <label class="choice">
         <input
           type="checkbox"
-          aria-label="{candidate.name} leaves"
+          aria-label="{candidate.label} leaves"
           checked={@ids.has(candidate.id)}
           on.change={on.change(if checked { others + [candidate.id] } else { others })}
         />

@@ -1,6 +1,7 @@
 // The first screen: who remains on today's answers, and what each of them pays.
 import icons { Icon }
 import extra/data_table { Query }
+import widgets/toasts
 import ../../share/broadcaster { max_broadcasters }
 import ../../src/account
 import ../../src/lineup { Lineup, Row }
@@ -19,6 +20,12 @@ view LineupScreen(
   live is_producer = await Server.account.is_producer()
   var is_adding = false
 
+  // The line-up has been fetched again by now, unless the network failed just after the save.
+  fn announce(id: Str) {
+    label = @current.rows.first_where(row => row.id == id)?.label else "The broadcaster"
+    toasts.show("{label} is on the list.", kind: :success)
+  }
+
   <title>"Line-up"</title>
   <header>
     <hgroup>
@@ -30,7 +37,9 @@ view LineupScreen(
       </button>
     }
   </header>
-  if @is_adding { <AddDialog on.close={@is_adding = false}/> }
+  if @is_adding {
+    <AddDialog on.added={announce(value)} on.close={@is_adding = false}/>
+  }
   if @current.terms.cost == 0 {
     <p class="alert warning">
       "The production cost hasn't been set yet, so every fee is zero. "
@@ -53,7 +62,7 @@ view LineupScreen(
 view Totals(current: Lineup) {
   live rows = current.rows
   live remaining = @rows.filter(row => row.outlook is :remains)
-  live priced_out = @rows.filter(row => row.outlook is :priced_out).map(row => row.name)
+  live priced_out = @rows.filter(row => row.outlook is :priced_out).map(row => row.label)
   live wavering = @remaining.filter(row => row.answer is :wavering)
 
   <dl class="stats">
@@ -83,7 +92,7 @@ view Totals(current: Lineup) {
 fn piece_for(row: Row) -> Piece? {
   Piece {
     id: row.id,
-    name: row.name,
+    label: row.label,
     fee: try row.fee,
     tone: if row.answer is :wavering { :wavering } else { :firm },
   }

@@ -45,7 +45,7 @@ view WhatIfScreen(edit leaving: Text = "", edit cost: Euros? = none) at "/what-i
     <div class="stack roomy">
       <Consequences
         preview={@preview}
-        leavers={@leavers.map(leaver => leaver.name)}
+        leavers={@leavers.map(leaver => leaver.label)}
         is_today={@is_today}
         on.try_cost={@cost = Euros.of(value)}
       />
