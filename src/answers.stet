@@ -65,6 +65,11 @@ export mutation record(
     succeeds
   }
 
+  // However long the history is, its liaison can leave the broadcaster withdrawn.
+  claim if (old db).broadcasters.row(id)?.liaison_id == user.id and typed?.answer == :declined {
+    succeeds or facts.position(old db, id).answer is :declined
+  }
+
   // What it returns has been saved as a new entry, unless that was the answer already.
   claim if succeeds and result != facts.position(old db, id) {
     any entry_id: Text {
