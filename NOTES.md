@@ -40,6 +40,9 @@ The brief leaves these open. Each has the answer that the app gives today.
 ### Namesakes
 17. Two broadcasters of the same name can be told apart on every screen. Whatever their answers, each is shown as "RTS (Serbia)" wherever its country isn't beside it. Other names stay bare, and so do the spreadsheet's.
 
+### Withdrawals
+18. A broadcaster's liaison can always record its withdrawal, and no earlier answer is lost by it. A history is full at 1,000 answers, so that one account can't fill the server. It then takes Declined, unless that's its answer already, and no other change. So it can grow by one answer and no more.
+
 ## Other rules
 - One server runs one contest, and its amounts are euros, up to 1,000,000,000.
 - There are four sizes, and each has a whole weight from 1 to 1,000.

@@ -27,6 +27,11 @@ pub type Note = Text where it.char_count() <= 500, "Keep the note to 500 charact
 pub data Position { answer: Answer = :awaiting, ceiling: Euros? = none, note: Note = "" }
   where ceiling is not none or not answer.is_counted, "Enter the highest fee that they can pay."
 
+// This is the one change that a full history still takes, so that nobody is charged after leaving.
+pub fn Position.withdraws_from(self, earlier: Position) -> Bool {
+  @answer is :declined and earlier.answer is not :declined
+}
+
 // A liaison reads and sets all of this record, so it must never get a field that's the server's
 // own.
 pub Position is Json

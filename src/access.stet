@@ -69,6 +69,15 @@ pub fn answer_of(db: State, id: Str) -> Answer {
   latest(db, id).answer
 }
 
+// Whether adding this entry would withdraw the broadcaster. It's only for `State.rules`.
+pub fn is_withdrawal(db: State, id: Str, entry: Entry) -> Bool {
+  claim result
+    == (facts.position_in(entry).answer is :declined
+      and facts.position(db, id).answer is not :declined)
+
+  unseal(entry).withdraws_from(latest(db, id))
+}
+
 // Returns none for a broadcaster that isn't counted, and for a user who may not see it.
 pub fn ceiling_of(db: State, user: User, id: Str) -> Int? {
   claim if is_trusted(db, user, id) and facts.takes_part(db, id) {

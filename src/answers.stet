@@ -70,6 +70,12 @@ export mutation record(
     succeeds or facts.position(old db, id).answer is :declined
   }
 
+  // That's all that a full history takes.
+  claim if succeeds and facts.entries(old db, id).size >= max_answers {
+    identical(db.answers, (old db).answers)
+      or (result.answer is :declined and facts.position(old db, id).answer is not :declined)
+  }
+
   // What it returns has been saved as a new entry, unless that was the answer already.
   claim if succeeds and result != facts.position(old db, id) {
     any entry_id: Text {
@@ -91,7 +97,7 @@ export mutation record(
   changed = change.over(saved)
   if changed != saved {
     count = access.answer_count(db, user, id) else panic("a liaison sees their own histories")
-    if count >= max_answers {
+    if count >= max_answers and not changed.withdraws_from(saved) {
       fail calls.invalid(
         "This broadcaster's history is full. Ask a producer to remove it and add it again."
       )

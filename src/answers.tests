@@ -43,7 +43,7 @@ test "each different answer is kept, newest first" {
   })
 }
 
-test "a history takes a thousand answers and no more, and can still be read and removed" {
+test "a history is full at a thousand answers, and can still be read and removed" {
   set_time_limit(2m)
   play(() => {
     ((ann, id), producer) = (ann_and_aurora(), signed_in("admin"))
@@ -52,7 +52,7 @@ test "a history takes a thousand answers and no more, and can still be read and 
       saved = ann.send(Server.answers.record(id, Edit.of(saved, Position { ceiling })))
     }
 
-    expect ann.send(recording(ann, id, :declined, none)) fails e and e.kind is :invalid
+    expect ann.send(recording(ann, id, :confirmed, 700)) fails e and e.kind is :invalid
     expect ann.send(Server.answers.record(id, Edit.of(saved, saved))) == saved
     expect positions(producer, id).size == 1_000
     seen = calls.Seen.of(Removal { id, name: "Aurora", answer_count: 1_000 })

@@ -28,11 +28,14 @@ claim never uses private_rows.read_as except [access.unseal]
 claim never uses private_rows.Private.read_for_index
 
 // Only these routes can have one opened, through any helper, and privacy_proof.stet covers each of
-// them. Add a route there before you add it here.
+// them. Add a route there before you add it here. The last is for a rule that's proved never to
+// refuse a change, so it tells a caller nothing.
 claim never uses access.unseal except [
   answers.dossier_for, answers.record, fee_sheet.rows_of, lineup.current,
-  what_if.candidates, what_if.preview,
+  what_if.candidates, what_if.preview, access.is_withdrawal,
 ]
+
+claim never uses access.is_withdrawal except [state.State.rules]
 
 // Another file's route could hand these an altered contest, and so find out a ceiling.
 claim never uses answers.dossier except [answers.add_routes]

@@ -8,6 +8,7 @@ import server/store
 import ../share/broadcaster { Broadcaster, max_broadcasters }
 import ../share/position { max_answers, Position }
 import ../share/terms { Terms }
+import ./access
 import ./facts
 import ./roles { Role }
 
@@ -151,11 +152,14 @@ pub State is saved_state.Stored {
     list_has_room = broadcasters.size() <= max(max_broadcasters, before.broadcasters.size())
     tx.guard_rule("the list doesn't grow past its limit", list_has_room)
 
-    histories_have_room = answers.all_changes(before.answers, (key, old_entry, _) => {
-      old_entry is not none or answers.count_under(key.0) <= max_answers
+    histories_have_room = answers.all_changes(before.answers, (key, old_entry, new_entry) => {
+      (none, some(entry)) = (old_entry, new_entry) else return true
+      count = answers.count_under(key.0)
+      is_only_new_one = count == before.answers.count_under(key.0) + 1
+      count <= max_answers or (is_only_new_one and access.is_withdrawal(before, key.0, entry))
     })
 
-    kept_short = tx.keeps_rule("no history grows past its limit", histories_have_room)
+    kept_short = tx.keeps_rule("a full history only takes a withdrawal", histories_have_room)
     proved require kept_short
 
     leaves_nothing = broadcasters.all_changes(before.broadcasters, (id, _, _) => {

@@ -1,10 +1,18 @@
 // These tests break each rule in `State.rules` on purpose. The mutations never do, so nothing else
 // would notice if a rule were weakened or removed.
+import ../share/position { Answer }
 
 const aurora = Broadcaster { name: "Aurora", country: "Norway", band: :small, liaison_id: "ann" }
 
-fn record_as(edit current: State, author_id: Str, entry_id: Str, note: Str = "") {
-  entry = Entry { author_id, at: Moment.epoch(), position: Private("aurora", Position { note }) }
+fn record_as(
+  edit current: State,
+  author_id: Str,
+  entry_id: Str,
+  note: Str = "",
+  answer: Answer = :awaiting,
+) {
+  position = Private("aurora", Position { answer, ceiling: 700, note })
+  entry = Entry { author_id, at: Moment.epoch(), position }
   current.answers.put(("aurora", entry_id), entry)
 }
 
@@ -15,6 +23,10 @@ fn is_allowed(user_id: Str, role: Int = 0, make_edit: fn(edit State)) -> Bool {
   before.names.insert("ann", "Ann Berg")
   before.names.insert("pia", "Pia")
   record_as(edit before, "ann", "1")
+  is_allowed_from(before, user_id, role, make_edit)
+}
+
+fn is_allowed_from(before: State, user_id: Str, role: Int, make_edit: fn(edit State)) -> Bool {
   var after = copy before, tx = saved_state.fake_tx(user_id, Moment.epoch(), role)
   make_edit(edit after)
   saved_state.run_rules(before, after, edit tx)
@@ -86,6 +98,26 @@ test "no history grows past its limit" {
   })
 
   expect is_added == (size == 1_000)
+}
+
+// A history from before there was a limit can be longer than 1,000.
+test "a full history takes one withdrawal, if it doesn't end in one, and nothing else" {
+  (size, last) = (each(1_000, 1_001, 1_200), each(Answer.confirmed, :awaiting, :declined))
+  var before = State {}
+  before.broadcasters.insert("aurora", aurora)
+  for n in 0..size { record_as(edit before, "ann", n.zero_pad(4), answer: last) }
+  for answer in Answer.all {
+    expect is_allowed_from(
+      before,
+      "ann",
+      0,
+      current => record_as(edit current, "ann", "a", answer: answer),
+    ) == (answer is :declined and last is not :declined)
+  }
+
+  expect not is_allowed_from(before, "ann", 0, current => {
+    for entry_id in ["a", "b"] { record_as(edit current, "ann", entry_id, answer: :declined) }
+  })
 }
 
 test "a broadcaster's answers are removed with it" {
