@@ -63,3 +63,54 @@ test "on a phone, ticking a waverer shows the result without scrolling" {
     expect is_in_view(tab, 800, tab.bounding_box(css("h1")))
   })
 }
+
+// The list is longer than any of these windows. The keyboard scrolls no further than it has to, so
+// it leaves each tick at the window's edge, where it's likeliest to be covered or pushed out.
+test "in any narrow window, each tick of a long list is seen together with its result" {
+  set_time_limit(5m)
+  play(() => {
+    (width, height) = each((390, 800), (320, 568), (800, 390), (959, 800))
+    tab = open_preview(12, width, height)
+    tab.focus("TV 01 leaves")
+    for key in ["tab", "shift+tab"] {
+      for step in 1..12 {
+        tab.press(key)
+        tick = "TV {(if key == "tab" { 1 + step } else { 12 - step }).zero_pad(2)} leaves"
+        expect tab.is_focused(tick)
+        for (remaining, lost) in [(11, 1), (13, 0)] {
+          tab.press("space")
+          expect_result_in_view(tab, height, tick, remaining, lost)
+        }
+      }
+    }
+  })
+}
+
+test "on a phone, nothing covers a control that the keyboard reaches, and Start over works" {
+  set_time_limit(5m)
+  play(() => {
+    tab = open_preview(12, 390, 800)
+    tab.click("TV 01 leaves")
+    tab.focus(css("tbody a", text: "TV 12"))
+    while not tab.is_focused("Start over") {
+      tab.press("shift+tab")
+      focused = tab.bounding_box(css("main :focus"))
+      if focused.height > 800.0 { continue }  // The table of fees takes the focus too.
+      expect is_in_view(tab, 800, focused)
+      expect not tab.bounding_boxes(css("dl")).any(figures => figures.overlaps(focused))
+    }
+
+    tab.click("Start over")
+    expect not tab.is_checked("TV 01 leaves") and not tab.overflows_horizontally(css("main"))
+  })
+}
+
+test "a wide screen shows the figures once, beside the ticks" {
+  set_time_limit(2m)
+  play(() => {
+    tab = open_preview(5, 960, 800)
+    tab.click("TV 05 leaves")
+    expect tab.texts(css("dt")) == ["Remaining", "Newly priced out", "Fees"]
+    expect_result_in_view(tab, 800, "TV 05 leaves", remaining: 4, lost: 1)
+  })
+}
