@@ -51,6 +51,7 @@ The brief leaves these open. Each has the answer that the app gives today.
 - Removing a broadcaster is refused if anything has been recorded for it since the producer looked. They can then press again.
 - The list holds up to 200 broadcasters, and no two have the same name and country.
 - A preview starts again from the first round, as the real line-up would, so its rounds also show those who are already priced out.
+- Where a preview is one column, as on a phone, how many remain and how many are newly priced out stay in view above the choices.
 - The cut in the cost that a preview suggests is the smallest that keeps everyone else who remains today with nobody's exact share over their ceiling. It counts on any priced-out broadcasters whom it would bring back. A smaller one can only work by the way that shares are rounded.
 - A withdrawal can move an odd euro, so a fee whose exact share barely rises may fall by one.
 - Two names are the same if they differ only in case, in spaces at their ends, or in how an accent was typed.

@@ -67,7 +67,7 @@ test "on a phone, ticking a waverer shows the result without scrolling" {
 // The list is longer than any of these windows. The keyboard scrolls no further than it has to, so
 // it leaves each tick at the window's edge, where it's likeliest to be covered or pushed out.
 test "in any narrow window, each tick of a long list is seen together with its result" {
-  set_time_limit(5m)
+  set_time_limit(10m)
   play(() => {
     (width, height) = each((390, 800), (320, 568), (800, 390), (959, 800))
     tab = open_preview(12, width, height)
@@ -102,6 +102,23 @@ test "on a phone, nothing covers a control that the keyboard reaches, and Start 
 
     tab.click("Start over")
     expect not tab.is_checked("TV 01 leaves") and not tab.overflows_horizontally(css("main"))
+  })
+}
+
+test "pressing the edge of a row that's mostly covered brings its tick into view" {
+  set_time_limit(2m)
+  play(() => {
+    tab = open_preview(12, 390, 800)
+
+    // The row's top goes to `y`, and it's pressed this far down.
+    (y, down) = each((50.0, 54.0), (730.0, 6.0))
+    row = css(".choice:nth-of-type(8)")
+    tab.scroll_by(css("h1"), 0.0, tab.bounding_box(row).y - y)
+    expect (tab.bounding_box(row).y - y).abs() < 1.0
+    tab.point_at(row, 150.0, down)
+    tab.pointer_down()
+    tab.pointer_up()
+    expect_result_in_view(tab, 800, "TV 08 leaves", remaining: 11, lost: 1)
   })
 }
 

@@ -1,7 +1,7 @@
 // A producer's preview of who would follow whom out. The choices are in the address, to share.
 import icons { Icon }
 import ../../share/terms { Euros }
-import ../../src/what_if
+import ../../src/what_if { Preview }
 import ./chain { Chain }
 import ./consequences { Consequences, FeeChanges }
 import ./layout { EurosField, Shell }
@@ -35,6 +35,7 @@ view WhatIfScreen(edit leaving: Text = "", edit cost: Euros? = none) at "/what-i
   }
   <div class="with-aside aside-first">
     <div class="stack roomy">
+      <Tally preview={@preview}/>
       <LeaverPicker
         candidates={@candidates}
         leavers={@leavers}
@@ -53,6 +54,14 @@ view WhatIfScreen(edit leaving: Text = "", edit cost: Euros? = none) at "/what-i
       if not @preview.settled.is_empty() { <FeeChanges charges={@preview.settled}/> }
     </div>
   </div>
+}
+
+// Only a narrow screen shows this. It isn't a live region, since Consequences announces the same.
+view Tally(preview: Preview) {
+  <dl class="tally stage dark">
+    <div><dt>"Remaining"</dt><dd>"{preview.settled.size}"</dd></div>
+    <div><dt>"Newly priced out"</dt><dd>"{preview.lost.size}"</dd></div>
+  </dl>
 }
 
 view CostForm(cost: Euros?, on.try_cost: Euros?) {

@@ -1,0 +1,26 @@
+.tally { display: none }
+
+/* With one column, the result is below all of the choices, so its two counts stay above them. */
+@media screen and (width < 60rem) {
+  .tally {
+    position: sticky;
+    top: 3.25rem;  /* the top bar's height */
+    z-index: 1;
+    display: flex;
+    flex-wrap: wrap;
+    justify-content: space-between;
+    gap: 0 1rem;
+    margin: 0;
+    padding: 0.5rem 0.75rem;
+    border-radius: var(--radius);
+  }
+  .tally div { display: flex; align-items: baseline; gap: 0.5rem }
+  .tally dt { color: #dccdf0; font-weight: 400 }
+  .tally dd { margin: 0; font-size: 1.125rem; font-weight: 700; font-variant-numeric: tabular-nums }
+
+  /* The keyboard has to scroll a control clear of the tally and both bars. */
+  header button, .with-aside :global(*) { scroll-margin-block: 7rem 4.5rem }
+
+  /* Start over has its place kept, or the first tick would push the list down. */
+  header { display: grid; grid-template-columns: minmax(0, 1fr) 7.5rem; align-items: start }
+}
