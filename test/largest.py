@@ -1,5 +1,5 @@
 #!/usr/bin/env python3
-"""Runs the built server on its hardest list: 200 wavering broadcasters who leave one per round."""
+"""Runs the built server on its hardest list: 200 wavering namesakes who leave one per round."""
 import json
 import os
 import subprocess
@@ -11,6 +11,7 @@ import uuid
 URL = os.environ["URL"]
 COST = 1_000_000_000
 COUNT = 200
+NAME = "R" * 60
 browser = urllib.request.build_opener(urllib.request.ProxyHandler({}))
 cookie = ""
 
@@ -39,7 +40,7 @@ def wait_for_server():
 
 
 def add(number, liaison_id):
-    details = {"name": f"TV {number}", "country": "Norway", "band": "major"}
+    details = {"name": NAME, "country": f"{number:060}", "band": "major"}
     return call("broadcasters/add", details={**details, "liaison_id": liaison_id})
 
 
@@ -67,15 +68,28 @@ def timed(export, **arguments):
     return result
 
 
+def withdraw_after_a_full_history(id):
+    saved = call("answers/dossier", id=id)["history"][0]["position"]
+    for number in range(2, 1_002):
+        answer = "declined" if number == 1_001 else "wavering"
+        now = {"answer": answer, "ceiling": COST, "note": f"{number:0500}"}
+        saved = call("answers/record", id=id, change={"was": saved, "now": now})
+
+
 settings = {"ADMIN_EMAIL": "pia@example.com", "ADMIN_PASSWORD": str(uuid.uuid4())}
 server = subprocess.Popen([os.environ["PROGRAM"]], env={**os.environ, **settings})
 try:
     wait_for_server()
     call("account/sign_in", email=settings["ADMIN_EMAIL"], password=settings["ADMIN_PASSWORD"])
     fill_the_list()
-    assert [row["fee"] for row in timed("lineup/current")["rows"] if "fee" in row] == [COST]
+    rows = timed("lineup/current")["rows"]
+    assert [row["fee"] for row in rows if "fee" in row] == [COST]
+    assert [row["label"] for row in rows] == [f"{NAME} ({n:060})" for n in range(1, COUNT + 1)]
     assert len(timed("what_if/preview", leaving=[])["rounds"]) == COUNT - 1
     assert [each["followers"] for each in timed("what_if/candidates")] == [0] * COUNT
+    withdraw_after_a_full_history(rows[0]["id"])
+    history = timed("answers/dossier", id=rows[0]["id"])["history"]
+    assert [each["author_email"] for each in history] == [settings["ADMIN_EMAIL"]] * 1_001
 finally:
     server.terminate()
     server.wait()
