@@ -1,18 +1,19 @@
 # Notes
 
 ## Open questions
-The brief leaves these open. Each has the answer that the app gives today.
+There are none.
 
-- **How much may a liaison work out about someone else's ceiling?** The app has to show who remains, and that gives bounds: a broadcaster that remains can pay its fee, and one that's priced out couldn't. A liaison who records false answers for their own broadcasters can move the fees, watch who drops out, and so estimate a ceiling that's near its fee quite closely. In the tests' contest, sixteen tries put another's ceiling of 140,000 between 133,333 and 150,000. Only hiding their own fees from them would stop that. Each such change stays in a history that producers can read. So liaisons see who remains and the final fees, but only producers see the rounds and the previews. Rule 14 is the exact limit, apart from timing: a reply is a little slower when there are more rounds, by about 0.1 ms for forty. The alternative is to show liaisons only a line-up that a producer has published.
-- **How far short is a broadcaster that's priced out?** Its fee in the round that it left depends on others' ceilings, so showing that to its liaison would break rules 13 and 14. Its liaison and the producers are shown its share if it joined those who remain, rounded up. That's the whole cost if nobody remains. A preview still has each round's own figures.
-- **May a producer see ceilings?** Yes, all of them, since previews would give them away anyway.
-- **May a producer record an answer?** Only after making themselves that broadcaster's liaison.
-- **Who shares the cost?** Those who have confirmed, and those who are wavering. One that hasn't answered isn't counted on.
-- **Can a broadcaster take part without naming a ceiling?** No. Taking a blank for "no limit" would hide the very departures that the app is there to show.
-- **Who pays the odd euros?** Every share is rounded down, and the euros left over go to the largest fractions. In a tie, the broadcaster that was added first pays. That one euro can price a broadcaster out, and start a chain, though another could have paid it. Giving it to one who can would make the fees depend on ceilings, against rule 14.
-- **How many answers may one broadcaster have?** 1,000, so that one account can't fill the server. No more can then be recorded, even a withdrawal, until a producer removes the broadcaster and adds it again, which loses its history. The alternative is to drop the oldest answers, against rule 12.
-- **May people take each other's names?** Anyone can change their own name to anything, and a history shows each author's current one. So a liaison can make their answers read as a colleague's, and only the Team screen's addresses show otherwise. The alternative is to let only producers set names.
-- **Should a preview tell namesakes apart?** Broadcasters in two countries can share a name. A preview's headline and rounds give just the name, and only its picker, table and links show which is meant. The alternative is to add the country everywhere.
+## Decided by the owner
+- **Liaisons keep the live line-up,** since they need today's fee when they talk to a broadcaster. Who remains gives bounds on a ceiling, and a liaison who records false answers can move the fees and narrow those. In the tests' contest, sixteen tries put another's ceiling of 140,000 between 133,333 and 150,000. A reply is also a little slower when there are more rounds, by about 0.1 ms for forty. The owner accepts both. Rule 14 is the exact limit apart from timing, and each false answer stays in a history, with its author's address.
+- **A broadcaster that's priced out is short of its share if it joined those who remain,** rounded up. That's the whole cost if nobody remains. Its fee in the round that it left depends on others' ceilings, so showing that to its liaison would break rules 13 and 14. A preview still has each round's own figures.
+- **A producer sees every ceiling,** since previews would give them away anyway.
+- **A producer records an answer only as that broadcaster's liaison,** which they can make themselves.
+- **Those who have confirmed or are wavering share the cost.** One that hasn't answered isn't counted on.
+- **A broadcaster can't take part without naming a ceiling.** Taking a blank for "no limit" would hide the very departures that the app is there to show.
+- **One odd euro may price a broadcaster out,** and start a chain, though another could have paid it. Every share is rounded down, and the euros left over go to the largest fractions. In a tie, the broadcaster that was added first pays. Giving it to one who can pay would make the fees depend on ceilings, against rule 14.
+- **Nobody may take a colleague's name, and only an address is sure** (rules 15 and 16). The app doesn't try to catch lookalikes.
+- **Namesakes are shown with their countries** (rule 17).
+- **A full history still takes a withdrawal** (rule 18).
 
 ## Rules that always hold
 ### Fees
@@ -53,6 +54,7 @@ The brief leaves these open. Each has the answer that the app gives today.
 - A preview starts again from the first round, as the real line-up would, so its rounds also show those who are already priced out.
 - Where a preview is one column, as on a phone, how many remain and how many are newly priced out stay in view above the choices.
 - The cut in the cost that a preview suggests is the smallest that keeps everyone else who remains today with nobody's exact share over their ceiling. It counts on any priced-out broadcasters whom it would bring back. A smaller one can only work by the way that shares are rounded.
+- A narrow piece of a bar cuts its name short, country and all. Its tooltip has the whole of it.
 - A withdrawal can move an odd euro, so a fee whose exact share barely rises may fall by one.
 - Two names are the same if they differ only in case, in spaces at their ends, or in how an accent was typed.
 - Someone who shares a name with a colleague can save it unchanged, but can't respell it, as from "ann" to "Ann".

@@ -6,7 +6,9 @@ A web app for a song contest's organizers, who divide a fixed cost among the bro
 
 Open http://127.0.0.1:8081, and sign in with those to be the first producer. Set the cost, invite liaisons under Team, and add broadcasters on the line-up. `stet run` prints each invitation in place of mailing it. That command and the tests need Node 22.15 or later.
 
-NOTES.md has the rules and the open questions. To read the code, start with src/fees.stet and src/cascade.stet, which do the sums, and then src/state.stet and src/access.stet. The screens are in site/src/.
+**In a history, only the email address is sure.** A producer sees it in bold after each author's name, and a liaison sees just the name. Nobody can change their name to a colleague's, but they can choose a lookalike, one that a colleague has given up, or one that reads like an address. A producer can also invite two people of one name.
+
+NOTES.md has the rules and the owner's decisions. To read the code, start with src/fees.stet and src/cascade.stet, which do the sums, and then src/state.stet and src/access.stet. The screens are in site/src/.
 
 ## What's proved
 `stet prove` shows these for every input and any saved rows. It trusts Stet's store, and its accounts to say who is calling and in what role. It doesn't cover a call that panics, or what the page does with a reply. The numbers are those of the rules in NOTES.md.
@@ -18,14 +20,18 @@ NOTES.md has the rules and the open questions. To read the code, start with src/
 - **A preview** (4, 13) goes to any producer and nobody else. Each round that it sends removes exactly those over their ceiling, charges no leaver, and adds up to its cost unless it's empty.
 - **A preview's final fees are the line-up's** (7) once the leavers have declined and its cost and weights are saved. That's for any leavers, cost and weights, in src/preview_proof.stet.
 - **Ceilings, margins and histories** (10) are on the line-up and a broadcaster's screen only for a producer or that broadcaster's liaison.
-- **A liaison's replies depend only on** (14) the terms, the team's names, the list, everyone's current answer, who remains, and their own broadcasters' histories. src/privacy_proof.stet shows that of the line-up, a broadcaster's screen, the spreadsheet's rows, the reply to a recording, and the refusals of previews and removals. It doesn't cover timing, or an open page's hearing that something was saved. **Who remains does give bounds on a ceiling,** and a liaison can narrow them (NOTES.md).
+- **A liaison's replies depend only on** (14) the terms, the team's names, the list, everyone's current answer, who remains, and their own broadcasters' histories. src/privacy_proof.stet shows that of the line-up, a broadcaster's screen, the spreadsheet's rows, the reply to a recording, and the refusals of previews and removals. It doesn't cover timing, or an open page's hearing that something was saved. **A liaison can narrow down a ceiling by watching who remains, and can learn a little from timing.** The owner accepts both (NOTES.md).
 - **Recording** accepts the liaison's answer if their screen is up to date and the history has room. It saves what was typed, unless that's the answer already, and changes none of the contest but that broadcaster's answers.
+- **A withdrawal** (18) from an up-to-date screen is accepted however long the history is, unless the answer is Declined already. A full history takes nothing else.
+- **A history** (16) gives a producer every answer, newest first, with the address that the accounts have for its author. What a liaison gets for that screen is the same whatever anyone's address is.
+- **Changing your name** (15) is refused if someone else on the team has the new one. From an up-to-date screen, any other name is saved, and so is your own unchanged. Stet's `unicode.name_key` says which names are the same.
+- **A namesake's label** (17) has its country just when another broadcaster on the list has its name, in the line-up's rows and a preview's rounds. That the screens show it is only tested.
 - **A removal** only succeeds if the broadcaster has just as many answers as the producer's page says that it showed.
-- **In every change** (11 to 13), only a producer alters the cost, the weights or the list, and only a broadcaster's liaison adds an answer, in their own name. An answer is never rewritten, and is only removed along with its broadcaster. No history grows past 1,000 answers.
+- **In every change** (11 to 13, 15, 18), only a producer alters the cost, the weights or the list, and only a broadcaster's liaison adds an answer, in their own name. An answer is never rewritten, and is only removed along with its broadcaster. Nobody changes their own name to a colleague's. Past 1,000 answers, a history only gains a single Declined, after some other answer.
 
 ## What the compiler checks
 - A preview can't change a recorded answer (6), because a query can't edit the saved data.
-- A saved answer is only opened by way of the routes that src/main.stet lists, and the privacy proof covers each. No route in another file can call one of those that a liaison may use, and only recording can seal a position, which it would take to test a guess at one.
+- A saved answer is only opened by way of the routes that src/main.stet lists, and the privacy proof covers each. The rule on full histories opens one too, but it's proved never to refuse a route's change. No route in another file can call one of those that a liaison may use, and only recording can seal a position, which it would take to test a guess at one.
 - That leaves three things to the tests. Nothing makes whoever adds to that list add to the proof. A new route in the same file as a listed one can call it on an altered copy of the contest. And any route can count a broadcaster's answers, see their authors and times, or tell whether two are the same.
 
 ## What's checked as the server runs
@@ -33,14 +39,17 @@ A change is refused if a new answer wouldn't come after the earlier ones, if a r
 
 ## What's only tested
 - That no other route gives away a ceiling, a note or a history. src/access.tests finds every route, including a new one, and compares an outsider's replies in two worlds. It tries a broadcaster that remains, is priced out, has declined or hasn't answered, an earlier answer, a former liaison and a demoted producer. It would miss a leak that takes a particular argument, such as a right guess.
-- That the odd euros go to the largest fractions, and the rest of a preview: its names, today's fees, who is lost, each waverer's followers, and that the suggested cut is enough and no more. src/model.tests compares those with a plain model or with recording, on random contests, and the spreadsheet with the line-up.
-- What a history lists.
+- That no other route gives a liaison an address, in two worlds likewise, and that a demoted producer's open page is sent no more.
+- That the odd euros go to the largest fractions, and the rest of a preview: its leavers' names, today's fees, who is lost, each waverer's followers, and that the suggested cut is enough and no more. src/model.tests compares those with a plain model or with recording, on random contests, and the spreadsheet with the line-up.
+- What a history lists for a liaison, its authors' names and times, and that the page shows each address.
+- That no screen names a namesake without its country, on random contests.
+- That a tick and its result are in view together, in Chromium at four narrow sizes.
 - That someone who isn't signed in is refused (8), and that only producers manage the team.
 - Accounts and invitations, screens that are out of date, people acting at once, lost replies and crashes.
 - The page's figures, lists and bars, against a contest that was worked out by hand in src/starlight.tests.
 - The page's links, its tooltips by keyboard, and that a reload keeps typing or asks first.
 
-`stet test --scripts` runs all of those. It also opens the built page in Chromium, and gives the built server its hardest list, of 200 broadcasters who leave one at a time.
+`stet test --scripts` runs all of those. It also opens the built page in Chromium, and gives the built server its hardest list, of 200 namesakes who leave one at a time, and its longest history.
 
 ## Stet's parts
 The page uses the look, data_table, dialog, toasts, tooltips, list_keys, combobox's MultiSelect, avatar and icons. The bar of who pays is written by hand, since there's no part for charts. It leaves out tabs, since each section has its own address, menus, since no row has more than three buttons, and panes, since the preview's picker has no use for more width. A history has exact times and not relative_time, since it's a record of who said what when.
