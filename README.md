@@ -41,6 +41,7 @@ A change is refused if a new answer wouldn't come after the earlier ones, if a r
 - That no other route gives away a ceiling, a note or a history. src/access.tests finds every route, including a new one, and compares an outsider's replies in two worlds. It tries a broadcaster that remains, is priced out, has declined or hasn't answered, an earlier answer, a former liaison and a demoted producer. It would miss a leak that takes a particular argument, such as a right guess.
 - That no other route gives a liaison an address, in two worlds likewise, and that a demoted producer's open page is sent no more.
 - That the odd euros go to the largest fractions, and the rest of a preview: its leavers' names, today's fees, who is lost, each waverer's followers, and that the suggested cut is enough and no more. src/model.tests compares those with a plain model or with recording, on random contests, and the spreadsheet with the line-up.
+- That a broadcaster's screen passes the saved contest and accounts to `dossier_for`, which its claims are about.
 - What a history lists for a liaison, its authors' names and times, and that the page shows each address.
 - That no screen names a namesake without its country, on random contests.
 - That a tick and its result are in view together, in Chromium at four narrow sizes.
