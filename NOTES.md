@@ -20,21 +20,21 @@ There are none.
 1. Fees are whole amounts, and they add up to the cost whenever anyone remains.
 2. Each fee is less than one euro from the broadcaster's exact share by weight.
 3. Nobody pays less than a broadcaster with a smaller weight.
-4. Each round removes everyone who is over their ceiling, together, and nobody else. A fee that equals the ceiling is affordable.
-5. Nobody who remains is asked for more than their ceiling.
+4. Each round removes everyone who is over their ceiling, together, and nobody else. A broadcaster is over it only when its fee is more than its ceiling plus its grant.
+5. For everyone who remains, what it pays and what the fund pays add up to its fee. It pays up to its ceiling, and the fund pays the rest, which is within its grant. The fund pays nothing for anyone else.
 
 ### Previews
 6. A preview never changes a recorded answer.
-7. A preview shows just what would happen if those withdrawals were recorded.
+7. A preview shows just what would happen if those withdrawals were recorded, and its cost, weights and tried grants were saved.
 
 ### Who may see and do what
 8. Only people whom a producer has invited can see anything.
 9. Everyone on the team sees the cost, the weights, each broadcaster's answer, who remains and their fees.
-10. A liaison sees ceilings, notes and histories only for their own broadcasters. A producer sees them all.
+10. A liaison sees ceilings, notes, histories, grants and how a fee is split only for their own broadcasters, and can't tell whether another has a grant. A producer sees them all.
 11. Only a broadcaster's liaison records its answer, and in their own name.
 12. A recorded answer is never rewritten. A new one is added after it, and they go only if the broadcaster is removed.
-13. Only a producer sets the cost and the weights, changes the list of broadcasters, chooses their liaisons, manages the team, or sees the rounds and previews.
-14. What a liaison is sent about the contest, refusals included, depends only on its terms, the team's names, the list of broadcasters, each one's current answer, who remains, and the histories of the broadcasters that are theirs now. So others' ceilings reach them only through who remains, and others' notes and earlier answers not at all. That goes for a former liaison and a demoted producer too.
+13. Only a producer sets the cost, the weights, the fund and the grants, changes the list of broadcasters, chooses their liaisons, manages the team, or sees the rounds, the previews, or the fund and its totals.
+14. What a liaison is sent about the contest, refusals included, depends only on its terms, the team's names, the list of broadcasters, each one's current answer, who remains, and the histories and grants of the broadcasters that are theirs now. So others' ceilings and grants reach them only through who remains, and others' notes and earlier answers, the fund and its totals not at all. That goes for a former liaison and a demoted producer too.
 15. Nobody changes their name to one that someone else on the team has, even someone who is invited or disabled. Names are compared as broadcasters' are. A producer may still invite two people of one name.
 16. A producer can always tell which account recorded an answer, by the email address beside its author's current name. A liaison is never sent a colleague's address, even if they were once a producer.
 
@@ -44,7 +44,16 @@ There are none.
 ### Withdrawals
 18. A broadcaster's liaison can always record its withdrawal, and no earlier answer is lost by it. A history is full at 1,000 answers, so that one account can't fill the server. It then takes Declined, unless that's its answer already, and no other change. So it can grow by one answer and no more.
 
+### The support fund
+19. The grants never add up to more than the fund, even when producers act at once. A change that would break that is refused, saying by how much, and that includes lowering the fund.
+20. A grant stays promised whatever its broadcaster answers, until it's changed or the broadcaster is removed. Changing the fund or a grant adds nothing to a history.
+21. Saving the fund or a grant is refused if someone has changed that amount since the producer saw it. "Save these grants" saves all the tried grants or none, and no leaver, cost or weight.
+22. When a preview newly prices anyone out, it offers the smallest raises with which everyone who remains today, except the leavers, would stay. It raises only their grants, even if helping someone who is already priced out would be cheaper.
+
 ## Other rules
+- The fund is money outside the cost. It and each grant are whole euros, and start at 0, in a contest from before there was a fund too.
+- Margins, shortfalls, each waverer's followers and the suggested cut all count grants. Wherever a margin counts a grant, the grant is shown too.
+- A preview uses the saved grants, apart from any that are tried. Those may exceed the fund, and the preview then says by how much. "Today" in a preview always means the saved grants.
 - One server runs one contest, and its amounts are euros, up to 1,000,000,000.
 - There are four sizes, and each has a whole weight from 1 to 1,000.
 - Being priced out is worked out afresh from the answers, and is never recorded. A broadcaster is back as soon as the numbers allow it.
