@@ -23,6 +23,7 @@ NOTES.md has the rules and the owner's decisions. To read the code, start with s
 - **A liaison's replies depend only on** (14) the terms, the team's names, the list, everyone's current answer, who remains, and their own broadcasters' histories. src/privacy_proof.stet shows that of the line-up, a broadcaster's screen, the spreadsheet's rows, the reply to a recording, and the refusals of previews and removals. It doesn't cover timing, or an open page's hearing that something was saved. **A liaison can narrow down a ceiling by watching who remains, and can learn a little from timing.** The owner accepts both (NOTES.md).
 - **Recording** accepts the liaison's answer if their screen is up to date and the history has room. It saves what was typed, unless that's the answer already, and changes none of the contest but that broadcaster's answers.
 - **A withdrawal** (18) from an up-to-date screen is accepted however long the history is, unless the answer is Declined already. A full history takes nothing else.
+- **A broadcaster's screen** is proved whole. Its query sends just what `dossier_for` makes of the saved contest and accounts, or else that function's refusal, and the other claims about that screen are on `dossier_for`.
 - **A history** (16) gives a producer every answer, newest first, with the address that the accounts have for its author. What a liaison gets for that screen is the same whatever anyone's address is.
 - **Changing your name** (15) is refused if someone else on the team has the new one. From an up-to-date screen, any other name is saved, and so is your own unchanged. Stet's `unicode.name_key` says which names are the same.
 - **A namesake's label** (17) has its country just when another broadcaster on the list has its name, in the line-up's rows and a preview's rounds. That the screens show it is only tested.
@@ -41,7 +42,6 @@ A change is refused if a new answer wouldn't come after the earlier ones, if a r
 - That no other route gives away a ceiling, a note or a history. src/access.tests finds every route, including a new one, and compares an outsider's replies in two worlds. It tries a broadcaster that remains, is priced out, has declined or hasn't answered, an earlier answer, a former liaison and a demoted producer. It would miss a leak that takes a particular argument, such as a right guess.
 - That no other route gives a liaison an address, in two worlds likewise, and that a demoted producer's open page is sent no more.
 - That the odd euros go to the largest fractions, and the rest of a preview: its leavers' names, today's fees, who is lost, each waverer's followers, and that the suggested cut is enough and no more. src/model.tests compares those with a plain model or with recording, on random contests, and the spreadsheet with the line-up.
-- That a broadcaster's screen passes the saved contest and accounts to `dossier_for`, which its claims are about.
 - What a history lists for a liaison, its authors' names and times, and that the page shows each address.
 - That no screen names a namesake without its country, on random contests.
 - That a tick and its result are in view together, in Chromium at four narrow sizes.

@@ -1,8 +1,9 @@
 // One broadcaster's file, and how its liaison records what it has said.
 import calls { Edit }
-import server/backend { Request, Tx, User }
+import server/backend { Tx, User }
 import server/members { Members }
 import server/private_rows { Private }
+import server/saved_state { Database }
 import ../share/broadcaster { Broadcaster }
 import ../share/position { max_answers, Position }
 import ./access { Recorded }
@@ -15,9 +16,20 @@ import ./facts
 pub data Dossier { row: Row, details: Broadcaster, history: List<Recorded>? }
 
 // The authors' addresses are with the accounts, which a query that takes `db` can't read.
-export query dossier(user: User, request: Request, id: Text) -> Dossier {
-  team = database.members()
-  database.read(request, db => dossier_for(user, db, team, id))
+// A proof can't see which contest `database.read` would pass on, so this asks for it directly.
+export query dossier(user: User, id: Text) -> Dossier {
+  // It sends just what `dossier_for` makes of the saved contest and accounts, or else its refusal.
+  claim any Database<State>.state(_) returned db {
+    any Database<State>.members(_) returned team {
+      if dossier_for(user, db, team, id) fails refusal {
+        fails calls.CallError(sent) and identical(sent, refusal)
+      } else {
+        succeeds and identical(result, dossier_for(user, db, team, id))
+      }
+    }
+  }
+
+  dossier_for(user, database.state(), database.members(), id)
 }
 
 pub fn dossier_for(user: User, db: State, team: Members, id: Str) -> Dossier {
