@@ -3,7 +3,7 @@
 import calls
 import server/backend { User }
 import server/members { Members }
-import server/private_rows
+import server/private_rows { Private }
 import ../share/broadcaster { Broadcaster }
 import ../share/position { Answer, Position }
 import ../share/terms { Weight, Weights }
@@ -11,6 +11,7 @@ import ./account
 import ./cascade { Entrant }
 import ./facts
 import ./fees
+import ./fund { Fund }
 import ./roles
 import ./state { Entry, State }
 
@@ -42,9 +43,8 @@ fn may_see(db: State, user: User, id: Str) -> Bool {
 }
 
 // This tests nothing, so it has to stay private. main.stet claims that there's no other way in.
-fn unseal(entry: Entry) -> Position {
-  reader = private_rows.read_as(entry.position.owner)
-  entry.position.read(reader) else panic("the reader is for this owner")
+fn unseal<T>(sealed: Private<T>) -> read T {
+  sealed.read(private_rows.read_as(sealed.owner)) else panic("the reader is for this owner")
 }
 
 fn latest(db: State, id: Str) -> Position {
@@ -59,7 +59,7 @@ fn latest(db: State, id: Str) -> Position {
 
   prove any row in db.answers.entries() { row.0 == key }
   prove db.answers.entries().last_where(row => row.0.0 == id) is some(found) and found.0 == key
-  unseal(entry)
+  unseal(entry.position)
 }
 
 // The whole team may know this much of a position.
@@ -75,7 +75,7 @@ pub fn is_withdrawal(db: State, id: Str, entry: Entry) -> Bool {
     == (facts.position_in(entry).answer is :declined
       and facts.position(db, id).answer is not :declined)
 
-  unseal(entry).withdraws_from(latest(db, id))
+  unseal(entry.position).withdraws_from(latest(db, id))
 }
 
 // Returns none for a broadcaster that isn't counted, and for a user who may not see it.
@@ -138,8 +138,33 @@ pub fn history_of(db: State, team: Members, user: User, id: Str) -> List<Recorde
     author: account.name_of(db, entry.author_id),
     author_email: if is_producer { team.get(entry.author_id)?.name } else { none },
     at: entry.at,
-    position: unseal(entry),
+    position: unseal(entry.position),
   })
+}
+
+// ## The fund
+
+fn saved_fund(db: State) -> Fund {
+  if db.fund is some(sealed) { unseal(sealed) } else { Fund.empty() }
+}
+
+pub fn whole_fund(db: State, user: User) -> Fund {
+  claim succeeds == roles.is_producer(user.role)
+
+  check_producer(user)
+  saved_fund(db)
+}
+
+pub fn save_fund(edit db: State, user: User, take changed: Fund) {
+  claim succeeds == roles.is_producer(user.role)
+
+  check_producer(user)
+  db.fund = Private("producers", changed)
+}
+
+// Whether every grant is a listed broadcaster's. It's only for `State.rules`.
+pub fn has_no_stray_grant(db: State) -> Bool {
+  saved_fund(db).grants.all((id, _) => db.broadcasters.has(id))
 }
 
 // ## Fees

@@ -240,6 +240,7 @@ fn set_up_users(name: Str) -> Customer {
     staff: [copy admin],  // They may see every user's data.
     staff_only: [
       "/_calls/people/*", "/_calls/contest/*", "/_calls/what_if/*", "/_calls/broadcasters/*",
+      "/_calls/support/*",
     ],
     refused: [(signed_out, "/fees.csv /_calls/* except {open_to_visitors}")],
     leavers: [(leaver, admin.new_call(Server.people.set_disabled(leaver_id, true)))],

@@ -54,6 +54,9 @@ export mutation remove(user: User, edit db: State, seen: Seen<Removal>) {
   seen.check_unchanged(Removal { id, name, answer_count })
   _ = db.answers.remove_range(:under(id))
   db.broadcasters.remove(id)
+  var freed = access.whole_fund(db, user)
+  freed.end_grant(id)
+  access.save_fund(edit db, user, freed)
 }
 
 fn check_unlisted(db: State, id: Str, details: Broadcaster) {

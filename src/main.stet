@@ -14,6 +14,7 @@ import server/private_rows
 import server/saved_state
 import ./access
 import ./answers
+import ./broadcasters
 import ./fee_sheet
 import ./lineup
 import ./people
@@ -21,21 +22,24 @@ import ./preview_proof
 import ./privacy_proof
 import ./routes
 import ./state { database }
+import ./support
 import ./what_if
 
-// Nothing outside access.stet can look inside a recorded position.
+// Nothing outside access.stet can look inside a recorded position, or the fund.
 claim never uses private_rows.read_as except [access.unseal]
 claim never uses private_rows.Private.read_for_index
 
 // Only these routes can have one opened, through any helper, and privacy_proof.stet covers each of
-// them. Add a route there before you add it here. The last is for a rule that's proved never to
-// refuse a change, so it tells a caller nothing.
+// them. Add a route there before you add it here. The last two are for rules, and tell a liaison
+// nothing: one is proved never to refuse a change, and the other only tests a producer's.
 claim never uses access.unseal except [
   answers.dossier_for, answers.record, fee_sheet.rows_of, lineup.current,
-  what_if.candidates, what_if.preview, access.is_withdrawal,
+  what_if.candidates, what_if.preview, broadcasters.remove, support.overview, support.set_size,
+  support.set_grant, access.is_withdrawal, access.has_no_stray_grant,
 ]
 
 claim never uses access.is_withdrawal except [state.State.rules]
+claim never uses access.has_no_stray_grant except [state.State.rules]
 
 // Another file's route could hand these an altered contest, and so find out a ceiling.
 claim never uses answers.dossier except [answers.add_routes]
@@ -44,8 +48,9 @@ claim never uses answers.record except [answers.add_routes]
 claim never uses fee_sheet.rows_of except [fee_sheet.add_route]
 claim never uses lineup.current except [lineup.add_routes]
 
-// Sealed positions can be compared, so whoever can seal one can test a guess at another.
-claim never uses private_rows.Private.new except [answers.record]
+// Sealed positions can be compared, so whoever can seal one can test a guess at another. The
+// same goes for a fund, which only a producer can seal.
+claim never uses private_rows.Private.new except [answers.record, access.save_fund]
 
 fn main() {
   system.private_file_modes()  // so that this machine's other users can't read what it saves

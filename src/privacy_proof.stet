@@ -13,6 +13,7 @@ import ./fee_sheet
 import ./lineup
 import ./roles { Role }
 import ./state { State }
+import ./support { Money }
 import ./what_if
 
 // The two contests agree on all that this liaison may know (NOTES.md, rule 14). They may differ in
@@ -150,5 +151,28 @@ pub fn removal_is_refused_alike(
 
   first = reply_to(() => broadcasters.remove(user, edit one, seen))
   second = reply_to(() => broadcasters.remove(user, edit other, seen))
+  proof_only(identical(first, second))
+}
+
+pub fn fund_is_refused_alike(
+  edit one: State,
+  edit other: State,
+  user: User,
+  id: Text,
+  change: Edit<Money>,
+) -> ProofOnly<Bool> fails nothing {
+  proved require look_alike(one, other, user)
+  claim result
+
+  first = (
+    reply_to(() => support.overview(user, one)),
+    reply_to(() => support.set_size(user, edit one, change)),
+    reply_to(() => support.set_grant(user, edit one, id, change)),
+  )
+  second = (
+    reply_to(() => support.overview(user, other)),
+    reply_to(() => support.set_size(user, edit other, change)),
+    reply_to(() => support.set_grant(user, edit other, id, change)),
+  )
   proof_only(identical(first, second))
 }

@@ -11,6 +11,7 @@ import ./lineup
 import ./people
 import ./reset
 import ./state { database }
+import ./support
 import ./what_if
 
 // To keep one user from filling the server, add `calls_per_tenant` (`stet doc OVERLOAD`).
@@ -30,6 +31,7 @@ pub fn add(edit router: backend.Router) {
   lineup.add_routes(edit router)
   people.add_routes(edit router)
   reset.add_routes(edit router)
+  support.add_routes(edit router)
   what_if.add_routes(edit router)
   backend.add_sign_out(edit router, database)
   router.background(() => account_mail.send_codes(database))

@@ -10,6 +10,7 @@ import ../share/position { max_answers, Position }
 import ../share/terms { Terms }
 import ./access
 import ./facts
+import ./fund { Fund }
 import ./roles { Role }
 
 // A form shows the message that follows each `where`.
@@ -48,6 +49,8 @@ pub type State {
   pub broadcasters: BroadcasterTable = store.Table(),
   // By the broadcaster's id and then the entry's, so a broadcaster's last entry is its answer now.
   pub answers: store.Table<(Text, Text), Entry> = store.Table(),
+  // It's sealed whole, since a row for each grant would show who has one. None is an empty fund.
+  pub fund: Private<Fund>? = none,
 }
 
 pub State is store.Tables
@@ -100,7 +103,7 @@ pub State is saved_state.Stored {
   // This runs after every change, whichever mutation, job or sign-up made it. If a rule is broken,
   // nothing is saved.
   fn rules(before: State, after: State, edit tx: saved_state.Tx) {
-    State { names, terms: _, broadcasters, answers } = after
+    State { names, terms: _, broadcasters, answers, fund: _ } = after
     is_producer = roles.is_producer(tx.role)
 
     only_own_name = names.all_changes(before.names, (member_id, _, _) => member_id == tx.user_id)
@@ -120,6 +123,12 @@ pub State is saved_state.Stored {
       is_producer or after.terms == before.terms,
     )
     proved require kept_terms
+
+    kept_fund = tx.keeps_rule(
+      "only a producer sets the fund and the grants",
+      is_producer or after.fund == before.fund,
+    )
+    proved require kept_fund
 
     is_same_list = broadcasters.all_changes(before.broadcasters, (_, _, _) => false)
     kept_list = tx.keeps_rule("only a producer changes the list", is_producer or is_same_list)
@@ -167,5 +176,9 @@ pub State is saved_state.Stored {
     })
 
     tx.guard_rule("a broadcaster's answers are removed with it", leaves_nothing)
+
+    // Nobody else can change the list or a grant, so the fund isn't opened for a liaison's change.
+    grants_are_listed = not is_producer or access.has_no_stray_grant(after)
+    tx.guard_rule("only a listed broadcaster has a grant", grants_are_listed)
   }
 }

@@ -53,6 +53,25 @@ test "only a producer sets the cost and the weights" {
   expect not is_allowed("ann", current => { current.terms.weights.small = 5 })
 }
 
+fn grant_to(edit current: State, id: Str) {
+  promising = Fund(100, Map.of([id], key => (Text(key), terms.Euros(10)))) catch _ { never }
+  current.fund = Private("producers", promising)
+}
+
+test "only a producer sets the fund and the grants" {
+  expect is_allowed("pia", Role.producer.rank(), current => grant_to(edit current, "aurora"))
+  expect not is_allowed("ann", current => grant_to(edit current, "aurora"))
+}
+
+test "only a listed broadcaster has a grant" {
+  expect not is_allowed("pia", Role.producer.rank(), current => grant_to(edit current, "boreal"))
+  expect not is_allowed("pia", Role.producer.rank(), current => {
+    grant_to(edit current, "aurora")
+    current.broadcasters.remove("aurora")
+    current.answers.remove(("aurora", "1"))
+  })
+}
+
 test "only a producer changes the list" {
   given_to_bo = Broadcaster { ..aurora, liaison_id: "bo" }
   expect is_allowed(

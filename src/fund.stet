@@ -1,0 +1,40 @@
+// The support fund, which is money outside the cost, and the grants that are promised from it.
+import calls
+import server/store
+import ../share/terms { Euros }
+
+// By broadcaster's id. A grant is the most that the fund will pay towards that broadcaster's fee.
+pub type Grants = Map<Text, Euros>
+
+pub type Fund { pub readonly size: Euros = 0, pub readonly grants: Grants = Map() }
+  // No code can make a fund that promises more than it has.
+  claim @grants.values().sum() <= @size
+
+pub Fund is store.Row
+
+pub fn Fund.empty() -> Fund { Fund {} }
+
+// A form shows the refusal beside its field `amount`.
+pub fn Fund.new(size: Euros, grants: Grants) -> Fund {
+  claim succeeds == (grants.values().sum() <= size)
+  claim if succeeds { result.size == size and identical(result.grants, grants) }
+
+  over = excess(grants, size)
+  if over > 0 {
+    message = "That would put the grants €{over.with_commas()} over the fund."
+    fail calls.invalid(message, field: "amount")
+  }
+
+  Fund { size, grants }
+}
+
+// How much more these grants add up to than a fund of this size.
+pub fn excess(grants: Grants, size: Euros) -> Int {
+  claim result == max(0, grants.values().sum() - size)
+
+  max(0, grants.values().sum() - size)
+}
+
+pub fn Fund.grant(self, id: Str) -> Euros { @grants.get(id) else 0 }
+
+pub fn Fund.end_grant(edit self, id: Str) { _ = @grants.swap_remove(id) }

@@ -1,0 +1,35 @@
+// How a producer sets the support fund, and gives grants from it.
+import calls { Edit }
+import server/backend { User }
+import ../share/terms { Euros }
+import ./access
+import ./fund { Fund }
+import ./state { State }
+
+pub data Overview { size: Euros, promised: Int, free: Int }
+
+export query overview(user: User, db: State) -> Overview {
+  saved = access.whole_fund(db, user)
+  promised: Int = saved.grants.values().sum()
+  Overview { size: saved.size, promised, free: saved.size - promised }
+}
+
+// A form can only show a refusal beside a record's field, and not beside a bare number.
+pub data Money { amount: Euros }
+
+export mutation set_size(user: User, edit db: State, change: Edit<Money>) -> Money {
+  saved = access.whole_fund(db, user)
+  typed = change.over(Money { amount: saved.size })
+  access.save_fund(edit db, user, Fund(typed.amount, saved.grants))
+  typed
+}
+
+export mutation set_grant(user: User, edit db: State, id: Text, change: Edit<Money>) -> Money {
+  saved = access.whole_fund(db, user)
+  _ = access.listed(db, id)
+  typed = change.over(Money { amount: saved.grant(id) })
+  var grants = copy saved.grants
+  grants[id] = typed.amount
+  access.save_fund(edit db, user, Fund(saved.size, grants))
+  typed
+}
