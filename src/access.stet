@@ -6,7 +6,7 @@ import server/members { Members }
 import server/private_rows { Private }
 import ../share/broadcaster { Broadcaster }
 import ../share/position { Answer, Position }
-import ../share/terms { Weight, Weights }
+import ../share/terms { Euros, Weight, Weights }
 import ./account
 import ./cascade { Entrant }
 import ./facts
@@ -28,7 +28,8 @@ pub fn listed(db: State, id: Str) -> Broadcaster {
 
 // ## Answers
 
-// The rule about who may see a broadcaster's ceiling, notes and history, for claims to refer to.
+// The rule about who may see a broadcaster's ceiling, grant, notes and history, for claims to refer
+// to.
 pub spec fn is_trusted(db: State, user: User, id: Str) -> Bool {
   roles.is_producer(user.role)
     or (db.broadcasters.row(id) is some(row) and row.liaison_id == some(user.id))
@@ -148,6 +149,19 @@ fn saved_fund(db: State) -> Fund {
   if db.fund is some(sealed) { unseal(sealed) } else { Fund.empty() }
 }
 
+fn saved_grant(db: State, id: Str) -> Euros {
+  claim result == facts.grant(db, id)
+
+  if db.fund is some(sealed) { unseal(sealed).grant(id) } else { 0 }
+}
+
+// Someone who may not see a grant gets none, whether or not there is one.
+pub fn grant_of(db: State, user: User, id: Str) -> Int? {
+  claim if is_trusted(db, user, id) { result == facts.grant(db, id) } else { result is none }
+
+  if may_see(db, user, id) { saved_grant(db, id) } else { none }
+}
+
 pub fn whole_fund(db: State, user: User) -> Fund {
   claim succeeds == roles.is_producer(user.role)
 
@@ -181,6 +195,7 @@ fn entrants(db: State, weights: Weights) -> List<Entrant> {
       id,
       weight: weights.for_band(details.band),
       ceiling: ceiling else panic("a counted position has a ceiling"),
+      grant: saved_grant(db, id),
     }
   })
 }
@@ -196,8 +211,8 @@ pub fn all_entrants(db: State, user: User, weights: Weights) -> List<Entrant> {
 // A broadcaster that remains. The whole team may know this much.
 pub data Payer { id: Text, weight: Weight, fee: Int }
 
-// The fees depend on everyone's ceilings, so they're worked out here, where those and the rounds
-// can stay.
+// The fees depend on everyone's ceilings and grants, so they're worked out here, where those and
+// the rounds can stay.
 pub fn payers(db: State) -> List<Payer> {
   claim result.is_empty() or result.sum(payer => payer.fee) == db.terms.cost
   claim result.all_distinct(payer => payer.id)
@@ -230,7 +245,7 @@ pub fn payers(db: State) -> List<Payer> {
   prove remaining.sum(payer => payer.weight) == settled.shares.sum(share => share.entrant.weight)
   prove every entrant in facts.entrants(db, db.terms.weights) {
     remaining.any(payer => payer.id == entrant.id)
-      or entrant.ceiling * (remaining.sum(payer => payer.weight) + entrant.weight)
+      or entrant.limit() * (remaining.sum(payer => payer.weight) + entrant.weight)
         < db.terms.cost * entrant.weight
   }
 
@@ -242,6 +257,6 @@ pub spec fn pays_or_is_short(db: State, remaining: [Payer], id: Str, details: Br
   weight = facts.weight(db.terms.weights, details.band)
   not facts.takes_part(db, id)
     or remaining.any(payer => payer.id == id)
-    or facts.ceiling(db, id) * (remaining.sum(payer => payer.weight) + weight)
+    or facts.limit(db, id) * (remaining.sum(payer => payer.weight) + weight)
       < db.terms.cost * weight
 }

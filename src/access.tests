@@ -13,8 +13,10 @@ import ./contest
 import ./main { play }
 import ./names { renaming }
 import ./people { invited }
+import ./quintet { quintet }
 import ./roles { Role }
 import ./starlight { starlight }
+import ./support { granting, resizing }
 
 // This finds each export by itself, and fails if a liaison can see or change what's another's, or
 // use what's only for producers.
@@ -142,6 +144,53 @@ fn add_small(producer: TestClient, name: Str, liaison_id: Str) -> Text {
   producer.send(Server.broadcasters.add(details))
 }
 
+// Delta's fee is 150 in both worlds. It could pay no more in either, so recording tells Ann
+// nothing.
+test "a liaison can't tell whether another's fee is paid with a grant" with scenarios {
+  set_time_limit(5m)
+  two_worlds.run(play, worlds => {
+    team = quintet()
+    (producer, bo, delta) = (team.producer, team.bo, team.ids["Delta"])
+    _ = team.ann.send(recording(team.ann, team.ids["Boreal"], :declined, none))
+    _ = worlds.secretly_either(
+      owner: producer,
+      outsiders: [team.ann, anonymous()],
+      () => producer.post_call(granting(delta, 0, 10)),
+      () => {
+        _ = bo.send(recording(bo, delta, :confirmed, 150))
+        producer.post_call(resizing(100, 500))
+      },
+    )
+
+    expect team.ann.send(Server.answers.dossier(delta)).row.fee == 150
+    try_guessing_the_fund(team.ann, delta)
+  })
+}
+
+test "nor can one with a grant tell the fund's size, or what others are promised" with scenarios {
+  set_time_limit(5m)
+  two_worlds.run(play, worlds => {
+    team = quintet()
+    (producer, delta) = (team.producer, team.ids["Delta"])
+    _ = producer.send(granting(delta, 0, 10))
+    _ = team.ann.send(recording(team.ann, team.ids["Boreal"], :declined, none))
+    _ = worlds.secretly_either(
+      owner: producer,
+      outsiders: [team.bo],
+      () => producer.post_call(granting(team.ids["Boreal"], 0, 90)),
+      () => producer.post_call(resizing(100, 500)),
+    )
+
+    try_guessing_the_fund(team.bo, delta)
+  })
+}
+
+// An edit is compared with what's saved, and these are right in one world.
+fn try_guessing_the_fund(outsider: TestClient, id: Str) {
+  for call in [resizing(100, 0), granting(id, 10, 200)] { _ = outsider.post_call(call) }
+  try_removing_and_renaming(outsider, id)
+}
+
 // In the next four, the secret can't change who remains, so every route has to keep it, including
 // any that's added later.
 test "a liaison can't tell the ceiling of a broadcaster that isn't counted" with scenarios {
@@ -235,6 +284,9 @@ fn set_up_users(name: Str) -> Customer {
   theirs = Broadcaster { name: "{name} TV", country: "Norway", band: :small, liaison_id: user_id }
   id = admin.send(Server.broadcasters.add(theirs))
   _ = user.send(recording(user, id, :wavering, 700, note: "A note by {name}"))
+  _ = admin.send(resizing(admin.send(Server.support.overview()).size, 1_000))
+  _ = admin.send(resizing(1_000, 1_000))  // The test can send this one again.
+  _ = admin.send(granting(id, 0, 50))
   Customer {
     people: [user],
     staff: [copy admin],  // They may see every user's data.

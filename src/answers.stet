@@ -41,6 +41,10 @@ pub fn dossier_for(user: User, db: State, team: Members, id: Str) -> Dossier {
     access.is_trusted(db, user, id) or (result.row.ceiling is none and result.row.margin is none)
   }
 
+  claim if succeeds and not access.is_trusted(db, user, id) {
+    result.row.grant is none and result.row.pays_itself is none and result.row.fund_pays is none
+  }
+
   // A producer gets every answer, with the address of the account that recorded it.
   spec newest_first = facts.entries(db, id).reversed()
   claim if succeeds and roles.is_producer(user.role) and result.history is some(history) {

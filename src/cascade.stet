@@ -2,10 +2,17 @@
 import ../share/terms { Euros, Weight }
 import ./fees
 
-pub data Entrant { id: Text, weight: Weight, ceiling: Euros }
+pub data Entrant { id: Text, weight: Weight, ceiling: Euros, grant: Euros }
 pub data Share { entrant: Entrant, fee: Int }
 
-pub fn Share.is_affordable(self) -> Bool { @fee <= @entrant.ceiling }
+// The highest fee with which it stays.
+pub fn Entrant.limit(self) -> Int {
+  claim result == @ceiling + @grant
+
+  @ceiling + @grant
+}
+
+pub fn Share.is_affordable(self) -> Bool { @fee <= @entrant.limit() }
 
 // One division of the cost, among those who are still in.
 pub data Round { shares: List<Share> }
@@ -19,11 +26,11 @@ pub fn run(cost: Euros, entrants: [Entrant]) -> Outcome {
   // Everyone starts, and each round keeps exactly those who could pay in the one before.
   claim all[0].shares.map(share => share.entrant) == entrants
   claim every i, round in result.rounds {
-    all[i + 1].shares.map(share => share.entrant) == within_ceiling(round)
+    all[i + 1].shares.map(share => share.entrant) == within_limit(round)
   }
 
   claim every round in result.rounds {
-    any share in round.shares { share.fee > share.entrant.ceiling }
+    any share in round.shares { share.fee > share.entrant.limit() }
   }
 
   claim every round in all { is_fair_division(round, cost) }
@@ -32,7 +39,7 @@ pub fn run(cost: Euros, entrants: [Entrant]) -> Outcome {
   claim is_split_by_weight(result.settled, cost)
 
   // Nobody ends up with a fee that they can't pay.
-  claim every share in result.settled.shares { 0 <= share.fee <= share.entrant.ceiling }
+  claim every share in result.settled.shares { 0 <= share.fee <= share.entrant.limit() }
 
   // Nobody is charged who didn't enter, and nobody remains twice.
   claim every round in all { is_among(round, entrants) }
@@ -87,37 +94,37 @@ spec fn weight_of(round: Round) -> Int { round.shares.sum(share => share.entrant
 
 spec fn is_in_or_short(entrant: Entrant, round: Round, cost: Int) -> Bool {
   round.shares.any(share => share.entrant == entrant)
-    or entrant.ceiling * (weight_of(round) + entrant.weight) < cost * entrant.weight
+    or entrant.limit() * (weight_of(round) + entrant.weight) < cost * entrant.weight
 }
 
 // A round only makes the others' shares larger, so whoever was short is still short.
 proof fn leavers_are_short(round: Round, next: Round, cost: Euros) {
   require is_fair_division(round, cost)
-  require next.shares.map(share => share.entrant) == within_ceiling(round)
+  require next.shares.map(share => share.entrant) == within_limit(round)
   claim weight_of(next) <= weight_of(round)
   claim every share in round.shares { is_in_or_short(share.entrant, next, cost) }
 
-  kept = round.shares.filter(share => share.fee <= share.entrant.ceiling)
-  gone = round.shares.filter(share => not (share.fee <= share.entrant.ceiling))
-  prove weight_of(next) == within_ceiling(round).sum(entrant => entrant.weight)
+  kept = round.shares.filter(share => share.fee <= share.entrant.limit())
+  gone = round.shares.filter(share => not (share.fee <= share.entrant.limit()))
+  prove weight_of(next) == within_limit(round).sum(entrant => entrant.weight)
   prove weight_of(next) == kept.sum(share => share.entrant.weight)
   filter_sum(
     round.shares,
-    share => share.fee <= share.entrant.ceiling,
+    share => share.fee <= share.entrant.limit(),
     share => share.entrant.weight,
   )
   prove weight_of(next) + gone.sum(share => share.entrant.weight) == weight_of(round)
   prove every share in gone { weight_of(next) + share.entrant.weight <= weight_of(round) }
   prove every share in gone {
-    share.entrant.ceiling * weight_of(round) < cost * share.entrant.weight
+    share.entrant.limit() * weight_of(round) < cost * share.entrant.weight
   }
 
   prove every share in gone { is_in_or_short(share.entrant, next, cost) }
   prove every share in kept { is_in_or_short(share.entrant, next, cost) }
 }
 
-pub spec fn within_ceiling(round: Round) -> [Entrant] {
-  round.shares.filter(share => share.fee <= share.entrant.ceiling).map(share => share.entrant)
+pub spec fn within_limit(round: Round) -> [Entrant] {
+  round.shares.filter(share => share.fee <= share.entrant.limit()).map(share => share.entrant)
 }
 
 // The fees add up to the cost, each is less than a euro from its exact share, and nobody pays less
@@ -141,10 +148,10 @@ pub fn Outcome.fee_of(self, id: Str) -> Int? { @settled.share_of(id)?.fee }
 pub fn Outcome.keeps(self, entrant: Entrant) -> Bool { @fee_of(entrant.id) is not none }
 
 // Returns a cost at which all of these would remain, whoever else enters. It's the highest at which
-// nobody's exact share is over their ceiling, and rounding can't take a fee past a whole number.
+// nobody's exact share is over their limit, and rounding can't take a fee past a whole number.
 fn affordable_cost(entrants: [Entrant]) -> Int? {
   total = entrants.sum(entrant => entrant.weight)
-  entrants.map(entrant => entrant.ceiling * total / entrant.weight).min()
+  entrants.map(entrant => entrant.limit() * total / entrant.weight).min()
 }
 
 // Returns the highest cost that's affordable for `kept` along with any of `others`. Those who can
@@ -152,7 +159,7 @@ fn affordable_cost(entrants: [Entrant]) -> Int? {
 pub fn highest_cost_keeping(kept: [Entrant], others: [Entrant]) -> Int? {
   var highest = try affordable_cost(kept)
   for poorest in others {
-    helpers = others.filter(it => it.ceiling * poorest.weight >= poorest.ceiling * it.weight)
+    helpers = others.filter(it => it.limit() * poorest.weight >= poorest.limit() * it.weight)
     highest = max(highest, affordable_cost(kept + helpers) else panic("`kept` isn't empty"))
   }
 

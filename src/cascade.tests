@@ -1,4 +1,6 @@
-fn entering(id: Str, weight: Weight, ceiling: Euros) -> Entrant { Entrant { id, weight, ceiling } }
+fn entering(id: Str, weight: Weight, ceiling: Euros, grant: Euros = 0) -> Entrant {
+  Entrant { id, weight, ceiling, grant }
+}
 
 // Each round's fees, such as "a 50, b 50".
 fn story(outcome: Outcome) -> List<Text> {
@@ -10,6 +12,12 @@ fn story(outcome: Outcome) -> List<Text> {
 test "a fee that equals the ceiling is affordable, and one euro more isn't" {
   expect story(run(100, [entering("a", 1, 50), entering("b", 1, 100)])) == ["a 50, b 50"]
   expect story(run(100, [entering("a", 1, 49), entering("b", 1, 100)])) == ["a 50, b 50", "b 100"]
+}
+
+test "a grant adds to the ceiling, to the euro" {
+  rich = entering("b", 1, 100)
+  expect story(run(100, [entering("a", 1, 40, grant: 10), rich])) == ["a 50, b 50"]
+  expect story(run(100, [entering("a", 1, 40, grant: 9), rich])) == ["a 50, b 50", "b 100"]
 }
 
 test "everyone over their ceiling leaves in the same round, which can price out the next" {

@@ -7,6 +7,7 @@ import ../share/broadcaster { Band, Broadcaster }
 import ../share/position { Position }
 import ../share/terms { Euros, Weight, Weights }
 import ./cascade { Entrant }
+import ./fund { Fund }
 import ./state { BroadcasterTable, Entry, State }
 
 // One broadcaster's entries with their keys, oldest first.
@@ -33,8 +34,29 @@ pub spec fn takes_part(db: State, id: Str) -> Bool {
 // One that takes part always has a ceiling.
 pub spec fn ceiling(db: State, id: Str) -> Euros { position(db, id).ceiling else 0 }
 
+// This is none until a producer has saved one, which is like a fund of 0.
+spec fn saved_fund(db: State) -> Fund? {
+  sealed = try db.fund
+  try sealed.read(private_rows.read_as(sealed.owner))
+}
+
+pub spec fn fund_size(db: State) -> Euros { saved_fund(db)?.size else 0 }
+
+pub spec fn promised(db: State) -> Int {
+  if saved_fund(db) is some(saved) { saved.grants.values().sum() } else { 0 }
+}
+
+pub spec fn grant(db: State, id: Str) -> Euros {
+  opaque
+
+  if saved_fund(db) is some(saved) and saved.grants.get(id) is some(amount) { amount } else { 0 }
+}
+
+// The highest fee with which a broadcaster stays.
+pub spec fn limit(db: State, id: Str) -> Int { ceiling(db, id) + grant(db, id) }
+
 pub spec fn can_pay(db: State, id: Str, fee: Int) -> Bool {
-  db.broadcasters.row(id) is not none and takes_part(db, id) and 0 <= fee <= ceiling(db, id)
+  db.broadcasters.row(id) is not none and takes_part(db, id) and 0 <= fee <= limit(db, id)
 }
 
 pub spec fn weight(weights: Weights, band: Band) -> Weight {
@@ -46,10 +68,11 @@ pub spec fn weight(weights: Weights, band: Band) -> Weight {
   }
 }
 
-// A confirmed or wavering broadcaster enters with its latest ceiling and the weight of its size.
+// A confirmed or wavering broadcaster enters with its latest ceiling, its grant and the weight of
+// its size.
 pub spec fn entrant(db: State, weights: Weights, id: Str, band: Band) -> Entrant? {
   if not takes_part(db, id) { return none }
-  Entrant { id, weight: weight(weights, band), ceiling: ceiling(db, id) }
+  Entrant { id, weight: weight(weights, band), ceiling: ceiling(db, id), grant: grant(db, id) }
 }
 
 // All of those, in the order that they were added.

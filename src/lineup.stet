@@ -9,9 +9,10 @@ import ./account
 import ./facts
 import ./state { State }
 
-// `fee` is none unless the broadcaster remains. `margin` is how far its fee is under its ceiling.
-// For one that's priced out it's negative, and goes by the fee for joining those who remain. That
-// and `ceiling` are none if they're confidential.
+// `fee` is none unless the broadcaster remains, and so are its two parts, `pays_itself` and
+// `fund_pays`. `margin` is how far its fee is under its ceiling plus its grant. For one that's
+// priced out it's negative, and goes by the fee for joining those who remain. The fields after
+// `fee` are none if they're confidential.
 pub data Row {
   key id: Text,
   name: Text,
@@ -24,7 +25,10 @@ pub data Row {
   outlook: Outlook,
   fee: Int?,
   ceiling: Int?,
+  grant: Int?,
   margin: Int?,
+  pays_itself: Int?,
+  fund_pays: Int?,
 }
 
 pub Row is fields.Fields
@@ -50,7 +54,7 @@ export query current(user: User, db: State) -> Lineup {
     result.rows.sum(row => row.fee else 0) == db.terms.cost
   }
 
-  // Nobody is charged unless they take part, or for more than their latest ceiling.
+  // Nobody is charged unless they take part, or for more than their latest ceiling and grant.
   claim if succeeds {
     every row in result.rows {
       if row.fee is some(fee) { facts.can_pay(db, row.id, fee) }
@@ -64,6 +68,17 @@ export query current(user: User, db: State) -> Lineup {
 
   claim if succeeds {
     every row in result.rows { shows_ceiling_to_trusted(db, user, row) }
+  }
+
+  claim if succeeds {
+    every row in result.rows { shows_grant_to_trusted(db, user, row) }
+  }
+
+  // No euro of a fee goes unpaid or is paid twice, and neither side pays more than it agreed to.
+  claim if succeeds {
+    every row in result.rows {
+      if row.fee is not none and access.is_trusted(db, user, row.id) { is_fully_paid(db, row) }
+    }
   }
 
   claim if succeeds {
@@ -90,6 +105,7 @@ pub fn row_for(db: State, user: User, payers: [Payer], id: Str) -> Row {
     is_as_saved(db, result) and shows_ceiling_to_trusted(db, user, result)
   }
 
+  claim if succeeds { shows_grant_to_trusted(db, user, result) }
   claim if succeeds {
     is_short_of_joining(db, payers, result) and names_liaison(db, user, result)
   }
@@ -106,6 +122,8 @@ pub fn row_for(db: State, user: User, payers: [Payer], id: Str) -> Row {
   fee = payers.first_where(payer => payer.id == id)?.fee
   asked = fee else fee_to_join(db.terms.cost, payers, db.terms.weights.for_band(listed.band))
   ceiling = access.ceiling_of(db, user, id)
+  grant = access.grant_of(db, user, id)
+  fund_pays = fund_part(fee, ceiling)
   Row {
     id,
     name: listed.name,
@@ -118,9 +136,14 @@ pub fn row_for(db: State, user: User, payers: [Payer], id: Str) -> Row {
     outlook: outlook_for(answer.is_counted, has_fee: fee is not none),
     fee,
     ceiling,
-    margin: ceiling.map(highest => highest - asked),
+    grant,
+    margin: ceiling.map(own => own + (grant else panic("it's seen with the ceiling")) - asked),
+    pays_itself: fund_pays.map(part => asked - part),
+    fund_pays,
   }
 }
+
+fn fund_part(fee: Int?, ceiling: Int?) -> Int? { max(0, try fee - try ceiling) }
 
 spec fn is_as_saved(db: State, row: Row) -> Bool {
   db.broadcasters.row(row.id) is some(saved)
@@ -135,17 +158,39 @@ spec fn is_as_saved(db: State, row: Row) -> Bool {
 spec fn shows_ceiling_to_trusted(db: State, user: User, row: Row) -> Bool {
   if access.is_trusted(db, user, row.id) and facts.takes_part(db, row.id) {
     row.ceiling == facts.ceiling(db, row.id)
-      and if row.fee is some(fee) { row.margin == facts.ceiling(db, row.id) - fee }
+      and if row.fee is some(fee) { row.margin == facts.limit(db, row.id) - fee }
   } else {
     row.ceiling is none and row.margin is none
   }
 }
 
+// They also get its grant, whatever its answer. If it remains, it pays its fee up to its ceiling,
+// and the fund pays the rest.
+spec fn shows_grant_to_trusted(db: State, user: User, row: Row) -> Bool {
+  is_trusted = access.is_trusted(db, user, row.id)
+  ceiling = facts.ceiling(db, row.id)
+  (if is_trusted { row.grant == facts.grant(db, row.id) } else { row.grant is none })
+    and if is_trusted and facts.takes_part(db, row.id) and row.fee is some(fee) {
+      row.pays_itself == min(fee, ceiling) and row.fund_pays == fee - min(fee, ceiling)
+    } else {
+      row.pays_itself is none and row.fund_pays is none
+    }
+}
+
+spec fn is_fully_paid(db: State, row: Row) -> Bool {
+  (row.pays_itself, row.fund_pays) is (some(own), some(drawn))
+    and row.fee == own + drawn
+    and 0 <= own <= facts.ceiling(db, row.id)
+    and 0 <= drawn <= facts.grant(db, row.id)
+}
+
 // One that's priced out is measured against its share beside those who remain, rounded up.
 spec fn is_short_of_joining(db: State, payers: [Payer], row: Row) -> Bool {
   weight = facts.weight(db.terms.weights, row.band)
-  if row.fee is none and row.ceiling is some(ceiling) {
-    row.margin == ceiling - share_rounded_up(db.terms.cost, weight, payers.sum(it => it.weight))
+  if row.fee is none and row.ceiling is not none {
+    row.margin
+      == facts.limit(db, row.id)
+        - share_rounded_up(db.terms.cost, weight, payers.sum(it => it.weight))
   }
 }
 

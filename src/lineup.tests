@@ -16,7 +16,7 @@ test "a new contest has no broadcasters, and a visitor can't look" with test_tab
 }
 
 // Lists one figure for each broadcaster that has it, as in "Aurora 5, Delta 3".
-fn figures(client: TestClient, figure: fn(Row) -> Int?) -> Text {
+pub fn figures(client: TestClient, figure: fn(Row) -> Int?) -> Text {
   rows = client.send(Server.lineup.current()).rows
   rows.filter_map(row => figure(row).map(amount => "{row.name} {amount}")).join(", ")
 }

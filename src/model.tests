@@ -14,10 +14,11 @@ import ./lineup
 import ./main { play }
 import ./what_if
 import ./people
+import ./support { granting, resizing }
 
 with scenarios
 
-data Invitee { id: Text, name: Text, band: Band, answer: Answer, ceiling: Int }
+data Invitee { id: Text, name: Text, band: Band, answer: Answer, ceiling: Int, grant: Int }
 data Bill { name: Text, fee: Int }
 
 fn weight_of(terms: Terms, invitee: Invitee) -> Int {
@@ -46,8 +47,9 @@ fn rounds_for(terms: Terms, invitees: [Invitee]) -> List<List<Bill>> {
   payers = invitees.filter(invitee => invitee.answer is :confirmed | :wavering)
   bills = bills_for(terms, payers)
   var rounds: List<List<Bill>> = [bills]
-  staying =
-    payers.filter(payer => bills.any(bill => bill.name == payer.name and bill.fee <= payer.ceiling))
+  staying = payers.filter(
+    payer => bills.any(bill => bill.name == payer.name and bill.fee <= payer.ceiling + payer.grant)
+  )
   if staying.size < payers.size { rounds.append(rounds_for(terms, staying)) }
   rounds
 }
@@ -75,10 +77,12 @@ fn random_terms(edit rng: random.Rng) -> Terms {
   Terms { cost: rng.below(60), weights }
 }
 
-// Each broadcaster answers twice, and only its second answer should count.
+// Each broadcaster answers twice, and only its second answer should count. About a third have
+// a grant.
 fn random_invitees(edit rng: random.Rng, producer: TestClient) -> List<Invitee> {
   liaison_id = producer.send(Server.people.list())[0].id
   likely: [Answer] = [:confirmed, :confirmed, :wavering, :wavering, :wavering, :awaiting, :declined]
+  _ = producer.send(resizing(0, 80))
   var invitees = List<Invitee>()
   for name in ["Gala", "Aurora", "Echo", "Coral", "Halo", "Boreal", "Fjord", "Delta"] {
     band = Band.all[rng.below(Band.all.size)]
@@ -92,7 +96,9 @@ fn random_invitees(edit rng: random.Rng, producer: TestClient) -> List<Invitee> 
     _ = producer.send(recording(producer, id, likely[rng.below(likely.size)], rng.below(30)))
     (answer, ceiling) = (likely[rng.below(likely.size)], rng.below(30))
     _ = producer.send(recording(producer, id, answer, ceiling))
-    invitees.push(Invitee { id, name, band, answer, ceiling })
+    grant = if rng.below(3) == 0 { rng.below(10) } else { 0 }
+    if grant > 0 { _ = producer.send(granting(id, 0, grant)) }
+    invitees.push(Invitee { id, name, band, answer, ceiling, grant })
   }
 
   invitees
@@ -152,6 +158,30 @@ test "a preview of any leavers, cost and weights shows what recording them does"
   })
 }
 
+test "the fund pays what's over the ceilings of those who remain, and nothing else" (seed: u32) {
+  set_time_limit(2m)
+  play(() => {
+    producer = signed_in("admin")
+    var rng = random.new(seed), paid = 0
+    terms = random_terms(edit rng)
+    save_terms(producer, terms)
+    invitees = random_invitees(edit rng, producer)
+    (bills, shown) = (final_bills(terms, invitees), producer.send(Server.support.overview()))
+    for i, invitee in invitees {
+      row = shown.rows[i]
+      fee = bills.first_where(bill => bill.name == invitee.name)?.fee
+      own = fee.map(whole => min(whole, invitee.ceiling))
+      expect row.grant == invitee.grant and row.pays_itself == own
+      drawn = (fee else 0) - (own else 0)
+      expect row.fund_pays == fee.map(_ => drawn)
+      paid += drawn
+    }
+
+    promised = invitees.sum(invitee => invitee.grant)
+    expect (shown.promised, shown.free, shown.paid) == (promised, 80 - promised, paid)
+  })
+}
+
 test "a waverer's followers are those who go when its withdrawal is recorded" (seed: u32) {
   set_time_limit(2m)
   play(() => {
@@ -208,5 +238,5 @@ fn needs_rounding(terms: Terms, invitees: [Invitee]) -> Bool {
   names = final_bills(terms, invitees).map(bill => bill.name)
   payers = invitees.filter(invitee => names.has(invitee.name))
   total = payers.sum(payer => weight_of(terms, payer))
-  payers.any(payer => terms.cost * weight_of(terms, payer) > payer.ceiling * total)
+  payers.any(payer => terms.cost * weight_of(terms, payer) > (payer.ceiling + payer.grant) * total)
 }

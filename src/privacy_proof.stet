@@ -17,7 +17,8 @@ import ./support { Money }
 import ./what_if
 
 // The two contests agree on all that this liaison may know (NOTES.md, rule 14). They may differ in
-// others' ceilings, notes and earlier answers, and in the rounds that those lead to.
+// the fund, in others' ceilings, grants, notes and earlier answers, and in the rounds that those
+// lead to.
 spec fn look_alike(one: State, other: State, user: User) -> Bool {
   user.role == Role.liaison.rank()
     and identical(one.terms, other.terms)
@@ -28,6 +29,7 @@ spec fn look_alike(one: State, other: State, user: User) -> Bool {
       facts.position(one, id).answer == facts.position(other, id).answer
         and if details.liaison_id == user.id {
           identical(facts.entries(one, id), facts.entries(other, id))
+            and facts.grant(one, id) == facts.grant(other, id)
         }
     }
 }

@@ -4,14 +4,19 @@ import server/backend { User }
 import ../share/terms { Euros }
 import ./access
 import ./fund { Fund }
+import ./lineup { Row }
 import ./state { State }
 
-pub data Overview { size: Euros, promised: Int, free: Int }
+// `paid` is what the fund pays today, and `rows` has every listed broadcaster.
+pub data Overview { size: Euros, promised: Int, free: Int, paid: Int, rows: List<Row> }
 
 export query overview(user: User, db: State) -> Overview {
   saved = access.whole_fund(db, user)
   promised: Int = saved.grants.values().sum()
-  Overview { size: saved.size, promised, free: saved.size - promised }
+  payers = access.payers(db)
+  rows = db.broadcasters.all().keys().map(id => lineup.row_for(db, user, payers, id))
+  paid = rows.sum(row => row.fund_pays else 0)
+  Overview { size: saved.size, promised, free: saved.size - promised, paid, rows }
 }
 
 // A form can only show a refusal beside a record's field, and not beside a bare number.

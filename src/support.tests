@@ -1,12 +1,15 @@
 // quintet.tests has the contest.
 import tasks
-import server/scenarios { TestClient }
+import server/scenarios { TestClient, kill, start }
 import ./account { signed_in }
 import ./answers { positions, recording }
 import ./broadcasters { Removal }
+import ./authors { hand_over }
+import ./lineup { figures }
 import ./main { play }
 import ./people { invited }
 import ./quintet { quintet }
+import ./what_if
 
 with scenarios
 
@@ -21,13 +24,15 @@ pub fn granting(id: Str, was: Euros, now: Euros) -> calls.ExportCall<Money> {
 
 pub fn totals(producer: TestClient) -> Text {
   shown = producer.send(Server.support.overview())
-  "{shown.size}: {shown.promised} promised, {shown.free} free"
+  "{shown.size}: {shown.promised} promised, {shown.free} free, pays {shown.paid}"
 }
 
 const one_over = "That would put the grants €1 over the fund."
 
 test "a new contest has an empty fund" {
-  play(() => { expect totals(signed_in("admin")) == "0: 0 promised, 0 free" })
+  play(() => {
+    expect totals(signed_in("admin")) == "0: 0 promised, 0 free, pays 0"
+  })
 }
 
 test "a grant stays promised until its broadcaster is removed, and adds nothing to a history" {
@@ -40,16 +45,16 @@ test "a grant stays promised until its broadcaster is removed, and adds nothing 
     for _ in ["before Echo declines", "after"] {
       expect producer.send(granting(coral, 0, 1)) fails e and e.message == one_over
       expect producer.send(resizing(100, 99)) fails e and e.message == one_over
-      expect totals(producer) == "100: 100 promised, 0 free"
+      expect totals(producer) == "100: 100 promised, 0 free, pays 0"
       _ = team.ann.send(recording(team.ann, echo, :declined, none))
     }
 
     removal = Removal { id: echo, name: "Echo", answer_count: 2 }
     producer.send(Server.broadcasters.remove(calls.Seen.of(removal)))
-    expect totals(producer) == "100: 60 promised, 40 free"
+    expect totals(producer) == "100: 60 promised, 40 free, pays 0"
     expect producer.send(granting(echo, 0, 1)) fails e and e.kind is :not_found
     _ = producer.send(granting(coral, 0, 40))
-    expect totals(producer) == "100: 100 promised, 0 free"
+    expect totals(producer) == "100: 100 promised, 0 free, pays 0"
   })
 }
 
@@ -63,7 +68,7 @@ test "of two producers who promise the same money at once, exactly one succeeds"
     })
 
     expect outcomes.sorted() == ["Saved", "That would put the grants €20 over the fund."]
-    expect totals(team.producer) == "100: 60 promised, 40 free"
+    expect totals(team.producer) == "100: 60 promised, 40 free, pays 0"
   })
 }
 
@@ -75,7 +80,8 @@ test "nor can one lower the fund while another promises it" {
       (invited("Pia", :producer).0, resizing(100, 50)),
     ]
     _ = tasks.map_index(2, i => both[i].0.post_call(both[i].1))
-    expect totals(team.producer) is "100: 60 promised, 40 free" | "50: 0 promised, 50 free"
+    expect totals(team.producer) is "100: 60 promised, 40 free, pays 0"
+      | "50: 0 promised, 50 free, pays 0"
   })
 }
 
@@ -88,7 +94,7 @@ test "a screen that's behind is refused for the amount that has changed, and for
     expect producer.send(granting(delta, 0, 10)) fails e and e.code == "changed_elsewhere"
     expect producer.send(resizing(100, 300)) fails e and e.code == "changed_elsewhere"
     _ = producer.send(granting(team.ids["Echo"], 0, 5))
-    expect totals(producer) == "200: 25 promised, 175 free"
+    expect totals(producer) == "200: 25 promised, 175 free, pays 0"
   })
 }
 
@@ -99,5 +105,68 @@ test "a liaison can't see the fund, or change it or their own broadcaster's gran
     for call in [resizing(100, 200), resizing(7, 200), granting(team.ids["Delta"], 0, 10)] {
       expect team.bo.send(call) fails e and e.message == "Only a producer can do that."
     }
+  })
+}
+
+// What this person is sent of a broadcaster's grant, what it pays itself, what the fund pays and
+// its margin.
+fn standing(client: TestClient, id: Str) -> List<Int?> {
+  row = client.send(Server.answers.dossier(id)).row
+  [row.grant, row.pays_itself, row.fund_pays, row.margin]
+}
+
+test "a grant is only drawn on once the fee is over the ceiling, and lasts through a restart" {
+  play(() => {
+    team = quintet()
+    (producer, delta) = (team.producer, team.ids["Delta"])
+    _ = producer.send(granting(delta, 0, 10))
+    expect producer.send(Server.what_if.candidates()).filter_map(it => it.followers) == [0]
+    expect figures(team.ann, row => row.fee)
+      == "Aurora 400, Boreal 400, Coral 200, Delta 100, Echo 100"
+    expect totals(producer) == "100: 10 promised, 90 free, pays 0"
+    expect standing(team.bo, delta) == [10, 100, 0, 50]
+
+    _ = team.ann.send(recording(team.ann, team.ids["Boreal"], :declined, none))
+    for _ in ["before a restart", "after"] {
+      expect figures(team.ann, row => row.fee) == "Aurora 600, Coral 300, Delta 150, Echo 150"
+      expect standing(team.bo, delta) == [10, 140, 10, 0]
+      expect totals(producer) == "100: 10 promised, 90 free, pays 10"
+      kill()
+      start([])
+    }
+  })
+}
+
+test "the fund pays nothing for a broadcaster that its grant doesn't keep" {
+  play(() => {
+    team = quintet()
+    (producer, delta) = (team.producer, team.ids["Delta"])
+    _ = team.bo.send(recording(team.bo, delta, :confirmed, 70))
+    _ = producer.send(granting(delta, 0, 20))
+    expect standing(team.bo, delta) == [20, none, none, -10]
+    expect totals(producer) == "100: 20 promised, 80 free, pays 0"
+    expect figures(producer, row => row.fee) == "Aurora 437, Boreal 436, Coral 218, Echo 109"
+
+    _ = producer.send(granting(delta, 20, 30))
+    expect figures(producer, row => row.fee)
+      == "Aurora 400, Boreal 400, Coral 200, Delta 100, Echo 100"
+    expect standing(team.bo, delta) == [30, 70, 30, 0]
+
+    _ = team.bo.send(recording(team.bo, delta, :declined, none))
+    expect standing(team.bo, delta) == [30, none, none, none]
+    expect totals(producer) == "100: 30 promised, 70 free, pays 0"
+  })
+}
+
+test "a grant and the split of a fee go with the broadcaster to a new liaison" {
+  play(() => {
+    team = quintet()
+    delta = team.ids["Delta"]
+    _ = team.producer.send(granting(delta, 0, 10))
+    _ = team.ann.send(recording(team.ann, team.ids["Boreal"], :declined, none))
+    (seen, hidden): (List<Int?>, List<Int?>) = ([10, 140, 10, 0], [none, none, none, none])
+    expect standing(team.bo, delta) == seen and standing(team.ann, delta) == hidden
+    hand_over(team.producer, delta, team.ann_id)
+    expect standing(team.bo, delta) == hidden and standing(team.ann, delta) == seen
   })
 }

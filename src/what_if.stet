@@ -20,6 +20,7 @@ pub data Charge {
   is_wavering: Bool,
   fee: Int,
   ceiling: Int,
+  grant: Int,
   margin: Int,
   fee_today: Int?,
   rise: Int?,
@@ -60,12 +61,13 @@ export query preview(
   // Each round removes everyone who is over their ceiling and nobody else, until none is.
   claim if succeeds {
     every i, round in result.rounds {
-      round.any(charge => charge.fee > charge.ceiling) and follows(all_rounds(result)[i + 1], round)
+      round.any(charge => charge.fee > charge.ceiling + charge.grant)
+        and follows(all_rounds(result)[i + 1], round)
     }
   }
 
   claim if succeeds {
-    every charge in result.settled { charge.fee <= charge.ceiling }
+    every charge in result.settled { charge.fee <= charge.ceiling + charge.grant }
   }
 
   // Each round tells namesakes apart.
@@ -137,16 +139,16 @@ spec fn all_rounds(sent: Preview) -> [List<Charge>] { sent.rounds + [sent.settle
 
 spec fn follows(next: [Charge], round: [Charge]) -> Bool {
   next.map(charge => charge.id)
-    == round.filter(charge => charge.fee <= charge.ceiling).map(charge => charge.id)
+    == round.filter(charge => charge.fee <= charge.ceiling + charge.grant).map(charge => charge.id)
 }
 
 spec fn shows_round(sent: [Charge], round: Round) -> Bool {
   sent.size == round.shares.size
     and sent.sum(charge => charge.fee) == round.shares.sum(share => share.fee)
     and every i, share in round.shares {
-      (sent[i].id, sent[i].fee, sent[i].ceiling)
-          == (share.entrant.id, share.fee, share.entrant.ceiling)
-        and sent[i].margin == share.entrant.ceiling - share.fee
+      (sent[i].id, sent[i].fee, sent[i].ceiling, sent[i].grant)
+          == (share.entrant.id, share.fee, share.entrant.ceiling, share.entrant.grant)
+        and sent[i].margin == share.entrant.limit() - share.fee
     }
 }
 
@@ -169,15 +171,14 @@ spec fn is_all_listed(db: State, round: Round) -> Bool {
 
 proof fn shown_round_follows(sent_next: [Charge], sent: [Charge], next: Round, round: Round) {
   require shows_round(sent_next, next), shows_round(sent, round)
-  require next.shares.map(share => share.entrant) == cascade.within_ceiling(round)
+  require next.shares.map(share => share.entrant) == cascade.within_limit(round)
   claim follows(sent_next, sent)
 
-  prove sent_next.map(charge => charge.id)
-    == cascade.within_ceiling(round).map(entrant => entrant.id)
+  prove sent_next.map(charge => charge.id) == cascade.within_limit(round).map(entrant => entrant.id)
   prove every n in 0..=sent.size {
-    sent[..n].filter(charge => charge.fee <= charge.ceiling).map(charge => charge.id)
+    sent[..n].filter(charge => charge.fee <= charge.ceiling + charge.grant).map(charge => charge.id)
       == round.shares[..n]
-        .filter(share => share.fee <= share.entrant.ceiling)
+        .filter(share => share.fee <= share.entrant.limit())
         .map(share => share.entrant.id)
   }
 }
@@ -255,7 +256,8 @@ fn charge_for(db: State, share: Share, fee_today: Int?) -> Charge {
     is_wavering: access.answer_of(db, entrant.id) is :wavering,
     fee,
     ceiling: entrant.ceiling,
-    margin: entrant.ceiling - fee,
+    grant: entrant.grant,
+    margin: entrant.limit() - fee,
     fee_today,
     rise: fee_today.map(earlier => fee - earlier),
   }
