@@ -53,6 +53,12 @@ test "a producer changes a broadcaster's size, and its fee follows" {
       "On today's answers",
       "€450,000",
       "€66,000 spare",
+      "€0",
+      "The most that the fund will pay",
+      "€384,000",
+      "Its fee, up to its ceiling",
+      "€0",
+      "The rest of its fee",
     ]
   })
 }
@@ -142,6 +148,8 @@ test "a liaison raises a ceiling to just the fee, and the broadcaster is back" {
       "If it joined those who remain",
       "€50,000",
       "€7,143 short",
+      "€0",
+      "Nothing is drawn on it today",
     ]
 
     tab.click("Wavering")
@@ -155,6 +163,12 @@ test "a liaison raises a ceiling to just the fee, and the broadcaster is back" {
       "On today's answers",
       "€57,143",
       "€0 spare",
+      "€0",
+      "The most that the fund will pay",
+      "€57,143",
+      "Its fee, up to its ceiling",
+      "€0",
+      "The rest of its fee",
     ]
     expect tab.texts(css(".timeline p"))
       == ["Wavering, up to €57,143", "Found a sponsor", "Confirmed, up to €50,000"]

@@ -82,7 +82,9 @@ view BroadcasterFields(edit details: Draft<Broadcaster>) {
           <option value={person.id}>"{person.name} ({person.email})"</option>
         }
       </select>
-      <small>"They'll record its answers, and see its ceilings and notes, past and present."</small>
+      <small>
+        "They'll record its answers, and see its grant, and its ceilings and notes, past and present."
+      </small>
     </label>
   }
 }

@@ -30,6 +30,7 @@ view BroadcasterScreen(id: Text) at "/broadcasters/{id}" in Shell {
     }
   </header>
   <Standing row={@row}/>
+  if @row.grant is some(grant) { <Support row={@row} grant={grant}/> }
   if @dossier.history is some(entries) {
     <div class="with-aside">
       if @row.is_mine {
@@ -39,7 +40,8 @@ view BroadcasterScreen(id: Text) at "/broadcasters/{id}" in Shell {
     </div>
   } else {
     <p class="empty">
-      <Icon name={icons.lock}/>"Only its liaison and the producers can see its ceiling and notes."
+      <Icon name={icons.lock}/>
+      "Only its liaison and the producers can see its ceiling, its notes and any grant."
     </p>
   }
 }
@@ -55,11 +57,32 @@ view Standing(row: Row) {
     </Stat>
     if row.fee is some(fee) {
       <Stat label="Fee" figure={euros(fee)}>"On today's answers"</Stat>
-    } else if row.ceiling is some(ceiling) and row.margin is some(margin) {
-      <Stat label="Fee" figure={euros(ceiling - margin)}>"If it joined those who remain"</Stat>
+    } else if (row.ceiling, row.grant, row.margin) is (some(ceiling), some(grant), some(margin)) {
+      <Stat label="Fee" figure={euros(ceiling + grant - margin)}>
+        "If it joined those who remain"
+      </Stat>
     }
-    if row.ceiling is some(ceiling) and row.margin is some(margin) {
-      <Stat label="Ceiling" figure={euros(ceiling)}><Margin amount={margin}/></Stat>
+    if (row.ceiling, row.grant, row.margin) is (some(ceiling), some(grant), some(margin)) {
+      <Stat label="Ceiling" figure={euros(ceiling)}>
+        <Margin amount={margin}/>
+        if grant > 0 { ", with its {euros(grant)} grant" }
+      </Stat>
+    }
+  </dl>
+}
+
+view Support(row: Row, grant: Int) {
+  <dl class="stats">
+    <Stat label="Grant" figure={euros(grant)}>
+      if row.fee is none {
+        "Nothing is drawn on it today"
+      } else {
+        "The most that the fund will pay"
+      }
+    </Stat>
+    if row.pays_itself is some(own) and row.fund_pays is some(drawn) {
+      <Stat label="Pays itself" figure={euros(own)}>"Its fee, up to its ceiling"</Stat>
+      <Stat label="The fund pays" figure={euros(drawn)}>"The rest of its fee"</Stat>
     }
   </dl>
 }

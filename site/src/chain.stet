@@ -1,7 +1,7 @@
 // The chain of departures, a round at a time.
 import ../../src/what_if { Charge, Preview }
 import ./cost_bar { CostBar, Legend, Piece, Tone }
-import ./figures { euros }
+import ./figures { ceiling_and_grant, euros }
 
 fn piece_for(charge: Charge) -> Piece {
   tone: Tone = if charge.margin < 0 {
@@ -49,7 +49,7 @@ view Round(number: Int, charges: List<Charge>) {
         <li>
           <span>
             <a href="/broadcasters/{charge.id}">{charge.label}</a>
-            " is asked for {euros(charge.fee)} and can pay {euros(charge.ceiling)}"
+            " is asked for {euros(charge.fee)} and can pay {ceiling_and_grant(charge.ceiling, charge.grant)}"
           </span>
           if charge.fee_today is none {
             <span class="badge">"Already priced out"</span>

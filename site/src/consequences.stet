@@ -3,7 +3,7 @@ import locale
 import extra/data_table { column, Query }
 import ../../share/broadcaster { max_broadcasters }
 import ../../src/what_if { Charge, Preview }
-import ./figures { euros, Margin, some_names, Stat }
+import ./figures { ceiling_and_grant, euros, Margin, some_names, Stat }
 
 pub view Consequences(preview: Preview, leavers: List<Text>, is_today: Bool, on.try_cost: Int) {
   <div class="stack verdict stage dark" aria-live="polite">
@@ -84,6 +84,11 @@ view ChargeCell(charge: Charge, field: Text) {
     "fee_today" => "{charge.fee_today.map(euros) else "Priced out"}"
     "fee" => <strong>{euros(charge.fee)}</strong>
     "rise" => if charge.rise is some(rise) { "{plus_if(rise > 0)}{euros(rise)}" }
-    else => <Margin amount={charge.margin}/>
+    else => {
+      <Margin amount={charge.margin}/>
+      if charge.grant > 0 {
+        <span class="muted">" of {ceiling_and_grant(charge.ceiling, charge.grant)}"</span>
+      }
+    }
   }
 }

@@ -4,6 +4,11 @@ import ../../share/position { Answer, Outlook }
 
 pub fn euros(amount: Int) -> Text { locale.money(amount, "EUR", decimals: 0) }
 
+// What a margin is measured from, as in "€140 + €10 grant".
+pub fn ceiling_and_grant(ceiling: Int, grant: Int) -> Text {
+  if grant == 0 { euros(ceiling) } else { "{euros(ceiling)} + {euros(grant)} grant" }
+}
+
 // Names as many as fit in a short line.
 pub fn some_names(names: [Text]) -> Text {
   if names.size <= 4 { return locale.list(names) }
@@ -27,7 +32,7 @@ pub view OutlookBadge(outlook: Outlook) {
   </span>
 }
 
-// How far a fee is under or over a ceiling.
+// How far a fee is under or over a ceiling and its grant.
 pub view Margin(amount: Int) {
   if amount < 0 {
     <span class="danger">"{euros(-amount)} short"</span>

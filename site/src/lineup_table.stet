@@ -4,7 +4,7 @@ import extra/data_table { column, FilterOption, Query }
 import ../../share/broadcaster { Band }
 import ../../share/position { Answer, Outlook }
 import ../../src/lineup { Row }
-import ./figures { AnswerStatus, euros, Margin, OutlookBadge }
+import ./figures { AnswerStatus, ceiling_and_grant, euros, Margin, OutlookBadge }
 
 fn option(value: Str, label: Str) -> FilterOption { FilterOption { value, label } }
 
@@ -60,8 +60,8 @@ view LineupCell(row: Row, field: Text) {
 }
 
 view Ceiling(row: Row) {
-  if row.ceiling is some(ceiling) {
-    {euros(ceiling)}
+  if row.ceiling is some(ceiling) and row.grant is some(grant) {
+    {ceiling_and_grant(ceiling, grant)}
   } else if row.answer.is_counted {
     <span class="muted"><Icon name={icons.lock}/>" Private"</span>
   }

@@ -2,7 +2,7 @@
 import locale
 import ../../share/position { Answer, Outlook }
 import ../../src/lineup { Row }
-import ./figures { AnswerStatus, euros, Margin, OutlookBadge }
+import ./figures { AnswerStatus, ceiling_and_grant, euros, Margin, OutlookBadge }
 import ./layout { Shell }
 
 table urgency(outlook: Outlook, answer: Answer) -> Int {
@@ -44,16 +44,20 @@ view BroadcasterCard(row: Row) {
     <div class="row spread">
       <span class="muted">{row.country}</span><AnswerStatus answer={row.answer}/>
     </div>
-    if row.ceiling is some(ceiling) and row.margin is some(margin) {
+    if row.ceiling is some(ceiling) and row.grant is some(grant) and row.margin is some(margin) {
+      fee = ceiling + grant - margin
       <progress
         aria-label="Fee, out of its ceiling"
         class.over={margin < 0}
-        max={max(ceiling, 1)}
-        value={ceiling - margin}
+        max={max(ceiling + grant, 1)}
+        value={fee}
       ></progress>
       <p class="row spread">
-        <span>"Fee {euros(ceiling - margin)}"</span><Margin amount={margin}/>
+        <span>"Fee {euros(fee)}"</span><Margin amount={margin}/>
       </p>
+      if grant > 0 {
+        <p class="muted">"Ceiling {ceiling_and_grant(ceiling, grant)}"</p>
+      }
     }
   </a>
 }

@@ -6,8 +6,7 @@ import ../../src/people { Person }
 import ../../src/roles { Role }
 import ./layout { AskBeforeLosing, Field, Shell }
 
-const producer_powers =
-  "A producer sees every ceiling, and can demote or disable any other producer, including you."
+const producer_powers = "A producer sees every ceiling and grant, and can demote or disable any other producer, including you."
 
 view PeopleScreen() at "/people" in Shell {
   live everyone = await Server.people.list()
