@@ -138,7 +138,7 @@ test "no screen names a namesake without its country, or adds one to another nam
     })
 
     tab = producer.open_tab("/broadcasters/{ids[0]}")
-    for (button, way_out) in [("Edit", "Cancel"), ("Remove", "Cancel")] {
+    for (button, way_out) in [("Edit", "Cancel"), ("Set grant", "Cancel"), ("Remove", "Cancel")] {
       tab.click(button)
       expect_told_apart(tab, listed)
       tab.click(way_out)

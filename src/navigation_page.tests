@@ -42,6 +42,8 @@ test "in every form, a reload either asks first or keeps what was typed" {
       (team.ann, "/account", "", "Your name", "Unsaved"),
       (team.producer, "/terms", "", "Contest", "Unsaved"),
       (team.producer, "/terms", "", "Production cost", "135791"),
+      (team.producer, "/fund", "", "Size of the fund", "135791"),
+      (team.producer, delta, "Set grant", "Most that the fund will pay", "135791"),
       (team.producer, "/people", "", "Their name", "Unsaved"),
       (team.producer, "/people", "", "Their email", "unsaved@example.com"),
       (team.producer, "/", "Add broadcasters", "Name", "Unsaved"),

@@ -1,11 +1,12 @@
 // Reads back what the screens show of grants and the fund. quintet.tests has the contest.
 import test_tabs { BrowserTab, css }
-import server/scenarios
+import server/scenarios { wait }
+import ./account { joined, signed_in }
 import ./answers { recording }
 import ./lineup_page { table_rows }
 import ./main { play }
 import ./quintet { quintet }
-import ./support { granting }
+import ./support { granting, totals }
 
 with scenarios, test_tabs
 
@@ -62,5 +63,84 @@ test "each screen that shows a margin shows the grant that it counts" {
 
     expect table_rows(team.ann.open_tab("/"))
       .has("Delta Romania|Small|Bo|Confirmed|{standing}|Private|")
+  })
+}
+
+fn set_grant(tab: BrowserTab, name: Str, amount: Str) {
+  tab.click("Set grant for {name}")
+  tab.type("Most that the fund will pay", amount)
+  tab.click("Save grant")
+}
+
+test "a producer sets the fund and two grants, and reads what's drawn on each" {
+  play(() => {
+    team = quintet()
+    _ = team.ann.send(recording(team.ann, team.ids["Boreal"], :declined, none))
+    tab = team.producer.open_tab("/fund")
+    tab.type("Size of the fund", "120")
+    tab.click("Save")
+    set_grant(tab, "Delta", "25")
+    tab.click("Boreal")
+    tab.click("Set grant")
+    tab.type("Most that the fund will pay", "30")
+    tab.click("Save grant")
+    expect stats(tab) == ["Answer Declined", "Grant €30"]
+
+    tab.click(css("nav a", text: "Fund"))
+    expect stats(tab) == ["Fund €120", "Promised €55", "Free €65", "Pays today €10"]
+    expect table_rows(tab) == [
+      "Boreal Finland|Not counted||€30|€0||Set grant",
+      "Delta Romania|Remains|€140|€25|€10|€15 spare|Set grant",
+      "Echo Greece|Remains|€160|€0|€0|€10 spare|Set grant",
+      "Coral Portugal|Remains|€320|€0|€0|€20 spare|Set grant",
+      "Aurora Norway|Remains|€900|€0|€0|€300 spare|Set grant",
+    ]
+  })
+}
+
+test "an amount that isn't whole euros, or is more than there is, is refused at its field" {
+  play(() => {
+    team = quintet()
+    _ = team.producer.send(granting(team.ids["Delta"], 0, 100))
+    tab = team.producer.open_tab("/fund")
+    out_of_range = "Enter whole euros, from 0 to 1,000,000,000."
+    over = "That would put the grants €1 over the fund."
+    for (amount, message) in [
+      ("-1", out_of_range),
+      ("1.5", "Enter a whole number."),
+      ("1000000001", out_of_range),
+      ("1", over),
+    ] {
+      set_grant(tab, "Coral", amount)
+      expect tab.texts(css(".field-error")) == [message]
+      tab.click("Cancel")
+    }
+
+    tab.type("Size of the fund", "99")
+    tab.click("Save")
+    expect tab.texts(css(".field-error")) == [over]
+    expect totals(team.producer) == "100: 100 promised, 0 free, pays 0"
+  })
+}
+
+test "a grant that's changed while its dialog is open isn't overwritten unawares" {
+  play(() => {
+    team = quintet()
+    tab = team.producer.open_tab("/fund")
+    tab.click("Set grant for Delta")
+    tab.type("Most that the fund will pay", "10")
+    _ = team.producer.send(granting(team.ids["Delta"], 0, 20))
+    wait(each(0s, 5s))
+    tab.click("Save grant")
+    expect totals(team.producer) == "100: 20 promised, 80 free, pays 0"
+  })
+}
+
+test "a new contest's fund is empty, and a liaison is turned away" {
+  play(() => {
+    tab = signed_in("admin").open_tab("/fund")
+    expect stats(tab) == ["Fund €0", "Promised €0", "Free €0", "Pays today €0"]
+    expect tab.has_text(css(".empty"), "nobody to give a grant")
+    expect joined("ann").open_tab("/fund").is_visible("Only a producer can do that.")
   })
 }

@@ -5,6 +5,7 @@ import site
 import ./layout { Layout }
 import ./account_screen
 import ./broadcaster_screen
+import ./fund_screen
 import ./lineup_screen
 import ./mine_screen
 import ./people_screen

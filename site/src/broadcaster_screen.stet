@@ -12,6 +12,7 @@ import ../../src/lineup { Row }
 import ./answer_form { AnswerForm, History }
 import ./broadcaster_dialogs { EditDialog }
 import ./figures { euros, Margin, Stat }
+import ./grant_dialog { GrantDialog }
 import ./layout { Shell }
 
 view BroadcasterScreen(id: Text) at "/broadcasters/{id}" in Shell {
@@ -90,6 +91,7 @@ view Support(row: Row, grant: Int) {
 view ProducerButtons(row: Row, details: Broadcaster, answer_count: Int) {
   live decision = calls.deciding_on(Removal { id: row.id, name: row.name, answer_count })
   var is_editing = false
+  var is_granting = false
 
   <div class="row">
     if row.outlook is :remains {
@@ -97,6 +99,7 @@ view ProducerButtons(row: Row, details: Broadcaster, answer_count: Int) {
         <Icon name={icons.git_fork}/>"What if it leaves?"
       </a>
     }
+    <button on.click={@is_granting = true}><Icon name={icons.hand_coins}/>"Set grant"</button>
     <button on.click={@is_editing = true}><Icon name={icons.pencil}/>"Edit"</button>
     <button
       class="ghost"
@@ -119,4 +122,5 @@ view ProducerButtons(row: Row, details: Broadcaster, answer_count: Int) {
   if @is_editing {
     <EditDialog id={row.id} label={row.label} details={details} on.close={@is_editing = false}/>
   }
+  if @is_granting { <GrantDialog row={row} on.close={@is_granting = false}/> }
 }

@@ -57,6 +57,7 @@ view Sections(is_producer: Bool) {
     if is_producer {
       <SectionLink href="/what-if"><Icon name={icons.git_fork}/>"What if"</SectionLink>
       <SectionLink href="/terms"><Icon name={icons.scale}/>"Cost"</SectionLink>
+      <SectionLink href="/fund"><Icon name={icons.hand_coins}/>"Fund"</SectionLink>
       <SectionLink href="/people"><Icon name={icons.users}/>"Team"</SectionLink>
     }
   </nav>
