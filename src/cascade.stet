@@ -14,6 +14,9 @@ pub fn Entrant.limit(self) -> Int {
 
 pub fn Share.is_affordable(self) -> Bool { @fee <= @entrant.limit() }
 
+// An entrant pays its fee up to its ceiling, and the fund pays the rest.
+pub fn Share.fund_part(self) -> Int { max(0, @fee - @entrant.ceiling) }
+
 // One division of the cost, among those who are still in.
 pub data Round { shares: List<Share> }
 
@@ -163,5 +166,24 @@ pub fn highest_cost_keeping(kept: [Entrant], others: [Entrant]) -> Int? {
     highest = max(highest, affordable_cost(kept + helpers) else panic("`kept` isn't empty"))
   }
 
+  highest
+}
+
+// Returns the entrants with the smallest grants, no lower than they have, with which all those in
+// `kept` would stay. Nobody else's is raised.
+pub fn with_smallest_raises(cost: Euros, entrants: [Entrant], kept: [Text]) -> List<Entrant> {
+  // These are the rounds for any grants that keep them all, since the others leave regardless.
+  backed =
+    run(cost, entrants.map(it => if kept.has(it.id) { Entrant { ..it, grant: cost } } else { it }))
+  entrants.map(it => {
+    if not kept.has(it.id) { return it }
+    Entrant { ..it, grant: max(it.grant, backed.highest_fee(it.id) - it.ceiling) }
+  })
+}
+
+// An odd euro can move, so a broadcaster's highest fee isn't always its last.
+fn Outcome.highest_fee(self, id: Str) -> Int {
+  var highest = @fee_of(id) else 0
+  for round in @rounds { highest = max(highest, round.share_of(id)?.fee else 0) }
   highest
 }

@@ -37,4 +37,11 @@ pub fn excess(grants: Grants, size: Euros) -> Int {
 
 pub fn Fund.grant(self, id: Str) -> Euros { @grants.get(id) else 0 }
 
+// What the grants would be with these in place of the saved ones. They may exceed the fund.
+pub fn Fund.grants_with(self, changed: Grants) -> Grants {
+  var grants = copy @grants
+  for id, amount in changed { grants[id] = amount }
+  grants
+}
+
 pub fn Fund.end_grant(edit self, id: Str) { _ = @grants.swap_remove(id) }

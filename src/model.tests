@@ -5,14 +5,15 @@ import random
 import server/scenarios { TestClient }
 import ../share/broadcaster { Band, Broadcaster }
 import ../share/position { Answer }
-import ../share/terms { Terms, Weights }
+import ../share/terms { Euros, Terms, Weights }
 import ./account { signed_in }
 import ./answers { recording }
 import ./broadcasters
 import ./contest
+import ./fund { Grants }
 import ./lineup
 import ./main { play }
-import ./what_if
+import ./what_if { as_grants }
 import ./people
 import ./support { granting, resizing }
 
@@ -239,4 +240,56 @@ fn needs_rounding(terms: Terms, invitees: [Invitee]) -> Bool {
   payers = invitees.filter(invitee => names.has(invitee.name))
   total = payers.sum(payer => weight_of(terms, payer))
   payers.any(payer => terms.cost * weight_of(terms, payer) > (payer.ceiling + payer.grant) * total)
+}
+
+fn with_grants(invitees: [Invitee], grants: Grants) -> List<Invitee> {
+  invitees.map(invitee => Invitee { ..invitee, grant: grants.get(invitee.id) else invitee.grant })
+}
+
+test "tried grants count as saved ones would, and no offered raise could be smaller" (seed: u32) {
+  set_time_limit(2m)
+  play(() => {
+    producer = signed_in("admin")
+    var rng = random.new(seed)
+    terms = random_terms(edit rng)
+    save_terms(producer, terms)
+    invitees = random_invitees(edit rng, producer)
+    today = final_bills(terms, invitees)
+    for _ in 0..10 {
+      trial = random_terms(edit rng)
+      ids = invitees.map(invitee => invitee.id)
+      leaving = ids.filter(_ => rng.below(4) == 0)
+      tried = Map.of(ids.filter(_ => rng.below(3) == 0), id => (id, Euros(rng.below(30))))
+      staying = with_grants(invitees, tried).filter(invitee => not leaving.has(invitee.id))
+      shown = producer.send(Server.what_if.preview(leaving, trial.cost, trial.weights, tried))
+      bills = final_bills(trial, staying)
+      expect shown.settled.map(charge => Bill { name: charge.name, fee: charge.fee }) == bills
+      expect shown.lost == lost_from(today, trial, staying)
+      expect shown.fund_pays == staying.sum(invitee => {
+        max(0, (bills.first_where(bill => bill.name == invitee.name)?.fee else 0) - invitee.ceiling)
+      })
+
+      expect shown.over_fund == max(0, with_grants(invitees, tried).sum(it => it.grant) - 80)
+      if shown.rescue_cost is some(cost) {
+        expect lost_from(today, Terms { ..trial, cost }, staying).is_empty()
+      }
+
+      expect lost_from(today, trial, with_grants(staying, as_grants(shown.raises))).is_empty()
+      for raise in shown.raises {
+        raised = staying.first_where(invitee => invitee.id == raise.id) else never
+        expect today.any(bill => bill.name == raised.name)
+        expect raise.amount > 0 and raise.grant == raised.grant + raise.amount
+
+        // With any less it would go, even if all the others had whatever they needed.
+        var generous = Map.of(
+          staying.filter(invitee => today.any(bill => bill.name == invitee.name)),
+          invitee => (invitee.id, trial.cost),
+        )
+        for less in 0..raise.grant {
+          generous[raise.id] = less
+          expect lost_from(today, trial, with_grants(staying, generous)) == [raised.name]
+        }
+      }
+    }
+  })
 }

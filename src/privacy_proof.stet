@@ -10,6 +10,7 @@ import ./answers
 import ./broadcasters { Removal }
 import ./facts
 import ./fee_sheet
+import ./fund { Grants }
 import ./lineup
 import ./roles { Role }
 import ./state { State }
@@ -110,16 +111,17 @@ pub fn previews_are_refused_alike(
   leaving: List<Text>,
   cost: Euros?,
   weights: Weights?,
+  grants: Grants,
 ) -> ProofOnly<Bool> fails nothing {
   proved require look_alike(one, other, user)
   claim result
 
   first = (
-    reply_to(() => what_if.preview(user, one, leaving, cost, weights)),
+    reply_to(() => what_if.preview(user, one, leaving, cost, weights, grants)),
     reply_to(() => what_if.candidates(user, one)),
   )
   second = (
-    reply_to(() => what_if.preview(user, other, leaving, cost, weights)),
+    reply_to(() => what_if.preview(user, other, leaving, cost, weights, grants)),
     reply_to(() => what_if.candidates(user, other)),
   )
   proof_only(identical(first, second))

@@ -5,6 +5,7 @@ import ../share/broadcaster { Band }
 import ../share/terms { Euros, Weights }
 import ./access
 import ./cascade { Entrant, Outcome, Round, Share }
+import ./fund { Grants }
 import ./roles
 import ./state { State }
 import ./facts
@@ -28,9 +29,15 @@ pub data Charge {
 
 pub Charge is fields.Fields
 
+// A grant that a preview uses in place of the one that's `saved`.
+pub data TriedGrant { key id: Text, label: Text, saved: Euros, amount: Euros }
+
+// `grant` is what the raise brings it to.
+pub data Raise { key id: Text, label: Text, amount: Int, grant: Euros }
+
 // `rounds` are those in which somebody is priced out, and `settled` has those who remain. `lost`
-// names those who remain today and would be priced out, and `rescue_cost` is a cost that would keep
-// them all.
+// names those who remain today and would be priced out. `rescue_cost` is a cost that would keep
+// them all, and so would `raises`. `over_fund` is how far the grants would exceed the fund.
 pub data Preview {
   cost: Int,
   rounds: List<List<Charge>>,
@@ -38,10 +45,14 @@ pub data Preview {
   remaining_today: Int,
   lost: List<Text>,
   rescue_cost: Int?,
+  raises: List<Raise>,
+  tried: List<TriedGrant>,
+  fund_pays: Int,
+  over_fund: Int,
 }
 
-// Works everything out from the first round, as if those in `leaving` had declined. The saved cost
-// and weights stand in for any that aren't given.
+// Works everything out from the first round, as if those in `leaving` had declined. The saved cost,
+// weights and grants stand in for any that aren't given.
 // allow(mass-assignment): the weights are only tried, and never saved.
 export query preview(
   user: User,
@@ -49,11 +60,12 @@ export query preview(
   leaving: List<Text>,
   cost: Euros?,
   weights: Weights?,
+  grants: Grants = Map(),
 ) -> Preview {
   claim succeeds == roles.is_producer(user.role)
 
   // It sends just the rounds that the line-up's own sums give for these terms and entrants.
-  spec entering = entrants_without(db, weights else db.terms.weights, leaving)
+  spec entering = trial_entrants(db, weights else db.terms.weights, leaving, grants)
   claim if succeeds {
     shows_outcome(result, cascade.run(cost else db.terms.cost, entering))
   }
@@ -91,6 +103,7 @@ export query preview(
   today = cascade.run(db.terms.cost, access.all_entrants(db, user, db.terms.weights))
   trial_cost = cost else db.terms.cost
   staying = without(access.all_entrants(db, user, weights else db.terms.weights), leaving)
+    .map(entrant => Entrant { ..entrant, grant: grants.get(entrant.id) else entrant.grant })
   prove identical(staying, entering)
   prove every entrant in staying {
     db.broadcasters.row(entrant.id) is not none and not leaving.has(entrant.id)
@@ -117,6 +130,11 @@ export query preview(
   to_keep = staying.filter(entrant => today.keeps(entrant))
   out_today = staying.filter(entrant => not today.keeps(entrant))
   lost = to_keep.filter(entrant => not outcome.keeps(entrant))
+  saved = access.whole_fund(db, user)
+
+  // One that has been removed since it was tried is left out, as a leaver is.
+  var tried = copy grants
+  tried.retain((id, _) => db.broadcasters.has(id))
   Preview {
     cost: trial_cost,
     rounds,
@@ -128,11 +146,39 @@ export query preview(
     } else {
       cascade.highest_cost_keeping(to_keep, out_today)
     },
+    raises: if lost.is_empty() { [] } else { raises_for(db, trial_cost, staying, to_keep) },
+    tried: tried.map((id, amount) => TriedGrant {
+      id,
+      label: db.label_of(access.listed(db, id)),
+      saved: saved.grant(id),
+      amount,
+    }),
+    fund_pays: outcome.settled.shares.sum(share => share.fund_part()),
+    over_fund: fund.excess(saved.grants_with(tried), saved.size),
   }
 }
 
-spec fn entrants_without(db: State, weights: Weights, leaving: [Text]) -> [Entrant] {
-  facts.entrants(db, weights).filter(entrant => not leaving.has(entrant.id))
+fn raises_for(db: State, cost: Euros, staying: [Entrant], to_keep: [Entrant]) -> List<Raise> {
+  var raises = List<Raise>()
+  for i, raised in cascade.with_smallest_raises(cost, staying, to_keep.map(entrant => entrant.id)) {
+    amount = raised.grant - staying[i].grant
+    if amount == 0 { continue }
+    label = db.label_of(access.listed(db, raised.id))
+    raises.push(Raise { id: raised.id, label, amount, grant: raised.grant })
+  }
+
+  raises
+}
+
+pub spec fn trial_entrants(
+  db: State,
+  weights: Weights,
+  leaving: [Text],
+  grants: Grants,
+) -> [Entrant] {
+  facts.entrants(db, weights)
+    .filter(entrant => not leaving.has(entrant.id))
+    .map(entrant => Entrant { ..entrant, grant: grants.get(entrant.id) else entrant.grant })
 }
 
 spec fn all_rounds(sent: Preview) -> [List<Charge>] { sent.rounds + [sent.settled] }

@@ -3,7 +3,9 @@ import server/scenarios
 import ./answers { positions, recording }
 import ./lineup
 import ./main { play }
+import ./quintet { quintet }
 import ./starlight { starlight }
+import ./support { granting, resizing, totals }
 
 with scenarios
 
@@ -62,5 +64,72 @@ test "the suggested cut allows for those whom it would bring back" {
     leaving = [team.ids["Aurora"], team.ids["Boreal"], team.ids["Coral"]]
     expect team.producer.send(Server.what_if.preview(leaving, none, none)).rescue_cost == 533_000
     expect team.producer.send(Server.what_if.preview(leaving, 533_000, none)).lost.is_empty()
+  })
+}
+
+// The rest start from quintet.tests.
+fn offers(shown: Preview) -> (Int?, Text) {
+  (shown.rescue_cost, shown.raises.map(raise => "{raise.label} {raise.amount}").join(", "))
+}
+
+pub fn as_grants(raises: [Raise]) -> Grants { Map.of(raises, raise => (raise.id, raise.grant)) }
+
+test "a raise is offered beside the cut, on top of any grant that's tried" {
+  play(() => {
+    team = quintet()
+    (producer, leaving) = (team.producer, [team.ids["Boreal"]])
+    first = producer.send(Server.what_if.preview(leaving, none, none))
+    expect first.rounds.map(round => round.filter(it => it.margin < 0).map(it => it.name).join(" "))
+      == ["Delta", "Coral Echo", "Aurora"]
+    expect offers(first) == (1_120, "Delta 10")
+
+    var grants = as_grants(first.raises)
+    helped = producer.send(Server.what_if.preview(leaving, none, none, grants))
+    expect helped.settled.map(charge => charge.fee) == [600, 300, 150, 150]
+    expect (helped.fund_pays, helped.over_fund) == (10, 0) and offers(helped) == (none, "")
+
+    grants[team.ids["Delta"]] = 9
+    short = producer.send(Server.what_if.preview(leaving, none, none, grants))
+    expect short.settled.is_empty() and short.fund_pays == 0
+    expect offers(short) == (1_192, "Delta 1") and short.raises[0].grant == 10
+    expect totals(producer) == "100: 0 promised, 100 free, pays 0"
+  })
+}
+
+test "tried grants may exceed the fund, and the preview says by how much" {
+  play(() => {
+    team = quintet()
+    (producer, leaving) = (team.producer, [team.ids["Boreal"]])
+    _ = producer.send(resizing(100, 50))
+    first = producer.send(Server.what_if.preview(leaving, 1_360, none))
+    expect offers(first).1 == "Coral 20, Delta 30, Echo 10" and first.over_fund == 0
+    helped = producer.send(Server.what_if.preview(leaving, 1_360, none, as_grants(first.raises)))
+    expect helped.settled.map(charge => charge.fee) == [680, 340, 170, 170]
+    expect (helped.fund_pays, helped.over_fund) == (60, 10)
+
+    // A leaver's grant is still promised, and Delta's is replaced by the one that's tried.
+    _ = producer.send(granting(team.ids["Boreal"], 0, 7))
+    _ = producer.send(granting(team.ids["Delta"], 0, 25))
+    expect producer.send(
+      Server.what_if.preview(leaving, 1_360, none, as_grants(first.raises))
+    ).over_fund == 17
+  })
+}
+
+test "no raise is offered to one that's already priced out" {
+  play(() => {
+    team = quintet()
+    _ = team.bo.send(recording(team.bo, team.ids["Delta"], :confirmed, 70))
+    _ = team.producer.send(granting(team.ids["Delta"], 0, 20))
+    shown = team.producer.send(Server.what_if.preview([team.ids["Boreal"]], none, none))
+    expect offers(shown).1 == "Coral 23, Echo 11"
+  })
+}
+
+test "a grant that's tried for a broadcaster that has been removed is left out" {
+  play(() => {
+    grants = Map.of(["removed"], id => (Text(id), Euros(500)))
+    shown = quintet().producer.send(Server.what_if.preview([], none, none, grants))
+    expect shown.tried.is_empty() and shown.over_fund == 0
   })
 }
