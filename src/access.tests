@@ -17,6 +17,7 @@ import ./quintet { quintet }
 import ./roles { Role }
 import ./starlight { starlight }
 import ./support { granting, resizing }
+import ./what_if { TriedGrant }
 
 // This finds each export by itself, and fails if a liaison can see or change what's another's, or
 // use what's only for producers.
@@ -188,6 +189,8 @@ test "nor can one with a grant tell the fund's size, or what others are promised
 // An edit is compared with what's saved, and these are right in one world.
 fn try_guessing_the_fund(outsider: TestClient, id: Str) {
   for call in [resizing(100, 0), granting(id, 10, 200)] { _ = outsider.post_call(call) }
+  tried = TriedGrant { id, label: "Delta", saved: 10, amount: 200 }
+  _ = outsider.post_call(Server.support.save_tried(calls.Seen.of([tried])))
   try_removing_and_renaming(outsider, id)
 }
 

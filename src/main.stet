@@ -35,7 +35,7 @@ claim never uses private_rows.Private.read_for_index
 claim never uses access.unseal except [
   answers.dossier_for, answers.record, fee_sheet.rows_of, lineup.current,
   what_if.candidates, what_if.preview, broadcasters.remove, support.overview, support.set_size,
-  support.set_grant, access.is_withdrawal, access.has_no_stray_grant,
+  support.set_grant, support.save_tried, access.is_withdrawal, access.has_no_stray_grant,
 ]
 
 claim never uses access.is_withdrawal except [state.State.rules]

@@ -15,7 +15,7 @@ import ./lineup
 import ./roles { Role }
 import ./state { State }
 import ./support { Money }
-import ./what_if
+import ./what_if { TriedGrant }
 
 // The two contests agree on all that this liaison may know (NOTES.md, rule 14). They may differ in
 // the fund, in others' ceilings, grants, notes and earlier answers, and in the rounds that those
@@ -164,6 +164,7 @@ pub fn fund_is_refused_alike(
   user: User,
   id: Text,
   change: Edit<Money>,
+  seen: Seen<List<TriedGrant>>,
 ) -> ProofOnly<Bool> fails nothing {
   proved require look_alike(one, other, user)
   claim result
@@ -172,11 +173,13 @@ pub fn fund_is_refused_alike(
     reply_to(() => support.overview(user, one)),
     reply_to(() => support.set_size(user, edit one, change)),
     reply_to(() => support.set_grant(user, edit one, id, change)),
+    reply_to(() => support.save_tried(user, edit one, seen)),
   )
   second = (
     reply_to(() => support.overview(user, other)),
     reply_to(() => support.set_size(user, edit other, change)),
     reply_to(() => support.set_grant(user, edit other, id, change)),
+    reply_to(() => support.save_tried(user, edit other, seen)),
   )
   proof_only(identical(first, second))
 }

@@ -1,11 +1,12 @@
 // How a producer sets the support fund, and gives grants from it.
-import calls { Edit }
+import calls { Edit, Seen }
 import server/backend { User }
 import ../share/terms { Euros }
 import ./access
 import ./fund { Fund }
 import ./lineup { Row }
 import ./state { State }
+import ./what_if { TriedGrant }
 
 // `paid` is what the fund pays today, and `rows` has every listed broadcaster.
 pub data Overview { size: Euros, promised: Int, free: Int, paid: Int, rows: List<Row> }
@@ -37,4 +38,21 @@ export mutation set_grant(user: User, edit db: State, id: Text, change: Edit<Mon
   grants[id] = typed.amount
   access.save_fund(edit db, user, Fund(saved.size, grants))
   typed
+}
+
+// Saves all of a preview's tried grants, or none.
+export mutation save_tried(user: User, edit db: State, seen: Seen<List<TriedGrant>>) {
+  saved = access.whole_fund(db, user)
+  var grants = copy saved.grants
+  for tried in seen.value {
+    _ = access.listed(db, tried.id)
+    grants[tried.id] = tried.amount
+  }
+
+  seen.check_unchanged(seen.value.map(tried => TriedGrant {
+    ..tried,
+    saved: saved.grant(tried.id),
+  }))
+
+  access.save_fund(edit db, user, Fund(saved.size, grants))
 }

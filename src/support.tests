@@ -8,8 +8,7 @@ import ./authors { hand_over }
 import ./lineup { figures }
 import ./main { play }
 import ./people { invited }
-import ./quintet { quintet }
-import ./what_if
+import ./quintet { Quintet, quintet }
 
 with scenarios
 
@@ -168,5 +167,68 @@ test "a grant and the split of a fee go with the broadcaster to a new liaison" {
     expect standing(team.bo, delta) == seen and standing(team.ann, delta) == hidden
     hand_over(team.producer, delta, team.ann_id)
     expect standing(team.bo, delta) == hidden and standing(team.ann, delta) == seen
+  })
+}
+
+// Returns the call that "Save these grants" would make, from a preview of them that's made now.
+fn saving(team: Quintet, amounts: [(Str, Euros)]) -> calls.ExportCall<()> {
+  grants = Map.of(amounts, ((name, amount)) => (team.ids[name], amount))
+  shown = team.producer.send(Server.what_if.preview([team.ids["Boreal"]], 1_360, none, grants))
+  Server.support.save_tried(Seen.of(shown.tried))
+}
+
+pub fn grants_of(team: Quintet) -> List<Int> {
+  team.producer.send(Server.support.overview()).rows.filter_map(row => row.grant)
+}
+
+test "tried grants are saved all together or not at all, and nothing else is" {
+  play(() => {
+    team = quintet()
+    (producer, raises): (TestClient, [(Str, Euros)]) =
+      (team.producer, [("Coral", 20), ("Delta", 30), ("Echo", 10)])
+    _ = producer.send(resizing(100, 50))
+    expect producer.send(saving(team, raises)) fails e
+      and e.message == "That would put the grants €10 over the fund."
+    expect team.bo.send(saving(team, raises[..1])) fails e and e.kind is :forbidden
+    expect grants_of(team) == [0, 0, 0, 0, 0]
+
+    _ = producer.send(resizing(50, 60))
+    producer.send(saving(team, raises))
+    expect grants_of(team) == [0, 0, 20, 30, 10]
+    expect figures(producer, row => row.fee)
+      == "Aurora 400, Boreal 400, Coral 200, Delta 100, Echo 100"
+    expect team.ids.values().all(id => positions(producer, id).size == 1)
+
+    // Only the total counts, so money can move from one to another while the fund is full.
+    producer.send(saving(team, [("Aurora", 30), ("Delta", 0)]))
+    expect grants_of(team) == [30, 0, 20, 0, 10]
+  })
+}
+
+test "none is saved if one has been changed, or its broadcaster removed, since the preview" {
+  play(() => {
+    team = quintet()
+    (late, pia) = (saving(team, [("Echo", 5), ("Delta", 10)]), invited("Pia", :producer).0)
+    _ = pia.send(granting(team.ids["Delta"], 0, 20))
+    expect team.producer.send(late) fails e and e.code == "changed_elsewhere"
+    expect grants_of(team) == [0, 0, 0, 20, 0]
+
+    too_late = saving(team, [("Echo", 5), ("Coral", 10)])
+    removal = Removal { id: team.ids["Coral"], name: "Coral", answer_count: 1 }
+    pia.send(Server.broadcasters.remove(Seen.of(removal)))
+    expect team.producer.send(too_late) fails e and e.kind is :not_found
+    expect grants_of(team) == [0, 0, 20, 0]
+  })
+}
+
+test "of two sets of tried grants that don't fit together, one is saved whole" {
+  play(() => {
+    team = quintet()
+    both = [
+      (team.producer, saving(team, [("Aurora", 30), ("Boreal", 30)])),
+      (invited("Pia", :producer).0, saving(team, [("Delta", 30), ("Echo", 30)])),
+    ]
+    _ = tasks.map_index(2, i => both[i].0.post_call(both[i].1))
+    expect grants_of(team) is [30, 30, 0, 0, 0] | [0, 0, 0, 30, 30]
   })
 }
