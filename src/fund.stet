@@ -14,15 +14,14 @@ pub Fund is store.Row
 
 pub fn Fund.empty() -> Fund { Fund {} }
 
-// A form shows the refusal beside its field `amount`.
-pub fn Fund.new(size: Euros, grants: Grants) -> Fund {
+// A form shows the refusal beside `field`.
+pub fn Fund.new(size: Euros, grants: Grants, field: Str? = none) -> Fund {
   claim succeeds == (grants.values().sum() <= size)
   claim if succeeds { result.size == size and identical(result.grants, grants) }
 
   over = excess(grants, size)
   if over > 0 {
-    message = "That would put the grants €{over.with_commas()} over the fund."
-    fail calls.invalid(message, field: "amount")
+    fail calls.invalid("That would put the grants €{over.with_commas()} over the fund.", field)
   }
 
   Fund { size, grants }

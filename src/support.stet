@@ -26,7 +26,7 @@ pub data Money { amount: Euros }
 export mutation set_size(user: User, edit db: State, change: Edit<Money>) -> Money {
   saved = access.whole_fund(db, user)
   typed = change.over(Money { amount: saved.size })
-  access.save_fund(edit db, user, Fund(typed.amount, saved.grants))
+  access.save_fund(edit db, user, Fund(typed.amount, saved.grants, field: "amount"))
   typed
 }
 
@@ -36,7 +36,7 @@ export mutation set_grant(user: User, edit db: State, id: Text, change: Edit<Mon
   typed = change.over(Money { amount: saved.grant(id) })
   var grants = copy saved.grants
   grants[id] = typed.amount
-  access.save_fund(edit db, user, Fund(saved.size, grants))
+  access.save_fund(edit db, user, Fund(saved.size, grants, field: "amount"))
   typed
 }
 

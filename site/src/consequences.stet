@@ -4,8 +4,15 @@ import extra/data_table { column, Query }
 import ../../share/broadcaster { max_broadcasters }
 import ../../src/what_if { Charge, Preview }
 import ./figures { ceiling_and_grant, euros, Margin, some_names, Stat }
+import ./tried_grants { RaiseOffer }
 
-pub view Consequences(preview: Preview, leavers: List<Text>, is_today: Bool, on.try_cost: Int) {
+pub view Consequences(
+  preview: Preview,
+  leavers: List<Text>,
+  is_today: Bool,
+  on.try_cost: Int,
+  on.try_raises,
+) {
   <div class="stack verdict stage dark" aria-live="polite">
     <h2>
       if is_today {
@@ -28,6 +35,7 @@ pub view Consequences(preview: Preview, leavers: List<Text>, is_today: Bool, on.
         </Stat>
       }
     </dl>
+    <p>"The fund would pay {euros(preview.fund_pays)}."</p>
     if is_today {
       <p>"Choose a broadcaster, to see who would follow it out."</p>
     }
@@ -36,6 +44,9 @@ pub view Consequences(preview: Preview, leavers: List<Text>, is_today: Bool, on.
         <p>"Cutting the cost by {euros(preview.cost - cost)} would stop the chain."</p>
         <button on.click={on.try_cost(cost)}>"Try {euros(cost)}"</button>
       </div>
+    }
+    if not preview.raises.is_empty() {
+      <RaiseOffer raises={preview.raises} on.try_raises={on.try_raises()}/>
     }
   </div>
 }

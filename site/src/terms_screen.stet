@@ -72,6 +72,7 @@ view Trial(cost: Euros, weights: Weights) {
       "This prices out {some_names(preview.lost)}."
     }
   </p>
+  <p class="muted">"With the saved grants, the fund would pay {euros(preview.fund_pays)}."</p>
 }
 
 // Rounding can leave broadcasters of one size a euro apart.

@@ -1,4 +1,5 @@
-// A producer's preview of who would follow whom out. The choices are in the address, to share.
+// A producer's preview of who would follow whom out. The choices are in the address, to share,
+// apart from tried grants, which are as confidential as ceilings.
 import icons { Icon }
 import ../../share/terms { Euros }
 import ../../src/what_if { Preview }
@@ -6,14 +7,22 @@ import ./chain { Chain }
 import ./consequences { Consequences, FeeChanges }
 import ./layout { EurosField, Shell }
 import ./leaver_picker { LeaverPicker }
+import ./tried_grants { GrantForm, TriedGrants }
 
 fn ids_in(text: Str) -> List<Text> { text.words().list().map(id => Text(id)) }
 
 view WhatIfScreen(edit leaving: Text = "", edit cost: Euros? = none) at "/what-if" in Shell {
   live candidates = await Server.what_if.candidates()
-  live preview = await Server.what_if.preview(ids_in(@leaving), @cost, none)
+  live with_saved = await Server.what_if.preview(ids_in(@leaving), @cost, none)
+  var grants = Map<Text, Euros>()
+
+  // A query that's awaited can only use the address, so TriedGrants asks for this one.
+  var with_tried: Preview? = none
+  live preview = @with_tried else @with_saved
   live leavers = @candidates.filter(candidate => ids_in(@leaving).has(candidate.id))
-  live is_today = @leavers.is_empty() and @cost is none
+  live is_today = @leavers.is_empty() and @cost is none and @grants.is_empty()
+
+  fn clear_grants() { (@grants, @with_tried) = (Map(), none) }
 
   <title>"What if"</title>
   <header>
@@ -22,7 +31,13 @@ view WhatIfScreen(edit leaving: Text = "", edit cost: Euros? = none) at "/what-i
       <p>"This is only a preview. It never changes a recorded answer."</p>
     </hgroup>
     if not @is_today {
-      <button class="ghost" on.click={(@leaving, @cost) = ("", none)}>
+      <button
+        class="ghost"
+        on.click={
+          (@leaving, @cost) = ("", none)
+          clear_grants()
+        }
+      >
         <Icon name={icons.rotate_ccw}/>"Start over"
       </button>
     }
@@ -42,6 +57,7 @@ view WhatIfScreen(edit leaving: Text = "", edit cost: Euros? = none) at "/what-i
         on.change={@leaving = value.join(" ")}
       />
       <CostForm key={@cost} cost={@cost} on.try_cost={@cost = value}/>
+      <GrantForm candidates={@candidates} on.try_grant={@grants[value.0] = value.1}/>
     </div>
     <div class="stack roomy">
       <Consequences
@@ -49,7 +65,17 @@ view WhatIfScreen(edit leaving: Text = "", edit cost: Euros? = none) at "/what-i
         leavers={@leavers.map(leaver => leaver.label)}
         is_today={@is_today}
         on.try_cost={@cost = Euros.of(value)}
+        on.try_raises={for raise in @preview.raises { @grants[raise.id] = raise.grant }}
       />
+      if not @grants.is_empty() {
+        <TriedGrants
+          leaving={ids_in(@leaving)}
+          cost={@cost}
+          grants={@grants}
+          on.result={@with_tried = value}
+          on.saved={clear_grants()}
+        />
+      }
       <Chain preview={@preview}/>
       if not @preview.settled.is_empty() { <FeeChanges charges={@preview.settled}/> }
     </div>
