@@ -1,6 +1,7 @@
 // Trying grants in a preview, and saving them. quintet.tests has the contest.
 import test_tabs { BrowserTab, css }
 import server/scenarios { becomes_true, wait }
+import ../share/terms { Weights }
 import ./answers { recording }
 import ./lineup
 import ./lineup_page { table_rows }
@@ -110,6 +111,32 @@ test "raises that exceed the fund can be tried, but not saved until it's larger"
     tab.click("Save these grants")
     expect grants_of(team) == [0, 0, 20, 30, 10]
     expect team.producer.send(Server.lineup.current()).terms.cost == 1_200
+  })
+}
+
+// The weights of those who stay come to 10, at 130 each. Only Coral is short, by 70 less its 30.
+test "grants are tried along with a leaver, a cost and weights, and only they are saved" {
+  play(() => {
+    team = quintet()
+    tab = without_boreal(team)
+    try_grant(tab, "Coral", "30")
+    tab.type("Another cost", "1300")
+    tab.click("Try")
+    tab.type("Medium", "3")
+    tab.type("Large", "5")
+    tab.click("Try these weights")
+    expect tab.is_visible("Without Boreal, at a cost of €1,300, with other weights")
+    expect verdict(tab)[3..] == ["Coral", "+€40, to €70"]
+    tab.click("Try this raise")
+    tab.click("Save these grants")
+    expect grants_of(team) == [0, 0, 70, 0, 0]
+    terms = team.producer.send(Server.lineup.current()).terms
+    expect terms.cost == 1_200 and terms.weights == Weights {}
+
+    tab.reload()
+    expect verdict(tab) == ["The fund would pay €70."] and tab.value("Large") == "5"
+    tab.click("Start over")
+    expect tab.is_visible("As things stand, at a cost of €1,200") and tab.value("Large") == "4"
   })
 }
 

@@ -9,6 +9,7 @@ import ./tried_grants { RaiseOffer }
 pub view Consequences(
   preview: Preview,
   leavers: List<Text>,
+  has_other_weights: Bool,
   is_today: Bool,
   on.try_cost: Int,
   on.try_raises,
@@ -23,6 +24,7 @@ pub view Consequences(
         "Without {some_names(leavers)}"
       }
       ", at a cost of {euros(preview.cost)}"
+      if has_other_weights { ", with other weights" }
     </h2>
     <dl class="stats">
       <Stat label="Remaining" figure="{preview.settled.size}">

@@ -4,7 +4,7 @@ import router
 import text_search
 import widgets/combobox { SearchableSelect }
 import widgets/toasts
-import ../../share/terms { Euros }
+import ../../share/terms { Euros, Weights }
 import ../../src/support
 import ../../src/what_if { Candidate, Preview, Raise, TriedGrant }
 import ./figures { euros }
@@ -70,11 +70,12 @@ pub view RaiseOffer(raises: List<Raise>, on.try_raises) {
 pub view TriedGrants(
   leaving: List<Text>,
   cost: Euros?,
+  weights: Weights?,
   grants: Map<Text, Euros>,
   on.result: Preview,
   on.saved,
 ) {
-  live latest = Server.what_if.preview(leaving, cost, none, grants)
+  live latest = Server.what_if.preview(leaving, cost, weights, grants)
   live shown = calls.keep_previous(@latest)
 
   task report {

@@ -1,4 +1,5 @@
 .tally { display: none }
+.four-weights { display: grid; gap: 0.5rem; grid-template-columns: repeat(4, minmax(0, 1fr)) }
 
 /* With one column, the result is below all of the choices, so its two counts stay above them. */
 @media screen and (width < 60rem) {

@@ -1,26 +1,40 @@
 // A producer's preview of who would follow whom out. The choices are in the address, to share,
 // apart from tried grants, which are as confidential as ceilings.
 import icons { Icon }
-import ../../share/terms { Euros }
+import ../../share/terms { Euros, Weight, Weights }
+import ../../src/contest
 import ../../src/what_if { Preview }
 import ./chain { Chain }
 import ./consequences { Consequences, FeeChanges }
-import ./layout { EurosField, Shell }
+import ./layout { EurosField, Field, Shell }
 import ./leaver_picker { LeaverPicker }
 import ./tried_grants { GrantForm, TriedGrants }
 
 fn ids_in(text: Str) -> List<Text> { text.words().list().map(id => Text(id)) }
 
-view WhatIfScreen(edit leaving: Text = "", edit cost: Euros? = none) at "/what-if" in Shell {
+// The address has them from small to major, as in "1 2 4 8".
+fn weights_in(text: Str) -> Weights? {
+  [small, medium, large, major] =
+    text.words().list().filter_map(word => Weight.of(try word.to_int())) else return none
+  Weights { small, medium, large, major }
+}
+
+view WhatIfScreen(
+  edit leaving: Text = "",
+  edit cost: Euros? = none,
+  edit weights: Text = "",
+) at "/what-if" in Shell {
   live candidates = await Server.what_if.candidates()
-  live with_saved = await Server.what_if.preview(ids_in(@leaving), @cost, none)
+  live terms = await Server.contest.terms_to_edit()
+  live with_saved = await Server.what_if.preview(ids_in(@leaving), @cost, weights_in(@weights))
   var grants = Map<Text, Euros>()
 
   // A query that's awaited can only use the address, so TriedGrants asks for this one.
   var with_tried: Preview? = none
   live preview = @with_tried else @with_saved
   live leavers = @candidates.filter(candidate => ids_in(@leaving).has(candidate.id))
-  live is_today = @leavers.is_empty() and @cost is none and @grants.is_empty()
+  live is_today =
+    @leavers.is_empty() and @cost is none and weights_in(@weights) is none and @grants.is_empty()
 
   fn clear_grants() { (@grants, @with_tried) = (Map(), none) }
 
@@ -34,7 +48,7 @@ view WhatIfScreen(edit leaving: Text = "", edit cost: Euros? = none) at "/what-i
       <button
         class="ghost"
         on.click={
-          (@leaving, @cost) = ("", none)
+          (@leaving, @cost, @weights) = ("", none, "")
           clear_grants()
         }
       >
@@ -57,12 +71,18 @@ view WhatIfScreen(edit leaving: Text = "", edit cost: Euros? = none) at "/what-i
         on.change={@leaving = value.join(" ")}
       />
       <CostForm key={@cost} cost={@cost} on.try_cost={@cost = value}/>
+      <WeightsForm
+        key={@weights}
+        weights={weights_in(@weights) else @terms.weights}
+        on.try_weights={@weights = "{value.small} {value.medium} {value.large} {value.major}"}
+      />
       <GrantForm candidates={@candidates} on.try_grant={@grants[value.0] = value.1}/>
     </div>
     <div class="stack roomy">
       <Consequences
         preview={@preview}
         leavers={@leavers.map(leaver => leaver.label)}
+        has_other_weights={weights_in(@weights) is not none}
         is_today={@is_today}
         on.try_cost={@cost = Euros.of(value)}
         on.try_raises={for raise in @preview.raises { @grants[raise.id] = raise.grant }}
@@ -71,6 +91,7 @@ view WhatIfScreen(edit leaving: Text = "", edit cost: Euros? = none) at "/what-i
         <TriedGrants
           leaving={ids_in(@leaving)}
           cost={@cost}
+          weights={weights_in(@weights)}
           grants={@grants}
           on.result={@with_tried = value}
           on.saved={clear_grants()}
@@ -97,5 +118,21 @@ view CostForm(cost: Euros?, on.try_cost: Euros?) {
   <form class="row bottom" on.submit={send(form)}>
     <EurosField label="Another cost" name="amount" value={cost}/>
     <button>"Try"</button>
+  </form>
+}
+
+view WeightsForm(weights: Weights, on.try_weights: Weights) {
+  // allow(unchecked-edit): this saves nothing, and only changes the address.
+  <form class="stack tight" on.submit={on.try_weights(form)}>
+    <fieldset>
+      <legend>"Other weights"</legend>
+      <div class="four-weights">
+        <Field label="Small" name="small" inputmode="numeric" value={weights.small} required/>
+        <Field label="Medium" name="medium" inputmode="numeric" value={weights.medium} required/>
+        <Field label="Large" name="large" inputmode="numeric" value={weights.large} required/>
+        <Field label="Major" name="major" inputmode="numeric" value={weights.major} required/>
+      </div>
+    </fieldset>
+    <div><button>"Try these weights"</button></div>
   </form>
 }
