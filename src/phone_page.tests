@@ -7,6 +7,9 @@ import ./account { signed_in }
 import ./contest
 import ./main { play }
 import ./people { invited }
+import ./quintet { quintet }
+import ./support { grants_of }
+import ./tried_grants_page { try_grant }
 import ./trio { add_with_answer }
 
 with scenarios, test_tabs
@@ -119,6 +122,48 @@ test "pressing the edge of a row that's mostly covered brings its tick into view
     tab.pointer_down()
     tab.pointer_up()
     expect_result_in_view(tab, 800, "TV 08 leaves", remaining: 11, lost: 1)
+  })
+}
+
+test "on a phone, a producer tries the offered raise and saves it, with the counts in view" {
+  set_time_limit(2m)
+  play(() => {
+    team = quintet()
+    tab = team.producer.open_tab("/what-if")
+    tab.resize(390, 800)
+    tab.click("Boreal leaves")
+    expect_result_in_view(tab, 800, "Boreal leaves", remaining: 0, lost: 4)
+    for (button, remaining, lost) in [("Try this raise", 0, 4), ("Save these grants", 4, 0)] {
+      tab.focus(button)
+      expect_result_in_view(tab, 800, button, remaining, lost)
+      expect not tab.overflows_horizontally(css("html"))
+      tab.click(button)
+    }
+
+    expect grants_of(team) == [0, 0, 0, 10, 0]
+    try_grant(tab, "Delta", "9")
+    expect_result_in_view(tab, 800, "Try this grant", remaining: 0, lost: 4)
+    tab.click("Start over")
+    for address in ["/fund", "/broadcasters/{team.ids["Delta"]}", "/"] {
+      tab.visit(address)
+      expect not tab.overflows_horizontally(css("html"))
+    }
+  })
+}
+
+// At this cost all twelve need a raise, so the result's own figures are far above Save.
+test "the counts stay in view below a long list of tried grants" {
+  set_time_limit(2m)
+  play(() => {
+    (width, height) = each((390, 800), (320, 568))
+    tab = open_preview(11, width, height)
+    tab.visit("/what-if?cost=24000")
+    tab.focus("Try these raises")
+    expect_result_in_view(tab, height, "Try these raises", remaining: 0, lost: 12)
+    tab.click("Try these raises")
+    tab.focus("Save these grants")
+    expect_result_in_view(tab, height, "Save these grants", remaining: 12, lost: 0)
+    expect not tab.overflows_horizontally(css("html"))
   })
 }
 

@@ -56,7 +56,7 @@ pub view RaiseOffer(raises: List<Raise>, on.try_raises) {
         if raises.size == 1 { "Try this raise" } else { "Try these raises" }
       </button>
     </div>
-    <ul class="list raises">
+    <ul class="list">
       for raise in raises {
         <li>
           <div>{raise.label}</div><span>"+{euros(raise.amount)}, to {euros(raise.grant)}"</span>
@@ -104,7 +104,7 @@ view SaveForm(tried: List<TriedGrant>, over_fund: Int, is_stale: Bool, on.saved)
   }
 
   <form
-    class="card"
+    class="card stack"
     on.submit={
       await Server.support.save_tried(@decision.seen)
       toasts.show("The grants have been saved.", kind: :success)

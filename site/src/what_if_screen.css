@@ -1,8 +1,10 @@
 .tally { display: none }
 .four-weights { display: grid; gap: 0.5rem; grid-template-columns: repeat(4, minmax(0, 1fr)) }
 
-/* With one column, the result is below all of the choices, so its two counts stay above them. */
+/* With one column, the result is below all of the choices, and its offers can fill a screen.
+   So its two counts stay at the top. In a grid, they couldn't leave their own row. */
 @media screen and (width < 60rem) {
+  .with-aside { display: flex; flex-direction: column; align-items: stretch; gap: 1.75rem }
   .tally {
     position: sticky;
     top: 3.25rem;  /* the top bar's height */
@@ -14,6 +16,7 @@
     margin: 0;
     padding: 0.5rem 0.75rem;
     border-radius: var(--radius);
+    box-shadow: 0 0 0 1px #ffffff66;  /* to set it off from the result, which is dark too */
   }
   .tally div { display: flex; align-items: baseline; gap: 0.5rem }
   .tally dt { color: #dccdf0; font-weight: 400 }

@@ -63,8 +63,8 @@ view WhatIfScreen(
     return
   }
   <div class="with-aside aside-first">
+    <Tally preview={@preview}/>
     <div class="stack roomy">
-      <Tally preview={@preview}/>
       <LeaverPicker
         candidates={@candidates}
         leavers={@leavers}
