@@ -41,7 +41,7 @@ fieldset[name=code] { display: contents }
 .columns { align-items: start }
 
 /* On a tablet, the top bar has no room for both the name and the sections. */
-@media (40rem <= width < 56rem) {
+@media (40rem <= width < 60rem) {
   .brand > span { display: none }
 }
 

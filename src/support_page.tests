@@ -89,11 +89,11 @@ test "a producer sets the fund and two grants, and reads what's drawn on each" {
     tab.click(css("nav a", text: "Fund"))
     expect stats(tab) == ["Fund €120", "Promised €55", "Free €65", "Pays today €10"]
     expect table_rows(tab) == [
-      "Boreal Finland|Not counted||€30|€0||Set grant",
-      "Delta Romania|Remains|€140|€25|€10|€15 spare|Set grant",
-      "Echo Greece|Remains|€160|€0|€0|€10 spare|Set grant",
-      "Coral Portugal|Remains|€320|€0|€0|€20 spare|Set grant",
-      "Aurora Norway|Remains|€900|€0|€0|€300 spare|Set grant",
+      "Boreal Finland|Not counted|||€30|€0||Set grant",
+      "Delta Romania|Remains|€150|€140|€25|€10|€15 spare|Set grant",
+      "Echo Greece|Remains|€150|€160|€0|€0|€10 spare|Set grant",
+      "Coral Portugal|Remains|€300|€320|€0|€0|€20 spare|Set grant",
+      "Aurora Norway|Remains|€600|€900|€0|€0|€300 spare|Set grant",
     ]
   })
 }

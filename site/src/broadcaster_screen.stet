@@ -31,7 +31,6 @@ view BroadcasterScreen(id: Text) at "/broadcasters/{id}" in Shell {
     }
   </header>
   <Standing row={@row}/>
-  if @row.grant is some(grant) { <Support row={@row} grant={grant}/> }
   if @dossier.history is some(entries) {
     <div class="with-aside">
       if @row.is_mine {
@@ -69,18 +68,15 @@ view Standing(row: Row) {
         if grant > 0 { ", with its {euros(grant)} grant" }
       </Stat>
     }
-  </dl>
-}
-
-view Support(row: Row, grant: Int) {
-  <dl class="stats">
-    <Stat label="Grant" figure={euros(grant)}>
-      if row.fee is none {
-        "Nothing is drawn on it today"
-      } else {
-        "The most that the fund will pay"
-      }
-    </Stat>
+    if row.grant is some(grant) {
+      <Stat label="Grant" figure={euros(grant)}>
+        if row.fee is none {
+          "Nothing is drawn on it today"
+        } else {
+          "The most that the fund will pay"
+        }
+      </Stat>
+    }
     if row.pays_itself is some(own) and row.fund_pays is some(drawn) {
       <Stat label="Pays itself" figure={euros(own)}>"Its fee, up to its ceiling"</Stat>
       <Stat label="The fund pays" figure={euros(drawn)}>"The rest of its fee"</Stat>

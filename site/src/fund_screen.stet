@@ -40,6 +40,7 @@ view SizeForm(saved: Money) {
   <form
     id="fund"
     class="row bottom"
+    style.max-width="24rem"
     data-never-store=""
     edits={edit @draft}
     key={1}
@@ -59,6 +60,7 @@ view GrantTable(rows: List<Row>) {
   live columns = [
     column("name", "Broadcaster", also_shows: ["country"]),
     column("outlook", "Outlook", cell_class: "card-top"),
+    column("fee", "Fee"),
     column("ceiling", "Ceiling"),
     column("grant", "Grant"),
     column("fund_pays", "Drawn"),
@@ -94,6 +96,7 @@ view GrantCell(row: Row, field: Text, on.change) {
       <span class="muted">" {row.country}"</span>
     }
     "outlook" => <OutlookBadge outlook={row.outlook}/>
+    "fee" => if row.fee is some(fee) { {euros(fee)} }
     "ceiling" => if row.ceiling is some(ceiling) { {euros(ceiling)} }
     "grant" => if row.grant is some(grant) { <strong>{euros(grant)}</strong> }
     "fund_pays" => "{euros(row.fund_pays else 0)}"
