@@ -1,5 +1,8 @@
 #!/usr/bin/env python3
-"""Runs the built server on its hardest list: 200 wavering namesakes who leave one per round."""
+"""Runs the built server on its hardest list: 200 wavering namesakes who leave one per round.
+
+It then gives every one of them a grant.
+"""
 import json
 import os
 import subprocess
@@ -68,6 +71,22 @@ def timed(export, **arguments):
     return result
 
 
+def keep_with_grants(ids):
+    # One euro keeps the first hundred today, and the other hundred still leave one per round.
+    timed("support/set_size", change={"was": {"amount": 0}, "now": {"amount": COST}})
+    timed("support/set_grant", id=ids[99], change={"was": {"amount": 0}, "now": {"amount": 1}})
+    assert timed("support/overview")["paid"] == 1
+    # Without the first, 99 would share the cost, which is too much for the last two of them.
+    raises = timed("what_if/preview", leaving=ids[:1])["raises"]
+    assert [each["id"] for each in raises] == ids[98:100]
+    grants = dict.fromkeys(ids, 1) | {each["id"]: each["grant"] for each in raises}
+    preview = timed("what_if/preview", leaving=ids[:1], grants=grants)
+    assert preview["lost"] == [] and len(preview["tried"]) == COUNT
+    timed("support/save_tried", seen=preview["tried"])
+    assert timed("support/overview")["promised"] == sum(grants.values())
+    timed("what_if/candidates")
+
+
 def withdraw_after_a_full_history(id):
     saved = call("answers/dossier", id=id)["history"][0]["position"]
     for number in range(2, 1_002):
@@ -87,6 +106,7 @@ try:
     assert [row["label"] for row in rows] == [f"{NAME} ({n:060})" for n in range(1, COUNT + 1)]
     assert len(timed("what_if/preview", leaving=[])["rounds"]) == COUNT - 1
     assert [each["followers"] for each in timed("what_if/candidates")] == [0] * COUNT
+    keep_with_grants([row["id"] for row in rows])
     withdraw_after_a_full_history(rows[0]["id"])
     history = timed("answers/dossier", id=rows[0]["id"])["history"]
     assert [each["author_email"] for each in history] == [settings["ADMIN_EMAIL"]] * 1_001
