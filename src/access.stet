@@ -164,6 +164,7 @@ pub fn grant_of(db: State, user: User, id: Str) -> Int? {
 
 pub fn whole_fund(db: State, user: User) -> Fund {
   claim succeeds == roles.is_producer(user.role)
+  claim if succeeds { facts.is_fund_of(db, result) }
 
   check_producer(user)
   saved_fund(db)
@@ -171,6 +172,8 @@ pub fn whole_fund(db: State, user: User) -> Fund {
 
 pub fn save_fund(edit db: State, user: User, take changed: Fund) {
   claim succeeds == roles.is_producer(user.role)
+  claim if succeeds { facts.is_fund_of(db, changed) } else { identical(db, old db) }
+  claim identical(db, State { ..old db, fund: db.fund })
 
   check_producer(user)
   db.fund = Private("producers", changed)

@@ -47,6 +47,16 @@ export mutation remove(user: User, edit db: State, seen: Seen<Removal>) {
     facts.entries(old db, seen.value.id).size == seen.value.answer_count
   }
 
+  // It frees that broadcaster's grant, and no other.
+  claim if succeeds {
+    facts.grant(db, seen.value.id) == 0
+      and facts.fund_size(db) == facts.fund_size(old db)
+      and facts.promised(db) == facts.promised(old db) - facts.grant(old db, seen.value.id)
+      and every other: Text {
+        other == seen.value.id or facts.grant(db, other) == facts.grant(old db, other)
+      }
+  }
+
   access.check_producer(user)
   id = seen.value.id
   name = access.listed(db, id).name

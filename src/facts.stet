@@ -52,6 +52,12 @@ pub spec fn grant(db: State, id: Str) -> Euros {
   if saved_fund(db) is some(saved) and saved.grants.get(id) is some(amount) { amount } else { 0 }
 }
 
+pub spec fn is_fund_of(db: State, fund: Fund) -> Bool {
+  fund.size == fund_size(db)
+    and fund.grants.values().sum() == promised(db)
+    and every id: Text { (fund.grants.get(id) else 0) == grant(db, id) }
+}
+
 // The highest fee with which a broadcaster stays.
 pub spec fn limit(db: State, id: Str) -> Int { ceiling(db, id) + grant(db, id) }
 

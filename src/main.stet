@@ -16,6 +16,7 @@ import ./access
 import ./answers
 import ./broadcasters
 import ./fee_sheet
+import ./fund_proof
 import ./lineup
 import ./people
 import ./preview_proof

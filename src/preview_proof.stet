@@ -2,13 +2,16 @@
 import server/backend { User }
 import ../share/terms { Euros, Weights }
 import ./access
+import ./cascade { Entrant }
 import ./facts
+import ./fund { Grants }
 import ./lineup
 import ./state { State }
 import ./what_if
 
 // `recorded` is any contest that's like `db`, but with the leavers' withdrawals recorded and the
-// terms saved. Its line-up has the preview's fees, and no fee for anyone whom the preview drops.
+// terms and tried grants saved. Its line-up has the preview's fees, and no fee for anyone whom the
+// preview drops.
 pub fn preview_matches_recording(
   producer: User,
   viewer: User,
@@ -17,6 +20,7 @@ pub fn preview_matches_recording(
   leaving: List<Text>,
   cost: Euros?,
   weights: Weights?,
+  grants: Grants,
 ) -> Bool fails nothing {
   proved require identical(recorded.broadcasters.entries(), db.broadcasters.entries())
   proved require recorded.terms.cost == (cost else db.terms.cost)
@@ -26,6 +30,7 @@ pub fn preview_matches_recording(
       facts.position(recorded, id).answer is :declined
     } else {
       facts.position(recorded, id) == facts.position(db, id)
+        and facts.grant(recorded, id) == (grants.get(id) else facts.grant(db, id))
     }
   }
 
@@ -38,17 +43,18 @@ pub fn preview_matches_recording(
       listed[..n].filter_map(row => facts.entrant(recorded, saved, row.0, row.1.band)),
       listed[..n]
         .filter_map(row => facts.entrant(db, saved, row.0, row.1.band))
-        .filter(entrant => not leaving.has(entrant.id)),
+        .filter(entrant => not leaving.has(entrant.id))
+        .map(entrant => Entrant { ..entrant, grant: grants.get(entrant.id) else entrant.grant }),
     )
   }
 
   prove identical(
     facts.entrants(recorded, saved),
-    facts.entrants(db, saved).filter(entrant => not leaving.has(entrant.id)),
+    what_if.trial_entrants(db, saved, leaving, grants),
   )
 
   // Its own claims say that it's only refused to someone who isn't a producer.
-  previewed = what_if.preview(producer, db, leaving, cost, weights) catch _ { return true }
+  previewed = what_if.preview(producer, db, leaving, cost, weights, grants) catch _ { return true }
   shown = lineup.current(viewer, recorded) catch _ { return false }
   payers = access.payers(recorded)
   prove payers.size == previewed.settled.size

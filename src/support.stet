@@ -3,8 +3,10 @@ import calls { Edit, Seen }
 import server/backend { User }
 import ../share/terms { Euros }
 import ./access
+import ./facts
 import ./fund { Fund }
 import ./lineup { Row }
+import ./roles
 import ./state { State }
 import ./what_if { TriedGrant }
 
@@ -12,6 +14,20 @@ import ./what_if { TriedGrant }
 pub data Overview { size: Euros, promised: Int, free: Int, paid: Int, rows: List<Row> }
 
 export query overview(user: User, db: State) -> Overview {
+  claim succeeds == roles.is_producer(user.role)
+  claim if succeeds {
+    (result.size, result.promised) == (facts.fund_size(db), facts.promised(db))
+      and result.promised + result.free == result.size
+      and result.free >= 0
+  }
+
+  // It has the line-up's row for each broadcaster, and pays what those say that it does.
+  claim if succeeds {
+    result.rows.map(row => row.id) == db.broadcasters.entries().map(row => row.0)
+      and result.paid == result.rows.sum(row => row.fund_pays else 0)
+      and every row in result.rows { row == lineup.row_for(db, user, access.payers(db), row.id) }
+  }
+
   saved = access.whole_fund(db, user)
   promised: Int = saved.grants.values().sum()
   payers = access.payers(db)
@@ -24,6 +40,16 @@ export query overview(user: User, db: State) -> Overview {
 pub data Money { amount: Euros }
 
 export mutation set_size(user: User, edit db: State, change: Edit<Money>) -> Money {
+  // It takes a producer's amount, unless their screen is behind or more than that is promised.
+  spec wanted = facts.typed_over(change, Money { amount: facts.fund_size(old db) })
+  claim succeeds
+    == (roles.is_producer(user.role)
+      and wanted is some(money)
+      and facts.promised(old db) <= money.amount)
+  claim if succeeds { result == wanted and facts.fund_size(db) == result.amount }
+  claim every id: Text { facts.grant(db, id) == facts.grant(old db, id) }
+  claim identical(db, State { ..old db, fund: db.fund })
+
   saved = access.whole_fund(db, user)
   typed = change.over(Money { amount: saved.size })
   access.save_fund(edit db, user, Fund(typed.amount, saved.grants, field: "amount"))
@@ -31,6 +57,21 @@ export mutation set_size(user: User, edit db: State, change: Edit<Money>) -> Mon
 }
 
 export mutation set_grant(user: User, edit db: State, id: Text, change: Edit<Money>) -> Money {
+  // It takes a producer's amount, unless their screen is behind or the fund has too little free.
+  spec was = facts.grant(old db, id)
+  spec wanted = facts.typed_over(change, Money { amount: was })
+  claim succeeds
+    == (roles.is_producer(user.role)
+      and (old db).broadcasters.row(id) is not none
+      and wanted is some(money)
+      and facts.promised(old db) - was + money.amount <= facts.fund_size(old db))
+  claim if succeeds { result == wanted and facts.grant(db, id) == result.amount }
+  claim every other: Text {
+    other == id or facts.grant(db, other) == facts.grant(old db, other)
+  }
+
+  claim changes_only_grants(old db, db)
+
   saved = access.whole_fund(db, user)
   _ = access.listed(db, id)
   typed = change.over(Money { amount: saved.grant(id) })
@@ -42,9 +83,42 @@ export mutation set_grant(user: User, edit db: State, id: Text, change: Edit<Mon
 
 // Saves all of a preview's tried grants, or none.
 export mutation save_tried(user: User, edit db: State, seen: Seen<List<TriedGrant>>) {
+  claim if fails { identical(db, old db) }
+  claim changes_only_grants(old db, db)
+  claim every id: Text {
+    seen.value.any(tried => tried.id == id) or facts.grant(db, id) == facts.grant(old db, id)
+  }
+
+  // A preview lists each broadcaster once. It's saved just when it's up to date and fits the fund.
+  spec is_a_previews = seen.value.all_distinct(tried => tried.id)
+  claim if is_a_previews {
+    succeeds
+      == (roles.is_producer(user.role)
+        and seen.value.all(tried => is_up_to_date(old db, tried))
+        and facts.promised(old db) + seen.value.sum(tried => tried.amount - tried.saved)
+          <= facts.fund_size(old db))
+  }
+
+  claim if is_a_previews and succeeds {
+    every tried in seen.value { facts.grant(db, tried.id) == tried.amount }
+  }
+
   saved = access.whole_fund(db, user)
   var grants = copy saved.grants
-  for tried in seen.value {
+  for done, tried in seen.value {
+    invariant if is_a_previews {
+      grants.values().sum()
+        == facts.promised(db) + seen.value[..done].sum(it => it.amount - saved.grant(it.id))
+    }
+
+    invariant if is_a_previews {
+      every it in seen.value[..done] { grants.get(it.id) == it.amount }
+    }
+
+    invariant every id: Text {
+      seen.value[..done].any(it => it.id == id) or grants.get(id) == saved.grants.get(id)
+    }
+
     _ = access.listed(db, tried.id)
     grants[tried.id] = tried.amount
   }
@@ -55,4 +129,14 @@ export mutation save_tried(user: User, edit db: State, seen: Seen<List<TriedGran
   }))
 
   access.save_fund(edit db, user, Fund(saved.size, grants))
+}
+
+spec fn is_up_to_date(db: State, tried: TriedGrant) -> Bool {
+  db.broadcasters.row(tried.id) is not none and tried.saved == facts.grant(db, tried.id)
+}
+
+// So no history, term or broadcaster changes.
+spec fn changes_only_grants(before: State, after: State) -> Bool {
+  identical(after, State { ..before, fund: after.fund })
+    and facts.fund_size(after) == facts.fund_size(before)
 }

@@ -82,6 +82,11 @@ export query preview(
     every charge in result.settled { charge.fee <= charge.ceiling + charge.grant }
   }
 
+  // The fund would pay what's over the ceilings of those who remain.
+  claim if succeeds {
+    result.fund_pays == result.settled.sum(charge => max(0, charge.fee - charge.ceiling))
+  }
+
   // Each round tells namesakes apart.
   claim if succeeds {
     every round in all_rounds(result) { is_labeled(db, round) }
