@@ -38,8 +38,9 @@ pub fn run(cost: Euros, entrants: [Entrant]) -> Outcome {
 
   claim every round in all { is_fair_division(round, cost) }
 
-  // The final fees go by the weights of those who remain, and not by anyone's ceiling.
+  // The fees go by the weights of those who are still in, and not by anyone's ceiling or grant.
   claim is_split_by_weight(result.settled, cost)
+  claim every round in result.rounds { is_split_by_weight(round, cost) }
 
   // Nobody ends up with a fee that they can't pay.
   claim every share in result.settled.shares { 0 <= share.fee <= share.entrant.limit() }
@@ -88,7 +89,7 @@ pub spec fn is_among(round: Round, entrants: [Entrant]) -> Bool {
   every share in round.shares { entrants.has(share.entrant) }
 }
 
-spec fn is_split_by_weight(round: Round, cost: Euros) -> Bool {
+pub spec fn is_split_by_weight(round: Round, cost: Euros) -> Bool {
   round.shares.map(share => share.fee)
     == fees.split(cost, round.shares.map(share => share.entrant.weight))
 }
@@ -166,24 +167,5 @@ pub fn highest_cost_keeping(kept: [Entrant], others: [Entrant]) -> Int? {
     highest = max(highest, affordable_cost(kept + helpers) else panic("`kept` isn't empty"))
   }
 
-  highest
-}
-
-// Returns the entrants with the smallest grants, no lower than they have, with which all those in
-// `kept` would stay. Nobody else's is raised.
-pub fn with_smallest_raises(cost: Euros, entrants: [Entrant], kept: [Text]) -> List<Entrant> {
-  // These are the rounds for any grants that keep them all, since the others leave regardless.
-  backed =
-    run(cost, entrants.map(it => if kept.has(it.id) { Entrant { ..it, grant: cost } } else { it }))
-  entrants.map(it => {
-    if not kept.has(it.id) { return it }
-    Entrant { ..it, grant: max(it.grant, backed.highest_fee(it.id) - it.ceiling) }
-  })
-}
-
-// An odd euro can move, so a broadcaster's highest fee isn't always its last.
-fn Outcome.highest_fee(self, id: Str) -> Int {
-  var highest = @fee_of(id) else 0
-  for round in @rounds { highest = max(highest, round.share_of(id)?.fee else 0) }
   highest
 }

@@ -1,9 +1,9 @@
-fn entering(id: Str, weight: Weight, ceiling: Euros, grant: Euros = 0) -> Entrant {
+pub fn entering(id: Str, weight: Weight, ceiling: Euros, grant: Euros = 0) -> Entrant {
   Entrant { id, weight, ceiling, grant }
 }
 
 // Each round's fees, such as "a 50, b 50".
-fn story(outcome: Outcome) -> List<Text> {
+pub fn story(outcome: Outcome) -> List<Text> {
   (outcome.rounds + [outcome.settled]).map(
     round => round.shares.map(share => "{share.entrant.id} {share.fee}").join(", ")
   )
@@ -61,17 +61,4 @@ test "an affordable cost keeps them all, whoever else enters" (
   cost = affordable_cost(to_keep) else return
   outcome = run(cost, entrants)
   expect to_keep.all(entrant => outcome.keeps(entrant))
-}
-
-test "a raise covers the highest fee of any round, even if that isn't the last" {
-  entrants = [
-    entering("a", 1, 0),
-    entering("b", 1, 9),
-    entering("c", 1, 0),
-    entering("d", 4, 9),
-    entering("e", 4, 1, grant: 1),
-  ]
-  raised = with_smallest_raises(7, entrants, ["b", "c", "d", "e"])
-  expect raised.map(entrant => entrant.grant) == [0, 0, 1, 0, 2]
-  expect story(run(7, raised)) == ["a 1, b 1, c 1, d 2, e 2", "b 1, c 0, d 3, e 3"]
 }

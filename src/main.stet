@@ -21,6 +21,7 @@ import ./lineup
 import ./people
 import ./preview_proof
 import ./privacy_proof
+import ./raises_proof
 import ./routes
 import ./state { database }
 import ./support

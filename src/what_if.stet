@@ -6,6 +6,7 @@ import ../share/terms { Euros, Weights }
 import ./access
 import ./cascade { Entrant, Outcome, Round, Share }
 import ./fund { Grants }
+import ./raises
 import ./roles
 import ./state { State }
 import ./facts
@@ -164,15 +165,15 @@ export query preview(
 }
 
 fn raises_for(db: State, cost: Euros, staying: [Entrant], to_keep: [Entrant]) -> List<Raise> {
-  var raises = List<Raise>()
-  for i, raised in cascade.with_smallest_raises(cost, staying, to_keep.map(entrant => entrant.id)) {
+  var offered = List<Raise>()
+  for i, raised in raises.smallest(cost, staying, to_keep.map(entrant => entrant.id)) {
     amount = raised.grant - staying[i].grant
     if amount == 0 { continue }
     label = db.label_of(access.listed(db, raised.id))
-    raises.push(Raise { id: raised.id, label, amount, grant: raised.grant })
+    offered.push(Raise { id: raised.id, label, amount, grant: raised.grant })
   }
 
-  raises
+  offered
 }
 
 pub spec fn trial_entrants(
