@@ -164,6 +164,21 @@ test "another producer's change stops a save, whether or not it has reached the 
   })
 }
 
+test "a grant that's tried during a slow save is still being tried after it" {
+  play(() => {
+    team = quintet()
+    tab = without_boreal(team)
+    tab.click("Try this raise")
+    tab.set_network(:late_request(3s))
+    tab.click("Save these grants")
+    try_grant(tab, "Echo", "5")
+    expect grants_of(team) == [0, 0, 0, 0, 0]
+    tab.set_network(:ok)
+    wait(20s)
+    expect grants_of(team) == [0, 0, 0, 10, 0] and tried(tab) == "Echo Saved: €0 €5"
+  })
+}
+
 test "tried grants follow a new answer, stay out of the address, and aren't lost unasked" {
   play(() => {
     team = quintet()

@@ -73,7 +73,7 @@ pub view TriedGrants(
   weights: Weights?,
   grants: Map<Text, Euros>,
   on.result: Preview,
-  on.saved,
+  on.saved: List<TriedGrant>,
 ) {
   live latest = Server.what_if.preview(leaving, cost, weights, grants)
   live shown = calls.keep_previous(@latest)
@@ -90,13 +90,13 @@ pub view TriedGrants(
       tried={preview.tried}
       over_fund={preview.over_fund}
       is_stale={@shown.is_stale}
-      on.saved={on.saved()}
+      on.saved={on.saved(value)}
     />
   }
 }
 
 // `is_stale` says that a newer try is on its way, which Save would leave out.
-view SaveForm(tried: List<TriedGrant>, over_fund: Int, is_stale: Bool, on.saved) {
+view SaveForm(tried: List<TriedGrant>, over_fund: Int, is_stale: Bool, on.saved: List<TriedGrant>) {
   live decision = calls.deciding_on(tried)
 
   task ask {
@@ -106,9 +106,10 @@ view SaveForm(tried: List<TriedGrant>, over_fund: Int, is_stale: Bool, on.saved)
   <form
     class="card stack"
     on.submit={
-      await Server.support.save_tried(@decision.seen)
+      seen = copy @decision.seen
+      await Server.support.save_tried(seen)
       toasts.show("The grants have been saved.", kind: :success)
-      await on.saved()
+      await on.saved(seen.value)
     }
   >
     <h2>"Tried grants"</h2>

@@ -3,7 +3,7 @@
 import icons { Icon }
 import ../../share/terms { Euros, Weight, Weights }
 import ../../src/contest
-import ../../src/what_if { Preview }
+import ../../src/what_if { Preview, TriedGrant }
 import ./chain { Chain }
 import ./consequences { Consequences, FeeChanges }
 import ./layout { EurosField, Field, Shell }
@@ -37,6 +37,12 @@ view WhatIfScreen(
     @leavers.is_empty() and @cost is none and weights_in(@weights) is none and @grants.is_empty()
 
   fn clear_grants() { (@grants, @with_tried) = (Map(), none) }
+
+  // Another may have been tried while the save was on its way.
+  fn stop_trying(saved: [TriedGrant]) {
+    @grants.retain((id, amount) => not saved.any(it => it.id == id and it.amount == amount))
+    if not @candidates.any(it => @grants.has(it.id)) { clear_grants() }
+  }
 
   <title>"What if"</title>
   <header>
@@ -94,7 +100,7 @@ view WhatIfScreen(
           weights={weights_in(@weights)}
           grants={@grants}
           on.result={@with_tried = value}
-          on.saved={clear_grants()}
+          on.saved={stop_trying(value)}
         />
       }
       <Chain preview={@preview}/>
