@@ -56,27 +56,31 @@ export mutation set_size(user: User, edit db: State, change: Edit<Money>) -> Mon
   typed
 }
 
-export mutation set_grant(user: User, edit db: State, id: Text, change: Edit<Money>) -> Money {
+// The log shows any parameter called `id`, and would then tell who has a grant.
+export mutation set_grant(user: User, edit db: State, grantee: Text, change: Edit<Money>) -> Money {
   // It takes a producer's amount, unless their screen is behind or the fund has too little free.
-  spec was = facts.grant(old db, id)
+  spec was = facts.grant(old db, grantee)
   spec wanted = facts.typed_over(change, Money { amount: was })
   claim succeeds
     == (roles.is_producer(user.role)
-      and (old db).broadcasters.row(id) is not none
+      and (old db).broadcasters.row(grantee) is not none
       and wanted is some(money)
       and facts.promised(old db) - was + money.amount <= facts.fund_size(old db))
-  claim if succeeds { result == wanted and facts.grant(db, id) == result.amount }
+  claim if succeeds {
+    result == wanted and facts.grant(db, grantee) == result.amount
+  }
+
   claim every other: Text {
-    other == id or facts.grant(db, other) == facts.grant(old db, other)
+    other == grantee or facts.grant(db, other) == facts.grant(old db, other)
   }
 
   claim changes_only_grants(old db, db)
 
   saved = access.whole_fund(db, user)
-  _ = access.listed(db, id)
-  typed = change.over(Money { amount: saved.grant(id) })
+  _ = access.listed(db, grantee)
+  typed = change.over(Money { amount: saved.grant(grantee) })
   var grants = copy saved.grants
-  grants[id] = typed.amount
+  grants[grantee] = typed.amount
   access.save_fund(edit db, user, Fund(saved.size, grants, field: "amount"))
   typed
 }

@@ -74,7 +74,8 @@ def timed(export, **arguments):
 def keep_with_grants(ids):
     # One euro keeps the first hundred today, and the other hundred still leave one per round.
     timed("support/set_size", change={"was": {"amount": 0}, "now": {"amount": COST}})
-    timed("support/set_grant", id=ids[99], change={"was": {"amount": 0}, "now": {"amount": 1}})
+    one_euro = {"was": {"amount": 0}, "now": {"amount": 1}}
+    timed("support/set_grant", grantee=ids[99], change=one_euro)
     assert timed("support/overview")["paid"] == 1
     # Without the first, 99 would share the cost, which is too much for the last two of them.
     raises = timed("what_if/preview", leaving=ids[:1])["raises"]
