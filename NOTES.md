@@ -1,7 +1,8 @@
 # Notes
 
 ## Open questions
-There are none.
+- **Should tried grants be in a preview's link?** For now they aren't, though its leavers, cost and weights are. A raise gives a ceiling away, and an address is kept in the browser's history. So a link or a reload drops them, and the page asks before they're lost.
+- **Is it all right that a liaison may guess at a grant?** Rule 14 holds, but if a broadcaster comes back while no answer or term changes, either its ceiling or someone's grant has gone up. A former liaison who remembers the ceiling may be able to tell which.
 
 ## Decided by the owner
 - **Liaisons keep the live line-up,** since they need today's fee when they talk to a broadcaster. Who remains gives bounds on a ceiling, and a liaison who records false answers can move the fees and narrow those. In the tests' contest, sixteen tries put another's ceiling of 140,000 between 133,333 and 150,000. A reply is also a little slower when there are more rounds, by about 0.1 ms for forty. The owner accepts both. Rule 14 is the exact limit apart from timing, and each false answer stays in a history, with its author's address.
@@ -53,7 +54,10 @@ There are none.
 ## Other rules
 - The fund is money outside the cost. It and each grant are whole euros, and start at 0, in a contest from before there was a fund too.
 - Margins, shortfalls, each waverer's followers and the suggested cut all count grants. Wherever a margin counts a grant, the grant is shown too.
-- A preview uses the saved grants, apart from any that are tried. Those may exceed the fund, and the preview then says by how much. "Today" in a preview always means the saved grants.
+- A preview uses the saved grants, apart from any that are tried. Those may exceed the fund, and the preview then says by how much. "Today" in a preview always means the saved grants, and so do the counts of followers.
+- A raise covers a broadcaster's highest fee in any round, which an odd euro can make one more than its last.
+- A tried grant stays tried if its broadcaster is a leaver or has since declined, so it counts as promised and is saved with the rest. It's dropped if the broadcaster is removed.
+- If another producer changes a grant that's being tried, the next press of "Save these grants" is stopped, even if the screen has caught up. A second press saves. An amount that was changed and changed back counts as unchanged.
 - One server runs one contest, and its amounts are euros, up to 1,000,000,000.
 - There are four sizes, and each has a whole weight from 1 to 1,000.
 - Being priced out is worked out afresh from the answers, and is never recorded. A broadcaster is back as soon as the numbers allow it.
@@ -61,12 +65,12 @@ There are none.
 - Removing a broadcaster is refused if anything has been recorded for it since the producer looked. They can then press again.
 - The list holds up to 200 broadcasters, and no two have the same name and country.
 - A preview starts again from the first round, as the real line-up would, so its rounds also show those who are already priced out.
-- Where a preview is one column, as on a phone, how many remain and how many are newly priced out stay in view above the choices.
-- The cut in the cost that a preview suggests is the smallest that keeps everyone else who remains today with nobody's exact share over their ceiling. It counts on any priced-out broadcasters whom it would bring back. A smaller one can only work by the way that shares are rounded.
+- Where a preview is one column, as on a phone, how many remain and how many are newly priced out stay in view above the choices and the result.
+- The cut in the cost that a preview suggests is the smallest that keeps everyone else who remains today with nobody's exact share over their ceiling plus their grant. It counts on any priced-out broadcasters whom it would bring back. A smaller one can only work by the way that shares are rounded.
 - A narrow piece of a bar cuts its name short, country and all. Its tooltip has the whole of it.
 - A withdrawal can move an odd euro, so a fee whose exact share barely rises may fall by one.
 - Two names are the same if they differ only in case, in spaces at their ends, or in how an accent was typed.
 - Someone who shares a name with a colleague can save it unchanged, but can't respell it, as from "ann" to "Ann".
 - A disabled liaison keeps their broadcasters until a producer hands them over. Deleting an invitation leaves that person's broadcasters with no liaison.
-- An answer that's being typed is never stored on the device, and nor is an invitation's address. So the page asks before either is left unsaved, though a phone may not.
-- The spreadsheet lists those who remain and their fees. It has no ceilings, even for a producer.
+- An answer that's being typed is never stored on the device, and nor is a grant, the fund or an invitation's address. So the page asks before one is left unsaved, though a phone may not.
+- The spreadsheet lists those who remain and their fees. It has no ceilings or grants, even for a producer.
