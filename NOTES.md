@@ -2,7 +2,6 @@
 
 ## Open questions
 - **Should tried grants be in a preview's link?** For now they aren't, though its leavers, cost and weights are. A raise gives a ceiling away, and an address is kept in the browser's history. So a link or a reload drops them, and the page asks before they're lost.
-- **Is it all right that a liaison may guess at a grant?** Rule 14 holds, but if a broadcaster comes back while no answer or term changes, either its ceiling or someone's grant has gone up. A former liaison who remembers the ceiling may be able to tell which.
 
 ## Decided by the owner
 - **Liaisons keep the live line-up,** since they need today's fee when they talk to a broadcaster. Who remains gives bounds on a ceiling, and a liaison who records false answers can move the fees and narrow those. In the tests' contest, sixteen tries put another's ceiling of 140,000 between 133,333 and 150,000. A reply is also a little slower when there are more rounds, by about 0.1 ms for forty. The owner accepts both. Rule 14 is the exact limit apart from timing, and each false answer stays in a history, with its author's address.

@@ -19,7 +19,7 @@ NOTES.md has the rules and the owner's decisions. To read the code, start with s
 - **The line-up** (1, 5, 9) lists every broadcaster to everyone on the team, with its latest answer and the fee that the rounds end with. Those fees add up to the cost whenever anyone remains, and each is within the latest ceiling plus the grant. A margin counts the grant. It's negative just when its broadcaster is priced out, and then goes by its share beside those who remain. A broadcaster's screen gets the same row.
 - **Each fee is split** (5) into what the broadcaster pays, which is the fee up to its ceiling, and what the fund pays, which is the rest and within its grant. The fund pays nothing for one that doesn't remain.
 - **The grants never add up to more than the fund** (19), whatever code saves them. The totals that a producer is sent are the saved ones, and the fund never pays more than is promised.
-- **Setting the fund or a grant, or saving tried grants** (19 to 21), succeeds just when a producer asks, each broadcaster is listed, each amount is as they saw it, and the grants would fit. It then saves those amounts and nothing else. Tried grants are saved all or none. Removing a broadcaster frees its grant and no other.
+- **Setting the fund or a grant, or saving tried grants** (19 to 21), succeeds just when a producer asks, each broadcaster is listed, each amount is as they saw it, and the grants would fit. It then saves those amounts and nothing else. For tried grants, that's of a list that names nobody twice, as a preview's does, and a refusal saves none of them. Removing a broadcaster frees its grant and no other.
 - **The raises** (22) that are worked out for any set of broadcasters keep them all in, and raise nobody else's grant. Any other raises of theirs that keep them give each at least as much. That's in src/raises_proof.stet. That a preview picks the right set, and lists the result, is only tested.
 - **A preview** (4, 13) goes to any producer and nobody else. Each round that it sends removes exactly those over their ceiling plus their tried or saved grant, charges no leaver, and adds up to its cost unless it's empty. It says that the fund would pay what's over the ceilings of those who remain.
 - **A preview's final fees are the line-up's** (7) once the leavers have declined and its cost, weights and grants are saved. That's for any of those, in src/preview_proof.stet.

@@ -95,6 +95,7 @@ export query current(user: User, db: State) -> Lineup {
   prove rows.map(row => row.id) == ids
   proof each_fee_is_listed_once(ids, payers)
   prove rows.map(row => row.fee else 0) == ids.map(id => fee_among(payers, id) else 0)
+  prove rows.sum(row => row.fee else 0) == payers.sum(payer => payer.fee)
   Lineup { terms: db.terms, rows }
 }
 
