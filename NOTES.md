@@ -1,7 +1,7 @@
 # Notes
 
 ## Open questions
-- **Should tried grants be in a preview's link?** For now they aren't, though its leavers, cost and weights are. A raise gives a ceiling away, and an address is kept in the browser's history. So a link or a reload drops them, and the page asks before they're lost.
+- **Should a liaison's spreadsheet have every invoice?** For now it has only their own broadcasters', so invoices for the whole contest need a producer's download. Anyone on the team can download the sheet, but an invoice that's less than its fee is that broadcaster's ceiling and shows that it has a grant, and the full totals show what the fund pays. Rules 10, 13 and 14 keep those from a liaison, and would have to change first.
 
 ## Decided by the owner
 - **Liaisons keep the live line-up,** since they need today's fee when they talk to a broadcaster. Who remains gives bounds on a ceiling, and a liaison who records false answers can move the fees and narrow those. In the tests' contest, sixteen tries put another's ceiling of 140,000 between 133,333 and 150,000. A reply is also a little slower when there are more rounds, by about 0.1 ms for forty. The owner accepts both. Rule 14 is the exact limit apart from timing, and each false answer stays in a history, with its author's address.
@@ -14,6 +14,7 @@
 - **Nobody may take a colleague's name, and only an address is sure** (rules 15 and 16). The app doesn't try to catch lookalikes.
 - **Namesakes are shown with their countries** (rule 17).
 - **A full history still takes a withdrawal** (rule 18).
+- **Tried grants stay out of a preview's link,** though its leavers, cost and weights are in it. A raise gives a ceiling away, and an address is kept in the browser's history. So a link or a reload drops them, and the page asks before they're lost.
 
 ## Rules that always hold
 ### Fees
@@ -50,6 +51,11 @@
 21. Saving the fund or a grant is refused if someone has changed that amount since the producer saw it. "Save these grants" saves all the tried grants or none, and no leaver, cost or weight.
 22. When a preview newly prices anyone out, it offers the smallest raises with which everyone who remains today, except the leavers, would stay. It raises only their grants, even if helping someone who is already priced out would be cheaper.
 
+### The spreadsheet
+23. A broadcaster's invoice and what the fund pays add up to its fee.
+24. The sheet's amounts are those that the broadcasters' screens show to whoever downloads it. So a liaison's has the invoice and the fund's part for their own broadcasters, and those two cells are empty for all the others, whether or not they draw on the fund.
+25. Each total is the sum of the amounts above it. So a liaison's totals of the invoices and the fund's parts cover only their own broadcasters, and are 0 if none of those remains.
+
 ## Other rules
 - The fund is money outside the cost. It and each grant are whole euros, and start at 0, in a contest from before there was a fund too.
 - Margins, shortfalls, each waverer's followers and the suggested cut all count grants. Wherever a margin counts a grant, the grant is shown too.
@@ -72,4 +78,5 @@
 - Someone who shares a name with a colleague can save it unchanged, but can't respell it, as from "ann" to "Ann".
 - A disabled liaison keeps their broadcasters until a producer hands them over. Deleting an invitation leaves that person's broadcasters with no liaison.
 - An answer that's being typed is never stored on the device, and nor is a grant, the fund or an invitation's address. So the page asks before one is left unsaved, though a phone may not.
-- The spreadsheet lists those who remain and their fees. It has no ceilings or grants, even for a producer.
+- The spreadsheet lists those who remain, each with its fee, its invoice and what the fund pays today, in bare whole euros. It goes by what's saved, and never by a preview. It ends with a row of totals, unless nobody remains.
+- The spreadsheet has no column for ceilings or grants. But the invoice of a broadcaster that draws on the fund is its ceiling, so a downloaded sheet is confidential.
