@@ -10,6 +10,7 @@ import ./account { signed_in }
 import ./answers { recording }
 import ./broadcasters
 import ./contest
+import ./fee_sheet { sheet }
 import ./fund { Grants }
 import ./lineup
 import ./main { play }
@@ -113,10 +114,11 @@ fn save_terms(producer: TestClient, terms: Terms) {
 // Returns the line-up's fees, which the spreadsheet has to agree with.
 fn shown_bills(producer: TestClient) -> List<Bill> {
   rows = producer.send(Server.lineup.current()).rows
-  expect producer.get("/fees.csv").body.lines()[1..].join("\n")
-    == rows
-      .filter_map(row => "{row.name},Malta,{row.band.label},{row.answer.label},{try row.fee}")
-      .join("\n")
+  expect sheet(producer) == rows.filter_map(row => {
+    amounts = "{try row.fee},{try row.pays_itself},{try row.fund_pays}"
+    "{row.name},Malta,{row.band.label},{row.answer.label},{amounts}"
+  })
+
   rows.filter_map(row => Bill { name: row.name, fee: try row.fee })
 }
 

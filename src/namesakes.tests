@@ -78,9 +78,9 @@ test "a country is added as soon as a namesake is listed, and goes when that's r
 test "the spreadsheet has the country in its own column, and adds none to a name" {
   play(() => {
     expect trio().ann.get("/fees.csv").body.lines()[1..] == [
-      "Aurora,Norway,Small,Confirmed,100",
-      "RTS,Serbia,Small,Wavering,100",
-      "RTS,Switzerland,Small,Confirmed,100",
+      "Aurora,Norway,Small,Confirmed,100,100,0",
+      "RTS,Serbia,Small,Wavering,100,,",
+      "RTS,Switzerland,Small,Confirmed,100,,",
     ]
   })
 }

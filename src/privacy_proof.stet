@@ -101,7 +101,7 @@ pub fn fee_sheet_is_the_same(one: State, other: State, user: User) -> Bool {
 
   (payers, other_payers) = (access.payers(one), access.payers(other))
   prove identical(payers, other_payers) by { same_payers(one, other, user) }
-  fee_sheet.rows_of(one) == fee_sheet.rows_of(other)
+  fee_sheet.rows_of(one, user) == fee_sheet.rows_of(other, user)
 }
 
 pub fn previews_are_refused_alike(

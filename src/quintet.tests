@@ -28,6 +28,7 @@ pub data Quintet {
   ann: TestClient,
   ann_id: Text,
   bo: TestClient,
+  bo_id: Text,
   ids: Map<Text, Text>,
 }
 
@@ -50,5 +51,5 @@ pub fn quintet() -> Quintet {
     ids[invitee.title] = id
   }
 
-  Quintet { producer, ann, ann_id, bo, ids }
+  Quintet { producer, ann, ann_id, bo, bo_id, ids }
 }
