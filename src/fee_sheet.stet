@@ -30,7 +30,11 @@ fn sheet_of(db: State, user: User) -> csv.Writer {
   sheet
 }
 
-pub fn rows_of(db: State, user: User) -> List<List<Text>> { remaining(db, user).map(cells_of) }
+pub fn rows_of(db: State, user: User) -> List<List<Text>> {
+  rows = remaining(db, user)
+  if rows.is_empty() { return [] }
+  rows.map(cells_of) + [totals_of(rows)]
+}
 
 fn remaining(db: State, user: User) -> List<Row> {
   payers = access.payers(db)
@@ -44,6 +48,14 @@ fn cells_of(row: Row) -> List<Text> {
     row.name, row.country, row.band.label, row.answer.label,
     cell(row.fee), cell(row.pays_itself), cell(row.fund_pays),
   ]
+}
+
+// These add up only what's shown. The whole contest's would tell a liaison what the fund pays.
+fn totals_of(rows: [Row]) -> List<Text> {
+  fees = rows.sum(row => row.fee else 0)
+  invoices = rows.sum(row => row.pays_itself else 0)
+  from_fund = rows.sum(row => row.fund_pays else 0)
+  ["Total", "", "", "", cell(fees), cell(invoices), cell(from_fund)]
 }
 
 // A confidential amount is left empty, since 0 would be a wrong answer.

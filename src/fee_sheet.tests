@@ -40,6 +40,7 @@ const delta_supported: List<Text> = [
   "Coral,Portugal,Medium,Confirmed,300,300,0",
   "Delta,Romania,Small,Confirmed,150,140,10",
   "Echo,Greece,Small,Confirmed,150,150,0",
+  "Total,,,,1200,1190,10",
 ]
 
 test "the team can download the fees of those who remain, and a visitor can't" {
@@ -50,6 +51,7 @@ test "the team can download the fees of those who remain, and a visitor can't" {
       "Coral,Portugal,Large,Confirmed,240000,240000,0",
       "Delta,Romania,Medium,Confirmed,120000,,",
       "Echo,Greece,Medium,Wavering,120000,120000,0",
+      "Total,,,,1200000,600000,0",
     ]
     expect anonymous().get("/fees.csv").status() == 401
   })
@@ -72,6 +74,7 @@ test "a grant that isn't drawn on changes nothing" {
         "Coral,Portugal,Medium,Confirmed,200,200,0",
         "Delta,Romania,Small,Confirmed,100,100,0",
         "Echo,Greece,Small,Confirmed,100,100,0",
+        "Total,,,,1200,1200,0",
       ]
     }
   })
@@ -91,6 +94,7 @@ test "the sheet has what the fund pays, and not what it has promised" {
       "Coral,Portugal,Medium,Confirmed,340,320,20",
       "Delta,Romania,Small,Confirmed,170,140,30",
       "Echo,Greece,Small,Confirmed,170,160,10",
+      "Total,,,,1360,1300,60",
     ]
   })
 }
@@ -105,6 +109,7 @@ test "a broadcaster that its grant doesn't keep has no row" {
       "Boreal,Finland,Large,Wavering,436,436,0",
       "Coral,Portugal,Medium,Confirmed,218,218,0",
       "Echo,Greece,Small,Confirmed,109,109,0",
+      "Total,,,,1200,1200,0",
     ]
   })
 }
@@ -120,6 +125,7 @@ test "the invoice is 0 if the fund pays the whole fee" {
       "Coral,Portugal,Medium,Confirmed,200,200,0",
       "Delta,Romania,Small,Confirmed,100,0,100",
       "Echo,Greece,Small,Confirmed,100,100,0",
+      "Total,,,,1200,1100,100",
     ]
   })
 }
@@ -144,12 +150,14 @@ test "a liaison's sheet has the invoices of just the broadcasters that are their
       "Coral,Portugal,Medium,Confirmed,300,,",
       "Delta,Romania,Small,Confirmed,150,,",
       "Echo,Greece,Small,Confirmed,150,150,0",
+      "Total,,,,1200,750,0",
     ]
     expect sheet(team.bo) == [
       "Aurora,Norway,Large,Confirmed,600,,",
       "Coral,Portugal,Medium,Confirmed,300,300,0",
       "Delta,Romania,Small,Confirmed,150,140,10",
       "Echo,Greece,Small,Confirmed,150,,",
+      "Total,,,,1200,440,10",
     ]
 
     for id in team.ids.values() { hand_over(team.producer, id, team.bo_id) }
@@ -162,6 +170,7 @@ const fees_alone: List<Text> = [
   "Coral,Portugal,Medium,Confirmed,300,,",
   "Delta,Romania,Small,Confirmed,150,,",
   "Echo,Greece,Small,Confirmed,150,,",
+  "Total,,,,1200,0,0",
 ]
 
 test "a demoted producer's next download has no invoices, and no cache keeps their last" {

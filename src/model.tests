@@ -8,14 +8,15 @@ import ../share/position { Answer }
 import ../share/terms { Euros, Terms, Weights }
 import ./account { signed_in }
 import ./answers { recording }
+import ./authors { hand_over }
 import ./broadcasters
 import ./contest
 import ./fee_sheet { sheet }
 import ./fund { Grants }
-import ./lineup
+import ./lineup { Lineup }
 import ./main { play }
 import ./what_if { as_grants }
-import ./people
+import ./people { invited }
 import ./support { granting, resizing }
 
 with scenarios
@@ -113,12 +114,15 @@ fn save_terms(producer: TestClient, terms: Terms) {
 
 // Returns the line-up's fees, which the spreadsheet has to agree with.
 fn shown_bills(producer: TestClient) -> List<Bill> {
-  rows = producer.send(Server.lineup.current()).rows
-  expect sheet(producer) == rows.filter_map(row => {
+  Lineup { terms, rows } = producer.send(Server.lineup.current())
+  var lines = rows.filter_map(row => {
     amounts = "{try row.fee},{try row.pays_itself},{try row.fund_pays}"
     "{row.name},Malta,{row.band.label},{row.answer.label},{amounts}"
   })
 
+  (cost, paid) = (terms.cost, producer.send(Server.support.overview()).paid)
+  if not lines.is_empty() { lines.push("Total,,,,{cost},{cost - paid},{paid}") }
+  expect sheet(producer) == lines
   rows.filter_map(row => Bill { name: row.name, fee: try row.fee })
 }
 
@@ -182,6 +186,43 @@ test "the fund pays what's over the ceilings of those who remain, and nothing el
 
     promised = invitees.sum(invitee => invitee.grant)
     expect (shown.promised, shown.free, shown.paid) == (promised, 80 - promised, paid)
+  })
+}
+
+// The spreadsheet below its headings, for someone who may see the invoices of those in `visible`.
+fn sheet_for(terms: Terms, invitees: [Invitee], visible: [Text]) -> List<Text> {
+  var lines = List<Text>(), invoiced = 0, drawn = 0
+  bills = final_bills(terms, invitees)
+  for invitee in invitees {
+    fee = bills.first_where(bill => bill.name == invitee.name)?.fee else continue
+    start = "{invitee.name},Malta,{invitee.band.label},{invitee.answer.label},{fee}"
+    if visible.has(invitee.id) {
+      invoice = min(fee, invitee.ceiling)
+      lines.push("{start},{invoice},{fee - invoice}")
+      invoiced += invoice
+      drawn += fee - invoice
+    } else {
+      lines.push("{start},,")
+    }
+  }
+
+  if not bills.is_empty() { lines.push("Total,,,,{terms.cost},{invoiced},{drawn}") }
+  lines
+}
+
+test "the spreadsheet splits and adds up the fees that its reader may see" (seed: u32) {
+  set_time_limit(2m)
+  play(() => {
+    (producer, (ann, ann_id)) = (signed_in("admin"), invited("ann"))
+    var rng = random.new(seed)
+    terms = random_terms(edit rng)
+    save_terms(producer, terms)
+    invitees = random_invitees(edit rng, producer)
+    ids = invitees.map(invitee => invitee.id)
+    anns = ids.filter(_ => rng.below(2) == 0)
+    for id in anns { hand_over(producer, id, ann_id) }
+    expect sheet(producer) == sheet_for(terms, invitees, visible: ids)
+    expect sheet(ann) == sheet_for(terms, invitees, visible: anns)
   })
 }
 

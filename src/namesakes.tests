@@ -81,6 +81,7 @@ test "the spreadsheet has the country in its own column, and adds none to a name
       "Aurora,Norway,Small,Confirmed,100,100,0",
       "RTS,Serbia,Small,Wavering,100,,",
       "RTS,Switzerland,Small,Confirmed,100,,",
+      "Total,,,,300,100,0",
     ]
   })
 }
