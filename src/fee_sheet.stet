@@ -26,21 +26,57 @@ fn sheet_of(db: State, user: User) -> csv.Writer {
     "Invoice (EUR)",
     "From the fund (EUR)",
   ])
-  for row in rows_of(db, user) { sheet.write_row(row) }
+  for line in lines_for(remaining(db, user)) { sheet.write_row(line) }
   sheet
 }
 
-pub fn rows_of(db: State, user: User) -> List<List<Text>> {
-  rows = remaining(db, user)
-  if rows.is_empty() { return [] }
-  rows.map(cells_of) + [totals_of(rows)]
-}
+pub fn remaining(db: State, user: User) -> List<Row> {
+  // Each broadcaster that remains is here, with the row that its screen shows this user.
+  claim result.size == access.payers(db).size
+  claim every i, payer in access.payers(db) {
+    result[i] == lineup.row_for(db, user, access.payers(db), payer.id)
+  }
 
-fn remaining(db: State, user: User) -> List<Row> {
+  claim result.is_empty() or result.sum(row => row.fee else 0) == db.terms.cost
+
+  // Nobody is billed for more than they agreed to, and no other liaison learns their bill.
+  claim every row in result {
+    if access.is_trusted(db, user, row.id) {
+      lineup.is_fully_paid(db, row)
+    } else {
+      row.pays_itself is none and row.fund_pays is none
+    }
+  }
+
   payers = access.payers(db)
-  payers.map(payer => lineup.row_for(db, user, payers, payer.id)) catch _ {
+  rows = payers.map(payer => lineup.row_for(db, user, payers, payer.id)) catch _ {
     panic("only a listed broadcaster has a fee")
   }
+
+  prove rows.map(row => row.fee else 0) == payers.map(payer => payer.fee)
+  rows
+}
+
+// Everything below the headings.
+pub fn lines_for(rows: [Row]) -> List<List<Text>> {
+  claim result.size == if rows.is_empty() { 0 } else { rows.size + 1 }
+  claim every i, row in rows { reads_as(result[i], row) }
+
+  // Each total is the sum of the amounts above it.
+  claim if result.last() is some(totals) {
+    every column in fee_column..=fund_column {
+      totals[column].to_int() == amounts_in(result[..rows.size], column).sum()
+    }
+  }
+
+  if rows.is_empty() { return [] }
+  spec above = rows.map(cells_of)
+  prove amounts_in(above, fee_column) == rows.map(row => row.fee else 0)
+  prove amounts_in(above, invoice_column) == rows.map(row => row.pays_itself else 0)
+  prove amounts_in(above, fund_column) == rows.map(row => row.fund_pays else 0)
+  lines = rows.map(cells_of) + [totals_of(rows)]
+  prove lines[..rows.size] == above
+  lines
 }
 
 fn cells_of(row: Row) -> List<Text> {
@@ -61,4 +97,22 @@ fn totals_of(rows: [Row]) -> List<Text> {
 // A confidential amount is left empty, since 0 would be a wrong answer.
 fn cell(amount: Int?) -> Text {
   if amount is some(euros) { "{euros}" } else { "" }
+}
+
+// ## For the claims, which read the amounts back from the cells
+
+const fee_column = 4
+const invoice_column = 5
+const fund_column = 6
+
+spec fn reads_as(cells: [Text], row: Row) -> Bool {
+  cells.size == 7
+    and (cells[0], cells[1]) == (row.name, row.country)
+    and cells[fee_column].to_int() == row.fee
+    and cells[invoice_column].to_int() == row.pays_itself
+    and cells[fund_column].to_int() == row.fund_pays
+}
+
+spec fn amounts_in(lines: [List<Text>], column: Int) -> [Int] {
+  lines.map(cells => cells[column].to_int() else 0)
 }

@@ -178,7 +178,7 @@ spec fn shows_grant_to_trusted(db: State, user: User, row: Row) -> Bool {
     }
 }
 
-spec fn is_fully_paid(db: State, row: Row) -> Bool {
+pub spec fn is_fully_paid(db: State, row: Row) -> Bool {
   (row.pays_itself, row.fund_pays) is (some(own), some(drawn))
     and row.fee == own + drawn
     and 0 <= own <= facts.ceiling(db, row.id)

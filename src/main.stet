@@ -35,7 +35,7 @@ claim never uses private_rows.Private.read_for_index
 // them. Add a route there before you add it here. The last two are for rules, and tell a liaison
 // nothing: one is proved never to refuse a change, and the other only tests a producer's.
 claim never uses access.unseal except [
-  answers.dossier_for, answers.record, fee_sheet.rows_of, lineup.current,
+  answers.dossier_for, answers.record, fee_sheet.remaining, lineup.current,
   what_if.candidates, what_if.preview, broadcasters.remove, support.overview, support.set_size,
   support.set_grant, support.save_tried, access.is_withdrawal, access.has_no_stray_grant,
 ]
@@ -47,7 +47,7 @@ claim never uses access.has_no_stray_grant except [state.State.rules]
 claim never uses answers.dossier except [answers.add_routes]
 claim never uses answers.dossier_for except [answers.dossier]
 claim never uses answers.record except [answers.add_routes]
-claim never uses fee_sheet.rows_of except [fee_sheet.add_route]
+claim never uses fee_sheet.remaining except [fee_sheet.add_route]
 claim never uses lineup.current except [lineup.add_routes]
 
 // Sealed positions can be compared, so whoever can seal one can test a guess at another. The

@@ -5,7 +5,7 @@ import server/backend { Tx, User }
 import server/members { Members }
 import ../share/position { Position }
 import ../share/terms { Euros, Weights }
-import ./access
+import ./access { Payer }
 import ./answers
 import ./broadcasters { Removal }
 import ./facts
@@ -95,13 +95,37 @@ pub fn dossier_is_the_same(
   proof_only(identical(first, second))
 }
 
+proof fn same_row(one: State, other: State, user: User, payers: [Payer], id: Text) {
+  require look_alike(one, other, user), one.broadcasters.row(id) is not none
+  claim identical(lineup.row_for(one, user, payers, id), lineup.row_for(other, user, payers, id))
+
+  prove any entry in one.broadcasters.entries() {
+    entry.0 == id and one.broadcasters.row(id) == entry.1
+  }
+
+  prove facts.position(one, id).answer == facts.position(other, id).answer
+  prove if access.is_trusted(one, user, id) {
+    identical(facts.entries(one, id), facts.entries(other, id))
+  }
+
+  prove if access.is_trusted(one, user, id) { facts.position(one, id) == facts.position(other, id) }
+  prove access.ceiling_of(one, user, id) == access.ceiling_of(other, user, id)
+  prove access.grant_of(one, user, id) == access.grant_of(other, user, id)
+}
+
 pub fn fee_sheet_is_the_same(one: State, other: State, user: User) -> Bool {
   proved require look_alike(one, other, user)
   claim result
 
   (payers, other_payers) = (access.payers(one), access.payers(other))
   prove identical(payers, other_payers) by { same_payers(one, other, user) }
-  fee_sheet.rows_of(one, user) == fee_sheet.rows_of(other, user)
+  (first, second) = (fee_sheet.remaining(one, user), fee_sheet.remaining(other, user))
+  prove every i, payer in payers { identical(first[i], second[i]) } by {
+    same_row(one, other, user, payers, payer.id)
+  }
+
+  prove identical(first, second)
+  fee_sheet.lines_for(first) == fee_sheet.lines_for(second)
 }
 
 pub fn previews_are_refused_alike(
