@@ -1,8 +1,9 @@
 #!/usr/bin/env python3
 """Runs the built server on its hardest list: 200 wavering namesakes who leave one per round.
 
-It then gives every one of them a grant.
+It then gives every one of them a grant, which puts them all in the spreadsheet.
 """
+import csv
 import json
 import os
 import subprocess
@@ -71,6 +72,16 @@ def timed(export, **arguments):
     return result
 
 
+def download_amounts():
+    start = time.monotonic()
+    request = urllib.request.Request(f"{URL}/fees.csv", headers={"cookie": cookie})
+    with browser.open(request) as reply:
+        assert 'filename="fees.csv"' in reply.headers["content-disposition"]
+        lines = reply.read().decode("utf-8-sig").splitlines()
+    print(f"fees.csv took {time.monotonic() - start:.3f} s")
+    return [[int(cell) for cell in row[4:]] for row in csv.reader(lines[1:])]
+
+
 def keep_with_grants(ids):
     # One euro keeps the first hundred today, and the other hundred still leave one per round.
     timed("support/set_size", change={"was": {"amount": 0}, "now": {"amount": COST}})
@@ -107,7 +118,12 @@ try:
     assert [row["label"] for row in rows] == [f"{NAME} ({n:060})" for n in range(1, COUNT + 1)]
     assert len(timed("what_if/preview", leaving=[])["rounds"]) == COUNT - 1
     assert [each["followers"] for each in timed("what_if/candidates")] == [0] * COUNT
+    assert download_amounts() == [[COST, COST, 0]] * 2
     keep_with_grants([row["id"] for row in rows])
+    # All of them now remain, and only the last draws on its grant.
+    fee = COST // COUNT
+    last_and_totals = [[fee, fee - 1, 1], [COST, COST - 1, 1]]
+    assert download_amounts() == [[fee, fee, 0]] * (COUNT - 1) + last_and_totals
     withdraw_after_a_full_history(rows[0]["id"])
     history = timed("answers/dossier", id=rows[0]["id"])["history"]
     assert [each["author_email"] for each in history] == [settings["ADMIN_EMAIL"]] * 1_001
