@@ -1,12 +1,14 @@
 # Who Can Afford to Enter
 
-A web app for a song contest's organizers, who divide a fixed cost among the broadcasters that take part. Liaisons record each broadcaster's answer and the highest fee that it can pay. The app removes those who are priced out, round by round, and shows who remains. A producer sets the cost and the size weights, and previews who would follow a wavering broadcaster out, and what would keep them: a cut in the cost, or private grants from a support fund.
+A web app for a song contest's organizers, who divide a fixed cost among the broadcasters that take part. Liaisons record each broadcaster's answer and the highest fee that it can pay. The app removes those who are priced out, round by round, and shows who remains. A producer sets the cost and the size weights, and previews who would follow a wavering broadcaster out, and what would keep them: a cut in the cost, or private grants from a support fund. "Download fees" gives a spreadsheet of the fees, what to invoice and what the fund pays.
 
     ADMIN_EMAIL=you@example.com ADMIN_PASSWORD=… stet run --watch
 
 Open http://127.0.0.1:8081, and sign in with those to be the first producer. Set the cost, invite liaisons under Team, and add broadcasters on the line-up. Set the support fund and its grants under Fund. `stet run` prints each invitation in place of mailing it. That command and the tests need Node 22.15 or later.
 
 **In a history, only the email address is sure.** A producer sees it in bold after each author's name, and a liaison sees just the name. Nobody can change their name to a colleague's, but they can choose a lookalike, one that a colleague has given up, or one that reads like an address. A producer can also invite two people of one name.
+
+**Make out the invoices from a producer's download.** A liaison's has the invoice and the fund's part only for their own broadcasters, and adds up only those. Keep either one confidential, since an invoice that's less than its fee is that broadcaster's ceiling.
 
 NOTES.md has the rules and the owner's decisions. To read the code, start with src/fees.stet, src/cascade.stet and src/raises.stet, which do the sums, and then src/state.stet and src/access.stet. The screens are in site/src/.
 
@@ -18,6 +20,7 @@ NOTES.md has the rules and the owner's decisions. To read the code, start with s
 - **Each round** (4) removes exactly those whose fee is more than their ceiling plus their grant. The rounds come to an end, and nobody is left out who could pay their exact share beside those who remain.
 - **The line-up** (1, 5, 9) lists every broadcaster to everyone on the team, with its latest answer and the fee that the rounds end with. Those fees add up to the cost whenever anyone remains, and each is within the latest ceiling plus the grant. A margin counts the grant. It's negative just when its broadcaster is priced out, and then goes by its share beside those who remain. A broadcaster's screen gets the same row.
 - **Each fee is split** (5) into what the broadcaster pays, which is the fee up to its ceiling, and what the fund pays, which is the rest and within its grant. The fund pays nothing for one that doesn't remain.
+- **The spreadsheet's amounts** (23 to 25) are those of the broadcasters' screens, as sent to the same person, for each broadcaster that remains. For a producer or its liaison, the invoice and the fund's part add up to the fee, and are within the ceiling and the grant. Anyone else gets neither. Each total is the sum of the amounts above it, and the fees add up to the cost. With nobody left, there's no row of totals. Passing the caller's rows on to the file, with its headings and its other words, is only tested.
 - **The grants never add up to more than the fund** (19), whatever code saves them. The totals that a producer is sent are the saved ones, and the fund never pays more than is promised.
 - **Setting the fund or a grant, or saving tried grants** (19 to 21), succeeds just when a producer asks, each broadcaster is listed, each amount is as they saw it, and the grants would fit. It then saves those amounts and nothing else. For tried grants, that's of a list that names nobody twice, as a preview's does, and a refusal saves none of them. Removing a broadcaster frees its grant and no other.
 - **The raises** (22) that are worked out for any set of broadcasters keep them all in, and raise nobody else's grant. Any other raises of theirs that keep them give each at least as much. That's in src/raises_proof.stet. That a preview picks the right set, and lists the result, is only tested.
@@ -45,7 +48,7 @@ A change is refused if a new answer wouldn't come after the earlier ones, if a r
 ## What's only tested
 - That no other route gives away a ceiling, a note, a history, a grant or the fund. src/access.tests finds every route, including a new one, and compares an outsider's replies in two worlds. It tries a broadcaster that remains, is priced out, has declined or hasn't answered, an earlier answer, a former liaison, a demoted producer, a fee that's paid with or without a grant, and funds of two sizes. It would miss a leak that takes a particular argument, such as a right guess.
 - That no other route gives a liaison an address, in two worlds likewise, and that a demoted producer's open page is sent no more.
-- That the odd euros go to the largest fractions, and the rest of a preview: its leavers' names, today's fees, who is lost, each waverer's followers, its lists of tried grants and raises, how far they're over the fund, and that the suggested cut is enough and no more. src/model.tests compares those with a plain model or with recording, on random contests, and the spreadsheet with the line-up.
+- That the odd euros go to the largest fractions, and the rest of a preview: its leavers' names, today's fees, who is lost, each waverer's followers, its lists of tried grants and raises, how far they're over the fund, and that the suggested cut is enough and no more. src/model.tests compares those with a plain model or with recording, on random contests, and the spreadsheet with the line-up and the model, for a producer and a liaison.
 - What a history lists for a liaison, its authors' names and times, and that the page shows each address.
 - That no screen names a namesake without its country, on random contests.
 - That a tick and its result are in view together, in Chromium at four narrow sizes, and that grants can be tried and saved on a phone with both counts in view.
@@ -55,7 +58,7 @@ A change is refused if a new answer wouldn't come after the earlier ones, if a r
 - The page's figures, lists and bars, against contests that were worked out by hand in src/starlight.tests and src/quintet.tests.
 - The page's links, its tooltips by keyboard, and that a reload keeps typing or asks first.
 
-`stet test --scripts` runs all of those. It also opens the built page in Chromium, and gives the built server its hardest list, of 200 namesakes who leave one at a time, a grant for each, and its longest history.
+`stet test --scripts` runs all of those. It also opens the built page in Chromium, and gives the built server its hardest list, of 200 namesakes who leave one at a time, a grant for each, a spreadsheet of them all, and its longest history.
 
 ## Stet's parts
 The page uses the look, data_table, dialog, toasts, tooltips, list_keys, combobox's MultiSelect and SearchableSelect, avatar and icons. The bar of who pays is written by hand, since there's no part for charts. It leaves out tabs, since each section has its own address, menus, since a broadcaster's four buttons fit on a phone, and panes, since the preview's picker has no use for more width. Raises and tried grants are plain lists and not data_table, since each is a name and an amount, with nothing to sort. A history has exact times and not relative_time, since it's a record of who said what when.
