@@ -13,34 +13,66 @@ Open http://127.0.0.1:8081, and sign in with those to be the first producer. Set
 NOTES.md has the rules and the owner's decisions. To read the code, start with src/fees.stet, src/cascade.stet and src/raises.stet, which do the sums, and then src/state.stet and src/access.stet. The screens are in site/src/.
 
 ## What's proved
-`stet prove` shows these for every input and any saved rows. It trusts Stet's store, and its accounts to say who is calling and in what role. It doesn't cover a call that panics, or what the page does with a reply. The numbers are those of the rules in NOTES.md.
+`stet prove` shows these of the server, for every input and any saved contest. The numbers are those of the rules in NOTES.md. The proofs have the same limits throughout:
+- They stop at the server. What the page sends, and how it shows a reply, are only tested.
+- A change that's "accepted" below must still pass the checks under "What's checked as the server runs".
+- They trust Stet's store, and its accounts to say who is calling and in what role. They don't cover a call that panics.
 
-- **Dividing a cost** (1 to 3) gives whole fees that add up to it, if there's anyone to pay. Each is less than a euro from its exact share, none is negative, and a larger weight never pays less than a smaller one.
-- **The rounds start from what's saved.** Exactly the confirmed and wavering broadcasters enter, once each, with the ceiling of their last answer, their grant and the weight of their size. src/facts.stet defines that.
-- **Each round** (4) removes exactly those whose fee is more than their ceiling plus their grant. The rounds come to an end, and nobody is left out who could pay their exact share beside those who remain.
-- **The line-up** (1, 5, 9) lists every broadcaster to everyone on the team, with its latest answer and the fee that the rounds end with. Those fees add up to the cost whenever anyone remains, and each is within the latest ceiling plus the grant. A margin counts the grant. It's negative just when its broadcaster is priced out, and then goes by its share beside those who remain. A broadcaster's screen gets the same row.
-- **Each fee is split** (5) into what the broadcaster pays, which is the fee up to its ceiling, and what the fund pays, which is the rest and within its grant. The fund pays nothing for one that doesn't remain.
-- **The spreadsheet's amounts** (23 to 25) are those of the broadcasters' screens, as sent to the same person, for each broadcaster that remains. For a producer or its liaison, the invoice and the fund's part add up to the fee, and are within the ceiling and the grant. Anyone else gets neither. Each total is the sum of the amounts above it, and the fees add up to the cost. With nobody left, there's no row of totals. Passing the caller's rows on to the file, with its headings and its other words, is only tested.
-- **The grants never add up to more than the fund** (19), whatever code saves them. The totals that a producer is sent are the saved ones, and the fund never pays more than is promised.
-- **Setting the fund or a grant, or saving tried grants** (19 to 21), succeeds just when a producer asks, each broadcaster is listed, each amount is as they saw it, and the grants would fit. It then saves those amounts and nothing else. For tried grants, that's of a list that names nobody twice, as a preview's does, and a refusal saves none of them. Removing a broadcaster frees its grant and no other.
-- **The raises** (22) that are worked out for any set of broadcasters keep them all in, and raise nobody else's grant. Any other raises of theirs that keep them give each at least as much. That's in src/raises_proof.stet. That a preview picks the right set, and lists the result, is only tested.
-- **A preview** (4, 13) goes to any producer and nobody else. Each round that it sends removes exactly those over their ceiling plus their tried or saved grant, charges no leaver, and adds up to its cost unless it's empty. It says that the fund would pay what's over the ceilings of those who remain.
-- **A preview's final fees are the line-up's** (7) once the leavers have declined and its cost, weights and grants are saved. That's for any of those, in src/preview_proof.stet.
-- **Ceilings, grants, the split of a fee, margins and histories** (10) are on the line-up and a broadcaster's screen only for a producer or that broadcaster's liaison.
-- **A liaison's replies depend only on** (14) the terms, the team's names, the list, everyone's current answer, who remains, and their own broadcasters' histories and grants. So they don't depend on the fund or its totals. src/privacy_proof.stet shows that of the line-up, a broadcaster's screen, the spreadsheet's rows, the reply to a recording, and the refusals of previews, removals and the fund's routes. It doesn't cover timing, or an open page's hearing that something was saved. **A liaison can narrow down a ceiling plus its grant by watching who remains, and can learn a little from timing.** The owner accepts both (NOTES.md).
-- **Recording** accepts the liaison's answer if their screen is up to date and the history has room. It saves what was typed, unless that's the answer already, and changes none of the contest but that broadcaster's answers.
-- **A withdrawal** (18) from an up-to-date screen is accepted however long the history is, unless the answer is Declined already. A full history takes nothing else.
-- **A broadcaster's screen** is proved whole. Its query sends just what `dossier_for` makes of the saved contest and accounts, or else that function's refusal, and the other claims about that screen are on `dossier_for`.
-- **A history** (16) gives a producer every answer, newest first, with the address that the accounts have for its author. What a liaison gets for that screen is the same whatever anyone's address is.
-- **Changing your name** (15) is refused if someone else on the team has the new one. From an up-to-date screen, any other name is saved, and so is your own unchanged. Stet's `unicode.name_key` says which names are the same.
-- **A namesake's label** (17) has its country just when another broadcaster on the list has its name, in the line-up's rows and a preview's rounds. That the screens show it is only tested.
-- **A removal** only succeeds if the broadcaster has just as many answers as the producer's page says that it showed.
-- **In every change** (11 to 13, 15, 18), only a producer alters the cost, the weights, the fund, the grants or the list, and only a broadcaster's liaison adds an answer, in their own name. An answer is never rewritten, and is only removed along with its broadcaster. Nobody changes their own name to a colleague's. Past 1,000 answers, a history only gains a single Declined, after some other answer.
+### Fees
+- **The fees add up to the cost** (1 to 3), if there's anyone to pay. Each is a whole amount, less than a euro from its exact share, and not negative. A larger weight never pays less than a smaller one.
+- **Exactly the confirmed and wavering broadcasters enter the first round,** once each, with their latest ceiling, their grant and the weight of their size.
+- **Each round removes exactly those whose fee is more than their ceiling plus their grant** (4). The rounds come to an end, and nobody is left out who could pay their exact share beside those who remain.
+- **The line-up shows the whole team every broadcaster** (9), with its latest answer and the fee that the rounds end with. A broadcaster's own screen is sent the same figures.
+- **A margin is the ceiling plus the grant, less the fee.** It's negative just when the broadcaster is priced out, and then goes by its share if it joined those who remain.
+- **A broadcaster pays its fee up to its ceiling, and the fund pays the rest** (5), which is within its grant. The fund pays nothing for one that doesn't remain.
+
+### The spreadsheet
+- **Its amounts are those on the broadcasters' screens** (24), for each one that remains. So a liaison gets the invoice and the fund's part only for their own.
+- **An invoice and the fund's part add up to the fee** (23), and are within the ceiling and the grant.
+- **Each total is the sum of the amounts shown above it** (25), and the fees add up to the cost. With nobody left, there's no row of totals.
+
+That's proved of the sheet's rows. Writing them to the file for the right person, and its headings, sizes and answers, are only tested.
+
+### The support fund
+- **The grants never add up to more than the fund** (19), and the fund never pays more than is promised. The totals that a producer is sent are the saved ones.
+- **A change to the fund or to grants is accepted just when** (19 to 21) a producer asks, each broadcaster is listed, the grants would fit, and each old amount that the page sends is still the saved one. It saves the new amounts and nothing else. Stopping a save once the screen has caught up with a colleague's change is the page's job, and isn't proved. REVIEWS.md has a case where it fails.
+- **Tried grants are saved all together or not at all** (21). That's for a list that names each broadcaster once, as a preview's does.
+- **Removing a broadcaster frees its grant,** and no other.
+
+### Previews
+- **Any producer can have a preview, and nobody else can** (13).
+- **Its rounds follow the same rules as the real ones** (4), with any tried grants in place of the saved ones. No round charges a leaver, and the fund would pay what's over the ceilings of those who remain.
+- **Its final fees are those that the line-up would have** (7) if the leavers declined, and its cost, weights and grants were saved.
+- **The raises that are worked out to keep some broadcasters do keep them all** (22), and raise nobody else's grant. No smaller raises of theirs would do. That a preview picks the right broadcasters to keep, and lists their raises, is only tested.
+
+### Who sees what
+- **Only a producer or its liaison is sent a broadcaster's ceiling, grant, margin, history or split of the fee** (10), on the line-up and on its own screen.
+- **What a liaison is sent depends only on what they may know** (14). That's the contest's title, cost and weights, the team's names, the list, everyone's current answer, who remains, and their own broadcasters' histories and grants. So it doesn't depend on the fund or its totals. This covers the line-up, a broadcaster's screen, the spreadsheet's rows, the reply when they record an answer, and the refusals that they get for previews, removals and the fund. Other replies are only tested.
+- **A producer is sent a broadcaster's whole history** (16), newest first, with each author's address. What a liaison is sent for that screen doesn't depend on anyone's address.
+
+These don't cover timing, or an open page's hearing that something was saved. **A liaison can narrow down a ceiling plus its grant by watching who remains, and can learn a little from timing.** The owner accepts both (NOTES.md).
+
+### Answers and other changes
+- **A liaison's answer is accepted** if their screen is up to date and the history has room. What they typed is saved, unless it's the answer already, and nothing changes but that broadcaster's answers. That it goes last in the history, and so is the one that counts, is checked on every call.
+- **A withdrawal is accepted however long the history is** (18), from an up-to-date screen, unless the answer is Declined already. At 1,000 answers, a history takes that one withdrawal and nothing else.
+- **Only a broadcaster's liaison adds an answer, in their own name** (11). An answer is never rewritten, and is only removed along with its broadcaster (12).
+- **Only a producer changes the cost, the weights, the fund, the grants or the list** (13).
+- **A broadcaster is only removed if it has just as many answers as the producer's page says that it showed.**
+- **Nobody changes their own name to a colleague's** (15). From an up-to-date screen, any other name is accepted, and so is their own unchanged. Lookalikes count as other names.
+- **A broadcaster's name is sent with its country added just when it has a namesake on the list** (17), in the line-up and in a preview's rounds.
+
+The claims are beside the code that they're about, and in the files src/*_proof.stet. They describe the saved contest in the words of src/facts.stet.
 
 ## What the compiler checks
 - A preview can't change a recorded answer (6), because a query can't edit the saved data.
-- A saved answer or the fund is only opened by way of the routes that src/main.stet lists, and the privacy proof covers each. The rule on full histories opens one too, but it's proved never to refuse a route's change. Another rule opens the fund, but only after a producer's change. No route in another file can call one of those that a liaison may use, and only recording can seal a position, which it would take to test a guess at one. Only a producer can seal a fund.
-- That leaves three things to the tests. Nothing makes whoever adds to that list add to the proof. A new route in the same file as a listed one can call it on an altered copy of the contest. And any route can count a broadcaster's answers, see their authors and times, tell whether two are the same, or tell whether a fund has ever been saved.
+- Saved answers and the fund are sealed. Only the routes that src/main.stet lists can open them, and src/privacy_proof.stet covers each of those. No route in another file can call one of those that a liaison may use.
+- Two rules on changes open them too, and tell a liaison nothing. The one on full histories is proved never to refuse a route's change, and the one on grants only opens the fund after a producer's change.
+- Only recording can seal an answer, and only a producer can seal a fund. So no other code can test a guess by sealing it and comparing the two.
+
+That leaves three things to the tests:
+- Nothing makes whoever adds a route to that list add it to the proof.
+- A new route in the same file as a listed one can call it on an altered copy of the contest.
+- Any route can count a broadcaster's answers, see their authors and times, tell whether two are the same, or tell whether a fund has ever been saved.
 
 ## What's checked as the server runs
 A change is refused if a new answer wouldn't come after the earlier ones, if a removed broadcaster would leave answers behind, if a grant wouldn't be a listed broadcaster's, if the list would grow past 200, or if a liaison would set someone else's name.
