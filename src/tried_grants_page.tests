@@ -12,7 +12,7 @@ import ./support { granting, grants_of, resizing }
 
 with scenarios, test_tabs
 
-fn without_boreal(team: Quintet) -> BrowserTab {
+pub fn without_boreal(team: Quintet) -> BrowserTab {
   tab = team.producer.open_tab("/what-if")
   tab.click("Boreal leaves")
   tab
@@ -29,7 +29,7 @@ pub fn try_grant(tab: BrowserTab, name: Str, amount: Str) {
 fn verdict(tab: BrowserTab) -> List<Text> { tab.texts(css(".verdict p, .verdict li > *")) }
 
 // Each tried grant's broadcaster, its saved amount and the one that's tried.
-fn tried(tab: BrowserTab) -> Text { tab.texts(css(".tried li > *")).join(" ").replace("\n", " ") }
+pub fn tried(tab: BrowserTab) -> Text { tab.texts(css(".tried li > *")).join(" ").replace("\n", " ") }
 
 test "a producer tries the offered raise, and then a euro less, and starts over" {
   play(() => {

@@ -1,0 +1,82 @@
+// "Save these grants" and a colleague's change to one of them. quintet.tests has the contest.
+import test_tabs { BrowserTab, css }
+import server/scenarios { anonymous, as_user, wait }
+import ./account { sign_in_by_form }
+import ./main { play }
+import ./people { invited }
+import ./quintet { Quintet, quintet }
+import ./support { granting, grants_of }
+import ./tried_grants_page { tried, try_grant, without_boreal }
+
+with scenarios, test_tabs
+
+// Ends the first producer's other sessions, and keeps the password that `signed_in` uses.
+pub fn change_password_elsewhere() {
+  signing_in = Server.account.sign_in("admin@example.com", "a-password")
+  phone = as_user("phone").with_login(anonymous().post_call(signing_in))
+  phone.send(Server.account.change_password("a-password", "a-password"))
+}
+
+pub fn reconnect(tab: BrowserTab) {
+  tab.set_network(:ok)
+  wait(40s)
+}
+
+pub fn is_stopped(tab: BrowserTab) -> Bool {
+  tab.texts(css(".form-error")).any(it => it.contains("this has changed since you"))
+}
+
+test "a change that was missed offline stops the first save, whatever was tried meanwhile" {
+  play(() => {
+    team = quintet()
+    (tab, pia) = (team.producer.open_tab("/what-if"), invited("Pia", :producer).0)
+    (is_changed, tries_echo) = (each(true, false), each(false, true))
+    try_grant(tab, "Delta", "5")
+    tab.set_network(:offline)
+    if is_changed { _ = pia.send(granting(team.ids["Delta"], 0, 20)) }
+    if tries_echo { try_grant(tab, "Echo", "7") } else { tab.click("Boreal leaves") }
+    reconnect(tab)
+    if is_changed {
+      tab.click("Save these grants")
+      expect grants_of(team) == [0, 0, 0, 20, 0] and is_stopped(tab)
+      expect tried(tab) == "Delta Saved: €20 €5{if tries_echo { " Echo Saved: €0 €7" } else { "" }}"
+    }
+
+    tab.click("Save these grants")
+    expect grants_of(team) == [0, 0, 0, 5, if tries_echo { 7 } else { 0 }]
+  })
+}
+
+test "a change that was made while the page asked for a new sign-in stops the first save" {
+  play(() => {
+    team = quintet()
+    (tab, pia) = (team.producer.open_tab("/what-if"), invited("Pia", :producer).0)
+    try_grant(tab, "Delta", "5")
+    change_password_elsewhere()
+    wait(40s)
+    expect tab.is_visible("Your session has ended.")
+    _ = pia.send(granting(team.ids["Delta"], 0, 20))
+    sign_in_by_form(tab, "admin", "a-password")
+    as_pia = Quintet { ..team, producer: pia }
+    tab.click("Save these grants")
+    expect grants_of(as_pia) == [0, 0, 0, 20, 0] and is_stopped(tab)
+    tab.click("Save these grants")
+    expect grants_of(as_pia) == [0, 0, 0, 5, 0]
+  })
+}
+
+test "a raise that was tried offline doesn't cut a colleague's grant at the first save" {
+  play(() => {
+    team = quintet()
+    (tab, pia) = (without_boreal(team), invited("Pia", :producer).0)
+    tab.set_network(:offline)
+    tab.click("Try this raise")
+    _ = pia.send(granting(team.ids["Delta"], 0, 20))
+    reconnect(tab)
+    tab.click("Save these grants")
+    expect grants_of(team) == [0, 0, 0, 20, 0] and is_stopped(tab)
+    expect tried(tab) == "Delta Saved: €20 €10"
+    tab.click("Save these grants")
+    expect grants_of(team) == [0, 0, 0, 10, 0]
+  })
+}
