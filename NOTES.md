@@ -48,7 +48,7 @@
 ### The support fund
 19. The grants never add up to more than the fund, even when producers act at once. A change that would break that is refused, saying by how much, and that includes lowering the fund.
 20. A grant stays promised whatever its broadcaster answers, until it's changed or the broadcaster is removed. Changing the fund or a grant adds nothing to a history.
-21. Saving the fund or a grant is refused if someone has changed that amount since the producer saw it. "Save these grants" saves all the tried grants or none, and no leaver, cost or weight.
+21. Saving the fund or a grant is refused if someone has changed that amount since the producer saw it. No first press of "Save these grants" replaces a colleague's change to a grant that's being tried. It saves all the tried grants or none, and no leaver, cost or weight.
 22. When a preview newly prices anyone out, it offers the smallest raises with which everyone who remains today, except the leavers, would stay. It raises only their grants, even if helping someone who is already priced out would be cheaper.
 
 ### The spreadsheet
@@ -62,7 +62,7 @@
 - A preview uses the saved grants, apart from any that are tried. Those may exceed the fund, and the preview then says by how much. "Today" in a preview always means the saved grants, and so do the counts of followers.
 - A raise covers a broadcaster's highest fee in any round, which an odd euro can make one more than its last.
 - A tried grant stays tried if its broadcaster is a leaver or has since declined, so it counts as promised and is saved with the rest. It's dropped if the broadcaster is removed.
-- If another producer changes a grant that's being tried, the next press of "Save these grants" is stopped, even if the screen has caught up. A second press saves. An amount that was changed and changed back counts as unchanged.
+- If the page hadn't heard of a colleague's change when that grant was first tried, "Save these grants" is stopped once, whatever happened in between. The page then shows the new saved amount, and a second press saves. A press that never reaches the server doesn't count. An amount that was changed and changed back counts as unchanged.
 - One server runs one contest, and its amounts are euros, up to 1,000,000,000.
 - There are four sizes, and each has a whole weight from 1 to 1,000.
 - Being priced out is worked out afresh from the answers, and is never recorded. A broadcaster is back as soon as the numbers allow it.

@@ -35,7 +35,7 @@ That's proved of the sheet's rows. Writing them to the file for the right person
 
 ### The support fund
 - **The grants never add up to more than the fund** (19), and the fund never pays more than is promised. The totals that a producer is sent are the saved ones.
-- **A change to the fund or to grants is accepted just when** (19 to 21) a producer asks, each broadcaster is listed, the grants would fit, and each old amount that the page sends is still the saved one. It saves the new amounts and nothing else. Stopping a save once the screen has caught up with a colleague's change is the page's job, and isn't proved. REVIEWS.md has a case where it fails.
+- **A change to the fund or to grants is accepted just when** (19 to 21) a producer asks, each broadcaster is listed, the grants would fit, and each old amount that the page sends is still the saved one. It saves the new amounts and nothing else. That the page sends the amount from when each grant was first tried, until a save has been stopped, is only tested.
 - **Tried grants are saved all together or not at all** (21). That's for a list that names each broadcaster once, as a preview's does.
 - **Removing a broadcaster frees its grant,** and no other.
 
@@ -84,7 +84,8 @@ A change is refused if a new answer wouldn't come after the earlier ones, if a r
 - What a history lists for a liaison, its authors' names and times, and that the page shows each address.
 - That no screen names a namesake without its country, on random contests.
 - That a tick and its result are in view together, in Chromium at four narrow sizes, and that grants can be tried and saved on a phone with both counts in view.
-- That a refusal says how far over the fund the grants would be, and that "Save these grants" sends what the screen shows.
+- That a refusal says how far over the fund the grants would be, and that "Save these grants" sends the tried amounts that the screen shows.
+- That a colleague's change stops the first press of "Save these grants", and no other (21). src/what_if_sessions.tests plays random sessions with outages and new sign-ins.
 - That someone who isn't signed in is refused (8), and that only producers manage the team.
 - Accounts and invitations, screens that are out of date, people acting at once, lost replies and crashes.
 - The page's figures, lists and bars, against contests that were worked out by hand in src/starlight.tests and src/quintet.tests.

@@ -80,3 +80,57 @@ test "a raise that was tried offline doesn't cut a colleague's grant at the firs
     expect grants_of(team) == [0, 0, 0, 10, 0]
   })
 }
+
+test "neither a double click nor a press that never arrived gets past the stop" {
+  play(() => {
+    team = quintet()
+    (tab, pia) = (team.producer.open_tab("/what-if"), invited("Pia", :producer).0)
+    try_grant(tab, "Delta", "5")
+    _ = pia.send(granting(team.ids["Delta"], 0, 20))
+    wait(2s)
+    if each(false, true) {
+      tab.set_network(:offline)
+      tab.click("Save these grants")
+      wait(40s)
+      reconnect(tab)
+    }
+
+    tab.double_click("Save these grants")
+    wait(2s)
+    expect grants_of(team) == [0, 0, 0, 20, 0] and is_stopped(tab)
+  })
+}
+
+test "a stop only excuses the grants that were in that press" {
+  play(() => {
+    team = quintet()
+    (tab, pia) = (team.producer.open_tab("/what-if"), invited("Pia", :producer).0)
+    try_grant(tab, "Delta", "5")
+    _ = pia.send(granting(team.ids["Delta"], 0, 20))
+    wait(2s)
+    tab.set_network(:late_request(3s))
+    tab.click("Save these grants")
+    try_grant(tab, "Echo", "7")
+    changes_echo = each(false, true)
+    if changes_echo { _ = pia.send(granting(team.ids["Echo"], 0, 30)) }
+    reconnect(tab)
+    expect is_stopped(tab)
+    tab.click("Save these grants")
+    expect grants_of(team) == if changes_echo { [0, 0, 0, 20, 30] } else { [0, 0, 0, 5, 7] }
+  })
+}
+
+test "a producer's own slow save doesn't stop the next one" {
+  play(() => {
+    team = quintet()
+    tab = team.producer.open_tab("/what-if")
+    try_grant(tab, "Delta", "5")
+    tab.set_network(:late_request(3s))
+    tab.click("Save these grants")
+    try_grant(tab, "Delta", "7")
+    reconnect(tab)
+    expect tried(tab) == "Delta Saved: €5 €7"
+    tab.click("Save these grants")
+    expect grants_of(team) == [0, 0, 0, 7, 0]
+  })
+}

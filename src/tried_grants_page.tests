@@ -29,7 +29,9 @@ pub fn try_grant(tab: BrowserTab, name: Str, amount: Str) {
 fn verdict(tab: BrowserTab) -> List<Text> { tab.texts(css(".verdict p, .verdict li > *")) }
 
 // Each tried grant's broadcaster, its saved amount and the one that's tried.
-pub fn tried(tab: BrowserTab) -> Text { tab.texts(css(".tried li > *")).join(" ").replace("\n", " ") }
+pub fn tried(tab: BrowserTab) -> Text {
+  tab.texts(css(".tried li > *")).join(" ").replace("\n", " ")
+}
 
 test "a producer tries the offered raise, and then a euro less, and starts over" {
   play(() => {

@@ -39,6 +39,7 @@ pub data Raise { key id: Text, label: Text, amount: Int, grant: Euros }
 // `rounds` are those in which somebody is priced out, and `settled` has those who remain. `lost`
 // names those who remain today and would be priced out. `rescue_cost` is a cost that would keep
 // them all, and so would `raises`. `over_fund` is how far the grants would exceed the fund.
+// `saved_grants` may leave out those that are 0.
 pub data Preview {
   cost: Int,
   rounds: List<List<Charge>>,
@@ -48,6 +49,7 @@ pub data Preview {
   rescue_cost: Int?,
   raises: List<Raise>,
   tried: List<TriedGrant>,
+  saved_grants: Grants,
   fund_pays: Int,
   over_fund: Int,
 }
@@ -86,6 +88,11 @@ export query preview(
   // The fund would pay what's over the ceilings of those who remain.
   claim if succeeds {
     result.fund_pays == result.settled.sum(charge => max(0, charge.fee - charge.ceiling))
+  }
+
+  // A grant that's tried next begins from these.
+  claim if succeeds {
+    every id: Text { (result.saved_grants.get(id) else 0) == facts.grant(db, id) }
   }
 
   // Each round tells namesakes apart.
@@ -159,6 +166,7 @@ export query preview(
       saved: saved.grant(id),
       amount,
     }),
+    saved_grants: saved.grants,
     fund_pays: outcome.settled.shares.sum(share => share.fund_part()),
     over_fund: fund.excess(saved.grants_with(tried), saved.size),
   }

@@ -9,6 +9,7 @@ import ../../src/support
 import ../../src/what_if { Candidate, Preview, Raise, TriedGrant }
 import ./figures { euros }
 import ./layout { AskBeforeLosing, EurosField }
+import ./tries { Tries }
 
 // `on.try_grant` is given a broadcaster's id and the amount.
 pub view GrantForm(candidates: List<Candidate>, on.try_grant: (Text, Euros)) {
@@ -66,16 +67,18 @@ pub view RaiseOffer(raises: List<Raise>, on.try_raises) {
   </div>
 }
 
-// Previews these grants, and gives each result to `on.result`.
+// Previews these grants, and gives each result to `on.result`. If a colleague's change stops a
+// save, `on.stopped` is given its grants as they're now listed.
 pub view TriedGrants(
   leaving: List<Text>,
   cost: Euros?,
   weights: Weights?,
-  grants: Map<Text, Euros>,
+  tries: Tries,
   on.result: Preview,
   on.saved: List<TriedGrant>,
+  on.stopped: List<TriedGrant>,
 ) {
-  live latest = Server.what_if.preview(leaving, cost, weights, grants)
+  live latest = Server.what_if.preview(leaving, cost, weights, tries.amounts())
   live shown = calls.keep_previous(@latest)
 
   task report {
@@ -84,34 +87,38 @@ pub view TriedGrants(
     if @latest is some(preview) { await on.result(preview) }
   }
 
+  // `calls.deciding_on` won't do, since it forgets a change that comes along with a new choice.
+  fn save(sent: List<TriedGrant>) {
+    await Server.support.save_tried(calls.Seen.of(sent)) catch error {
+      if error.code == "changed_elsewhere" and @shown.value is some(preview) {
+        on.stopped(preview.tried.filter(grant => sent.any(it => it.id == grant.id)))
+      }
+
+      fail error
+    }
+
+    toasts.show("The grants have been saved.", kind: :success)
+    await on.saved(sent)
+  }
+
   if @latest.failure is some(error) { <p class="alert danger" role="alert">{error.message}</p> }
   if @shown.value is some(preview) and not preview.tried.is_empty() {
     <SaveForm
       tried={preview.tried}
       over_fund={preview.over_fund}
       is_stale={@shown.is_stale}
-      on.saved={on.saved(value)}
+      on.save={await save(tries.to_save(preview.tried))}
     />
   }
 }
 
 // `is_stale` says that a newer try is on its way, which Save would leave out.
-view SaveForm(tried: List<TriedGrant>, over_fund: Int, is_stale: Bool, on.saved: List<TriedGrant>) {
-  live decision = calls.deciding_on(tried)
-
+view SaveForm(tried: List<TriedGrant>, over_fund: Int, is_stale: Bool, on.save) {
   task ask {
     await router.ask_before_leaving("Leave without saving the grants that you've tried?")
   }
 
-  <form
-    class="card stack"
-    on.submit={
-      seen = copy @decision.seen
-      await Server.support.save_tried(seen)
-      toasts.show("The grants have been saved.", kind: :success)
-      await on.saved(seen.value)
-    }
-  >
+  <form class="card stack" on.submit={await on.save()}>
     <h2>"Tried grants"</h2>
     <ul class="list tried">
       for grant in tried {

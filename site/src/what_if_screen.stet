@@ -9,6 +9,7 @@ import ./consequences { Consequences, FeeChanges }
 import ./layout { EurosField, Field, Shell }
 import ./leaver_picker { LeaverPicker }
 import ./tried_grants { GrantForm, TriedGrants }
+import ./tries { Tries }
 
 fn ids_in(text: Str) -> List<Text> { text.words().list().map(id => Text(id)) }
 
@@ -27,21 +28,24 @@ view WhatIfScreen(
   live candidates = await Server.what_if.candidates()
   live terms = await Server.contest.terms_to_edit()
   live with_saved = await Server.what_if.preview(ids_in(@leaving), @cost, weights_in(@weights))
-  var grants = Map<Text, Euros>()
+  var tries = Tries()
 
   // A query that's awaited can only use the address, so TriedGrants asks for this one.
   var with_tried: Preview? = none
   live preview = @with_tried else @with_saved
   live leavers = @candidates.filter(candidate => ids_in(@leaving).has(candidate.id))
   live is_today =
-    @leavers.is_empty() and @cost is none and weights_in(@weights) is none and @grants.is_empty()
+    @leavers.is_empty() and @cost is none and weights_in(@weights) is none and @tries.is_empty()
 
-  fn clear_grants() { (@grants, @with_tried) = (Map(), none) }
+  fn try_grant(id: Str, amount: Euros) {
+    @tries.set(id, amount, saved: @preview.saved_grants.get(id) else 0)
+  }
 
-  // Another may have been tried while the save was on its way.
+  fn clear_grants() { (@tries, @with_tried) = (Tries(), none) }
+
   fn stop_trying(saved: [TriedGrant]) {
-    @grants.retain((id, amount) => not saved.any(it => it.id == id and it.amount == amount))
-    if not @candidates.any(it => @grants.has(it.id)) { clear_grants() }
+    @tries.end_saved(saved)
+    if not @candidates.any(it => @tries.amounts().has(it.id)) { clear_grants() }
   }
 
   <title>"What if"</title>
@@ -82,7 +86,7 @@ view WhatIfScreen(
         weights={weights_in(@weights) else @terms.weights}
         on.try_weights={@weights = "{value.small} {value.medium} {value.large} {value.major}"}
       />
-      <GrantForm candidates={@candidates} on.try_grant={@grants[value.0] = value.1}/>
+      <GrantForm candidates={@candidates} on.try_grant={try_grant(value.0, value.1)}/>
     </div>
     <div class="stack roomy">
       <Consequences
@@ -91,16 +95,17 @@ view WhatIfScreen(
         has_other_weights={weights_in(@weights) is not none}
         is_today={@is_today}
         on.try_cost={@cost = Euros.of(value)}
-        on.try_raises={for raise in @preview.raises { @grants[raise.id] = raise.grant }}
+        on.try_raises={for raise in @preview.raises { try_grant(raise.id, raise.grant) }}
       />
-      if not @grants.is_empty() {
+      if not @tries.is_empty() {
         <TriedGrants
           leaving={ids_in(@leaving)}
           cost={@cost}
           weights={weights_in(@weights)}
-          grants={@grants}
+          tries={@tries}
           on.result={@with_tried = value}
           on.saved={stop_trying(value)}
+          on.stopped={for grant in value { @tries.learn(grant.id, grant.saved) }}
         />
       }
       <Chain preview={@preview}/>
