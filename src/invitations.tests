@@ -1,0 +1,84 @@
+// What becomes of an invitation when its sender stops being a producer.
+import test_tabs { css }
+import server/scenarios { TestClient, anonymous, checkpoint, wait }
+import ./account { mailed_code, signed_in }
+import ./authors { hand_over }
+import ./main { play }
+import ./people { id_of, invited }
+import ./quintet { quintet }
+import ./roles { Role }
+import ./reset
+
+with scenarios, test_tabs
+
+// Returns the code in their link.
+fn invite(producer: TestClient, name: Str, role: Role = :liaison) -> Text {
+  since = checkpoint()
+  producer.send(Server.people.invite(name, "{name.lower_ascii()}@example.com", role))
+  mailed_code(name, since)
+}
+
+pub fn can_join(code: Str) -> Bool {
+  anonymous().send(Server.reset.set_password(code, "a-password")) catch refusal {
+    expect refusal.code == "bad_code"
+    return false
+  }
+
+  true
+}
+
+pub fn disabled_names(producer: TestClient) -> List<Text> {
+  producer.send(Server.people.list()).filter(it => it.is_disabled).map(it => it.name)
+}
+
+test "a producer who is disabled or demoted takes their open invitations with them" {
+  play(() => {
+    team = quintet()
+    (me, (pia, pia_id)) = (team.producer, invited("Pia", :producer))
+    (quin, rae, sam) = (invite(pia, "Quin", :producer), invite(pia, "Rae"), invite(pia, "Sam"))
+    tom = invite(me, "Tom")
+    hand_over(me, team.ids["Echo"], id_of(me, "rae"))
+    expect can_join(sam)
+
+    tab = me.open_tab("/people")
+    is_demoted = each(false, true)
+    tab.click(if is_demoted { "Make pia@example.com liaison" } else { "Disable pia@example.com" })
+    expect not can_join(quin) and not can_join(rae)
+
+    wait(11m)  // No second link is sent within ten minutes.
+    since = checkpoint()
+    for name in ["quin", "rae"] {
+      anonymous().send(Server.reset.send_link("{name}@example.com"))
+      expect tab.has_text(css(".list li", showing: "{name}@example.com"), "Disabled")
+    }
+
+    wait(1m)
+    expect since.outgoing_calls("MAIL").is_empty()
+    expect tab.is_visible("rae@example.com · 1 broadcaster")
+    expect signed_in("sam").send(Server.account.my_name()) == "Sam" and can_join(tom)
+
+    me.send(Server.people.set_disabled(pia_id, false))
+    me.send(Server.people.set_role(pia_id, :producer))
+    expect disabled_names(me) == ["Quin", "Rae"]
+
+    wait(2s)
+    tab.click("Enable rae@example.com")
+    new_link = mailed_code("rae", since)
+    me.send(Server.people.set_disabled(pia_id, true))
+    expect not can_join(rae) and can_join(new_link)
+  })
+}
+
+test "enabling someone who hasn't accepted mails them a new link" {
+  play(() => {
+    me = signed_in("admin")
+    old_link = invite(me, "Rae", each(Role.liaison, :producer))
+    since = checkpoint()
+    for is_disabled in [true, false] {
+      me.send(Server.people.set_disabled(id_of(me, "rae"), is_disabled))
+    }
+
+    new_link = mailed_code("rae", since)
+    expect not can_join(old_link) and can_join(new_link)
+  })
+}
