@@ -20,7 +20,7 @@ fn invite(producer: TestClient, name: Str, role: Role = :liaison) -> Text {
 
 pub fn can_join(code: Str) -> Bool {
   anonymous().send(Server.reset.set_password(code, "a-password")) catch refusal {
-    expect refusal.code == "bad_code"
+    expect refusal.code == "bad-link"
     return false
   }
 
