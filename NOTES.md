@@ -56,6 +56,9 @@
 24. The sheet's amounts are those that the broadcasters' screens show to whoever downloads it. So a liaison's has the invoice and the fund's part for their own broadcasters, and those two cells are empty for all the others, whether or not they draw on the fund.
 25. Each total is the sum of the amounts above it. So a liaison's totals of the invoices and the fund's parts cover only their own broadcasters, and are 0 if none of those remains.
 
+### Invitations
+26. Nobody joins on an invitation from someone who is no longer an active producer. Disabling or demoting a producer also disables everyone who hasn't accepted and whose latest invitation came from them, whatever the role. That leaves out invitations from before senders were recorded.
+
 ## Other rules
 - The fund is money outside the cost. It and each grant are whole euros, and start at 0, in a contest from before there was a fund too.
 - Margins, shortfalls, each waverer's followers and the suggested cut all count grants. Wherever a margin counts a grant, the grant is shown too.
@@ -76,6 +79,7 @@
 - A withdrawal can move an odd euro, so a fee whose exact share barely rises may fall by one.
 - Two names are the same if they differ only in case, in spaces at their ends, or in how an accent was typed.
 - Someone who shares a name with a colleague can save it unchanged, but can't respell it, as from "ann" to "Ann".
+- Enabling a disabled person who hasn't accepted mails them a new link, and counts as inviting them. So it's refused if the site can't send mail. Enabling or promoting a producer again doesn't enable those whom they had invited.
 - A disabled liaison keeps their broadcasters until a producer hands them over. Deleting an invitation leaves that person's broadcasters with no liaison.
 - An answer that's being typed is never stored on the device, and nor is a grant, the fund or an invitation's address. So the page asks before one is left unsaved, though a phone may not.
 - The spreadsheet lists those who remain, each with its fee, its invoice and what the fund pays today, in bare whole euros. It goes by what's saved, and never by a preview. It ends with a row of totals, unless nobody remains.

@@ -8,6 +8,10 @@ Open http://127.0.0.1:8081, and sign in with those to be the first producer. Set
 
 **In a history, only the email address is sure.** A producer sees it in bold after each author's name, and a liaison sees just the name. Nobody can change their name to a colleague's, but they can choose a lookalike, one that a colleague has given up, or one that reads like an address. A producer can also invite two people of one name.
 
+**Disabling or demoting a producer also disables those whom they invited last and who haven't accepted.** Those people keep their broadcasters, and enabling one mails them a new link. There are two limits, so look through Team afterwards:
+- People who have already accepted are unaffected, even at a second address of that producer's.
+- So are invitations that were sent before the release of January 2027 that added this, since their senders weren't recorded. Disable or delete those yourself.
+
 **Make out the invoices from a producer's download.** A liaison's has the invoice and the fund's part only for their own broadcasters, and adds up only those. Keep either one confidential, since an invoice that's less than its fee is that broadcaster's ceiling.
 
 NOTES.md has the rules and the owner's decisions. To read the code, start with src/fees.stet, src/cascade.stet and src/raises.stet, which do the sums, and then src/state.stet and src/access.stet. The screens are in site/src/.
@@ -75,7 +79,7 @@ That leaves three things to the tests:
 - Any route can count a broadcaster's answers, see their authors and times, tell whether two are the same, or tell whether a fund has ever been saved.
 
 ## What's checked as the server runs
-A change is refused if a new answer wouldn't come after the earlier ones, if a removed broadcaster would leave answers behind, if a grant wouldn't be a listed broadcaster's, if the list would grow past 200, or if a liaison would set someone else's name.
+A change is refused if a new answer wouldn't come after the earlier ones, if a removed broadcaster would leave answers behind, if a grant wouldn't be a listed broadcaster's, if the list would grow past 200, if a liaison would set someone else's name, or if a producer's change would leave an invitation open whose recorded sender isn't an active producer (26).
 
 ## What's only tested
 - That no other route gives away a ceiling, a note, a history, a grant or the fund. src/access.tests finds every route, including a new one, and compares an outsider's replies in two worlds. It tries a broadcaster that remains, is priced out, has declined or hasn't answered, an earlier answer, a former liaison, a demoted producer, a fee that's paid with or without a grant, and funds of two sizes. It would miss a leak that takes a particular argument, such as a right guess.
@@ -87,6 +91,8 @@ A change is refused if a new answer wouldn't come after the earlier ones, if a r
 - That a refusal says how far over the fund the grants would be, and that "Save these grants" sends the tried amounts that the screen shows.
 - That a colleague's change stops the first press of "Save these grants", and no other (21). src/what_if_sessions.tests plays random sessions with outages and new sign-ins.
 - That someone who isn't signed in is refused (8), and that only producers manage the team.
+- That each invitation's sender is recorded, and that just the right links work (26). src/team_sessions.tests compares random changes to the team with a plain model.
+- That data from an earlier release opens, in src/old_data.tests.
 - Accounts and invitations, screens that are out of date, people acting at once, lost replies and crashes.
 - The page's figures, lists and bars, against contests that were worked out by hand in src/starlight.tests and src/quintet.tests.
 - The page's links, its tooltips by keyboard, and that a reload keeps typing or asks first.
@@ -97,7 +103,7 @@ A change is refused if a new answer wouldn't come after the earlier ones, if a r
 The page uses the look, data_table, dialog, toasts, tooltips, list_keys, combobox's MultiSelect and SearchableSelect, avatar and icons. The bar of who pays is written by hand, since there's no part for charts. It leaves out tabs, since each section has its own address, menus, since a broadcaster's four buttons fit on a phone, and panes, since the preview's picker has no use for more width. Raises and tried grants are plain lists and not data_table, since each is a name and an amount, with nothing to sort. A history has exact times and not relative_time, since it's a record of who said what when.
 
 ## Putting it online
-Data from before the support fund opens as it is. Back it up first, since an earlier release won't open it again.
+Data from an earlier release opens as it is. Back it up first, since that release may not open it again.
 
 Stet's pages are experimental, and `stet doc KNOWN.pages` lists their known bugs.
 

@@ -1,6 +1,7 @@
 // What becomes of an invitation when its sender stops being a producer.
+import tasks
 import test_tabs { css }
-import server/scenarios { TestClient, anonymous, checkpoint, wait }
+import server/scenarios { TestClient, anonymous, checkpoint, kill, start, wait }
 import ./account { mailed_code, signed_in }
 import ./authors { hand_over }
 import ./main { play }
@@ -80,5 +81,37 @@ test "enabling someone who hasn't accepted mails them a new link" {
 
     new_link = mailed_code("rae", since)
     expect not can_join(old_link) and can_join(new_link)
+  })
+}
+
+test "an invitation that's sent just as its sender is disabled is refused, or disabled too" {
+  play(() => {
+    (me, (pia, pia_id)) = (signed_in("admin"), invited("Pia", :producer))
+    requests = [
+      me.new_call(
+        each(Server.people.set_disabled(pia_id, true), Server.people.set_role(pia_id, :liaison))
+      ),
+      pia.new_call(Server.people.invite("Quin", "quin@example.com", :producer)),
+    ]
+
+    first = each(0, 1)
+    replies = tasks.map_index(2, i => requests[(first + i) % 2].send())
+    expect replies[first].status() == 200
+    expect me.send(Server.people.list()).all(it => it.is_disabled or not it.is_invited)
+  })
+}
+
+test "with no mail, someone who has accepted can be enabled, but not someone who needs a link" {
+  play(() => {
+    (me, (_, ann_id)) = (signed_in("admin"), invited("Ann"))
+    _ = invite(me, "Rae")
+    kill()
+    start(["MAIL_FROM="])
+    rae_id = id_of(me, "rae")
+    for id in [ann_id, rae_id] { me.send(Server.people.set_disabled(id, true)) }
+    me.send(Server.people.set_disabled(ann_id, false))
+    expect me.send(Server.people.set_disabled(rae_id, false)) fails e
+      and e.message == "This site can't send email yet."
+    expect disabled_names(me) == ["Rae"]
   })
 }

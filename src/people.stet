@@ -65,6 +65,7 @@ Invitation is backend.Change {
     if member.id == tx.user_id { panic("a producer's own address is taken") }
     members.set_role(edit tx, member.id, @role.rank(), members.as_staff(staff), database)
     db.names.put(member.id, @name)
+    db.inviters.put(member.id, staff.id)
   }
 }
 
@@ -72,26 +73,48 @@ Invitation is backend.Change {
 export mutation withdraw(staff: Staff, edit db: State, edit tx: Tx, id: Text) {
   members.withdraw_invitation(edit tx, id, members.as_staff(staff), database)
   db.names.remove(id)
+  db.inviters.remove(id)
   for broadcaster_id in db.broadcasters.all_with_key(it => it.liaison, id).keys() {
     _ = db.broadcasters.update(broadcaster_id, broadcaster => { broadcaster.liaison_id = none })
   }
 }
 
-export mutation set_role(staff: Staff, edit _db: State, edit tx: Tx, id: Text, role: Role) {
+export mutation set_role(staff: Staff, edit db: State, edit tx: Tx, id: Text, role: Role) {
   members.set_role(edit tx, id, role.rank(), members.as_staff(staff), database)
+  if role is not :producer { disable_invitees(staff, db, edit tx, id) }
 }
 
-// For someone who has left. They're signed out and can't sign in, and their rows stay.
-export mutation set_disabled(
-  staff: Staff,
-  edit _db: State,
-  edit tx: Tx,
-  id: Text,
-  is_disabled: Bool,
-) {
-  if is_disabled {
-    members.disable(edit tx, id, members.as_staff(staff), database)
-  } else {
-    members.enable(edit tx, id, members.as_staff(staff), database)
+// For someone who has left. They're signed out and can't sign in, and their rows stay. Enabling
+// someone may send mail, so this returns `After`, as `invite` does.
+export mutation set_disabled(_: Staff, id: Text, is_disabled: Bool) -> After<Disabling, ()> {
+  After(Disabling { id, is_disabled, can_mail: account_mail.can_send() })
+}
+
+data Disabling { id: Text, is_disabled: Bool, can_mail: Bool }
+
+Disabling is backend.Change {
+  fn save(self, staff: Staff, edit db: State, edit tx: Tx) {
+    if @is_disabled {
+      members.disable(edit tx, @id, members.as_staff(staff), database)
+      return disable_invitees(staff, db, edit tx, @id)
+    }
+
+    // Being disabled ended their link.
+    needs_link = tx.members.get(@id) is some(member) and member.invited and member.disabled
+    members.enable(edit tx, @id, members.as_staff(staff), database)
+    if needs_link {
+      if not @can_mail { fail account_mail.refusal() }
+      password_reset.queue_code(edit tx, @id, database)
+      db.inviters.put(@id, staff.id)
+    }
+  }
+}
+
+// Otherwise a producer could come back by a link that they'd sent to another address of theirs.
+fn disable_invitees(staff: Staff, db: State, edit tx: Tx, producer_id: Str) {
+  for (invitee_id, inviter_id) in db.inviters.all().to_list() {
+    if inviter_id == producer_id and state.has_open_invitation(tx.members, invitee_id) {
+      members.disable(edit tx, invitee_id, members.as_staff(staff), database)
+    }
   }
 }

@@ -51,6 +51,8 @@ pub type State {
   pub answers: store.Table<(Text, Text), Entry> = store.Table(),
   // It's sealed whole, since a row for each grant would show who has one. None is an empty fund.
   pub fund: Private<Fund>? = none,
+  // By user id, the id of whoever last invited them. Older releases didn't record that.
+  pub inviters: store.Table<Text, Text> = store.Table(),
 }
 
 pub State is store.Tables
@@ -83,6 +85,10 @@ pub fn State.label_of(self, listed: Broadcaster) -> Text {
   if has_namesake { "{listed.name} ({listed.country})" } else { listed.name }
 }
 
+pub fn has_open_invitation(team: members.Members, user_id: Str) -> Bool {
+  team.get(user_id) is some(member) and member.invited and not member.disabled
+}
+
 pub const database = saved_state.Database<State>.new()
 
 // Users sign in with an email address that they've shown is theirs. Their session is in a cookie.
@@ -103,7 +109,7 @@ pub State is saved_state.Stored {
   // This runs after every change, whichever mutation, job or sign-up made it. If a rule is broken,
   // nothing is saved.
   fn rules(before: State, after: State, edit tx: saved_state.Tx) {
-    State { names, terms: _, broadcasters, answers, fund: _ } = after
+    State { names, terms: _, broadcasters, answers, fund: _, inviters } = after
     is_producer = roles.is_producer(tx.role)
 
     only_own_name = names.all_changes(before.names, (member_id, _, _) => member_id == tx.user_id)
@@ -117,6 +123,17 @@ pub State is saved_state.Stored {
 
     kept_names = tx.keeps_rule("nobody changes their name to a colleague's", borrows_no_name)
     proved require kept_names
+
+    // Nobody but a producer can change an account's role, or disable or enable it.
+    invitations_stand = not is_producer
+      or inviters.all().to_list().all(((invitee_id, inviter_id)) => {
+        not has_open_invitation(tx.members, invitee_id)
+          or (tx.members.get(inviter_id) is some(inviter)
+            and not inviter.disabled
+            and roles.is_producer(inviter.role))
+      })
+
+    tx.guard_rule("an open invitation is from an active producer", invitations_stand)
 
     kept_terms = tx.keeps_rule(
       "only a producer sets the cost and the weights",

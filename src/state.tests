@@ -47,6 +47,29 @@ test "nobody changes their name to a colleague's, though a producer may invite a
   expect is_allowed("pia", producer, current => current.names.put("cy", "Ann Berg"))
 }
 
+test "an open invitation is from an active producer" {
+  var tx = saved_state.fake_tx("admin", Moment.epoch(), Role.producer.rank())
+  [pia, quin] = ["pia@example.com", "quin@example.com"].map(email => {
+    members.add_account(edit tx, email, members.no_password(), database).id
+  }) else never
+
+  (role, disabled) = (each(Role.producer, :liaison), each("nobody", "pia", "both"))
+  members.set_role(edit tx, pia, role.rank(), members.allowed_by_app(), database)
+  if disabled != "nobody" {
+    members.disable(edit tx, pia, members.allowed_by_app(), database)
+  }
+
+  if disabled == "both" {
+    members.disable(edit tx, quin, members.allowed_by_app(), database)
+  }
+
+  var current = State {}
+  current.inviters.put(quin, pia)
+  saved_state.run_rules(current, current, edit tx)
+  expect (tx.broken_rule is none)
+    == (disabled == "both" or (disabled == "nobody" and role is :producer))
+}
+
 test "only a producer sets the cost and the weights" {
   expect is_allowed("pia", Role.producer.rank(), current => { current.terms.cost = 5 })
   expect not is_allowed("ann", current => { current.terms.cost = 5 })

@@ -1,0 +1,2 @@
+
+2072961791 25169 46 2 4707
