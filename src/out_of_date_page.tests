@@ -1,0 +1,74 @@
+// What a preview shows while its latest choices can't be worked out. quintet.tests has the contest.
+import test_tabs { BrowserTab, css }
+import server/scenarios { kill, start, wait }
+import ./main { play }
+import ./overwrite_page { reconnect }
+import ./quintet { quintet }
+import ./tried_grants_page { try_grant }
+
+with scenarios, test_tabs
+
+// The heading, how many remain and how many are newly priced out.
+pub fn result(tab: BrowserTab) -> (Text, Text, Text) {
+  figures = tab.texts(css(".verdict .stats dd"))
+  (tab.texts(css(".verdict h2"))[0], figures[0], figures[2])
+}
+
+// The window has to be narrow, since the two counts must say the same.
+pub fn says_out_of_date(tab: BrowserTab) -> Bool {
+  says = tab.has_text(css(".verdict"), "out of date")
+  expect tab.has_text(css(".tally"), "out of date") == says
+  says
+}
+
+const as_things_stand = ("As things stand, at a cost of €1,200", "5", "0")
+const without_boreal = "Without Boreal, at a cost of €1,200"
+
+test "offline, a preview keeps its old heading and says that it's out of date, and then catches up" {
+  play(() => {
+    tab = quintet().producer.open_tab("/what-if")
+    tab.resize(390, 800)
+    tab.set_network(:offline)
+    tab.click("Boreal leaves")
+    for _ in ["at once", "once the page has given up"] {
+      if tab.is_visible("Dismiss") { tab.click("Dismiss") }
+      expect result(tab) == as_things_stand and says_out_of_date(tab)
+      wait(1m)
+    }
+
+    reconnect(tab)
+    expect result(tab) == (without_boreal, "0", "4") and not says_out_of_date(tab)
+
+    tab.set_network(:offline)
+    try_grant(tab, "Delta", "10")
+    expect result(tab) == (without_boreal, "0", "4") and says_out_of_date(tab)
+    reconnect(tab)
+    expect result(tab) == (without_boreal, "4", "0") and not says_out_of_date(tab)
+  })
+}
+
+test "so it does while the server is down" {
+  play(() => {
+    tab = quintet().producer.open_tab("/what-if")
+    tab.resize(390, 800)
+    kill()
+    tab.click("Boreal leaves")
+    wait(1m)
+    expect result(tab) == as_things_stand and says_out_of_date(tab)
+    start([])
+    wait(40s)
+    expect result(tab) == (without_boreal, "0", "4") and not says_out_of_date(tab)
+  })
+}
+
+test "the cost's own preview shows no figures for numbers that it can't work out" {
+  play(() => {
+    tab = quintet().producer.open_tab("/terms")
+    expect tab.has_text(css("aside"), "5 would remain.")
+    tab.set_network(:offline)
+    tab.type("Production cost", "1560")
+    expect not tab.has_text(css("aside"), "would remain.")
+    reconnect(tab)
+    expect tab.has_text(css("aside"), "0 would remain.")
+  })
+}
