@@ -3,14 +3,16 @@
 import random
 import test_tabs { BrowserTab, css }
 import server/scenarios { TestClient, wait }
-import ../share/terms { Euros }
+import ../share/terms { Euros, Weights }
 import ./account { sign_in_by_form }
 import ./main { play }
+import ./out_of_date_page { result, says_out_of_date }
 import ./overwrite_page { change_password_elsewhere, is_stopped, reconnect }
 import ./people { invited }
 import ./quintet { quintet }
 import ./support { granting, resizing }
 import ./tried_grants_page { try_grant }
+import ./what_if
 
 with scenarios, test_tabs
 
@@ -30,8 +32,14 @@ type Step =
 // `known` is the saved amount that the producer knows they'd be replacing.
 data Try { amount: Euros, known: Euros }
 
+// The choices that are in the address.
+data Choices { boreal_leaves: Bool = false, cost: Euros? = none, medium: Int? = none }
+
+// The heading, and then how many remain, what the fund would pay, and the table's names and fees.
+type Shown = List<Text>
+
 // The three maps are by broadcaster's name. `heard` is what was `saved` when the page was last
-// connected.
+// connected, and `worked_out` has the results that it was sent then.
 type Session {
   tab: BrowserTab,
   pia: TestClient,
@@ -41,6 +49,8 @@ type Session {
   saved: Map<Text, Euros> = Map(),
   heard: Map<Text, Euros> = Map(),
   tries: Map<Text, Try> = Map(),
+  choices: Choices = Choices {},
+  worked_out: List<Shown> = [],
 }
 
 // There are few of each, so that steps often meet, and an amount is sometimes changed back.
@@ -91,16 +101,67 @@ fn Session.press_save(edit self) {
   }
 }
 
+// What the screen should show for the choices and these tries, as far as the page has heard.
+fn Session.right_result(self, tries: Map<Text, Try>) -> Shown {
+  Choices { boreal_leaves, cost, medium } = @choices
+  grants = Map.of(@ids.keys(), name => {
+    (@ids[name], Euros(tries.get(name)?.amount else @heard.get(name) else 0))
+  })
+
+  leaving: List<Text> = if boreal_leaves { [@ids["Boreal"]] } else { [] }
+  weights = medium.map(it => Weights { medium: it })
+  preview = @pia.send(Server.what_if.preview(leaving, cost, weights, grants))
+  who = if boreal_leaves {
+    "Without Boreal"
+  } else if @choices == Choices {} and tries.is_empty() {
+    "As things stand"
+  } else {
+    "If nobody withdraws"
+  }
+
+  how = if medium is none { "" } else { ", with other weights" }
+  cells = preview.settled.flat_map(it => [copy it.name, "€{it.fee.with_commas()}"])
+  summary: List<Text> = [
+    "{who}, at a cost of €{preview.cost.with_commas()}{how}",
+    "{preview.settled.size}",
+    "The fund would pay €{preview.fund_pays}.",
+  ]
+
+  summary + cells.sorted()
+}
+
+// A result is right for the latest choices. Offline it may be an earlier one, under its own
+// heading, and then it has to say so.
+fn Session.expect_honest_result(edit self) {
+  (heading, remaining, _) = result(@tab)
+  summary: List<Text> = [heading, remaining, @tab.texts(css(".verdict p", showing: "would pay"))[0]]
+  shown = summary + @tab.texts(css("tbody strong")).sorted()
+  if says_out_of_date(@tab) {
+    expect not @is_online and @worked_out.has(shown)
+  } else {
+    expect shown == @right_result(@tries)
+  }
+
+  if @is_online { @worked_out = [shown, @right_result(Map())] }
+}
+
 fn Session.take_step(edit self, step: Step) {
   tab = @tab
   match step {
-    :tick => tab.click("Boreal leaves")
+    :tick => {
+      @choices.boreal_leaves = not @choices.boreal_leaves
+      tab.click("Boreal leaves")
+    }
     :try_cost => {
-      tab.type("Another cost", "{1_100 + 100 * @rng.below(3)}")
+      cost = Euros(1_100 + 100 * @rng.below(3))
+      @choices.cost = cost
+      tab.type("Another cost", "{cost}")
       tab.click("Try")
     }
     :try_weights => {
-      tab.type("Medium", "{2 + @rng.below(2)}")
+      medium = 2 + @rng.below(2)
+      @choices.medium = medium
+      tab.type("Medium", "{medium}")
       tab.click("Try these weights")
     }
     :try_grant => {
@@ -111,7 +172,7 @@ fn Session.take_step(edit self, step: Step) {
     :try_raises => @try_raises()
     :start_over => if tab.is_visible("Start over") {
       tab.click("Start over")
-      @tries.clear()
+      (@choices, @tries) = (Choices {}, Map())
     }
     :colleague_grants => @let_colleague_grant()
     :lose_connection => {
@@ -133,15 +194,18 @@ fn Session.take_step(edit self, step: Step) {
 
   wait(2s)
   if @is_online { @heard = @saved }
+  @expect_honest_result()
 }
 
-test "in any session, a save only replaces grants that the producer knows of" (seed: u32) {
+test "in any session, results are honest, and a save only replaces what's known" (seed: u32) {
   set_time_limit(2m)
   play(() => {
     team = quintet()
     _ = team.producer.send(resizing(100, 10_000))
     (tab, pia) = (team.producer.open_tab("/what-if"), invited("Pia", :producer).0)
+    tab.resize(390, 800)
     var session = Session { tab, pia, ids: team.ids, rng: random.new(seed) }
+    session.expect_honest_result()
     likely = Step.all[..] + [Step.try_grant, :try_grant, :colleague_grants, :lose_connection, :tick]
     for _ in 0..12 { session.take_step(likely[session.rng.below(likely.size)]) }
     for step in [Step.reconnect, :save, :save] { session.take_step(step) }
