@@ -59,6 +59,9 @@
 ### Invitations
 26. Nobody joins on an invitation from someone who is no longer an active producer. Disabling or demoting a producer also disables everyone who hasn't accepted and whose latest invitation came from them, whatever the role. That leaves out invitations from before senders were recorded.
 
+### Previews that are out of date
+27. A preview never passes off one choice's figures as another's. Its heading describes the figures under it. While the latest leavers, cost, weights or tried grants haven't been worked out, the result says that it's out of date, and so do the two counts on a phone.
+
 ## Other rules
 - The fund is money outside the cost. It and each grant are whole euros, and start at 0, in a contest from before there was a fund too.
 - Margins, shortfalls, each waverer's followers and the suggested cut all count grants. Wherever a margin counts a grant, the grant is shown too.
@@ -73,6 +76,7 @@
 - Removing a broadcaster is refused if anything has been recorded for it since the producer looked. They can then press again.
 - The list holds up to 200 broadcasters, and no two have the same name and country.
 - A preview starts again from the first round, as the real line-up would, so its rounds also show those who are already priced out.
+- A preview that's out of date keeps its last result, and catches up once the server can be reached. If only other people's changes are missing, there's just the usual notice.
 - Where a preview is one column, as on a phone, how many remain and how many are newly priced out stay in view above the choices and the result.
 - The cut in the cost that a preview suggests is the smallest that keeps everyone else who remains today with nobody's exact share over their ceiling plus their grant. It counts on any priced-out broadcasters whom it would bring back. A smaller one can only work by the way that shares are rounded.
 - A narrow piece of a bar cuts its name short, country and all. Its tooltip has the whole of it.

@@ -46,6 +46,7 @@ That's proved of the sheet's rows. Writing them to the file for the right person
 ### Previews
 - **Any producer can have a preview, and nobody else can** (13).
 - **Its rounds follow the same rules as the real ones** (4), with any tried grants in place of the saved ones. No round charges a leaver, and the fund would pay what's over the ceilings of those who remain.
+- **It's sent with the choices that it was asked for** (27), and with the saved grants. That the page heads it by those choices, and says when they aren't the latest, is only tested.
 - **Its final fees are those that the line-up would have** (7) if the leavers declined, and its cost, weights and grants were saved.
 - **The raises that are worked out to keep some broadcasters do keep them all** (22), and raise nobody else's grant. No smaller raises of theirs would do. That a preview picks the right broadcasters to keep, and lists their raises, is only tested.
 
@@ -89,7 +90,7 @@ A change is refused if a new answer wouldn't come after the earlier ones, if a r
 - That no screen names a namesake without its country, on random contests.
 - That a tick and its result are in view together, in Chromium at four narrow sizes, and that grants can be tried and saved on a phone with both counts in view.
 - That a refusal says how far over the fund the grants would be, and that "Save these grants" sends the tried amounts that the screen shows.
-- That a colleague's change stops the first press of "Save these grants", and no other (21). src/what_if_sessions.tests plays random sessions with outages and new sign-ins.
+- That a colleague's change stops the first press of "Save these grants", and no other (21), and that a result is right for the latest choices or says that it's out of date (27). src/what_if_sessions.tests plays random sessions with outages and new sign-ins.
 - That someone who isn't signed in is refused (8), and that only producers manage the team.
 - That each invitation's sender is recorded, and that just the right links work (26). src/team_sessions.tests compares random changes to the team with a plain model.
 - That data from an earlier release opens, in src/old_data.tests.

@@ -28,11 +28,25 @@ fieldset[name=code] { display: contents }
 
 .stage { background: linear-gradient(100deg, #1d0b3a, #43177a 60%, #7a1a6e) }
 
-.verdict { padding: 1.5rem; border-radius: calc(var(--radius) * 1.5) }
+.verdict { position: relative; padding: 1.5rem; border-radius: calc(var(--radius) * 1.5) }
 .verdict button { background: var(--gold); color: var(--on-gold); font-weight: 600 }
 @media screen {
   .verdict { --muted-foreground: #dccdf0; --border: #ffffff33 }
 }
+
+/* This is there for a moment after every choice, so it fades in, and it moves nothing. */
+.out-of-date {
+  position: absolute;
+  top: -0.75rem;
+  left: 1.5rem;
+  padding: 0 0.625rem;
+  border-radius: var(--radius);
+  background: var(--gold);
+  color: var(--on-gold);
+  line-height: 1.5rem;
+  animation: fade-in 0.4s ease-in;
+}
+@keyframes fade-in { from, 50% { opacity: 0 } }
 
 .shell > header nav a[aria-current] { background: rgb(255 255 255 / 0.14) }
 .shell > header nav a[aria-current] svg { color: var(--gold) }

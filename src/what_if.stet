@@ -36,11 +36,15 @@ pub data TriedGrant { key id: Text, label: Text, saved: Euros, amount: Euros }
 // `grant` is what the raise brings it to.
 pub data Raise { key id: Text, label: Text, amount: Int, grant: Euros }
 
+// What a preview was asked for.
+pub data Choices { leaving: List<Text>, cost: Euros?, weights: Weights?, grants: Grants }
+
 // `rounds` are those in which somebody is priced out, and `settled` has those who remain. `lost`
 // names those who remain today and would be priced out. `rescue_cost` is a cost that would keep
 // them all, and so would `raises`. `over_fund` is how far the grants would exceed the fund.
 // `saved_grants` may leave out those that are 0.
 pub data Preview {
+  choices: Choices,
   cost: Int,
   rounds: List<List<Charge>>,
   settled: List<Charge>,
@@ -66,6 +70,9 @@ export query preview(
   grants: Grants = Map(),
 ) -> Preview {
   claim succeeds == roles.is_producer(user.role)
+
+  // It says which choices its figures are for.
+  claim if succeeds { identical(result.choices, Choices { leaving, cost, weights, grants }) }
 
   // It sends just the rounds that the line-up's own sums give for these terms and entrants.
   spec entering = trial_entrants(db, weights else db.terms.weights, leaving, grants)
@@ -149,6 +156,7 @@ export query preview(
   var tried = copy grants
   tried.retain((id, _) => db.broadcasters.has(id))
   Preview {
+    choices: Choices { leaving, cost, weights, grants },
     cost: trial_cost,
     rounds,
     settled,

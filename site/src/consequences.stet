@@ -2,29 +2,44 @@
 import locale
 import extra/data_table { column, Query }
 import ../../share/broadcaster { max_broadcasters }
-import ../../src/what_if { Charge, Preview }
+import ../../src/what_if { Candidate, Charge, Choices, Preview }
 import ./figures { ceiling_and_grant, euros, Margin, some_names, Stat }
 import ./tried_grants { RaiseOffer }
 
+// An old link may name someone who is no longer counted.
+pub fn leavers_in(choices: Choices, candidates: [Candidate]) -> List<Candidate> {
+  candidates.filter(candidate => choices.leaving.has(candidate.id))
+}
+
+pub fn is_today(choices: Choices, candidates: [Candidate]) -> Bool {
+  leavers_in(choices, candidates).is_empty()
+    and choices.cost is none
+    and choices.weights is none
+    and choices.grants.is_empty()
+}
+
+// The heading goes by the preview's own choices, so that it always describes these figures.
 pub view Consequences(
   preview: Preview,
-  leavers: List<Text>,
-  has_other_weights: Bool,
-  is_today: Bool,
+  candidates: List<Candidate>,
+  is_out_of_date: Bool,
   on.try_cost: Int,
   on.try_raises,
 ) {
+  live leavers = leavers_in(preview.choices, candidates).map(leaver => leaver.label)
+
   <div class="stack verdict stage dark" aria-live="polite">
+    if is_out_of_date { <strong class="out-of-date">"This result is out of date"</strong> }
     <h2>
-      if is_today {
+      if is_today(preview.choices, candidates) {
         "As things stand"
-      } else if leavers.is_empty() {
+      } else if @leavers.is_empty() {
         "If nobody withdraws"
       } else {
-        "Without {some_names(leavers)}"
+        "Without {some_names(@leavers)}"
       }
       ", at a cost of {euros(preview.cost)}"
-      if has_other_weights { ", with other weights" }
+      if preview.choices.weights is not none { ", with other weights" }
     </h2>
     <dl class="stats">
       <Stat label="Remaining" figure="{preview.settled.size}">
@@ -38,7 +53,7 @@ pub view Consequences(
       }
     </dl>
     <p>"The fund would pay {euros(preview.fund_pays)}."</p>
-    if is_today {
+    if is_today(preview.choices, candidates) {
       <p>"Choose a broadcaster, to see who would follow it out."</p>
     }
     if preview.rescue_cost is some(cost) {

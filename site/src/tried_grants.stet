@@ -4,9 +4,9 @@ import router
 import text_search
 import widgets/combobox { SearchableSelect }
 import widgets/toasts
-import ../../share/terms { Euros, Weights }
+import ../../share/terms { Euros }
 import ../../src/support
-import ../../src/what_if { Candidate, Preview, Raise, TriedGrant }
+import ../../src/what_if { Candidate, Choices, Preview, Raise, TriedGrant }
 import ./figures { euros }
 import ./layout { AskBeforeLosing, EurosField }
 import ./tries { Tries }
@@ -67,18 +67,16 @@ pub view RaiseOffer(raises: List<Raise>, on.try_raises) {
   </div>
 }
 
-// Previews these grants, and gives each result to `on.result`. If a colleague's change stops a
+// Previews these choices, and gives each result to `on.result`. If a colleague's change stops a
 // save, `on.stopped` is given its grants as they're now listed.
 pub view TriedGrants(
-  leaving: List<Text>,
-  cost: Euros?,
-  weights: Weights?,
+  choices: Choices,
   tries: Tries,
   on.result: Preview,
   on.saved: List<TriedGrant>,
   on.stopped: List<TriedGrant>,
 ) {
-  live latest = Server.what_if.preview(leaving, cost, weights, tries.amounts())
+  live latest = Server.what_if.preview(choices.leaving, choices.cost, choices.weights, choices.grants)
   live shown = calls.keep_previous(@latest)
 
   task report {

@@ -1,4 +1,5 @@
 .tally { display: none }
+.faded > :global(:not(.verdict, [role=alert])) { opacity: 0.5; transition: opacity 0.2s 0.2s }
 .four-weights { display: grid; gap: 0.5rem; grid-template-columns: repeat(4, minmax(0, 1fr)) }
 
 /* With one column, the result is below all of the choices, and its offers can fill a screen.
@@ -21,6 +22,8 @@
   .tally div { display: flex; align-items: baseline; gap: 0.5rem }
   .tally dt { color: #dccdf0; font-weight: 400 }
   .tally dd { margin: 0; font-size: 1.125rem; font-weight: 700; font-variant-numeric: tabular-nums }
+  .tally .out-of-date { top: calc(100% - 0.5rem); left: 0.75rem }
+  .tally .out-of-date dd { font-size: inherit }
 
   /* The keyboard has to scroll a control clear of the tally and both bars. */
   header button, .with-aside :global(*) { scroll-margin-block: 7rem 4.5rem }

@@ -3,9 +3,9 @@
 import icons { Icon }
 import ../../share/terms { Euros, Weight, Weights }
 import ../../src/contest
-import ../../src/what_if { Preview, TriedGrant }
+import ../../src/what_if { Choices, Preview, TriedGrant }
 import ./chain { Chain }
-import ./consequences { Consequences, FeeChanges }
+import ./consequences { Consequences, FeeChanges, is_today, leavers_in }
 import ./layout { EurosField, Field, Shell }
 import ./leaver_picker { LeaverPicker }
 import ./tried_grants { GrantForm, TriedGrants }
@@ -33,9 +33,10 @@ view WhatIfScreen(
   // A query that's awaited can only use the address, so TriedGrants asks for this one.
   var with_tried: Preview? = none
   live preview = @with_tried else @with_saved
-  live leavers = @candidates.filter(candidate => ids_in(@leaving).has(candidate.id))
-  live is_today =
-    @leavers.is_empty() and @cost is none and weights_in(@weights) is none and @tries.is_empty()
+  live choices = Choices { leaving: ids_in(@leaving), cost: @cost, weights: weights_in(@weights), grants: @tries.amounts() }
+
+  // The old result stays until a new one comes, which takes as long as an outage does.
+  live is_out_of_date = @preview.choices != @choices
 
   fn try_grant(id: Str, amount: Euros) {
     @tries.set(id, amount, saved: @preview.saved_grants.get(id) else 0)
@@ -54,7 +55,7 @@ view WhatIfScreen(
       <h1>"What if someone leaves?"</h1>
       <p>"This is only a preview. It never changes a recorded answer."</p>
     </hgroup>
-    if not @is_today {
+    if not is_today(@choices, @candidates) {
       <button
         class="ghost"
         on.click={
@@ -73,11 +74,11 @@ view WhatIfScreen(
     return
   }
   <div class="with-aside aside-first">
-    <Tally preview={@preview}/>
+    <Tally preview={@preview} is_out_of_date={@is_out_of_date}/>
     <div class="stack roomy">
       <LeaverPicker
         candidates={@candidates}
-        leavers={@leavers}
+        leavers={leavers_in(@choices, @candidates)}
         on.change={@leaving = value.join(" ")}
       />
       <CostForm key={@cost} cost={@cost} on.try_cost={@cost = value}/>
@@ -88,20 +89,17 @@ view WhatIfScreen(
       />
       <GrantForm candidates={@candidates} on.try_grant={try_grant(value.0, value.1)}/>
     </div>
-    <div class="stack roomy">
+    <div class="stack roomy" class.faded={@is_out_of_date}>
       <Consequences
         preview={@preview}
-        leavers={@leavers.map(leaver => leaver.label)}
-        has_other_weights={weights_in(@weights) is not none}
-        is_today={@is_today}
+        candidates={@candidates}
+        is_out_of_date={@is_out_of_date}
         on.try_cost={@cost = Euros.of(value)}
         on.try_raises={for raise in @preview.raises { try_grant(raise.id, raise.grant) }}
       />
       if not @tries.is_empty() {
         <TriedGrants
-          leaving={ids_in(@leaving)}
-          cost={@cost}
-          weights={weights_in(@weights)}
+          choices={@choices}
           tries={@tries}
           on.result={@with_tried = value}
           on.saved={stop_trying(value)}
@@ -115,10 +113,11 @@ view WhatIfScreen(
 }
 
 // Only a narrow screen shows this. It isn't a live region, since Consequences announces the same.
-view Tally(preview: Preview) {
+view Tally(preview: Preview, is_out_of_date: Bool) {
   <dl class="tally stage dark">
     <div><dt>"Remaining"</dt><dd>"{preview.settled.size}"</dd></div>
     <div><dt>"Newly priced out"</dt><dd>"{preview.lost.size}"</dd></div>
+    if is_out_of_date { <div class="out-of-date"><dt class="sr-only">"Warning"</dt><dd>"These counts are out of date"</dd></div> }
   </dl>
 }
 
