@@ -72,7 +72,9 @@ export query preview(
   claim succeeds == roles.is_producer(user.role)
 
   // It says which choices its figures are for.
-  claim if succeeds { identical(result.choices, Choices { leaving, cost, weights, grants }) }
+  claim if succeeds {
+    identical(result.choices, Choices { leaving, cost, weights, grants })
+  }
 
   // It sends just the rounds that the line-up's own sums give for these terms and entrants.
   spec entering = trial_entrants(db, weights else db.terms.weights, leaving, grants)

@@ -29,7 +29,9 @@ pub view Consequences(
   live leavers = leavers_in(preview.choices, candidates).map(leaver => leaver.label)
 
   <div class="stack verdict stage dark" aria-live="polite">
-    if is_out_of_date { <strong class="out-of-date">"This result is out of date"</strong> }
+    if is_out_of_date {
+      <strong class="out-of-date">"This result is out of date"</strong>
+    }
     <h2>
       if is_today(preview.choices, candidates) {
         "As things stand"

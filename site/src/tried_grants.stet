@@ -76,7 +76,8 @@ pub view TriedGrants(
   on.saved: List<TriedGrant>,
   on.stopped: List<TriedGrant>,
 ) {
-  live latest = Server.what_if.preview(choices.leaving, choices.cost, choices.weights, choices.grants)
+  live latest =
+    Server.what_if.preview(choices.leaving, choices.cost, choices.weights, choices.grants)
   live shown = calls.keep_previous(@latest)
 
   task report {
@@ -87,6 +88,7 @@ pub view TriedGrants(
 
   // `calls.deciding_on` won't do, since it forgets a change that comes along with a new choice.
   fn save(sent: List<TriedGrant>) {
+    // allow(unchecked-edit): these saved amounts are from `tries`, which no refresh changes.
     await Server.support.save_tried(calls.Seen.of(sent)) catch error {
       if error.code == "changed_elsewhere" and @shown.value is some(preview) {
         on.stopped(preview.tried.filter(grant => sent.any(it => it.id == grant.id)))

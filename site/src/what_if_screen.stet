@@ -33,7 +33,12 @@ view WhatIfScreen(
   // A query that's awaited can only use the address, so TriedGrants asks for this one.
   var with_tried: Preview? = none
   live preview = @with_tried else @with_saved
-  live choices = Choices { leaving: ids_in(@leaving), cost: @cost, weights: weights_in(@weights), grants: @tries.amounts() }
+  live choices = Choices {
+    leaving: ids_in(@leaving),
+    cost: @cost,
+    weights: weights_in(@weights),
+    grants: @tries.amounts(),
+  }
 
   // The old result stays until a new one comes, which takes as long as an outage does.
   live is_out_of_date = @preview.choices != @choices
@@ -117,7 +122,11 @@ view Tally(preview: Preview, is_out_of_date: Bool) {
   <dl class="tally stage dark">
     <div><dt>"Remaining"</dt><dd>"{preview.settled.size}"</dd></div>
     <div><dt>"Newly priced out"</dt><dd>"{preview.lost.size}"</dd></div>
-    if is_out_of_date { <div class="out-of-date"><dt class="sr-only">"Warning"</dt><dd>"These counts are out of date"</dd></div> }
+    if is_out_of_date {
+      <div class="out-of-date">
+        <dt class="sr-only">"Warning"</dt><dd>"These counts are out of date"</dd>
+      </div>
+    }
   </dl>
 }
 
