@@ -40,7 +40,7 @@
 16. A producer can always tell which account recorded an answer, by the email address beside its author's current name. A liaison is never sent a colleague's address, even if they were once a producer.
 
 ### Namesakes
-17. Two broadcasters of the same name can be told apart on every screen. Whatever their answers, each is shown as "RTS (Serbia)" wherever its country isn't beside it. Other names stay bare, and so do the spreadsheet's.
+17. Two broadcasters of the same name can be told apart on every screen. Whatever their answers, each is shown as "RTS (Serbia)" wherever its country isn't beside it. Other names stay bare, and so do the spreadsheet's. A pair from one country, which only an older release could list, looks alike until one is renamed.
 
 ### Withdrawals
 18. A broadcaster's liaison can always record its withdrawal, and no earlier answer is lost by it. A history is full at 1,000 answers, so that one account can't fill the server. It then takes Declined, unless that's its answer already, and no other change. So it can grow by one answer and no more.
@@ -74,14 +74,14 @@
 - Being priced out is worked out afresh from the answers, and is never recorded. A broadcaster is back as soon as the numbers allow it.
 - A broadcaster's history goes with it to a new liaison, and the old one can no longer see it.
 - Removing a broadcaster is refused if anything has been recorded for it since the producer looked. They can then press again.
-- The list holds up to 200 broadcasters, and no two have the same name and country.
+- The list holds up to 200 broadcasters, and none can be given another's name and country. A pair that an older release let in stays, and both are charged, until a producer renames or removes one. Their answers, sizes and liaisons can be changed meanwhile.
 - A preview starts again from the first round, as the real line-up would, so its rounds also show those who are already priced out.
 - A preview that's out of date keeps its last result, and catches up once the server can be reached. If only other people's changes are missing, there's just the usual notice.
 - Where a preview is one column, as on a phone, how many remain and how many are newly priced out stay in view above the choices and the result.
 - The cut in the cost that a preview suggests is the smallest that keeps everyone else who remains today with nobody's exact share over their ceiling plus their grant. It counts on any priced-out broadcasters whom it would bring back. A smaller one can only work by the way that shares are rounded.
 - A narrow piece of a bar cuts its name short, country and all. Its tooltip has the whole of it.
 - A withdrawal can move an odd euro, so a fee whose exact share barely rises may fall by one.
-- Two names are the same if they differ only in case, in spaces at their ends, or in how an accent was typed.
+- Two names, or two countries, are the same if they differ only in case, in spaces at their ends, or in how an accent was typed. Any run of spaces counts as one, including tabs and no-break spaces, but "TV2" isn't "TV 2". A name is saved as it was typed.
 - Someone who shares a name with a colleague can save it unchanged, but can't respell it, as from "ann" to "Ann".
 - Enabling a disabled person who hasn't accepted mails them a new link, and counts as inviting them. So it's refused if the site can't send mail. Enabling or promoting a producer again doesn't enable those whom they had invited.
 - A disabled liaison keeps their broadcasters until a producer hands them over. Deleting an invitation leaves that person's broadcasters with no liaison.

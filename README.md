@@ -64,7 +64,10 @@ These don't cover timing, or an open page's hearing that something was saved. **
 - **Only a producer changes the cost, the weights, the fund, the grants or the list** (13).
 - **A broadcaster is only removed if it has just as many answers as the producer's page says that it showed.**
 - **Nobody changes their own name to a colleague's** (15). From an up-to-date screen, any other name is accepted, and so is their own unchanged. Lookalikes count as other names.
+- **No change lists a broadcaster twice,** whether it adds or renames one. A pair that an older release let in can stay.
 - **A broadcaster's name is sent with its country added just when it has a namesake on the list** (17), in the line-up and in a preview's rounds.
+
+The last three take from src/spelling.stet which spellings are one name. That it ignores case and counts a run of spaces as one is only tested.
 
 The claims are beside the code that they're about, and in the files src/*_proof.stet. They describe the saved contest in the words of src/facts.stet.
 

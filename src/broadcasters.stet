@@ -31,7 +31,12 @@ export mutation update(
   access.check_producer(user)
   saved = access.listed(db, id)
   details = change.over(saved)
-  check_unlisted(db, id, details)
+
+  // One of a pair that an older release let in can keep its name.
+  if details.name != saved.name or details.country != saved.country {
+    check_unlisted(db, id, details)
+  }
+
   if details.liaison_id != saved.liaison_id { check_liaison(tx, details) }
   db.broadcasters.put(id, details)
   details
@@ -70,8 +75,8 @@ export mutation remove(user: User, edit db: State, seen: Seen<Removal>) {
 }
 
 fn check_unlisted(db: State, id: Str, details: Broadcaster) {
-  if db.broadcasters.find(it => it.identity, state.identity_of(details)) is some((other_id, other))
-      and other_id != id {
+  alike = db.broadcasters.all_with_key(it => it.identity, state.identity_of(details)).to_list()
+  if alike.first_where(((other_id, _)) => other_id != id) is some((_, other)) {
     fail calls.invalid("{other.name} of {other.country} is already on the list.", field: "name")
   }
 }

@@ -1,13 +1,13 @@
 // What the saved rows say, in words for claims to use. None of this runs, and it calls none of the
 // code that it judges, so that one slip can't change both.
 import calls { Edit }
-import unicode
 import server/private_rows
 import ../share/broadcaster { Band, Broadcaster }
 import ../share/position { Position }
 import ../share/terms { Euros, Weight, Weights }
 import ./cascade { Entrant }
 import ./fund { Fund }
+import ./spelling
 import ./state { BroadcasterTable, Entry, State }
 
 // One broadcaster's entries with their keys, oldest first.
@@ -94,7 +94,7 @@ pub spec fn entrants(db: State, weights: Weights) -> [Entrant] {
 pub spec fn label(list: BroadcasterTable, listed: Broadcaster) -> Str {
   opaque
 
-  name = unicode.name_key(listed.name)
+  name = spelling.key(listed.name)
   is_shared = any one: Text, other: Text {
     one != other and is_named(list, one, name) and is_named(list, other, name)
   }
@@ -103,7 +103,7 @@ pub spec fn label(list: BroadcasterTable, listed: Broadcaster) -> Str {
 }
 
 pub spec fn is_named(list: BroadcasterTable, id: Str, name_key: Str) -> Bool {
-  list.row(id) is some(row) and unicode.name_key(row.name) == name_key
+  list.row(id) is some(row) and spelling.key(row.name) == name_key
 }
 
 // This is none if the form began from another value than the one that's saved.

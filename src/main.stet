@@ -4,6 +4,7 @@
 import cores
 import settings
 import system
+import unicode
 import server/backend
 import server/built_page
 import server/compression
@@ -23,6 +24,7 @@ import ./preview_proof
 import ./privacy_proof
 import ./raises_proof
 import ./routes
+import ./spelling
 import ./state { database }
 import ./support
 import ./what_if
@@ -53,6 +55,9 @@ claim never uses lineup.current except [lineup.add_routes]
 // Sealed positions can be compared, so whoever can seal one can test a guess at another. The
 // same goes for a fund, which only a producer can seal.
 claim never uses private_rows.Private.new except [answers.record, access.save_fund]
+
+// The library's key tells "TV 2" from "TV  2".
+claim never uses unicode.name_key except [spelling.key]
 
 fn main() {
   system.private_file_modes()  // so that this machine's other users can't read what it saves

@@ -4,12 +4,19 @@
 //   confirmed with a ceiling of 200.
 // - Ann renamed herself "Ann Lee", and Bo took that name with two spaces.
 // - Pia joined as a producer, and invited Quin as another.
+import calls { Edit, Seen }
 import server/scenarios { TestClient, anonymous, checkpoint, wait }
+import ../share/broadcaster { Broadcaster }
 import ./account { mailed_code, signed_in }
+import ./answers { recording }
+import ./broadcasters { Removal }
 import ./invitations { can_join, disabled_names }
+import ./lineup
 import ./main { play_on }
+import ./names { renaming }
 import ./people { id_of }
 import ./reset
+import ./spaces { adding }
 
 with scenarios
 
@@ -48,5 +55,50 @@ test "such an invitation has a sender once it's sent again" {
     pia.send(Server.people.invite("Quin", "quin@example.com", :producer))
     me.send(Server.people.set_disabled(id_of(me, "pia"), true))
     expect disabled_names(me) == ["Pia", "Quin"] and not can_join(quins_link)
+  })
+}
+
+fn fees(client: TestClient) -> List<Int> {
+  client.send(Server.lineup.current()).rows.filter_map(row => row.fee)
+}
+
+// The ids of the two that are called "TV 2".
+fn twins(client: TestClient) -> List<Text> {
+  client.send(Server.lineup.current()).rows[5..].map(row => row.id)
+}
+
+test "a broadcaster that was listed twice is charged twice, until one is removed" {
+  play_on_old_data(() => {
+    me = recovered("admin")
+    expect fees(me) == [343, 343, 171, 86, 86, 86, 85]
+    removal = Removal { id: twins(me)[1], name: "TV  2", answer_count: 1 }
+    me.send(Server.broadcasters.remove(Seen.of(removal)))
+    expect fees(me) == [369, 369, 185, 93, 92, 92]
+  })
+}
+
+test "either of that pair can answer, be resized and be renamed, and there can't be a third" {
+  play_on_old_data(() => {
+    (me, ann) = (recovered("admin"), recovered("ann"))
+    id = twins(me)[each(0, 1)]
+    expect ann.send(recording(ann, id, :wavering, 150)).ceiling == 150
+    expect me.send(adding("TV\t2", "Denmark")) fails e and e.kind is :invalid
+
+    saved = me.send(Server.answers.dossier(id)).details
+    resized = Broadcaster { ..saved, band: :medium }
+    expect me.send(Server.broadcasters.update(id, Edit.of(saved, resized))) == resized
+    respelling = Edit.of(resized, Broadcaster { ..resized, name: "tv 2" })
+    expect me.send(Server.broadcasters.update(id, respelling)) fails e and e.kind is :invalid
+    renamed = Broadcaster { ..resized, name: "DR" }
+    expect me.send(Server.broadcasters.update(id, Edit.of(resized, renamed))) == renamed
+  })
+}
+
+test "either of two people whose names differ by a space can keep theirs, or change it" {
+  play_on_old_data(() => {
+    (mailbox, name) = each(("ann", "Ann Lee"), ("bo", "Ann  Lee"))
+    person = recovered(mailbox)
+    expect person.send(Server.account.my_name()) == name
+    for wanted in [name, "Cy"] { expect person.send(renaming(person, wanted)).name == wanted }
   })
 }

@@ -75,6 +75,14 @@ export mutation withdraw(staff: Staff, edit db: State, edit tx: Tx, id: Text) {
   db.names.remove(id)
   db.inviters.remove(id)
   for broadcaster_id in db.broadcasters.all_with_key(it => it.liaison, id).keys() {
+    invariant every key: Text {
+      if db.broadcasters.row(key) is some(row) {
+        (old db).broadcasters.row(key) is some(was)
+          and row.name == was.name
+          and row.country == was.country
+      }
+    }
+
     _ = db.broadcasters.update(broadcaster_id, broadcaster => { broadcaster.liaison_id = none })
   }
 }

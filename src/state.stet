@@ -1,6 +1,5 @@
 // What the server saves, and the rules that it follows. Rows are held in memory, and each change is
 // synced to a log on disk before the reply is sent.
-import unicode
 import server/members
 import server/private_rows { Private }
 import server/saved_state
@@ -12,6 +11,7 @@ import ./access
 import ./facts
 import ./fund { Fund }
 import ./roles { Role }
+import ./spelling
 
 // A form shows the message that follows each `where`.
 pub type UserName = Text
@@ -19,9 +19,10 @@ pub type UserName = Text
 
 // A broadcaster that was listed twice would be charged twice.
 pub fn identity_of(broadcaster: Broadcaster) -> (Text, Text) {
-  (unicode.name_key(broadcaster.country), unicode.name_key(broadcaster.name))
+  (spelling.key(broadcaster.country), spelling.key(broadcaster.name))
 }
 
+// `identity` can't be unique, since older releases took two spaces for another name than one.
 pub data BroadcasterIndexes {
   identity: store.Index<(Text, Text)>,
   name: store.Index<Text>,
@@ -30,8 +31,8 @@ pub data BroadcasterIndexes {
 
 pub BroadcasterIndexes is store.Indexes<Text, Broadcaster> {
   fn add_keys(edit self, _id: Text, broadcaster: Broadcaster) {
-    @identity.add_unique(identity_of(broadcaster))
-    @name.add(unicode.name_key(broadcaster.name))
+    @identity.add(identity_of(broadcaster))
+    @name.add(spelling.key(broadcaster.name))
     if broadcaster.liaison_id is some(id) { @liaison.add(id) }
   }
 }
@@ -60,18 +61,18 @@ pub State is store.Tables
 // Names are compared as broadcasters' are. Invited and disabled people have theirs here too.
 pub fn State.has_colleague_named(self, user_id: Str, name: Str) -> Bool {
   claim result == any (id, other) in @names.entries() {
-    id != user_id and unicode.name_key(other) == unicode.name_key(name)
+    id != user_id and spelling.key(other) == spelling.key(name)
   }
 
-  wanted = unicode.name_key(name)
-  @names.all().to_list().any(((id, other)) => id != user_id and unicode.name_key(other) == wanted)
+  wanted = spelling.key(name)
+  @names.all().to_list().any(((id, other)) => id != user_id and spelling.key(other) == wanted)
 }
 
 // What a screen calls a listed broadcaster, wherever its country isn't beside it.
 pub fn State.label_of(self, listed: Broadcaster) -> Text {
   claim result == facts.label(@broadcasters, listed)
 
-  name = unicode.name_key(listed.name)
+  name = spelling.key(listed.name)
   has_namesake = @broadcasters.count_by(it => it.name, name) > 1
   spec ids = @broadcasters.rows_with(it => it.name, name).keys()
   prove has_namesake == (ids.size > 1)
@@ -150,6 +151,16 @@ pub State is saved_state.Stored {
     is_same_list = broadcasters.all_changes(before.broadcasters, (_, _, _) => false)
     kept_list = tx.keeps_rule("only a producer changes the list", is_producer or is_same_list)
     proved require kept_list
+
+    adds_no_twin = broadcasters.all_new_values(
+      before.broadcasters,
+      row => identity_of(row),
+      identity => broadcasters.count_by(it => it.identity, identity) == 1,
+    )
+
+    kept_distinct =
+      tx.keeps_rule("no broadcaster is given another's name and country", adds_no_twin)
+    proved require kept_distinct
 
     is_by_liaison = answers.all_changes(before.answers, (key, _, new_entry) => {
       entry = new_entry else return true

@@ -106,6 +106,15 @@ test "only a producer changes the list" {
   expect not is_allowed("ann", current => current.broadcasters.remove("aurora"))
 }
 
+test "no broadcaster is given another's name and country" {
+  (name, id) = (each("aurora ", "Boreal"), each("aurora", "another"))
+  is_put = is_allowed("pia", Role.producer.rank(), current => {
+    current.broadcasters.put(id, Broadcaster { ..aurora, name })
+  })
+
+  expect is_put == (name == "Boreal" or id == "aurora")
+}
+
 test "only its liaison records a broadcaster's answer, and in their own name" {
   expect is_allowed("ann", current => record_as(edit current, "ann", "2"))
   expect not is_allowed("ann", current => record_as(edit current, "bo", "2"))
