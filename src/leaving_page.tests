@@ -1,0 +1,89 @@
+// Leaving a preview while grants are being tried. quintet.tests has the contest.
+import calls { Seen }
+import test_tabs { BrowserTab, css }
+import server/scenarios { wait }
+import ../share/position { Answer }
+import ./answers { recording }
+import ./broadcasters { Removal }
+import ./lineup
+import ./main { play }
+import ./overwrite_page { reconnect }
+import ./quintet { Quintet, quintet }
+import ./tried_grants_page { tried, try_grant }
+
+with scenarios, test_tabs
+
+// A test's tab answers no, and so stays if it's asked.
+pub fn asks_at_a_link(tab: BrowserTab) -> Bool {
+  count = tab.browser_messages().size
+  tab.click("Line-up")
+  tab.browser_messages()[count..] == ["Leave without saving the grants that you've tried?"]
+}
+
+fn record_for_all(team: Quintet, answer: Answer) {
+  for liaison in [team.ann, team.bo] {
+    for row in liaison.send(Server.lineup.current()).rows {
+      if row.is_mine { _ = liaison.send(recording(liaison, row.id, answer, 900)) }
+    }
+  }
+
+  wait(2s)
+}
+
+test "grants that are first tried offline aren't lost unasked, at a link or a reload" {
+  play(() => {
+    tab = quintet().producer.open_tab("/what-if")
+    tab.set_network(:offline)
+    try_grant(tab, "Delta", "5")
+    try_grant(tab, "Echo", "7")
+    if each(false, true) {
+      tab.reload()
+      expect tab.browser_messages() == ["Leave site?"]
+    } else {
+      expect asks_at_a_link(tab)
+      reconnect(tab)
+      expect tried(tab) == "Delta Saved: €0 €5 Echo Saved: €0 €7"
+    }
+  })
+}
+
+test "nor is one while there's nothing to preview" {
+  play(() => {
+    team = quintet()
+    tab = team.producer.open_tab("/what-if")
+    try_grant(tab, "Delta", "5")
+    record_for_all(team, :awaiting)
+    expect tab.has_text(css(".empty"), "nothing to preview") and asks_at_a_link(tab)
+    record_for_all(team, :confirmed)
+    expect tried(tab) == "Delta Saved: €0 €5"
+  })
+}
+
+test "nor is one that's tried during a slow save, if its broadcaster then declines" {
+  play(() => {
+    team = quintet()
+    tab = team.producer.open_tab("/what-if")
+    try_grant(tab, "Delta", "5")
+    tab.set_network(:late_request(3s))
+    tab.click("Save these grants")
+    try_grant(tab, "Echo", "7")
+    _ = team.ann.send(recording(team.ann, team.ids["Echo"], :declined, none))
+    reconnect(tab)
+    expect tried(tab) == "Echo Saved: €0 €7" and asks_at_a_link(tab)
+  })
+}
+
+test "with nothing tried, or only a grant for one that's been removed, the page doesn't ask" {
+  play(() => {
+    team = quintet()
+    tab = team.producer.open_tab("/what-if")
+    if each(false, true) { try_grant(tab, "Delta", "5") }
+    if each(false, true) { record_for_all(team, :awaiting) }
+    delta = team.ids["Delta"]
+    answer_count = team.producer.send(Server.answers.dossier(delta)).history?.size else never
+    removal = Removal { id: delta, name: "Delta", answer_count }
+    team.producer.send(Server.broadcasters.remove(Seen.of(removal)))
+    wait(2s)
+    expect not asks_at_a_link(tab) and tab.address() == "/"
+  })
+}
