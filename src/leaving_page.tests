@@ -5,10 +5,9 @@ import server/scenarios { wait }
 import ../share/position { Answer }
 import ./answers { recording }
 import ./broadcasters { Removal }
-import ./lineup
 import ./main { play }
 import ./overwrite_page { reconnect }
-import ./quintet { Quintet, quintet }
+import ./quintet { Invitee, Quintet, quintet }
 import ./tried_grants_page { tried, try_grant }
 
 with scenarios, test_tabs
@@ -20,11 +19,12 @@ pub fn asks_at_a_link(tab: BrowserTab) -> Bool {
   tab.browser_messages()[count..] == ["Leave without saving the grants that you've tried?"]
 }
 
-fn record_for_all(team: Quintet, answer: Answer) {
-  for liaison in [team.ann, team.bo] {
-    for row in liaison.send(Server.lineup.current()).rows {
-      if row.is_mine { _ = liaison.send(recording(liaison, row.id, answer, 900)) }
-    }
+// Gives every broadcaster its answer from quintet.tests, or else "No answer yet".
+pub fn set_counted(team: Quintet, is_counted: Bool) {
+  for invitee in Invitee.all {
+    liaison = if invitee.is_anns { team.ann } else { team.bo }
+    answer: Answer = if is_counted { invitee.answer } else { :awaiting }
+    _ = liaison.send(recording(liaison, team.ids[invitee.title], answer, invitee.ceiling))
   }
 
   wait(2s)
@@ -52,9 +52,9 @@ test "nor is one while there's nothing to preview" {
     team = quintet()
     tab = team.producer.open_tab("/what-if")
     try_grant(tab, "Delta", "5")
-    record_for_all(team, :awaiting)
+    set_counted(team, false)
     expect tab.has_text(css(".empty"), "nothing to preview") and asks_at_a_link(tab)
-    record_for_all(team, :confirmed)
+    set_counted(team, true)
     expect tried(tab) == "Delta Saved: €0 €5"
   })
 }
@@ -78,7 +78,7 @@ test "with nothing tried, or only a grant for one that's been removed, the page 
     team = quintet()
     tab = team.producer.open_tab("/what-if")
     if each(false, true) { try_grant(tab, "Delta", "5") }
-    if each(false, true) { record_for_all(team, :awaiting) }
+    if each(false, true) { set_counted(team, false) }
     delta = team.ids["Delta"]
     answer_count = team.producer.send(Server.answers.dossier(delta)).history?.size else never
     removal = Removal { id: delta, name: "Delta", answer_count }

@@ -13,7 +13,7 @@ import ./contest
 import ./people { invited }
 import ./support { resizing }
 
-table Invitee | title: Str | country: Str | band: Band | is_anns: Bool | answer: Answer
+pub table Invitee | title: Str | country: Str | band: Band | is_anns: Bool | answer: Answer
     | ceiling: Euros {
   aurora | "Aurora" | "Norway"   | :large  | true  | :confirmed | 900
   boreal | "Boreal" | "Finland"  | :large  | true  | :wavering  | 500

@@ -5,11 +5,12 @@ import test_tabs { BrowserTab, css }
 import server/scenarios { TestClient, wait }
 import ../share/terms { Euros, Weights }
 import ./account { sign_in_by_form }
+import ./leaving_page { asks_at_a_link, set_counted }
 import ./main { play }
 import ./out_of_date_page { result, says_out_of_date }
 import ./overwrite_page { change_password_elsewhere, is_stopped, reconnect }
 import ./people { invited }
-import ./quintet { quintet }
+import ./quintet { Quintet, quintet }
 import ./support { granting, resizing }
 import ./tried_grants_page { try_grant }
 import ./what_if
@@ -24,6 +25,7 @@ type Step =
   | try_raises
   | start_over
   | colleague_grants
+  | nobody_is_counted
   | lose_connection
   | reconnect
   | sign_in_again
@@ -43,7 +45,7 @@ type Shown = List<Text>
 type Session {
   tab: BrowserTab,
   pia: TestClient,
-  ids: Map<Text, Text>,
+  team: Quintet,
   rng: random.Rng,
   is_online: Bool = true,
   saved: Map<Text, Euros> = Map(),
@@ -76,7 +78,7 @@ fn Session.try_raises(edit self) {
 
 fn Session.let_colleague_grant(edit self) {
   (name, amount) = @draw_grant()
-  _ = @pia.send(granting(@ids[name], @saved.get(name) else 0, amount))
+  _ = @pia.send(granting(@team.ids[name], @saved.get(name) else 0, amount))
   @saved[name] = amount
 }
 
@@ -104,11 +106,11 @@ fn Session.press_save(edit self) {
 // What the screen should show for the choices and these tries, as far as the page has heard.
 fn Session.right_result(self, tries: Map<Text, Try>) -> Shown {
   Choices { boreal_leaves, cost, medium } = @choices
-  grants = Map.of(@ids.keys(), name => {
-    (@ids[name], Euros(tries.get(name)?.amount else @heard.get(name) else 0))
+  grants = Map.of(@team.ids.keys(), name => {
+    (@team.ids[name], Euros(tries.get(name)?.amount else @heard.get(name) else 0))
   })
 
-  leaving: List<Text> = if boreal_leaves { [@ids["Boreal"]] } else { [] }
+  leaving: List<Text> = if boreal_leaves { [@team.ids["Boreal"]] } else { [] }
   weights = medium.map(it => Weights { medium: it })
   preview = @pia.send(Server.what_if.preview(leaving, cost, weights, grants))
   who = if boreal_leaves {
@@ -145,6 +147,8 @@ fn Session.expect_honest_result(edit self) {
   if @is_online { @worked_out = [shown, @right_result(Map())] }
 }
 
+fn Session.expect_tries_guarded(self) { expect @tries.is_empty() or asks_at_a_link(@tab) }
+
 fn Session.take_step(edit self, step: Step) {
   tab = @tab
   match step {
@@ -175,6 +179,11 @@ fn Session.take_step(edit self, step: Step) {
       (@choices, @tries) = (Choices {}, Map())
     }
     :colleague_grants => @let_colleague_grant()
+    :nobody_is_counted => {
+      set_counted(@team, false)
+      @expect_tries_guarded()
+      set_counted(@team, true)
+    }
     :lose_connection => {
       tab.set_network(:offline)
       @is_online = false
@@ -195,19 +204,21 @@ fn Session.take_step(edit self, step: Step) {
   wait(2s)
   if @is_online { @heard = @saved }
   @expect_honest_result()
+  @expect_tries_guarded()
 }
 
-test "in any session, results are honest, and a save only replaces what's known" (seed: u32) {
+test "in any session, results are honest, and no grant is replaced or lost unasked" (seed: u32) {
   set_time_limit(2m)
   play(() => {
     team = quintet()
     _ = team.producer.send(resizing(100, 10_000))
     (tab, pia) = (team.producer.open_tab("/what-if"), invited("Pia", :producer).0)
     tab.resize(390, 800)
-    var session = Session { tab, pia, ids: team.ids, rng: random.new(seed) }
+    var session = Session { tab, pia, team, rng: random.new(seed) }
     session.expect_honest_result()
     likely = Step.all[..] + [Step.try_grant, :try_grant, :colleague_grants, :lose_connection, :tick]
     for _ in 0..12 { session.take_step(likely[session.rng.below(likely.size)]) }
     for step in [Step.reconnect, :save, :save] { session.take_step(step) }
+    expect not asks_at_a_link(tab)
   })
 }
