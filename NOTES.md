@@ -14,7 +14,7 @@
 - **Nobody may take a colleague's name, and only an address is sure** (rules 15 and 16). The app doesn't try to catch lookalikes.
 - **Namesakes are shown with their countries** (rule 17).
 - **A full history still takes a withdrawal** (rule 18).
-- **Tried grants stay out of a preview's link,** though its leavers, cost and weights are in it. A raise gives a ceiling away, and an address is kept in the browser's history. So a link or a reload drops them, and the page asks before they're lost.
+- **Tried grants stay out of a preview's link,** though its leavers, cost and weights are in it. A raise gives a ceiling away, and an address is kept in the browser's history. So a link or a reload drops them, and the page asks before they're lost, even if it can't list them just then.
 
 ## Rules that always hold
 ### Fees

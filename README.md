@@ -93,7 +93,7 @@ A change is refused if a new answer wouldn't come after the earlier ones, if a r
 - That no screen names a namesake without its country, on random contests.
 - That a tick and its result are in view together, in Chromium at four narrow sizes, and that grants can be tried and saved on a phone with both counts in view.
 - That a refusal says how far over the fund the grants would be, and that "Save these grants" sends the tried amounts that the screen shows.
-- That a colleague's change stops the first press of "Save these grants", and no other (21), and that a result is right for the latest choices or says that it's out of date (27). src/what_if_sessions.tests plays random sessions with outages and new sign-ins.
+- That a colleague's change stops the first press of "Save these grants", and no other (21), that a result is right for the latest choices or says that it's out of date (27), and that the page asks before a tried grant is lost. src/what_if_sessions.tests plays random sessions with outages and new sign-ins.
 - That someone who isn't signed in is refused (8), and that only producers manage the team.
 - That each invitation's sender is recorded, and that just the right links work (26). src/team_sessions.tests compares random changes to the team with a plain model.
 - That data from an earlier release opens, in src/old_data.tests.

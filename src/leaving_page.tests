@@ -8,6 +8,7 @@ import ./broadcasters { Removal }
 import ./main { play }
 import ./overwrite_page { reconnect }
 import ./quintet { Invitee, Quintet, quintet }
+import ./support { grants_of }
 import ./tried_grants_page { tried, try_grant }
 
 with scenarios, test_tabs
@@ -85,5 +86,32 @@ test "with nothing tried, or only a grant for one that's been removed, the page 
     team.producer.send(Server.broadcasters.remove(Seen.of(removal)))
     wait(2s)
     expect not asks_at_a_link(tab) and tab.address() == "/"
+  })
+}
+
+test "a removed broadcaster's grant is dropped, and the others can still be saved" {
+  play(() => {
+    team = quintet()
+    tab = team.producer.open_tab("/what-if")
+    try_grant(tab, "Delta", "5")
+    try_grant(tab, "Echo", "7")
+    removal = Removal { id: team.ids["Delta"], name: "Delta", answer_count: 1 }
+    team.producer.send(Server.broadcasters.remove(Seen.of(removal)))
+    wait(2s)
+    expect tried(tab) == "Echo Saved: €0 €7" and asks_at_a_link(tab)
+    tab.click("Save these grants")
+    expect grants_of(team) == [0, 0, 0, 7] and not asks_at_a_link(tab)
+  })
+}
+
+test "a grant that's typed and not yet tried is asked about too" {
+  play(() => {
+    tab = quintet().producer.open_tab("/what-if")
+    has_tried = each(false, true)
+    if has_tried { try_grant(tab, "Delta", "5") }
+    tab.type("Grant to try", "7")
+    if has_tried { tab.click("Start over") }
+    tab.click("Line-up")
+    expect tab.browser_messages() == ["Leave without saving what you've typed?"]
   })
 }

@@ -1,6 +1,5 @@
 // Where a producer tries other grants in a preview, and saves them.
 import calls
-import router
 import text_search
 import widgets/combobox { SearchableSelect }
 import widgets/toasts
@@ -12,14 +11,15 @@ import ./layout { AskBeforeLosing, EurosField }
 import ./tries { Tries }
 
 // `on.try_grant` is given a broadcaster's id and the amount.
-pub view GrantForm(candidates: List<Candidate>, on.try_grant: (Text, Euros)) {
+pub view GrantForm(candidates: List<Candidate>, has_tries: Bool, on.try_grant: (Text, Euros)) {
   var search = ""
   live options =
     candidates.map(it => combobox.Option { value: it.id, label: "{it.name}, {it.country}" })
 
   fn send(broadcaster: Text, amount: Euros) { on.try_grant((broadcaster, amount)) }
 
-  <AskBeforeLosing form_id="try-grant"/>
+  // With tries, the screen asks already, and this question's words would take the place of its own.
+  if not has_tries { <AskBeforeLosing form_id="try-grant"/> }
 
   // allow(unchecked-edit): this saves nothing, and only changes the preview.
   <form
@@ -112,12 +112,20 @@ pub view TriedGrants(
   }
 }
 
+// For when there's nothing to preview, and so no list. A result still tells of a removal.
+pub view UnlistedGrants(choices: Choices, on.result: Preview) {
+  live latest =
+    Server.what_if.preview(choices.leaving, choices.cost, choices.weights, choices.grants)
+
+  task report {
+    restart on @latest
+
+    if @latest is some(preview) { await on.result(preview) }
+  }
+}
+
 // `is_stale` says that a newer try is on its way, which Save would leave out.
 view SaveForm(tried: List<TriedGrant>, over_fund: Int, is_stale: Bool, on.save) {
-  task ask {
-    await router.ask_before_leaving("Leave without saving the grants that you've tried?")
-  }
-
   <form class="card stack" on.submit={await on.save()}>
     <h2>"Tried grants"</h2>
     <ul class="list tried">

@@ -1,7 +1,7 @@
 // The grants that a producer is trying. Each remembers the saved amount that they know it would
 // replace, which doesn't follow the screen. The server refuses a save if that's no longer the one.
 import ../../share/terms { Euros }
-import ../../src/what_if { TriedGrant }
+import ../../src/what_if { Preview, TriedGrant }
 
 data Try { amount: Euros, replaces: Euros }
 
@@ -41,4 +41,11 @@ pub fn Tries.learn(edit self, id: Str, saved: Euros) {
 pub fn Tries.end_saved(edit self, saved: [TriedGrant]) {
   @by_id.retain((id, it) => not saved.any(grant => grant.id == id and grant.amount == it.amount))
   for grant in saved { @learn(grant.id, grant.amount) }
+}
+
+// A preview lists each grant that it was asked for, unless its broadcaster has been removed.
+pub fn Tries.end_removed(edit self, preview: Preview) {
+  @by_id.retain(
+    (id, _) => not preview.choices.grants.has(id) or preview.tried.any(it => it.id == id)
+  )
 }

@@ -1,6 +1,7 @@
 // A producer's preview of who would follow whom out. The choices are in the address, to share,
 // apart from tried grants, which are as confidential as ceilings.
 import icons { Icon }
+import router
 import ../../share/terms { Euros, Weight, Weights }
 import ../../src/contest
 import ../../src/what_if { Choices, Preview, TriedGrant }
@@ -8,7 +9,7 @@ import ./chain { Chain }
 import ./consequences { Consequences, FeeChanges, is_today, leavers_in }
 import ./layout { EurosField, Field, Shell }
 import ./leaver_picker { LeaverPicker }
-import ./tried_grants { GrantForm, TriedGrants }
+import ./tried_grants { GrantForm, TriedGrants, UnlistedGrants }
 import ./tries { Tries }
 
 fn ids_in(text: Str) -> List<Text> { text.words().list().map(id => Text(id)) }
@@ -43,6 +44,12 @@ view WhatIfScreen(
   // The old result stays until a new one comes, which takes as long as an outage does.
   live is_out_of_date = @preview.choices != @choices
 
+  task ask {
+    run while not @tries.is_empty()
+
+    await router.ask_before_leaving("Leave without saving the grants that you've tried?")
+  }
+
   fn try_grant(id: Str, amount: Euros) {
     @tries.set(id, amount, saved: @preview.saved_grants.get(id) else 0)
   }
@@ -51,7 +58,13 @@ view WhatIfScreen(
 
   fn stop_trying(saved: [TriedGrant]) {
     @tries.end_saved(saved)
-    if not @candidates.any(it => @tries.amounts().has(it.id)) { clear_grants() }
+    if @tries.is_empty() { clear_grants() }
+  }
+
+  fn show(result: Preview) {
+    @with_tried = result
+    @tries.end_removed(result)
+    if @tries.is_empty() { clear_grants() }
   }
 
   <title>"What if"</title>
@@ -76,6 +89,9 @@ view WhatIfScreen(
     <p class="empty">
       "There's nothing to preview until a broadcaster has confirmed or is wavering."
     </p>
+    if not @tries.is_empty() {
+      <UnlistedGrants choices={@choices} on.result={show(value)}/>
+    }
     return
   }
   <div class="with-aside aside-first">
@@ -92,7 +108,11 @@ view WhatIfScreen(
         weights={weights_in(@weights) else @terms.weights}
         on.try_weights={@weights = "{value.small} {value.medium} {value.large} {value.major}"}
       />
-      <GrantForm candidates={@candidates} on.try_grant={try_grant(value.0, value.1)}/>
+      <GrantForm
+        candidates={@candidates}
+        has_tries={not @tries.is_empty()}
+        on.try_grant={try_grant(value.0, value.1)}
+      />
     </div>
     <div class="stack roomy" class.faded={@is_out_of_date}>
       <Consequences
@@ -106,7 +126,7 @@ view WhatIfScreen(
         <TriedGrants
           choices={@choices}
           tries={@tries}
-          on.result={@with_tried = value}
+          on.result={show(value)}
           on.saved={stop_trying(value)}
           on.stopped={for grant in value { @tries.learn(grant.id, grant.saved) }}
         />
