@@ -1,7 +1,7 @@
 # Notes
 
 ## Open questions
-- **Should a liaison's spreadsheet have every invoice?** For now it has only their own broadcasters', so invoices for the whole contest need a producer's download. Anyone on the team can download the sheet, but an invoice that's less than its fee is that broadcaster's ceiling and shows that it has a grant, and the full totals show what the fund pays. Rules 10, 13 and 14 keep those from a liaison, and would have to change first.
+- **Should a broadcaster that an older release listed twice be marked?** Denmark's "TV 2" and the same with two spaces both stay, and both read "TV 2 (Denmark)", which falls short of rule 17. For now nothing points the pair out, and a producer has to rename or remove one. No new pair can be made.
 
 ## Decided by the owner
 - **Liaisons keep the live line-up,** since they need today's fee when they talk to a broadcaster. Who remains gives bounds on a ceiling, and a liaison who records false answers can move the fees and narrow those. In the tests' contest, sixteen tries put another's ceiling of 140,000 between 133,333 and 150,000. A reply is also a little slower when there are more rounds, by about 0.1 ms for forty. The owner accepts both. Rule 14 is the exact limit apart from timing, and each false answer stays in a history, with its author's address.
@@ -14,6 +14,7 @@
 - **Nobody may take a colleague's name, and only an address is sure** (rules 15 and 16). The app doesn't try to catch lookalikes.
 - **Namesakes are shown with their countries** (rule 17).
 - **A full history still takes a withdrawal** (rule 18).
+- **A liaison's spreadsheet has only their own broadcasters' invoices,** so those for the whole contest need a producer's download. An invoice that's less than its fee is that broadcaster's ceiling, which rules 10 and 14 keep from other liaisons.
 - **Tried grants stay out of a preview's link,** though its leavers, cost and weights are in it. A raise gives a ceiling away, and an address is kept in the browser's history. So a link or a reload drops them, and the page asks before they're lost, even if it can't list them just then.
 
 ## Rules that always hold
@@ -40,7 +41,7 @@
 16. A producer can always tell which account recorded an answer, by the email address beside its author's current name. A liaison is never sent a colleague's address, even if they were once a producer.
 
 ### Namesakes
-17. Two broadcasters of the same name can be told apart on every screen. Whatever their answers, each is shown as "RTS (Serbia)" wherever its country isn't beside it. Other names stay bare, and so do the spreadsheet's. A pair from one country, which only an older release could list, looks alike until one is renamed.
+17. Two broadcasters of the same name can be told apart on every screen. Whatever their answers, each is shown as "RTS (Serbia)" wherever its country isn't beside it. Other names stay bare, and so do the spreadsheet's. For a pair from one country, see the open question.
 
 ### Withdrawals
 18. A broadcaster's liaison can always record its withdrawal, and no earlier answer is lost by it. A history is full at 1,000 answers, so that one account can't fill the server. It then takes Declined, unless that's its answer already, and no other change. So it can grow by one answer and no more.

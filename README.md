@@ -107,7 +107,7 @@ A change is refused if a new answer wouldn't come after the earlier ones, if a r
 The page uses the look, data_table, dialog, toasts, tooltips, list_keys, combobox's MultiSelect and SearchableSelect, avatar and icons. The bar of who pays is written by hand, since there's no part for charts. It leaves out tabs, since each section has its own address, menus, since a broadcaster's four buttons fit on a phone, and panes, since the preview's picker has no use for more width. Raises and tried grants are plain lists and not data_table, since each is a name and an amount, with nothing to sort. A history has exact times and not relative_time, since it's a record of who said what when.
 
 ## Putting it online
-Data from an earlier release opens as it is. Back it up first, since that release may not open it again.
+Data from an earlier release opens as it is. Back it up first, since that release may not open it again. If it has a broadcaster twice, with different spaces in its name or country, both are charged until a producer removes one.
 
 Stet's pages are experimental, and `stet doc KNOWN.pages` lists their known bugs.
 
