@@ -89,7 +89,7 @@ test "a liaison can't tell what another's broadcaster can pay, or read its notes
 }
 
 // These pairs give the same line-up today, but not after every answer that Bo could record. He sees
-// who remains, so recording is the one thing that can tell him more (NOTES.md, Decided).
+// who remains, so recording is the one thing that can tell him more (NOTES.md, rule 9).
 test "nor can they tell if it's close to the fee, unless they change who remains" with scenarios {
   set_time_limit(5m)
   (name, low, high) = each(("Delta", 121_000, 500_000), ("Fjord", 10, 57_000))

@@ -17,7 +17,7 @@ import ./state { State }
 import ./support { Money }
 import ./what_if { TriedGrant }
 
-// The two contests agree on all that this liaison may know (NOTES.md, rule 14). They may differ in
+// The two contests agree on all that this liaison may know (NOTES.md, rule 9). They may differ in
 // the fund, in others' ceilings, grants, notes and earlier answers, and in the rounds that those
 // lead to.
 spec fn look_alike(one: State, other: State, user: User) -> Bool {
