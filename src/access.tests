@@ -5,14 +5,13 @@ import server/two_worlds
 import ../share/broadcaster { Broadcaster }
 import ../share/position { Answer, Position }
 import ../share/terms { Terms }
-import ./account { joined, signed_in }
 import ./answers { recording }
 import ./authors { hand_over }
 import ./broadcasters { Removal }
 import ./contest
+import ./helpers/accounts { joined, renaming, signed_in }
 import ./main { play }
-import ./names { renaming }
-import ./people { invited }
+import ./people
 import ./quintet { quintet }
 import ./roles { Role }
 import ./starlight { starlight }
@@ -37,7 +36,7 @@ test "each route keeps users apart" with scenarios {
 test "only a producer can tell what a liaison's email address is" with scenarios {
   set_time_limit(5m)
   two_worlds.run(play, worlds => {
-    (admin, (bo, _)) = (signed_in("admin"), invited("bo"))
+    (admin, (bo, _)) = (signed_in("admin"), joined("bo"))
     _ = worlds.secretly_either(
       owner: admin,
       outsiders: [bo, anonymous()],
@@ -59,7 +58,7 @@ test "nor can a liaison who reads a colleague's answers, or a demoted producer" 
 }
 
 fn inherit_an_answer(edit worlds: two_worlds.Worlds, first_role: Role) {
-  (producer, (bo, bo_id)) = (signed_in("admin"), invited("bo", first_role))
+  (producer, (bo, bo_id)) = (signed_in("admin"), joined("bo", first_role))
   id = add_small(producer, "Aurora", bo_id)
   _ = worlds.secretly_either(
     owner: producer,
@@ -75,7 +74,7 @@ fn inherit_an_answer(edit worlds: two_worlds.Worlds, first_role: Role) {
 }
 
 fn answer_as_colleague(producer: TestClient, id: Str, mailbox: Str) -> Reply {
-  (colleague, colleague_id) = invited(mailbox)
+  (colleague, colleague_id) = joined(mailbox)
   _ = colleague.send(renaming(colleague, "Colleague"))
   hand_over(producer, id, colleague_id)
   colleague.post_call(recording(colleague, id, :confirmed, 700))
@@ -124,7 +123,7 @@ test "a liaison can't tell which round priced out their broadcaster" with scenar
 }
 
 fn price_out_in_either_round(edit worlds: two_worlds.Worlds) {
-  (producer, (ann, ann_id), (bo, bo_id)) = (signed_in("admin"), invited("ann"), invited("bo"))
+  (producer, (ann, ann_id), (bo, bo_id)) = (signed_in("admin"), joined("ann"), joined("bo"))
   _ = producer.send(Server.contest.set_terms(Edit.of(Terms {}, Terms { cost: 120 })))
   for (name, ceiling) in [("Aurora", 120), ("Boreal", 0)] {
     _ = ann.send(recording(ann, add_small(producer, name, ann_id), :confirmed, ceiling))
@@ -200,7 +199,7 @@ test "a liaison can't tell the ceiling of a broadcaster that isn't counted" with
   set_time_limit(5m)
   answer = each(Answer.declined, :awaiting)
   two_worlds.run(play, worlds => {
-    ((ann, ann_id), (bo, _)) = (invited("ann"), invited("bo"))
+    ((ann, ann_id), (bo, _)) = (joined("ann"), joined("bo"))
     id = add_small(signed_in("admin"), "Aurora", ann_id)
     record_either(edit worlds, ann, id, answer, outsider: bo)
     try_removing_and_renaming(bo, id)
@@ -210,7 +209,7 @@ test "a liaison can't tell the ceiling of a broadcaster that isn't counted" with
 test "a liaison can't tell what another's broadcaster said earlier, or how often" with scenarios {
   set_time_limit(5m)
   two_worlds.run(play, worlds => {
-    ((ann, ann_id), (bo, _)) = (invited("ann"), invited("bo"))
+    ((ann, ann_id), (bo, _)) = (joined("ann"), joined("bo"))
     id = add_small(signed_in("admin"), "Aurora", ann_id)
     _ = worlds.secretly(
       owner: ann,
@@ -227,7 +226,7 @@ test "a former liaison can't read what they recorded, or what came after" with s
   set_time_limit(5m)
   is_bos_secret = each(true, false)
   two_worlds.run(play, worlds => {
-    (producer, (ann, ann_id), (bo, bo_id)) = (signed_in("admin"), invited("ann"), invited("bo"))
+    (producer, (ann, ann_id), (bo, bo_id)) = (signed_in("admin"), joined("ann"), joined("bo"))
     id = add_small(producer, "Aurora", bo_id)
     _ = bo.send(recording(bo, id, :wavering, 800))
     if is_bos_secret { record_either(edit worlds, bo, id, :confirmed, outsider: bo) }
@@ -245,8 +244,8 @@ test "a former liaison can't read what they recorded, or what came after" with s
 test "a demoted producer can't tell a ceiling, though they stay signed in" with scenarios {
   set_time_limit(5m)
   two_worlds.run(play, worlds => {
-    (producer, (ann, ann_id)) = (signed_in("admin"), invited("ann"))
-    (cy, cy_id) = invited("cy", :producer)
+    (producer, (ann, ann_id)) = (signed_in("admin"), joined("ann"))
+    (cy, cy_id) = joined("cy", :producer)
     id = add_small(cy, "Aurora", ann_id)
     record_either(edit worlds, ann, id, :confirmed, outsider: cy)
     producer.send(Server.people.set_role(cy_id, :liaison))
@@ -281,9 +280,9 @@ const open_to_visitors = "/_calls/account/join /_calls/account/sign_in /_calls/r
 // This is called for each of two users, on one server. If the test can't make an export work, it
 // prints a line to add here, and a release waits for that.
 fn set_up_users(name: Str) -> Customer {
-  ((user, user_id), signed_out, admin) = (invited(name), joined("old-{name}"), signed_in("admin"))
+  ((user, user_id), signed_out, admin) = (joined(name), joined("old-{name}").0, signed_in("admin"))
   expect signed_out.post("/_calls/sign_out", "").status() == 204
-  (leaver, leaver_id) = invited("left-{name}", :producer)
+  (leaver, leaver_id) = joined("left-{name}", :producer)
   theirs = Broadcaster { name: "{name} TV", country: "Norway", band: :small, liaison_id: user_id }
   id = admin.send(Server.broadcasters.add(theirs))
   _ = user.send(recording(user, id, :wavering, 700, note: "A note by {name}"))

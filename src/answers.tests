@@ -2,10 +2,9 @@ import tasks
 import server/scenarios { TestClient }
 import ../share/position { Answer }
 import ../share/terms { Euros }
-import ./account { signed_in }
 import ./broadcasters { Removal }
+import ./helpers/accounts { joined, signed_in }
 import ./main { play }
-import ./people { invited }
 
 with scenarios
 
@@ -14,7 +13,7 @@ const first_answer = Edit.of(Position {}, Position { answer: :confirmed, ceiling
 
 // Returns Ann, and the id of a broadcaster of hers that hasn't answered.
 fn ann_and_aurora() -> (TestClient, Text) {
-  (ann, liaison_id) = invited("ann")
+  (ann, liaison_id) = joined("ann")
   (ann, signed_in("admin").send(Server.broadcasters.add(Broadcaster { ..aurora, liaison_id })))
 }
 
@@ -63,7 +62,7 @@ test "a history is full at a thousand answers, and can still be read and removed
 test "neither another liaison nor a producer can record an answer" {
   play(() => {
     (ann, id) = ann_and_aurora()
-    for other in [invited("bo").0, signed_in("admin")] {
+    for other in [joined("bo").0, signed_in("admin")] {
       expect other.send(Server.answers.record(id, first_answer)) fails e
         and e.message == "Only this broadcaster's liaison can record its answer."
     }
@@ -74,7 +73,7 @@ test "neither another liaison nor a producer can record an answer" {
 
 test "a broadcaster's file goes with it to a new liaison" {
   play(() => {
-    ((ann, id), (bo, bo_id)) = (ann_and_aurora(), invited("bo"))
+    ((ann, id), (bo, bo_id)) = (ann_and_aurora(), joined("bo"))
     _ = ann.send(Server.answers.record(id, first_answer))
     from_old_screen = recording(ann, id, :declined, none)
     seen_by_bo = bo.send(Server.answers.dossier(id))

@@ -4,12 +4,12 @@ import random
 import test_tabs { BrowserTab, css }
 import server/scenarios { TestClient, wait }
 import ../share/broadcaster { Broadcaster }
-import ./account { signed_in }
+import ./account
 import ./answers { recording }
 import ./broadcasters
+import ./helpers/accounts { joined, renaming, signed_in }
 import ./main { play }
-import ./names { renaming }
-import ./people { invited }
+import ./people
 import ./roles { Role }
 import ./trio { add_with_answer, trio }
 
@@ -46,7 +46,7 @@ test "a producer sees each author's address, whoever has their name now, and a l
 
 test "a producer who is made a liaison is sent no more addresses, even on a page that's open" {
   play(() => {
-    (team, (cy, cy_id)) = (trio(), invited("Cy", :producer))
+    (team, (cy, cy_id)) = (trio(), joined("Cy", :producer))
     hand_over(team.producer, team.serbian, cy_id)
     tab = cy.open_tab("/broadcasters/{team.serbian}")
     expect authors(tab) == ["Bo (bo@example.com)"]
@@ -69,7 +69,7 @@ test "whatever people are called, and wherever they've gone, each answer leads t
   set_time_limit(2m)
   play(() => {
     (producer, mailboxes) = (signed_in("admin"), ["ann", "bo", "cy"])
-    people = mailboxes.map(mailbox => invited(mailbox))
+    people = mailboxes.map(mailbox => joined(mailbox))
     id = add_with_answer(producer, people[0], "Aurora", "Norway", :confirmed, 0)
     wanted_names = ["ann", "bo", "Аnn", "ann (ann@example.com)", "ann@example.com"]
     var rng = random.new(seed), recorded_by: List<Int> = [0]

@@ -1,19 +1,18 @@
 // What producers and liaisons do to a broadcaster through the page. starlight.tests has the sums.
 import test_tabs { css }
-import server/scenarios { becomes_true, wait }
+import server/scenarios { wait }
 import ../share/position { Answer }
-import ./account { signed_in }
 import ./answers { positions, recording }
+import ./helpers/accounts { joined, signed_in }
 import ./lineup_page { table_rows }
 import ./main { play }
-import ./people { invited }
 import ./starlight { starlight }
 
 with scenarios, test_tabs
 
 test "a producer adds broadcasters one after another, but not the same one twice" {
   play(() => {
-    _ = invited("ann")
+    _ = joined("ann")
     tab = signed_in("admin").open_tab("/")
     tab.click("Add broadcasters")
     for (name, liaison) in [

@@ -1,9 +1,9 @@
 import tasks
 import server/scenarios { TestClient, kill, start }
-import ./account { signed_in }
-import ./main { play }
-import ./people { invited }
+import ./helpers/accounts { joined, signed_in }
 import ./lineup
+import ./main { play }
+import ./people
 
 with scenarios
 
@@ -27,7 +27,7 @@ test "a broadcaster is added once, even if the call is sent again after a restar
 
 test "of two producers who add the same broadcaster at once, one is told that it's there" {
   play(() => {
-    producers = [signed_in("admin"), invited("pia", :producer).0]
+    producers = [signed_in("admin"), joined("pia", :producer).0]
     spellings = [aurora, Broadcaster { ..aurora, name: " AURORA" }]
     replies = tasks.map_index(2, i => producers[i].post_call(Server.broadcasters.add(spellings[i])))
     expect replies.count(reply => reply.contains("is already on the list")) == 1
@@ -37,7 +37,7 @@ test "of two producers who add the same broadcaster at once, one is told that it
 
 test "a liaison can't change the list, even for their own broadcaster" {
   play(() => {
-    (ann, ann_id) = invited("ann")
+    (ann, ann_id) = joined("ann")
     hers = Broadcaster { ..aurora, liaison_id: ann_id }
     id = signed_in("admin").send(Server.broadcasters.add(hers))
     change = Edit.of(hers, Broadcaster { ..hers, band: :major })
@@ -54,7 +54,7 @@ test "a liaison can't change the list, even for their own broadcaster" {
 
 test "a liaison who has been disabled keeps their broadcasters, but gets no more" {
   play(() => {
-    (producer, (_, ann_id)) = (signed_in("admin"), invited("ann"))
+    (producer, (_, ann_id)) = (signed_in("admin"), joined("ann"))
     hers = Broadcaster { ..aurora, liaison_id: ann_id }
     id = producer.send(Server.broadcasters.add(hers))
     producer.send(Server.people.set_disabled(ann_id, true))

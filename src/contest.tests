@@ -1,9 +1,8 @@
 import test_tabs { css }
 import server/scenarios { becomes_true, kill, start }
 import ../share/terms { Weights }
-import ./account { joined, signed_in }
+import ./helpers/accounts { joined, signed_in }
 import ./main { play }
-import ./people { invited }
 import ./starlight { starlight }
 
 with scenarios
@@ -44,13 +43,13 @@ test "a negative cost and a weight of zero are explained, and not saved" with te
 test "a liaison can't set the terms" {
   play(() => {
     change = Server.contest.set_terms(Edit.of(Terms {}, Terms { cost: 1 }))
-    expect joined("ann").send(change) fails e and e.message == "Only a producer can do that."
+    expect joined("ann").0.send(change) fails e and e.message == "Only a producer can do that."
   })
 }
 
 test "a producer whose screen is behind doesn't undo another's change" {
   play(() => {
-    (first, (second, _)) = (signed_in("admin"), invited("pia", :producer))
+    (first, (second, _)) = (signed_in("admin"), joined("pia", :producer))
     _ = first.send(Server.contest.set_terms(Edit.of(Terms {}, Terms { cost: 500 })))
     late = Server.contest.set_terms(Edit.of(Terms {}, Terms { cost: 700 }))
     expect second.send(late) fails e and e.code == "changed_elsewhere"

@@ -6,8 +6,9 @@ import ../share/terms { Terms }
 import ./answers { recording }
 import ./authors { hand_over }
 import ./contest
+import ./helpers/accounts { joined }
 import ./main { play }
-import ./people { invited }
+import ./people
 import ./quintet { Quintet, quintet }
 import ./starlight { starlight }
 import ./support { granting }
@@ -175,7 +176,7 @@ const fees_alone: List<Text> = [
 
 test "a demoted producer's next download has no invoices, and no cache keeps their last" {
   play(() => {
-    (producer, (pia, pia_id)) = (with_delta_supported().producer, invited("Pia", :producer))
+    (producer, (pia, pia_id)) = (with_delta_supported().producer, joined("Pia", :producer))
     expect sheet(pia) == delta_supported
     expect pia.get("/fees.csv").header("cache-control") == "private, no-store"
     producer.send(Server.people.set_role(pia_id, :liaison))

@@ -1,41 +1,24 @@
 // What becomes of an invitation when its sender stops being a producer.
 import tasks
 import test_tabs { css }
-import server/scenarios { TestClient, anonymous, checkpoint, kill, start, wait }
-import ./account { mailed_code, signed_in }
+import server/scenarios { anonymous, checkpoint, kill, start, wait }
 import ./authors { hand_over }
+import ./helpers/accounts {
+  can_join, disabled_names, id_of, invite, joined, mailed_code, signed_in,
+}
 import ./main { play }
-import ./people { id_of, invited }
 import ./quintet { quintet }
 import ./roles { Role }
 import ./reset
+import ./account
+import ./people
 
 with scenarios, test_tabs
-
-// Returns the code in their link.
-fn invite(producer: TestClient, name: Str, role: Role = :liaison) -> Text {
-  since = checkpoint()
-  producer.send(Server.people.invite(name, "{name.lower_ascii()}@example.com", role))
-  mailed_code(name, since)
-}
-
-pub fn can_join(code: Str) -> Bool {
-  anonymous().send(Server.reset.set_password(code, "a-password")) catch refusal {
-    expect refusal.code == "bad-link"
-    return false
-  }
-
-  true
-}
-
-pub fn disabled_names(producer: TestClient) -> List<Text> {
-  producer.send(Server.people.list()).filter(it => it.is_disabled).map(it => it.name)
-}
 
 test "a producer who is disabled or demoted takes their open invitations with them" {
   play(() => {
     team = quintet()
-    (me, (pia, pia_id)) = (team.producer, invited("Pia", :producer))
+    (me, (pia, pia_id)) = (team.producer, joined("Pia", :producer))
     (quin, rae, sam) = (invite(pia, "Quin", :producer), invite(pia, "Rae"), invite(pia, "Sam"))
     tom = invite(me, "Tom")
     hand_over(me, team.ids["Echo"], id_of(me, "rae"))
@@ -86,7 +69,7 @@ test "enabling someone who hasn't accepted mails them a new link" {
 
 test "an invitation that's sent just as its sender is disabled is refused, or disabled too" {
   play(() => {
-    (me, (pia, pia_id)) = (signed_in("admin"), invited("Pia", :producer))
+    (me, (pia, pia_id)) = (signed_in("admin"), joined("Pia", :producer))
     requests = [
       me.new_call(
         each(Server.people.set_disabled(pia_id, true), Server.people.set_role(pia_id, :liaison))
@@ -103,7 +86,7 @@ test "an invitation that's sent just as its sender is disabled is refused, or di
 
 test "with no mail, someone who has accepted can be enabled, but not someone who needs a link" {
   play(() => {
-    (me, (_, ann_id)) = (signed_in("admin"), invited("Ann"))
+    (me, (_, ann_id)) = (signed_in("admin"), joined("Ann"))
     _ = invite(me, "Rae")
     kill()
     start(["MAIL_FROM="])

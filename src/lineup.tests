@@ -1,8 +1,8 @@
 import tasks
 import test_tabs
 import server/scenarios { TestClient, anonymous }
-import ./account { joined }
 import ./answers { recording }
+import ./helpers/accounts { joined }
 import ./main { play }
 import ./starlight { starlight }
 
@@ -10,7 +10,7 @@ with scenarios
 
 test "a new contest has no broadcasters, and a visitor can't look" with test_tabs {
   play(() => {
-    expect joined("ann").open_tab("/").is_visible("No broadcasters have been invited yet.")
+    expect joined("ann").0.open_tab("/").is_visible("No broadcasters have been invited yet.")
     expect anonymous().send(Server.lineup.current()) fails e and e.kind is :signed_out
   })
 }

@@ -6,18 +6,18 @@ import server/scenarios { TestClient }
 import ../share/broadcaster { Band, Broadcaster }
 import ../share/position { Answer }
 import ../share/terms { Euros, Terms, Weights }
-import ./account { signed_in }
 import ./answers { recording }
 import ./authors { hand_over }
 import ./broadcasters
 import ./contest
 import ./fee_sheet { sheet }
 import ./fund { Grants }
+import ./helpers/accounts { joined, signed_in }
 import ./lineup { Lineup }
 import ./main { play }
-import ./what_if { as_grants }
-import ./people { invited }
+import ./people
 import ./support { granting, resizing }
+import ./what_if { as_grants }
 
 with scenarios
 
@@ -213,7 +213,7 @@ fn sheet_for(terms: Terms, invitees: [Invitee], visible: [Text]) -> List<Text> {
 test "the spreadsheet splits and adds up the fees that its reader may see" (seed: u32) {
   set_time_limit(2m)
   play(() => {
-    (producer, (ann, ann_id)) = (signed_in("admin"), invited("ann"))
+    (producer, (ann, ann_id)) = (signed_in("admin"), joined("ann"))
     var rng = random.new(seed)
     terms = random_terms(edit rng)
     save_terms(producer, terms)

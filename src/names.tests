@@ -1,20 +1,14 @@
 // Which names people may take. trio.tests has the contest.
-import calls { Edit }
 import tasks
 import test_tabs { css }
-import server/scenarios { TestClient }
-import ./account { Profile, UserName }
+import server/scenarios
+import ./account
+import ./helpers/accounts { renaming }
 import ./main { play }
 import ./people
 import ./trio { trio }
 
 with scenarios, test_tabs
-
-// Returns the call that an up-to-date page would make.
-pub fn renaming(client: TestClient, name: UserName) -> calls.ExportCall<Profile> {
-  saved = Profile { name: client.send(Server.account.my_name()) }
-  Server.account.rename(Edit.of(saved, Profile { name }))
-}
 
 test "a liaison can't take a colleague's name, even once she's disabled" {
   play(() => {

@@ -5,12 +5,12 @@ import test_tabs { BrowserTab, css }
 import server/scenarios
 import ../share/position { Answer, Outlook }
 import ../share/terms { Terms }
-import ./account { signed_in }
 import ./answers { recording }
-import ./main { play }
-import ./trio { add_with_answer, trio }
-import ./people
 import ./contest
+import ./helpers/accounts { signed_in }
+import ./main { play }
+import ./people
+import ./trio { add_with_answer, trio }
 
 with scenarios, test_tabs
 

@@ -1,7 +1,7 @@
 // How people get from one screen to another.
 import test_tabs { BrowserTab, css }
 import server/scenarios { wait }
-import ./account { joined }
+import ./helpers/accounts { joined }
 import ./main { play }
 import ./starlight { starlight }
 
@@ -9,7 +9,7 @@ with scenarios, test_tabs
 
 test "the top bar leads back to the line-up" {
   play(() => {
-    tab = joined("ann").open_tab("/mine")
+    tab = joined("ann").0.open_tab("/mine")
     tab.click("Line-up")
     expect tab.address() == "/" and tab.texts(css("h1")) == ["Song contest"]
   })

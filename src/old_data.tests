@@ -7,14 +7,13 @@
 import calls { Edit, Seen }
 import server/scenarios { TestClient, anonymous, checkpoint, wait }
 import ../share/broadcaster { Broadcaster }
-import ./account { mailed_code, signed_in }
+import ./account
 import ./answers { recording }
 import ./broadcasters { Removal }
-import ./invitations { can_join, disabled_names }
+import ./helpers/accounts { can_join, disabled_names, id_of, mailed_code, renaming, signed_in }
 import ./lineup
 import ./main { play_on }
-import ./names { renaming }
-import ./people { id_of }
+import ./people
 import ./reset
 import ./spaces { adding }
 

@@ -1,21 +1,14 @@
 // "Save these grants" and a colleague's change to one of them. quintet.tests has the contest.
 import test_tabs { BrowserTab, css }
-import server/scenarios { anonymous, as_user, wait }
+import server/scenarios { wait }
 import ./account { sign_in_by_form }
+import ./helpers/accounts { change_password_elsewhere, joined }
 import ./main { play }
-import ./people { invited }
 import ./quintet { Quintet, quintet }
 import ./support { granting, grants_of }
 import ./tried_grants_page { tried, try_grant, without_boreal }
 
 with scenarios, test_tabs
-
-// Ends the first producer's other sessions, and keeps the password that `signed_in` uses.
-pub fn change_password_elsewhere() {
-  signing_in = Server.account.sign_in("admin@example.com", "a-password")
-  phone = as_user("phone").with_login(anonymous().post_call(signing_in))
-  phone.send(Server.account.change_password("a-password", "a-password"))
-}
 
 pub fn reconnect(tab: BrowserTab) {
   tab.set_network(:ok)
@@ -29,7 +22,7 @@ pub fn is_stopped(tab: BrowserTab) -> Bool {
 test "a change that was missed offline stops the first save, whatever was tried meanwhile" {
   play(() => {
     team = quintet()
-    (tab, pia) = (team.producer.open_tab("/what-if"), invited("Pia", :producer).0)
+    (tab, pia) = (team.producer.open_tab("/what-if"), joined("Pia", :producer).0)
     (is_changed, tries_echo) = (each(true, false), each(false, true))
     try_grant(tab, "Delta", "5")
     tab.set_network(:offline)
@@ -50,7 +43,7 @@ test "a change that was missed offline stops the first save, whatever was tried 
 test "a change that was made while the page asked for a new sign-in stops the first save" {
   play(() => {
     team = quintet()
-    (tab, pia) = (team.producer.open_tab("/what-if"), invited("Pia", :producer).0)
+    (tab, pia) = (team.producer.open_tab("/what-if"), joined("Pia", :producer).0)
     try_grant(tab, "Delta", "5")
     change_password_elsewhere()
     wait(40s)
@@ -68,7 +61,7 @@ test "a change that was made while the page asked for a new sign-in stops the fi
 test "a raise that was tried offline doesn't cut a colleague's grant at the first save" {
   play(() => {
     team = quintet()
-    (tab, pia) = (without_boreal(team), invited("Pia", :producer).0)
+    (tab, pia) = (without_boreal(team), joined("Pia", :producer).0)
     tab.set_network(:offline)
     tab.click("Try this raise")
     _ = pia.send(granting(team.ids["Delta"], 0, 20))
@@ -84,7 +77,7 @@ test "a raise that was tried offline doesn't cut a colleague's grant at the firs
 test "neither a double click nor a press that never arrived gets past the stop" {
   play(() => {
     team = quintet()
-    (tab, pia) = (team.producer.open_tab("/what-if"), invited("Pia", :producer).0)
+    (tab, pia) = (team.producer.open_tab("/what-if"), joined("Pia", :producer).0)
     try_grant(tab, "Delta", "5")
     _ = pia.send(granting(team.ids["Delta"], 0, 20))
     wait(2s)
@@ -104,7 +97,7 @@ test "neither a double click nor a press that never arrived gets past the stop" 
 test "a stop only excuses the grants that were in that press" {
   play(() => {
     team = quintet()
-    (tab, pia) = (team.producer.open_tab("/what-if"), invited("Pia", :producer).0)
+    (tab, pia) = (team.producer.open_tab("/what-if"), joined("Pia", :producer).0)
     try_grant(tab, "Delta", "5")
     _ = pia.send(granting(team.ids["Delta"], 0, 20))
     wait(2s)

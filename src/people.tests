@@ -1,26 +1,11 @@
-import test_tabs { css, open_tab }
-import server/scenarios { TestClient, anonymous, checkpoint }
-import ./account { mailed_code, signed_in }
+import test_tabs
+import server/scenarios { anonymous, checkpoint }
 import ./answers { recording }
+import ./helpers/accounts { id_of, joined, mailed_code, signed_in }
 import ./main { play }
 import ./people
 import ./reset
-import ./roles { Role }
 import ./starlight { starlight }
-
-// Returns someone whom the first producer has invited, and their account's id.
-pub fn invited(name: Str, role: Role = :liaison) -> (TestClient, Text) {
-  (admin, since) = (signed_in("admin"), checkpoint())
-  mailbox = name.lower_ascii()
-  admin.send(Server.people.invite(name, "{mailbox}@example.com", role))
-  anonymous().send(Server.reset.set_password(mailed_code(mailbox, since), "a-password"))
-  (signed_in(mailbox), id_of(admin, mailbox))
-}
-
-pub fn id_of(staff: TestClient, name: Str) -> Text {
-  everyone = staff.send(Server.people.list())
-  copy (everyone.first_where(it => it.email == "{name}@example.com") else panic("not listed")).id
-}
 
 test "a producer invites another, demotes them, and disables them" with scenarios, test_tabs {
   play(() => {
@@ -43,7 +28,7 @@ test "a producer invites another, demotes them, and disables them" with scenario
 
 test "a liaison can't see or change the team" with scenarios {
   play(() => {
-    ((ann, ann_id), (_, bo_id)) = (invited("ann"), invited("bo"))
+    ((ann, ann_id), (_, bo_id)) = (joined("ann"), joined("bo"))
     inviting = Server.people.invite("cy", "cy@example.com", :liaison)
     expect ann.send(inviting) fails e and e.kind is :forbidden
     expect ann.send(Server.people.list()) fails e and e.kind is :forbidden
@@ -56,7 +41,7 @@ test "a liaison can't see or change the team" with scenarios {
 
 test "a producer can disable another, even the first, but not themselves" with scenarios {
   play(() => {
-    ((ann, ann_id), first) = (invited("ann", :producer), signed_in("admin"))
+    ((ann, ann_id), first) = (joined("ann", :producer), signed_in("admin"))
     ann.send(Server.people.set_disabled(id_of(ann, "admin"), true))
     expect first.send(Server.people.list()) fails e and e.kind is :signed_out
     expect ann.send(Server.people.set_disabled(ann_id, true)) fails e and e.kind is :forbidden
@@ -80,7 +65,7 @@ test "a disabled liaison is shut out, and the team shows what they leave to hand
 
 test "a producer is asked before a liaison gets to see every ceiling" with scenarios, test_tabs {
   play(() => {
-    ((ann, _), tab) = (invited("ann"), signed_in("admin").open_tab("/people"))
+    ((ann, _), tab) = (joined("ann"), signed_in("admin").open_tab("/people"))
     tab.click("Make ann@example.com producer")
     expect not ann.send(Server.account.is_producer())
     tab.click("Promote")

@@ -3,10 +3,9 @@ import calls { Edit }
 import test_tabs { BoundingBox, BrowserTab, css }
 import server/scenarios
 import ../share/terms { Terms }
-import ./account { signed_in }
 import ./contest
+import ./helpers/accounts { joined, signed_in }
 import ./main { play }
-import ./people { invited }
 import ./quintet { quintet }
 import ./support { grants_of }
 import ./tried_grants_page { try_grant }
@@ -17,7 +16,7 @@ with scenarios, test_tabs
 // Each broadcaster pays 100 today. The waverers are "TV 01" and so on, and could pay anything. One
 // more has confirmed, and can't pay more than 100.
 fn open_preview(waverers: Int, width: Int, height: Int) -> BrowserTab {
-  (producer, ann, cost) = (signed_in("admin"), invited("ann"), 100 * (waverers + 1))
+  (producer, ann, cost) = (signed_in("admin"), joined("ann"), 100 * (waverers + 1))
   _ = producer.send(Server.contest.set_terms(Edit.of(Terms {}, Terms { cost })))
   for n in 1..=waverers {
     _ = add_with_answer(producer, ann, "TV {n.zero_pad(2)}", "Malta", :wavering, cost)

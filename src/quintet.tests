@@ -6,11 +6,10 @@ import server/scenarios { TestClient }
 import ../share/broadcaster { Band, Broadcaster }
 import ../share/position { Answer }
 import ../share/terms { Euros, Terms }
-import ./account { signed_in }
 import ./answers { recording }
 import ./broadcasters
 import ./contest
-import ./people { invited }
+import ./helpers/accounts { joined, signed_in }
 import ./support { resizing }
 
 pub table Invitee | title: Str | country: Str | band: Band | is_anns: Bool | answer: Answer
@@ -33,7 +32,7 @@ pub data Quintet {
 }
 
 pub fn quintet() -> Quintet {
-  (producer, (ann, ann_id), (bo, bo_id)) = (signed_in("admin"), invited("Ann"), invited("Bo"))
+  (producer, (ann, ann_id), (bo, bo_id)) = (signed_in("admin"), joined("Ann"), joined("Bo"))
   _ = producer.send(Server.contest.set_terms(Edit.of(Terms {}, Terms { cost: 1_200 })))
   _ = producer.send(resizing(0, 100))
   var ids = Map<Text, Text>()

@@ -3,9 +3,9 @@ import calls
 import server/scenarios { TestClient }
 import ../share/broadcaster { Broadcaster }
 import ./broadcasters
+import ./helpers/accounts { renaming }
 import ./lineup
 import ./main { play }
-import ./names { renaming }
 import ./quintet { quintet }
 import ./state { State }
 

@@ -10,11 +10,10 @@ import server/scenarios { TestClient }
 import ../share/broadcaster { Band, Broadcaster }
 import ../share/position { Answer }
 import ../share/terms { Euros, Terms }
-import ./account { signed_in }
 import ./answers { recording }
 import ./broadcasters
 import ./contest
-import ./people { invited }
+import ./helpers/accounts { joined, signed_in }
 
 table Invitee | title: Str | country: Str | band: Band | is_anns: Bool | answer: Answer
     | ceiling: Euros? {
@@ -32,7 +31,7 @@ table Invitee | title: Str | country: Str | band: Band | is_anns: Bool | answer:
 pub data Starlight { producer: TestClient, ann: TestClient, bo: TestClient, ids: Map<Text, Text> }
 
 pub fn starlight() -> Starlight {
-  (producer, (ann, ann_id), (bo, bo_id)) = (signed_in("admin"), invited("ann"), invited("bo"))
+  (producer, (ann, ann_id), (bo, bo_id)) = (signed_in("admin"), joined("ann"), joined("bo"))
   _ = producer.send(
     Server.contest.set_terms(Edit.of(Terms {}, Terms { title: "Starlight", cost: 1_200_000 }))
   )

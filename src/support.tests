@@ -1,13 +1,12 @@
 // quintet.tests has the contest.
 import tasks
 import server/scenarios { TestClient, kill, start }
-import ./account { signed_in }
 import ./answers { positions, recording }
-import ./broadcasters { Removal }
 import ./authors { hand_over }
+import ./broadcasters { Removal }
+import ./helpers/accounts { joined, signed_in }
 import ./lineup { figures }
 import ./main { play }
-import ./people { invited }
 import ./quintet { Quintet, quintet }
 
 with scenarios
@@ -60,7 +59,7 @@ test "a grant stays promised until its broadcaster is removed, and adds nothing 
 test "of two producers who promise the same money at once, exactly one succeeds" {
   play(() => {
     team = quintet()
-    both = [(team.producer, "Delta"), (invited("Pia", :producer).0, "Echo")]
+    both = [(team.producer, "Delta"), (joined("Pia", :producer).0, "Echo")]
     outcomes = tasks.map_index(2, i => {
       _ = both[i].0.send(granting(team.ids[both[i].1], 0, 60)) catch e { return e.message }
       "Saved"
@@ -76,7 +75,7 @@ test "nor can one lower the fund while another promises it" {
     team = quintet()
     both = [
       (team.producer, granting(team.ids["Delta"], 0, 60)),
-      (invited("Pia", :producer).0, resizing(100, 50)),
+      (joined("Pia", :producer).0, resizing(100, 50)),
     ]
     _ = tasks.map_index(2, i => both[i].0.post_call(both[i].1))
     expect totals(team.producer) is "100: 60 promised, 40 free, pays 0"
@@ -208,7 +207,7 @@ test "tried grants are saved all together or not at all, and nothing else is" {
 test "none is saved if one has been changed, or its broadcaster removed, since the preview" {
   play(() => {
     team = quintet()
-    (late, pia) = (saving(team, [("Echo", 5), ("Delta", 10)]), invited("Pia", :producer).0)
+    (late, pia) = (saving(team, [("Echo", 5), ("Delta", 10)]), joined("Pia", :producer).0)
     _ = pia.send(granting(team.ids["Delta"], 0, 20))
     expect team.producer.send(late) fails e and e.code == "changed_elsewhere"
     expect grants_of(team) == [0, 0, 0, 20, 0]
@@ -226,7 +225,7 @@ test "of two sets of tried grants that don't fit together, one is saved whole" {
     team = quintet()
     both = [
       (team.producer, saving(team, [("Aurora", 30), ("Boreal", 30)])),
-      (invited("Pia", :producer).0, saving(team, [("Delta", 30), ("Echo", 30)])),
+      (joined("Pia", :producer).0, saving(team, [("Delta", 30), ("Echo", 30)])),
     ]
     _ = tasks.map_index(2, i => both[i].0.post_call(both[i].1))
     expect grants_of(team) is [30, 30, 0, 0, 0] | [0, 0, 0, 30, 30]

@@ -1,8 +1,8 @@
 // Reads back what the screens show of grants and the fund. quintet.tests has the contest.
 import test_tabs { BrowserTab, css }
 import server/scenarios { wait }
-import ./account { joined, signed_in }
 import ./answers { recording }
+import ./helpers/accounts { joined, signed_in }
 import ./lineup_page { table_rows }
 import ./main { play }
 import ./quintet { quintet }
@@ -141,6 +141,6 @@ test "a new contest's fund is empty, and a liaison is turned away" {
     tab = signed_in("admin").open_tab("/fund")
     expect stats(tab) == ["Fund €0", "Promised €0", "Free €0", "Pays today €0"]
     expect tab.has_text(css(".empty"), "nobody to give a grant")
-    expect joined("ann").open_tab("/fund").is_visible("Only a producer can do that.")
+    expect joined("ann").0.open_tab("/fund").is_visible("Only a producer can do that.")
   })
 }

@@ -1,10 +1,9 @@
 // Random changes to the team, compared with a plain model of who may still join.
 import random
 import server/scenarios { Checkpoint, checkpoint, wait }
-import ./account { mailed_code, signed_in }
-import ./invitations { can_join }
+import ./helpers/accounts { can_join, id_of, invite, joined, mailed_code, signed_in }
 import ./main { play }
-import ./people { id_of, invited }
+import ./people
 import ./roles { Role }
 
 with scenarios
@@ -100,7 +99,7 @@ fn Team.expect_listed(self, by: Str) {
 test "whatever producers do, a link works just while its sender has stayed one" (seed: u32) {
   set_time_limit(2m)
   play(() => {
-    _ = invited("pia", :producer)
+    _ = joined("pia", :producer)
     names: List<Text> = ["admin", "pia", "quin", "rae"]
     steps: [Step] = [
       :invite(:liaison), :invite(:liaison), :invite(:producer), :set_role(:liaison),

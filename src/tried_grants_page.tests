@@ -3,10 +3,10 @@ import test_tabs { BrowserTab, css }
 import server/scenarios { becomes_true, wait }
 import ../share/terms { Weights }
 import ./answers { recording }
+import ./helpers/accounts { joined }
 import ./lineup
 import ./lineup_page { table_rows }
 import ./main { play }
-import ./people { invited }
 import ./quintet { Quintet, quintet }
 import ./support { granting, grants_of, resizing }
 
@@ -145,7 +145,7 @@ test "grants are tried along with a leaver, a cost and weights, and only they ar
 test "another producer's change stops a save, whether or not it has reached the screen" {
   play(() => {
     team = quintet()
-    (tab, pia) = (without_boreal(team), invited("Pia", :producer).0)
+    (tab, pia) = (without_boreal(team), joined("Pia", :producer).0)
     try_grant(tab, "Delta", "10")
     news = each("is missed", "comes", "comes before another try")
     if news != "comes before another try" { try_grant(tab, "Echo", "5") }

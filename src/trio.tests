@@ -4,11 +4,10 @@ import server/scenarios { TestClient }
 import ../share/broadcaster { Broadcaster }
 import ../share/position { Answer }
 import ../share/terms { Euros, Terms }
-import ./account { signed_in }
 import ./answers { recording }
 import ./broadcasters
 import ./contest
-import ./people { invited }
+import ./helpers/accounts { joined, signed_in }
 
 // Ann and Bo are liaisons. The last three are the broadcasters' ids.
 pub data Trio {
@@ -23,7 +22,7 @@ pub data Trio {
 }
 
 pub fn trio() -> Trio {
-  (producer, ann, bo) = (signed_in("admin"), invited("Ann"), invited("Bo"))
+  (producer, ann, bo) = (signed_in("admin"), joined("Ann"), joined("Bo"))
   _ = producer.send(Server.contest.set_terms(Edit.of(Terms {}, Terms { cost: 300 })))
   Trio {
     producer,
@@ -37,7 +36,7 @@ pub fn trio() -> Trio {
   }
 }
 
-// Adds a small broadcaster, and returns its id. `liaison` is what `invited` returns.
+// Adds a small broadcaster, and returns its id. `liaison` is what `joined` returns.
 pub fn add_with_answer(
   producer: TestClient,
   liaison: (TestClient, Text),

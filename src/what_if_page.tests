@@ -1,8 +1,8 @@
 // Reads back what a preview shows. starlight.tests has the sums.
 import test_tabs { css }
 import server/scenarios { becomes_true, wait }
-import ./account { joined, signed_in }
 import ./answers { recording }
+import ./helpers/accounts { joined, signed_in }
 import ./lineup_page { table_rows }
 import ./main { play }
 import ./starlight { starlight }
@@ -106,6 +106,6 @@ test "an open preview follows a liaison's new ceiling" {
 test "there's nothing to preview in a new contest, and a liaison is turned away" {
   play(() => {
     expect signed_in("admin").open_tab("/what-if").has_text(css(".empty"), "nothing to preview")
-    expect joined("ann").open_tab("/what-if").is_visible("Only a producer can do that.")
+    expect joined("ann").0.open_tab("/what-if").is_visible("Only a producer can do that.")
   })
 }

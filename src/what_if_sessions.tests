@@ -5,11 +5,11 @@ import test_tabs { BrowserTab, css }
 import server/scenarios { TestClient, wait }
 import ../share/terms { Euros, Weights }
 import ./account { sign_in_by_form }
+import ./helpers/accounts { change_password_elsewhere, joined }
 import ./leaving_page { asks_at_a_link, set_counted }
 import ./main { play }
 import ./out_of_date_page { result, says_out_of_date }
-import ./overwrite_page { change_password_elsewhere, is_stopped, reconnect }
-import ./people { invited }
+import ./overwrite_page { is_stopped, reconnect }
 import ./quintet { Quintet, quintet }
 import ./support { granting, resizing }
 import ./tried_grants_page { try_grant }
@@ -212,7 +212,7 @@ test "in any session, results are honest, and no grant is replaced or lost unask
   play(() => {
     team = quintet()
     _ = team.producer.send(resizing(100, 10_000))
-    (tab, pia) = (team.producer.open_tab("/what-if"), invited("Pia", :producer).0)
+    (tab, pia) = (team.producer.open_tab("/what-if"), joined("Pia", :producer).0)
     tab.resize(390, 800)
     var session = Session { tab, pia, team, rng: random.new(seed) }
     session.expect_honest_result()
