@@ -2,21 +2,20 @@ import calls { Edit }
 import server/access_test { Customer }
 import server/scenarios { Reply, TestClient, anonymous }
 import server/two_worlds
-import ../share/broadcaster { Broadcaster }
 import ../share/position { Answer, Position }
 import ../share/terms { Terms }
-import ./answers { recording }
-import ./authors { hand_over }
 import ./broadcasters { Removal }
 import ./contest
 import ./helpers/accounts { joined, renaming, signed_in }
+import ./helpers/requests { adding, granting, hand_over, recording, resizing }
 import ./main { play }
 import ./people
 import ./quintet { quintet }
 import ./roles { Role }
 import ./starlight { starlight }
-import ./support { granting, resizing }
 import ./what_if { TriedGrant }
+import ./answers
+import ./support
 
 // This finds each export by itself, and fails if a liaison can see or change what's another's, or
 // use what's only for producers.
@@ -59,7 +58,7 @@ test "nor can a liaison who reads a colleague's answers, or a demoted producer" 
 
 fn inherit_an_answer(edit worlds: two_worlds.Worlds, first_role: Role) {
   (producer, (bo, bo_id)) = (signed_in("admin"), joined("bo", first_role))
-  id = add_small(producer, "Aurora", bo_id)
+  id = producer.send(adding("Aurora", liaison_id: bo_id))
   _ = worlds.secretly_either(
     owner: producer,
     outsiders: [bo],
@@ -126,22 +125,19 @@ fn price_out_in_either_round(edit worlds: two_worlds.Worlds) {
   (producer, (ann, ann_id), (bo, bo_id)) = (signed_in("admin"), joined("ann"), joined("bo"))
   _ = producer.send(Server.contest.set_terms(Edit.of(Terms {}, Terms { cost: 120 })))
   for (name, ceiling) in [("Aurora", 120), ("Boreal", 0)] {
-    _ = ann.send(recording(ann, add_small(producer, name, ann_id), :confirmed, ceiling))
+    id = producer.send(adding(name, liaison_id: ann_id))
+    _ = ann.send(recording(ann, id, :confirmed, ceiling))
   }
 
-  coral = add_small(producer, "Coral", ann_id)
-  _ = bo.send(recording(bo, add_small(producer, "Delta", bo_id), :confirmed, 39))
+  coral = producer.send(adding("Coral", liaison_id: ann_id))
+  delta = producer.send(adding("Delta", liaison_id: bo_id))
+  _ = bo.send(recording(bo, delta, :confirmed, 39))
   _ = worlds.secretly_either(
     owner: ann,
     outsiders: [bo],
     () => ann.post_call(recording(ann, coral, :confirmed, 20)),
     () => ann.post_call(recording(ann, coral, :confirmed, 35)),
   )
-}
-
-fn add_small(producer: TestClient, name: Str, liaison_id: Str) -> Text {
-  details = Broadcaster { name, country: "Norway", band: :small, liaison_id }
-  producer.send(Server.broadcasters.add(details))
 }
 
 // Delta's fee is 150 in both worlds. It could pay no more in either, so recording tells Ann
@@ -200,7 +196,7 @@ test "a liaison can't tell the ceiling of a broadcaster that isn't counted" with
   answer = each(Answer.declined, :awaiting)
   two_worlds.run(play, worlds => {
     ((ann, ann_id), (bo, _)) = (joined("ann"), joined("bo"))
-    id = add_small(signed_in("admin"), "Aurora", ann_id)
+    id = signed_in("admin").send(adding("Aurora", liaison_id: ann_id))
     record_either(edit worlds, ann, id, answer, outsider: bo)
     try_removing_and_renaming(bo, id)
   })
@@ -210,7 +206,7 @@ test "a liaison can't tell what another's broadcaster said earlier, or how often
   set_time_limit(5m)
   two_worlds.run(play, worlds => {
     ((ann, ann_id), (bo, _)) = (joined("ann"), joined("bo"))
-    id = add_small(signed_in("admin"), "Aurora", ann_id)
+    id = signed_in("admin").send(adding("Aurora", liaison_id: ann_id))
     _ = worlds.secretly(
       owner: ann,
       outsiders: [bo],
@@ -227,12 +223,10 @@ test "a former liaison can't read what they recorded, or what came after" with s
   is_bos_secret = each(true, false)
   two_worlds.run(play, worlds => {
     (producer, (ann, ann_id), (bo, bo_id)) = (signed_in("admin"), joined("ann"), joined("bo"))
-    id = add_small(producer, "Aurora", bo_id)
+    id = producer.send(adding("Aurora", liaison_id: bo_id))
     _ = bo.send(recording(bo, id, :wavering, 800))
     if is_bos_secret { record_either(edit worlds, bo, id, :confirmed, outsider: bo) }
-    details = producer.send(Server.answers.dossier(id)).details
-    handover = Edit.of(details, Broadcaster { ..details, liaison_id: ann_id })
-    _ = producer.send(Server.broadcasters.update(id, handover))
+    hand_over(producer, id, ann_id)
     if not is_bos_secret {
       record_either(edit worlds, ann, id, :confirmed, outsider: bo)
     }
@@ -246,7 +240,7 @@ test "a demoted producer can't tell a ceiling, though they stay signed in" with 
   two_worlds.run(play, worlds => {
     (producer, (ann, ann_id)) = (signed_in("admin"), joined("ann"))
     (cy, cy_id) = joined("cy", :producer)
-    id = add_small(cy, "Aurora", ann_id)
+    id = cy.send(adding("Aurora", liaison_id: ann_id))
     record_either(edit worlds, ann, id, :confirmed, outsider: cy)
     producer.send(Server.people.set_role(cy_id, :liaison))
     try_removing_and_renaming(cy, id)
@@ -283,8 +277,7 @@ fn set_up_users(name: Str) -> Customer {
   ((user, user_id), signed_out, admin) = (joined(name), joined("old-{name}").0, signed_in("admin"))
   expect signed_out.post("/_calls/sign_out", "").status() == 204
   (leaver, leaver_id) = joined("left-{name}", :producer)
-  theirs = Broadcaster { name: "{name} TV", country: "Norway", band: :small, liaison_id: user_id }
-  id = admin.send(Server.broadcasters.add(theirs))
+  id = admin.send(adding("{name} TV", liaison_id: user_id))
   _ = user.send(recording(user, id, :wavering, 700, note: "A note by {name}"))
   _ = admin.send(resizing(admin.send(Server.support.overview()).size, 1_000))
   _ = admin.send(resizing(1_000, 1_000))  // The test can send this one again.

@@ -1,9 +1,8 @@
 import tasks
 import server/scenarios { TestClient }
-import ../share/position { Answer }
-import ../share/terms { Euros }
 import ./broadcasters { Removal }
 import ./helpers/accounts { joined, signed_in }
+import ./helpers/requests { positions, recording }
 import ./main { play }
 
 with scenarios
@@ -15,23 +14,6 @@ const first_answer = Edit.of(Position {}, Position { answer: :confirmed, ceiling
 fn ann_and_aurora() -> (TestClient, Text) {
   (ann, liaison_id) = joined("ann")
   (ann, signed_in("admin").send(Server.broadcasters.add(Broadcaster { ..aurora, liaison_id })))
-}
-
-pub fn positions(client: TestClient, id: Str) -> List<Position> {
-  history = client.send(Server.answers.dossier(id)).history else panic("it's hidden")
-  history.map(recorded => recorded.position)
-}
-
-// Returns the call that an up-to-date page would make.
-pub fn recording(
-  liaison: TestClient,
-  id: Str,
-  answer: Answer,
-  ceiling: Euros?,
-  note: Str = "",
-) -> calls.ExportCall<Position> {
-  saved = positions(liaison, id).first() else Position {}
-  Server.answers.record(id, Edit.of(saved, Position { answer, ceiling, note }))
 }
 
 test "each different answer is kept, newest first" {

@@ -1,13 +1,10 @@
 // Who a history says recorded each answer. trio.tests has the contest.
-import calls { Edit }
 import random
 import test_tabs { BrowserTab, css }
-import server/scenarios { TestClient, wait }
-import ../share/broadcaster { Broadcaster }
+import server/scenarios { wait }
 import ./account
-import ./answers { recording }
-import ./broadcasters
 import ./helpers/accounts { joined, renaming, signed_in }
+import ./helpers/requests { hand_over, recording }
 import ./main { play }
 import ./people
 import ./roles { Role }
@@ -18,12 +15,6 @@ with scenarios, test_tabs
 // Returns what's shown before each answer's time, newest first.
 fn authors(tab: BrowserTab) -> List<Text> {
   tab.texts(css(".timeline small")).map(line => Text(line.cut_text(" · Mar 1, 2027").0))
-}
-
-pub fn hand_over(producer: TestClient, id: Str, liaison_id: Str) {
-  details = producer.send(Server.answers.dossier(id)).details
-  handover = Edit.of(details, Broadcaster { ..details, liaison_id })
-  _ = producer.send(Server.broadcasters.update(id, handover))
 }
 
 test "a producer sees each author's address, whoever has their name now, and a liaison doesn't" {

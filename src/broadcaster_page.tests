@@ -2,8 +2,8 @@
 import test_tabs { css }
 import server/scenarios { wait }
 import ../share/position { Answer }
-import ./answers { positions, recording }
 import ./helpers/accounts { joined, signed_in }
+import ./helpers/requests { positions, recording }
 import ./lineup_page { table_rows }
 import ./main { play }
 import ./starlight { starlight }

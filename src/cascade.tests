@@ -1,13 +1,4 @@
-pub fn entering(id: Str, weight: Weight, ceiling: Euros, grant: Euros = 0) -> Entrant {
-  Entrant { id, weight, ceiling, grant }
-}
-
-// Each round's fees, such as "a 50, b 50".
-pub fn story(outcome: Outcome) -> List<Text> {
-  (outcome.rounds + [outcome.settled]).map(
-    round => round.shares.map(share => "{share.entrant.id} {share.fee}").join(", ")
-  )
-}
+import ./helpers/rounds { entering, story }
 
 test "a fee that equals the ceiling is affordable, and one euro more isn't" {
   expect story(run(100, [entering("a", 1, 50), entering("b", 1, 100)])) == ["a 50, b 50"]

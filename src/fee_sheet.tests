@@ -1,27 +1,18 @@
 // quintet.tests has the contest, except in the first test.
 import calls { Edit }
 import test_tabs
-import server/scenarios { TestClient, anonymous }
+import server/scenarios { anonymous }
 import ../share/terms { Terms }
-import ./answers { recording }
-import ./authors { hand_over }
 import ./contest
 import ./helpers/accounts { joined }
+import ./helpers/requests { granting, hand_over, recording, sheet }
 import ./main { play }
 import ./people
 import ./quintet { Quintet, quintet }
 import ./starlight { starlight }
-import ./support { granting }
 import ./tried_grants_page { try_grant }
 
 with scenarios
-
-// The lines of this person's download, below its headings.
-pub fn sheet(client: TestClient) -> List<Text> {
-  lines = client.get("/fees.csv").body.lines()
-  expect lines[0] == "Broadcaster,Country,Size,Answer,Fee (EUR),Invoice (EUR),From the fund (EUR)"
-  lines[1..].map(line => Text(line))
-}
 
 fn without_boreal() -> Quintet {
   team = quintet()

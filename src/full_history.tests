@@ -3,11 +3,12 @@ import calls { Edit }
 import test_tabs { css }
 import server/scenarios { kill, start }
 import ../share/position { Answer, Position }
-import ./answers { positions, recording }
+import ./helpers/requests { positions, recording }
 import ./lineup
 import ./main { play }
 import ./trio { Trio, trio }
 import ./what_if
+import ./answers
 
 with scenarios, test_tabs
 

@@ -2,16 +2,16 @@
 import tasks
 import test_tabs { css }
 import server/scenarios { anonymous, checkpoint, kill, start, wait }
-import ./authors { hand_over }
+import ./account
 import ./helpers/accounts {
   can_join, disabled_names, id_of, invite, joined, mailed_code, signed_in,
 }
+import ./helpers/requests { hand_over }
 import ./main { play }
-import ./quintet { quintet }
-import ./roles { Role }
-import ./reset
-import ./account
 import ./people
+import ./quintet { quintet }
+import ./reset
+import ./roles { Role }
 
 with scenarios, test_tabs
 

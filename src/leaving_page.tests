@@ -3,13 +3,14 @@ import calls { Seen }
 import test_tabs { BrowserTab, css }
 import server/scenarios { wait }
 import ../share/position { Answer }
-import ./answers { recording }
 import ./broadcasters { Removal }
+import ./helpers/requests { recording }
 import ./main { play }
 import ./overwrite_page { reconnect }
 import ./quintet { Invitee, Quintet, quintet }
 import ./support { grants_of }
 import ./tried_grants_page { tried, try_grant }
+import ./answers
 
 with scenarios, test_tabs
 

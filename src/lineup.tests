@@ -1,8 +1,8 @@
 import tasks
 import test_tabs
-import server/scenarios { TestClient, anonymous }
-import ./answers { recording }
+import server/scenarios { anonymous }
 import ./helpers/accounts { joined }
+import ./helpers/requests { figures, recording }
 import ./main { play }
 import ./starlight { starlight }
 
@@ -13,12 +13,6 @@ test "a new contest has no broadcasters, and a visitor can't look" with test_tab
     expect joined("ann").0.open_tab("/").is_visible("No broadcasters have been invited yet.")
     expect anonymous().send(Server.lineup.current()) fails e and e.kind is :signed_out
   })
-}
-
-// Lists one figure for each broadcaster that has it, as in "Aurora 5, Delta 3".
-pub fn figures(client: TestClient, figure: fn(Row) -> Int?) -> Text {
-  rows = client.send(Server.lineup.current()).rows
-  rows.filter_map(row => figure(row).map(amount => "{row.name} {amount}")).join(", ")
 }
 
 test "everyone sees the same fees" {

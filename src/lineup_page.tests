@@ -1,7 +1,7 @@
 // Reads back what the line-up shows. starlight.tests has the sums.
 import test_tabs { BrowserTab, css }
 import server/scenarios { becomes_true }
-import ./answers { recording }
+import ./helpers/requests { recording }
 import ./main { play }
 import ./starlight { starlight }
 

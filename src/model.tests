@@ -3,21 +3,18 @@
 import calls { Edit }
 import random
 import server/scenarios { TestClient }
-import ../share/broadcaster { Band, Broadcaster }
+import ../share/broadcaster { Band }
 import ../share/position { Answer }
 import ../share/terms { Euros, Terms, Weights }
-import ./answers { recording }
-import ./authors { hand_over }
-import ./broadcasters
 import ./contest
-import ./fee_sheet { sheet }
 import ./fund { Grants }
 import ./helpers/accounts { joined, signed_in }
+import ./helpers/requests { adding, as_grants, granting, hand_over, recording, resizing, sheet }
 import ./lineup { Lineup }
 import ./main { play }
 import ./people
-import ./support { granting, resizing }
-import ./what_if { as_grants }
+import ./support
+import ./what_if
 
 with scenarios
 
@@ -89,13 +86,7 @@ fn random_invitees(edit rng: random.Rng, producer: TestClient) -> List<Invitee> 
   var invitees = List<Invitee>()
   for name in ["Gala", "Aurora", "Echo", "Coral", "Halo", "Boreal", "Fjord", "Delta"] {
     band = Band.all[rng.below(Band.all.size)]
-    id = producer.send(Server.broadcasters.add(Broadcaster {
-      name,
-      country: "Malta",
-      band,
-      liaison_id,
-    }))
-
+    id = producer.send(adding(name, "Malta", band, liaison_id))
     _ = producer.send(recording(producer, id, likely[rng.below(likely.size)], rng.below(30)))
     (answer, ceiling) = (likely[rng.below(likely.size)], rng.below(30))
     _ = producer.send(recording(producer, id, answer, ceiling))

@@ -5,12 +5,13 @@ import test_tabs { BrowserTab, css }
 import server/scenarios
 import ../share/position { Answer, Outlook }
 import ../share/terms { Terms }
-import ./answers { recording }
 import ./contest
 import ./helpers/accounts { signed_in }
+import ./helpers/requests { recording }
 import ./main { play }
 import ./people
 import ./trio { add_with_answer, trio }
+import ./answers
 
 with scenarios, test_tabs
 

@@ -8,14 +8,14 @@ import calls { Edit, Seen }
 import server/scenarios { TestClient, anonymous, checkpoint, wait }
 import ../share/broadcaster { Broadcaster }
 import ./account
-import ./answers { recording }
 import ./broadcasters { Removal }
 import ./helpers/accounts { can_join, disabled_names, id_of, mailed_code, renaming, signed_in }
+import ./helpers/requests { adding, recording }
 import ./lineup
 import ./main { play_on }
 import ./people
 import ./reset
-import ./spaces { adding }
+import ./answers
 
 with scenarios
 

@@ -3,9 +3,10 @@ import test_tabs { BrowserTab, css }
 import server/scenarios { wait }
 import ./account { sign_in_by_form }
 import ./helpers/accounts { change_password_elsewhere, joined }
+import ./helpers/requests { granting }
 import ./main { play }
 import ./quintet { Quintet, quintet }
-import ./support { granting, grants_of }
+import ./support { grants_of }
 import ./tried_grants_page { tried, try_grant, without_boreal }
 
 with scenarios, test_tabs

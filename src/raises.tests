@@ -1,4 +1,4 @@
-import ./cascade { entering, story }
+import ./helpers/rounds { entering, story }
 
 test "a raise covers the highest fee of any round, even if that isn't the last" {
   entrants = [

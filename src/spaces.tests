@@ -1,19 +1,14 @@
 // Names that differ only in their spaces. quintet.tests has the contest.
-import calls
 import server/scenarios { TestClient }
 import ../share/broadcaster { Broadcaster }
-import ./broadcasters
 import ./helpers/accounts { renaming }
+import ./helpers/requests { adding }
 import ./lineup
 import ./main { play }
 import ./quintet { quintet }
 import ./state { State }
 
 with scenarios
-
-pub fn adding(name: Str, country: Str) -> calls.ExportCall<Text> {
-  Server.broadcasters.add(Broadcaster { name, country, band: :small, liaison_id: none })
-}
 
 fn added_labels(client: TestClient) -> List<Text> {
   client.send(Server.lineup.current()).rows[5..].map(row => row.label)

@@ -10,10 +10,10 @@ import server/scenarios { TestClient }
 import ../share/broadcaster { Band, Broadcaster }
 import ../share/position { Answer }
 import ../share/terms { Euros, Terms }
-import ./answers { recording }
 import ./broadcasters
 import ./contest
 import ./helpers/accounts { joined, signed_in }
+import ./helpers/requests { recording }
 
 table Invitee | title: Str | country: Str | band: Band | is_anns: Bool | answer: Answer
     | ceiling: Euros? {

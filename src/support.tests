@@ -1,29 +1,14 @@
 // quintet.tests has the contest.
 import tasks
 import server/scenarios { TestClient, kill, start }
-import ./answers { positions, recording }
-import ./authors { hand_over }
 import ./broadcasters { Removal }
 import ./helpers/accounts { joined, signed_in }
-import ./lineup { figures }
+import ./helpers/requests { figures, granting, hand_over, positions, recording, resizing, totals }
 import ./main { play }
 import ./quintet { Quintet, quintet }
+import ./answers
 
 with scenarios
-
-// These two return the call that a screen would make, if it showed the amount as `was`.
-pub fn resizing(was: Euros, now: Euros) -> calls.ExportCall<Money> {
-  Server.support.set_size(Edit.of(Money { amount: was }, Money { amount: now }))
-}
-
-pub fn granting(id: Str, was: Euros, now: Euros) -> calls.ExportCall<Money> {
-  Server.support.set_grant(id, Edit.of(Money { amount: was }, Money { amount: now }))
-}
-
-pub fn totals(producer: TestClient) -> Text {
-  shown = producer.send(Server.support.overview())
-  "{shown.size}: {shown.promised} promised, {shown.free} free, pays {shown.paid}"
-}
 
 const one_over = "That would put the grants €1 over the fund."
 

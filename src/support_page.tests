@@ -1,12 +1,11 @@
 // Reads back what the screens show of grants and the fund. quintet.tests has the contest.
 import test_tabs { BrowserTab, css }
 import server/scenarios { wait }
-import ./answers { recording }
 import ./helpers/accounts { joined, signed_in }
+import ./helpers/requests { granting, recording, totals }
 import ./lineup_page { table_rows }
 import ./main { play }
 import ./quintet { quintet }
-import ./support { granting, totals }
 
 with scenarios, test_tabs
 

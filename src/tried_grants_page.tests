@@ -2,13 +2,13 @@
 import test_tabs { BrowserTab, css }
 import server/scenarios { becomes_true, wait }
 import ../share/terms { Weights }
-import ./answers { recording }
 import ./helpers/accounts { joined }
+import ./helpers/requests { granting, recording, resizing }
 import ./lineup
 import ./lineup_page { table_rows }
 import ./main { play }
 import ./quintet { Quintet, quintet }
-import ./support { granting, grants_of, resizing }
+import ./support { grants_of }
 
 with scenarios, test_tabs
 

@@ -4,10 +4,10 @@ import server/scenarios { TestClient }
 import ../share/broadcaster { Broadcaster }
 import ../share/position { Answer }
 import ../share/terms { Euros, Terms }
-import ./answers { recording }
 import ./broadcasters
 import ./contest
 import ./helpers/accounts { joined, signed_in }
+import ./helpers/requests { recording }
 
 // Ann and Bo are liaisons. The last three are the broadcasters' ids.
 pub data Trio {

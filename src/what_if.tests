@@ -1,11 +1,10 @@
 // starlight.tests has the sums.
 import server/scenarios
-import ./answers { positions, recording }
+import ./helpers/requests { as_grants, granting, positions, recording, resizing, totals }
 import ./lineup
 import ./main { play }
 import ./quintet { quintet }
 import ./starlight { starlight }
-import ./support { granting, resizing, totals }
 
 with scenarios
 
@@ -71,8 +70,6 @@ test "the suggested cut allows for those whom it would bring back" {
 fn offers(shown: Preview) -> (Int?, Text) {
   (shown.rescue_cost, shown.raises.map(raise => "{raise.label} {raise.amount}").join(", "))
 }
-
-pub fn as_grants(raises: [Raise]) -> Grants { Map.of(raises, raise => (raise.id, raise.grant)) }
 
 test "a raise is offered beside the cut, on top of any grant that's tried" {
   play(() => {

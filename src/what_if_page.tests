@@ -1,8 +1,8 @@
 // Reads back what a preview shows. starlight.tests has the sums.
 import test_tabs { css }
 import server/scenarios { becomes_true, wait }
-import ./answers { recording }
 import ./helpers/accounts { joined, signed_in }
+import ./helpers/requests { recording }
 import ./lineup_page { table_rows }
 import ./main { play }
 import ./starlight { starlight }

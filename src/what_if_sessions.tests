@@ -6,14 +6,15 @@ import server/scenarios { TestClient, wait }
 import ../share/terms { Euros, Weights }
 import ./account { sign_in_by_form }
 import ./helpers/accounts { change_password_elsewhere, joined }
+import ./helpers/requests { granting, resizing }
 import ./leaving_page { asks_at_a_link, set_counted }
 import ./main { play }
 import ./out_of_date_page { result, says_out_of_date }
 import ./overwrite_page { is_stopped, reconnect }
 import ./quintet { Quintet, quintet }
-import ./support { granting, resizing }
 import ./tried_grants_page { try_grant }
 import ./what_if
+import ./support
 
 with scenarios, test_tabs
 
