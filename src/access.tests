@@ -4,6 +4,7 @@ import server/scenarios { Reply, TestClient, anonymous }
 import server/two_worlds
 import ../share/position { Answer, Position }
 import ../share/terms { Terms }
+import ./answers
 import ./broadcasters { Removal }
 import ./contest
 import ./helpers/accounts { joined, renaming, signed_in }
@@ -13,9 +14,8 @@ import ./people
 import ./quintet { quintet }
 import ./roles { Role }
 import ./starlight { starlight }
-import ./what_if { TriedGrant }
-import ./answers
 import ./support
+import ./what_if { TriedGrant }
 
 // This finds each export by itself, and fails if a liaison can see or change what's another's, or
 // use what's only for producers.
@@ -109,7 +109,7 @@ fn record_secretly(edit worlds: two_worlds.Worlds, name: Str, low: Int, high: In
   // An edit is compared with what's saved, so Bo tries one that begins from a right guess.
   guess = Position { answer: :confirmed, ceiling: low, note: "Tight" }
   _ = team.bo.post_call(Server.answers.record(id, Edit.of(guess, Position {})))
-  for wanted in ["ann", "Bo Lund"] { _ = team.bo.post_call(renaming(team.bo, wanted)) }
+  for wanted in ["Ann", "Bo Lund"] { _ = team.bo.post_call(renaming(team.bo, wanted)) }
 }
 
 // Only Aurora remains in either world. Bo's Delta leaves when it's asked for 60 in the first, and

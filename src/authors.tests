@@ -4,11 +4,11 @@ import test_tabs { BrowserTab, css }
 import server/scenarios { wait }
 import ./account
 import ./helpers/accounts { joined, renaming, signed_in }
-import ./helpers/requests { hand_over, recording }
+import ./helpers/requests { adding, hand_over, recording }
 import ./main { play }
 import ./people
 import ./roles { Role }
-import ./trio { add_with_answer, trio }
+import ./trio { trio }
 
 with scenarios, test_tabs
 
@@ -22,13 +22,13 @@ test "a producer sees each author's address, whoever has their name now, and a l
     team = trio()
     _ = team.ann.send(renaming(team.ann, "Ann Berg"))
     _ = team.bo.send(renaming(team.bo, "Ann"))
-    expect authors(team.producer.open_tab("/broadcasters/{team.serbian}"))
+    expect authors(team.producer.open_tab("/broadcasters/{team.ids["RTS (Serbia)"]}"))
       == ["Ann (bo@example.com)"]
-    expect authors(team.producer.open_tab("/broadcasters/{team.aurora}"))
+    expect authors(team.producer.open_tab("/broadcasters/{team.ids["Aurora"]}"))
       == ["Ann Berg (ann@example.com)"]
 
-    hand_over(team.producer, team.serbian, team.ann_id)
-    tab = team.ann.open_tab("/broadcasters/{team.serbian}")
+    hand_over(team.producer, team.ids["RTS (Serbia)"], team.ann_id)
+    tab = team.ann.open_tab("/broadcasters/{team.ids["RTS (Serbia)"]}")
     expect authors(tab) == ["Ann"]
     for section in ["Line-up", "Mine", "Your account"] { tab.click(section) }
     expect not tab.received_text().contains("bo@")
@@ -38,8 +38,8 @@ test "a producer sees each author's address, whoever has their name now, and a l
 test "a producer who is made a liaison is sent no more addresses, even on a page that's open" {
   play(() => {
     (team, (cy, cy_id)) = (trio(), joined("Cy", :producer))
-    hand_over(team.producer, team.serbian, cy_id)
-    tab = cy.open_tab("/broadcasters/{team.serbian}")
+    hand_over(team.producer, team.ids["RTS (Serbia)"], cy_id)
+    tab = cy.open_tab("/broadcasters/{team.ids["RTS (Serbia)"]}")
     expect authors(tab) == ["Bo (bo@example.com)"]
     as_producer = tab.received_text()
 
@@ -61,7 +61,9 @@ test "whatever people are called, and wherever they've gone, each answer leads t
   play(() => {
     (producer, mailboxes) = (signed_in("admin"), ["ann", "bo", "cy"])
     people = mailboxes.map(mailbox => joined(mailbox))
-    id = add_with_answer(producer, people[0], "Aurora", "Norway", :confirmed, 0)
+    (ann, ann_id) = people[0]
+    id = producer.send(adding("Aurora", liaison_id: ann_id))
+    _ = ann.send(recording(ann, id, :confirmed, 0))
     wanted_names = ["ann", "bo", "Аnn", "ann (ann@example.com)", "ann@example.com"]
     var rng = random.new(seed), recorded_by: List<Int> = [0]
     for ceiling in 1..8 {

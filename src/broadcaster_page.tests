@@ -240,7 +240,7 @@ test "a producer reads who recorded an answer and when, but has no form for it" 
     tab = starlight().producer.open_tab("/")
     tab.click("Boreal")
     expect tab.texts(css(".timeline p")) == ["Wavering, up to €400,000"]
-    expect tab.has_text(css(".timeline small"), "bo (bo@example.com) · Mar 1, 2027")
+    expect tab.has_text(css(".timeline small"), "Bo (bo@example.com) · Mar 1, 2027")
     expect not tab.is_visible("Record answer")
   })
 }

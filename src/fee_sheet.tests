@@ -5,23 +5,24 @@ import server/scenarios { anonymous }
 import ../share/terms { Terms }
 import ./contest
 import ./helpers/accounts { joined }
+import ./helpers/contests { Contest }
 import ./helpers/requests { granting, hand_over, recording, sheet }
 import ./main { play }
 import ./people
-import ./quintet { Quintet, quintet }
+import ./quintet { quintet }
 import ./starlight { starlight }
 import ./tried_grants_page { try_grant }
 
 with scenarios
 
-fn without_boreal() -> Quintet {
+fn without_boreal() -> Contest {
   team = quintet()
   _ = team.ann.send(recording(team.ann, team.ids["Boreal"], :declined, none))
   team
 }
 
 // Delta's grant of 10 keeps the other four in.
-fn with_delta_supported() -> Quintet {
+fn with_delta_supported() -> Contest {
   team = without_boreal()
   _ = team.producer.send(granting(team.ids["Delta"], 0, 10))
   team

@@ -3,26 +3,27 @@ import calls { Edit }
 import test_tabs { css }
 import server/scenarios { kill, start }
 import ../share/position { Answer, Position }
+import ./answers
+import ./helpers/contests { Contest }
 import ./helpers/requests { positions, recording }
 import ./lineup
 import ./main { play }
-import ./trio { Trio, trio }
+import ./trio { trio }
 import ./what_if
-import ./answers
 
 with scenarios, test_tabs
 
 // Brings Aurora's history to 1,000 answers, of which the last is `answer` at 300.
-fn fill_history(team: Trio, answer: Answer) {
-  var saved = positions(team.ann, team.aurora)[0]
+fn fill_history(team: Contest, answer: Answer) {
+  var saved = positions(team.ann, team.ids["Aurora"])[0]
   for left in reverse 0..999 {
     change = Edit.of(saved, Position { answer, ceiling: 300 + left })
-    saved = team.ann.send(Server.answers.record(team.aurora, change))
+    saved = team.ann.send(Server.answers.record(team.ids["Aurora"], change))
   }
 }
 
-fn is_refused(team: Trio, answer: Answer, ceiling: Int, note: Str = "") -> Bool {
-  reply = team.ann.post_call(recording(team.ann, team.aurora, answer, ceiling, note))
+fn is_refused(team: Contest, answer: Answer, ceiling: Int, note: Str = "") -> Bool {
+  reply = team.ann.post_call(recording(team.ann, team.ids["Aurora"], answer, ceiling, note))
   reply.status() == 400 and reply.contains("history is full")
 }
 
@@ -31,11 +32,11 @@ test "a full history takes a withdrawal, and then nothing more" {
   play(() => {
     team = trio()
     fill_history(team, :confirmed)
-    earlier = positions(team.ann, team.aurora)
+    earlier = positions(team.ann, team.ids["Aurora"])
     expect earlier.size == 1_000
     expect is_refused(team, :confirmed, 299) and is_refused(team, :awaiting, 300)
 
-    tab = team.ann.open_tab("/broadcasters/{team.aurora}")
+    tab = team.ann.open_tab("/broadcasters/{team.ids["Aurora"]}")
     tab.click(css("label", text: "Declined"))
     tab.click("Record answer")
     expect tab.is_visible("The answer has been recorded.")
@@ -48,7 +49,7 @@ test "a full history takes a withdrawal, and then nothing more" {
     kill()
     start([])
     expect is_refused(team, :confirmed, 300) and is_refused(team, :declined, 300, note: "Sorry")
-    expect positions(team.ann, team.aurora)
+    expect positions(team.ann, team.ids["Aurora"])
       == [Position { answer: :declined, ceiling: 300 }] + earlier
   })
 }
@@ -59,6 +60,6 @@ test "a full history that ends in a withdrawal takes no other" {
     team = trio()
     fill_history(team, :declined)
     expect is_refused(team, :declined, 300, note: "Sorry")
-    expect positions(team.ann, team.aurora).size == 1_000
+    expect positions(team.ann, team.ids["Aurora"]).size == 1_000
   })
 }

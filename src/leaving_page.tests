@@ -2,15 +2,14 @@
 import calls { Seen }
 import test_tabs { BrowserTab, css }
 import server/scenarios { wait }
-import ../share/position { Answer }
+import ./answers
 import ./broadcasters { Removal }
+import ./helpers/contests { grants_of }
 import ./helpers/requests { recording }
 import ./main { play }
 import ./overwrite_page { reconnect }
-import ./quintet { Invitee, Quintet, quintet }
-import ./support { grants_of }
+import ./quintet { quintet, set_counted }
 import ./tried_grants_page { tried, try_grant }
-import ./answers
 
 with scenarios, test_tabs
 
@@ -19,17 +18,6 @@ pub fn asks_at_a_link(tab: BrowserTab) -> Bool {
   count = tab.browser_messages().size
   tab.click("Line-up")
   tab.browser_messages()[count..] == ["Leave without saving the grants that you've tried?"]
-}
-
-// Gives every broadcaster its answer from quintet.tests, or else "No answer yet".
-pub fn set_counted(team: Quintet, is_counted: Bool) {
-  for invitee in Invitee.all {
-    liaison = if invitee.is_anns { team.ann } else { team.bo }
-    answer: Answer = if is_counted { invitee.answer } else { :awaiting }
-    _ = liaison.send(recording(liaison, team.ids[invitee.title], answer, invitee.ceiling))
-  }
-
-  wait(2s)
 }
 
 test "grants that are first tried offline aren't lost unasked, at a link or a reload" {

@@ -18,14 +18,14 @@ pub fn table_rows(tab: BrowserTab) -> List<Text> {
 test "a liaison reads every answer and fee, but only their own ceilings" {
   play(() => {
     expect table_rows(starlight().ann.open_tab("/")) == [
-      "Aurora Norway|Major|ann|Confirmed|Remains|€480,000|€900,000|€420,000 spare",
-      "Boreal Finland|Large|bo|Wavering|Remains|€240,000|Private|",
-      "Coral Portugal|Large|bo|Confirmed|Remains|€240,000|Private|",
-      "Delta Romania|Medium|ann|Confirmed|Remains|€120,000|€140,000|€20,000 spare",
-      "Echo Greece|Medium|bo|Wavering|Remains|€120,000|Private|",
-      "Fjord Iceland|Small|ann|Confirmed|Priced out||€50,000|€7,143 short",
-      "Halo Spain|Major|bo|Declined|Not counted|||",
-      "Gala Malta|Small|ann|No answer yet|Not counted|||",
+      "Aurora Norway|Major|Ann|Confirmed|Remains|€480,000|€900,000|€420,000 spare",
+      "Boreal Finland|Large|Bo|Wavering|Remains|€240,000|Private|",
+      "Coral Portugal|Large|Bo|Confirmed|Remains|€240,000|Private|",
+      "Delta Romania|Medium|Ann|Confirmed|Remains|€120,000|€140,000|€20,000 spare",
+      "Echo Greece|Medium|Bo|Wavering|Remains|€120,000|Private|",
+      "Fjord Iceland|Small|Ann|Confirmed|Priced out||€50,000|€7,143 short",
+      "Halo Spain|Major|Bo|Declined|Not counted|||",
+      "Gala Malta|Small|Ann|No answer yet|Not counted|||",
     ]
   })
 }

@@ -5,13 +5,12 @@ import test_tabs { BrowserTab, css }
 import server/scenarios
 import ../share/position { Answer, Outlook }
 import ../share/terms { Terms }
-import ./contest
-import ./helpers/accounts { signed_in }
-import ./helpers/requests { recording }
-import ./main { play }
-import ./people
-import ./trio { add_with_answer, trio }
 import ./answers
+import ./contest
+import ./helpers/accounts { id_of, signed_in }
+import ./helpers/requests { adding, recording }
+import ./main { play }
+import ./trio { trio }
 
 with scenarios, test_tabs
 
@@ -20,7 +19,7 @@ fn priced_out_in_summary(tab: BrowserTab) -> Text { tab.texts(css(".stats dd"))[
 test "a preview says which RTS leaves, and which one follows" {
   play(() => {
     team = trio()
-    tab = team.producer.open_tab("/what-if?leaving={team.serbian}")
+    tab = team.producer.open_tab("/what-if?leaving={team.ids["RTS (Serbia)"]}")
     expect tab.texts(css(".verdict h2")) == ["Without RTS (Serbia), at a cost of €300"]
     expect tab.texts(css(".stats dd"))[..4] == ["1", "3 today", "1", "RTS (Switzerland)"]
     expect tab.texts(css("h3, .departures span")) == [
@@ -39,13 +38,13 @@ test "a preview says which RTS leaves, and which one follows" {
 test "a namesake that has declined still counts, until it's removed" {
   play(() => {
     team = trio()
-    _ = team.bo.send(recording(team.bo, team.swiss, :declined, none))
-    expect team.bo.send(Server.answers.dossier(team.serbian)).row.margin == -50
+    _ = team.bo.send(recording(team.bo, team.ids["RTS (Switzerland)"], :declined, none))
+    expect team.bo.send(Server.answers.dossier(team.ids["RTS (Serbia)"])).row.margin == -50
     for person in [team.producer, team.ann] {
       expect priced_out_in_summary(person.open_tab("/")) == "RTS (Serbia)"
     }
 
-    tab = team.producer.open_tab("/broadcasters/{team.swiss}")
+    tab = team.producer.open_tab("/broadcasters/{team.ids["RTS (Switzerland)"]}")
     tab.click("Remove")
     expect tab.is_visible("Remove RTS (Switzerland)?")
     tab.click("Remove it")
@@ -127,7 +126,7 @@ test "no screen names a namesake without its country, or adds one to another nam
   set_time_limit(2m)
   play(() => {
     producer = signed_in("admin")
-    liaison = (producer, producer.send(Server.people.list())[0].id)
+    liaison_id = id_of(producer, "admin")
     _ = producer.send(Server.contest.set_terms(Edit.of(Terms {}, Terms { cost: 120 })))
     likely: [Answer] = [:confirmed, :confirmed, :wavering, :wavering, :awaiting, :declined]
     var rng = random.new(seed), listed = copy stations
@@ -136,7 +135,9 @@ test "no screen names a namesake without its country, or adds one to another nam
     listed.truncate(2 + rng.below(4))
     ids = listed.map(it => {
       (answer, ceiling) = (likely[rng.below(likely.size)], 20 + rng.below(110))
-      add_with_answer(producer, liaison, it.name, it.country, answer, ceiling)
+      id = producer.send(adding(it.name, it.country, :small, liaison_id))
+      _ = producer.send(recording(producer, id, answer, ceiling))
+      id
     })
 
     tab = producer.open_tab("/broadcasters/{ids[0]}")

@@ -8,6 +8,7 @@ import calls { Edit, Seen }
 import server/scenarios { TestClient, anonymous, checkpoint, wait }
 import ../share/broadcaster { Broadcaster }
 import ./account
+import ./answers
 import ./broadcasters { Removal }
 import ./helpers/accounts { can_join, disabled_names, id_of, mailed_code, renaming, signed_in }
 import ./helpers/requests { adding, recording }
@@ -15,7 +16,6 @@ import ./lineup
 import ./main { play_on }
 import ./people
 import ./reset
-import ./answers
 
 with scenarios
 

@@ -3,10 +3,10 @@ import test_tabs { BrowserTab, css }
 import server/scenarios { wait }
 import ./account { sign_in_by_form }
 import ./helpers/accounts { change_password_elsewhere, joined }
+import ./helpers/contests { Contest, grants_of }
 import ./helpers/requests { granting }
 import ./main { play }
-import ./quintet { Quintet, quintet }
-import ./support { grants_of }
+import ./quintet { quintet }
 import ./tried_grants_page { tried, try_grant, without_boreal }
 
 with scenarios, test_tabs
@@ -51,7 +51,7 @@ test "a change that was made while the page asked for a new sign-in stops the fi
     expect tab.is_visible("Your session has ended.")
     _ = pia.send(granting(team.ids["Delta"], 0, 20))
     sign_in_by_form(tab, "admin", "a-password")
-    as_pia = Quintet { ..team, producer: pia }
+    as_pia = Contest { ..team, producer: pia }
     tab.click("Save these grants")
     expect grants_of(as_pia) == [0, 0, 0, 20, 0] and is_stopped(tab)
     tab.click("Save these grants")

@@ -1,12 +1,12 @@
 import test_tabs
 import server/scenarios { anonymous, checkpoint }
+import ./answers
 import ./helpers/accounts { id_of, joined, mailed_code, signed_in }
 import ./helpers/requests { recording }
 import ./main { play }
 import ./people
 import ./reset
 import ./starlight { starlight }
-import ./answers
 
 test "a producer invites another, demotes them, and disables them" with scenarios, test_tabs {
   play(() => {

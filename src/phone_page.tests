@@ -1,29 +1,24 @@
 // What's in view on a small screen. These run in Chromium, since they need a layout.
-import calls { Edit }
 import test_tabs { BoundingBox, BrowserTab, css }
 import server/scenarios
 import ../share/terms { Terms }
-import ./contest
-import ./helpers/accounts { joined, signed_in }
+import ./helpers/contests { Invitee, grants_of, set_up }
 import ./main { play }
 import ./quintet { quintet }
-import ./support { grants_of }
 import ./tried_grants_page { try_grant }
-import ./trio { add_with_answer }
 
 with scenarios, test_tabs
 
 // Each broadcaster pays 100 today. The waverers are "TV 01" and so on, and could pay anything. One
 // more has confirmed, and can't pay more than 100.
 fn open_preview(waverers: Int, width: Int, height: Int) -> BrowserTab {
-  (producer, ann, cost) = (signed_in("admin"), joined("ann"), 100 * (waverers + 1))
-  _ = producer.send(Server.contest.set_terms(Edit.of(Terms {}, Terms { cost })))
-  for n in 1..=waverers {
-    _ = add_with_answer(producer, ann, "TV {n.zero_pad(2)}", "Malta", :wavering, cost)
-  }
+  cost = 100 * (waverers + 1)
+  var invitees = List.filled_by(waverers, i => {
+    Invitee("TV {(i + 1).zero_pad(2)}", "Malta", :small, :ann, :wavering, cost)
+  })
 
-  _ = add_with_answer(producer, ann, "Aurora", "Norway", :confirmed, 100)
-  tab = producer.open_tab("/what-if")
+  invitees.push(Invitee("Aurora", "Norway", :small, :ann, :confirmed, 100))
+  tab = set_up(Terms { cost }, invitees).producer.open_tab("/what-if")
   tab.resize(width, height)
   tab
 }

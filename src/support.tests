@@ -1,12 +1,13 @@
 // quintet.tests has the contest.
 import tasks
 import server/scenarios { TestClient, kill, start }
+import ./answers
 import ./broadcasters { Removal }
 import ./helpers/accounts { joined, signed_in }
+import ./helpers/contests { Contest, grants_of }
 import ./helpers/requests { figures, granting, hand_over, positions, recording, resizing, totals }
 import ./main { play }
-import ./quintet { Quintet, quintet }
-import ./answers
+import ./quintet { quintet }
 
 with scenarios
 
@@ -155,14 +156,10 @@ test "a grant and the split of a fee go with the broadcaster to a new liaison" {
 }
 
 // Returns the call that "Save these grants" would make, from a preview of them that's made now.
-fn saving(team: Quintet, amounts: [(Str, Euros)]) -> calls.ExportCall<()> {
+fn saving(team: Contest, amounts: [(Str, Euros)]) -> calls.ExportCall<()> {
   grants = Map.of(amounts, ((name, amount)) => (team.ids[name], amount))
   shown = team.producer.send(Server.what_if.preview([team.ids["Boreal"]], 1_360, none, grants))
   Server.support.save_tried(Seen.of(shown.tried))
-}
-
-pub fn grants_of(team: Quintet) -> List<Int> {
-  team.producer.send(Server.support.overview()).rows.filter_map(row => row.grant)
 }
 
 test "tried grants are saved all together or not at all, and nothing else is" {

@@ -3,16 +3,16 @@ import test_tabs { BrowserTab, css }
 import server/scenarios { becomes_true, wait }
 import ../share/terms { Weights }
 import ./helpers/accounts { joined }
+import ./helpers/contests { Contest, grants_of }
 import ./helpers/requests { granting, recording, resizing }
 import ./lineup
 import ./lineup_page { table_rows }
 import ./main { play }
-import ./quintet { Quintet, quintet }
-import ./support { grants_of }
+import ./quintet { quintet }
 
 with scenarios, test_tabs
 
-pub fn without_boreal(team: Quintet) -> BrowserTab {
+pub fn without_boreal(team: Contest) -> BrowserTab {
   tab = team.producer.open_tab("/what-if")
   tab.click("Boreal leaves")
   tab

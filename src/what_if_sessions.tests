@@ -6,15 +6,16 @@ import server/scenarios { TestClient, wait }
 import ../share/terms { Euros, Weights }
 import ./account { sign_in_by_form }
 import ./helpers/accounts { change_password_elsewhere, joined }
+import ./helpers/contests { Contest }
 import ./helpers/requests { granting, resizing }
-import ./leaving_page { asks_at_a_link, set_counted }
+import ./leaving_page { asks_at_a_link }
 import ./main { play }
 import ./out_of_date_page { result, says_out_of_date }
 import ./overwrite_page { is_stopped, reconnect }
-import ./quintet { Quintet, quintet }
+import ./quintet { quintet, set_counted }
+import ./support
 import ./tried_grants_page { try_grant }
 import ./what_if
-import ./support
 
 with scenarios, test_tabs
 
@@ -46,7 +47,7 @@ type Shown = List<Text>
 type Session {
   tab: BrowserTab,
   pia: TestClient,
-  team: Quintet,
+  team: Contest,
   rng: random.Rng,
   is_online: Bool = true,
   saved: Map<Text, Euros> = Map(),
