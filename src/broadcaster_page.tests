@@ -4,7 +4,7 @@ import server/scenarios { wait }
 import ../share/position { Answer }
 import ./helpers/accounts { joined, signed_in }
 import ./helpers/requests { positions, recording }
-import ./lineup_page { table_rows }
+import ./helpers/screens { table_rows }
 import ./main { play }
 import ./starlight { starlight }
 

@@ -6,16 +6,16 @@ import ../share/terms { Terms }
 import ./contest
 import ./helpers/accounts { joined }
 import ./helpers/contests { Contest }
+import ./helpers/previews { try_grant }
 import ./helpers/requests { granting, hand_over, recording, sheet }
 import ./main { play }
 import ./people
 import ./quintet { quintet }
 import ./starlight { starlight }
-import ./tried_grants_page { try_grant }
 
 with scenarios
 
-fn without_boreal() -> Contest {
+fn with_boreal_declined() -> Contest {
   team = quintet()
   _ = team.ann.send(recording(team.ann, team.ids["Boreal"], :declined, none))
   team
@@ -23,7 +23,7 @@ fn without_boreal() -> Contest {
 
 // Delta's grant of 10 keeps the other four in.
 fn with_delta_supported() -> Contest {
-  team = without_boreal()
+  team = with_boreal_declined()
   _ = team.producer.send(granting(team.ids["Delta"], 0, 10))
   team
 }
@@ -75,7 +75,7 @@ test "a grant that isn't drawn on changes nothing" {
 
 test "the sheet has what the fund pays, and not what it has promised" {
   play(() => {
-    team = without_boreal()
+    team = with_boreal_declined()
     raised = Edit.of(Terms { cost: 1_200 }, Terms { cost: 1_360 })
     _ = team.producer.send(Server.contest.set_terms(raised))
     for (name, grant) in [("Coral", 20), ("Delta", 45), ("Echo", 10)] {
@@ -125,7 +125,7 @@ test "the invoice is 0 if the fund pays the whole fee" {
 
 test "an empty sheet is just its headings, until a tried grant is saved" with test_tabs {
   play(() => {
-    producer = without_boreal().producer
+    producer = with_boreal_declined().producer
     expect sheet(producer).is_empty()
     tab = producer.open_tab("/what-if")
     try_grant(tab, "Delta", "10")

@@ -1,24 +1,17 @@
 // Leaving a preview while grants are being tried. quintet.tests has the contest.
 import calls { Seen }
-import test_tabs { BrowserTab, css }
+import test_tabs { css }
 import server/scenarios { wait }
 import ./answers
 import ./broadcasters { Removal }
 import ./helpers/contests { grants_of }
+import ./helpers/previews { asks_at_a_link, tried, try_grant }
 import ./helpers/requests { recording }
+import ./helpers/screens { reconnect }
 import ./main { play }
-import ./overwrite_page { reconnect }
 import ./quintet { quintet, set_counted }
-import ./tried_grants_page { tried, try_grant }
 
 with scenarios, test_tabs
-
-// A test's tab answers no, and so stays if it's asked.
-pub fn asks_at_a_link(tab: BrowserTab) -> Bool {
-  count = tab.browser_messages().size
-  tab.click("Line-up")
-  tab.browser_messages()[count..] == ["Leave without saving the grants that you've tried?"]
-}
 
 test "grants that are first tried offline aren't lost unasked, at a link or a reload" {
   play(() => {

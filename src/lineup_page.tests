@@ -1,19 +1,12 @@
 // Reads back what the line-up shows. starlight.tests has the sums.
-import test_tabs { BrowserTab, css }
+import test_tabs { css }
 import server/scenarios { becomes_true }
 import ./helpers/requests { recording }
+import ./helpers/screens { table_rows }
 import ./main { play }
 import ./starlight { starlight }
 
 with scenarios, test_tabs
-
-// Returns each of a table's rows, with its cells between bars.
-pub fn table_rows(tab: BrowserTab) -> List<Text> {
-  cells = tab.texts(css("tbody tr > *"))
-  var rows = List<Text>()
-  for row in cells.chunks(tab.count(css("thead th"))) { rows.push(row.join("|")) }
-  rows
-}
 
 test "a liaison reads every answer and fee, but only their own ceilings" {
   play(() => {

@@ -1,28 +1,15 @@
 // What a preview shows while its latest choices can't be worked out. quintet.tests has the contest.
-import test_tabs { BrowserTab, css }
+import test_tabs { css }
 import server/scenarios { kill, start, wait }
+import ./helpers/previews { result, says_out_of_date, try_grant }
+import ./helpers/screens { reconnect }
 import ./main { play }
-import ./overwrite_page { reconnect }
 import ./quintet { quintet }
-import ./tried_grants_page { try_grant }
 
 with scenarios, test_tabs
 
-// The heading, how many remain and how many are newly priced out.
-pub fn result(tab: BrowserTab) -> (Text, Text, Text) {
-  figures = tab.texts(css(".verdict .stats dd"))
-  (tab.texts(css(".verdict h2"))[0], figures[0], figures[2])
-}
-
-// The window has to be narrow, since the two counts must say the same.
-pub fn says_out_of_date(tab: BrowserTab) -> Bool {
-  says = tab.has_text(css(".verdict"), "out of date")
-  expect tab.has_text(css(".tally"), "out of date") == says
-  says
-}
-
 const as_things_stand = ("As things stand, at a cost of €1,200", "5", "0")
-const without_boreal = "Without Boreal, at a cost of €1,200"
+const boreal_heading = "Without Boreal, at a cost of €1,200"
 
 test "offline, a preview keeps its old heading and says that it's out of date, and then catches up" {
   play(() => {
@@ -37,13 +24,13 @@ test "offline, a preview keeps its old heading and says that it's out of date, a
     }
 
     reconnect(tab)
-    expect result(tab) == (without_boreal, "0", "4") and not says_out_of_date(tab)
+    expect result(tab) == (boreal_heading, "0", "4") and not says_out_of_date(tab)
 
     tab.set_network(:offline)
     try_grant(tab, "Delta", "10")
-    expect result(tab) == (without_boreal, "0", "4") and says_out_of_date(tab)
+    expect result(tab) == (boreal_heading, "0", "4") and says_out_of_date(tab)
     reconnect(tab)
-    expect result(tab) == (without_boreal, "4", "0") and not says_out_of_date(tab)
+    expect result(tab) == (boreal_heading, "4", "0") and not says_out_of_date(tab)
   })
 }
 
@@ -57,7 +44,7 @@ test "so it does while the server is down" {
     expect result(tab) == as_things_stand and says_out_of_date(tab)
     start([])
     wait(40s)
-    expect result(tab) == (without_boreal, "0", "4") and not says_out_of_date(tab)
+    expect result(tab) == (boreal_heading, "0", "4") and not says_out_of_date(tab)
   })
 }
 

@@ -1,24 +1,15 @@
 // "Save these grants" and a colleague's change to one of them. quintet.tests has the contest.
-import test_tabs { BrowserTab, css }
+import test_tabs
 import server/scenarios { wait }
-import ./account { sign_in_by_form }
 import ./helpers/accounts { change_password_elsewhere, joined }
 import ./helpers/contests { Contest, grants_of }
+import ./helpers/previews { is_stopped, open_with_boreal_ticked, tried, try_grant }
 import ./helpers/requests { granting }
+import ./helpers/screens { reconnect, sign_in_by_form }
 import ./main { play }
 import ./quintet { quintet }
-import ./tried_grants_page { tried, try_grant, without_boreal }
 
 with scenarios, test_tabs
-
-pub fn reconnect(tab: BrowserTab) {
-  tab.set_network(:ok)
-  wait(40s)
-}
-
-pub fn is_stopped(tab: BrowserTab) -> Bool {
-  tab.texts(css(".form-error")).any(it => it.contains("this has changed since you"))
-}
 
 test "a change that was missed offline stops the first save, whatever was tried meanwhile" {
   play(() => {
@@ -62,7 +53,7 @@ test "a change that was made while the page asked for a new sign-in stops the fi
 test "a raise that was tried offline doesn't cut a colleague's grant at the first save" {
   play(() => {
     team = quintet()
-    (tab, pia) = (without_boreal(team), joined("Pia", :producer).0)
+    (tab, pia) = (open_with_boreal_ticked(team), joined("Pia", :producer).0)
     tab.set_network(:offline)
     tab.click("Try this raise")
     _ = pia.send(granting(team.ids["Delta"], 0, 20))

@@ -3,9 +3,9 @@ import test_tabs { BoundingBox, BrowserTab, css }
 import server/scenarios
 import ../share/terms { Terms }
 import ./helpers/contests { Invitee, grants_of, set_up }
+import ./helpers/previews { try_grant }
 import ./main { play }
 import ./quintet { quintet }
-import ./tried_grants_page { try_grant }
 
 with scenarios, test_tabs
 

@@ -3,16 +3,11 @@ import test_tabs { BrowserTab, css }
 import server/scenarios { wait }
 import ./helpers/accounts { joined, signed_in }
 import ./helpers/requests { granting, recording, totals }
-import ./lineup_page { table_rows }
+import ./helpers/screens { stats, table_rows }
 import ./main { play }
 import ./quintet { quintet }
 
 with scenarios, test_tabs
-
-// Returns each figure with its label, as in "Fee €150".
-fn stats(tab: BrowserTab) -> List<Text> {
-  tab.texts(css(".stats dt, .stats dt + dd")).chunks(2).map(pair => pair.join(" "))
-}
 
 test "a broadcaster's screen splits its fee, for its liaison and a producer alone" {
   play(() => {

@@ -1,42 +1,22 @@
 // Trying grants in a preview, and saving them. quintet.tests has the contest.
-import test_tabs { BrowserTab, css }
+import test_tabs { css }
 import server/scenarios { becomes_true, wait }
 import ../share/terms { Weights }
 import ./helpers/accounts { joined }
-import ./helpers/contests { Contest, grants_of }
+import ./helpers/contests { grants_of }
+import ./helpers/previews { open_with_boreal_ticked, tried, try_grant, verdict }
 import ./helpers/requests { granting, recording, resizing }
+import ./helpers/screens { table_rows }
 import ./lineup
-import ./lineup_page { table_rows }
 import ./main { play }
 import ./quintet { quintet }
 
 with scenarios, test_tabs
 
-pub fn without_boreal(team: Contest) -> BrowserTab {
-  tab = team.producer.open_tab("/what-if")
-  tab.click("Boreal leaves")
-  tab
-}
-
-pub fn try_grant(tab: BrowserTab, name: Str, amount: Str) {
-  tab.type("Another grant for", name)
-  tab.click(css("[role=option]"))
-  tab.type("Grant to try", amount)
-  tab.click("Try this grant")
-}
-
-// What the preview says below its figures.
-fn verdict(tab: BrowserTab) -> List<Text> { tab.texts(css(".verdict p, .verdict li > *")) }
-
-// Each tried grant's broadcaster, its saved amount and the one that's tried.
-pub fn tried(tab: BrowserTab) -> Text {
-  tab.texts(css(".tried li > *")).join(" ").replace("\n", " ")
-}
-
 test "a producer tries the offered raise, and then a euro less, and starts over" {
   play(() => {
     team = quintet()
-    tab = without_boreal(team)
+    tab = open_with_boreal_ticked(team)
     expect verdict(tab) == [
       "The fund would pay €0.",
       "Cutting the cost by €80 would stop the chain.",
@@ -69,7 +49,7 @@ test "a producer tries the offered raise, and then a euro less, and starts over"
 test "raises go on top of what's tried, and saving keeps the leaver in the preview alone" {
   play(() => {
     team = quintet()
-    tab = without_boreal(team)
+    tab = open_with_boreal_ticked(team)
     try_grant(tab, "Echo", "5")
     try_grant(tab, "Delta", "4")
     tab.click("Try this raise")
@@ -88,7 +68,7 @@ test "raises that exceed the fund can be tried, but not saved until it's larger"
   play(() => {
     team = quintet()
     _ = team.producer.send(resizing(100, 50))
-    tab = without_boreal(team)
+    tab = open_with_boreal_ticked(team)
     tab.type("Another cost", "1360")
     tab.click("Try")
     expect verdict(tab)[2..] == [
@@ -120,7 +100,7 @@ test "raises that exceed the fund can be tried, but not saved until it's larger"
 test "grants are tried along with a leaver, a cost and weights, and only they are saved" {
   play(() => {
     team = quintet()
-    tab = without_boreal(team)
+    tab = open_with_boreal_ticked(team)
     try_grant(tab, "Coral", "30")
     tab.type("Another cost", "1300")
     tab.click("Try")
@@ -145,7 +125,7 @@ test "grants are tried along with a leaver, a cost and weights, and only they ar
 test "another producer's change stops a save, whether or not it has reached the screen" {
   play(() => {
     team = quintet()
-    (tab, pia) = (without_boreal(team), joined("Pia", :producer).0)
+    (tab, pia) = (open_with_boreal_ticked(team), joined("Pia", :producer).0)
     try_grant(tab, "Delta", "10")
     news = each("is missed", "comes", "comes before another try")
     if news != "comes before another try" { try_grant(tab, "Echo", "5") }
@@ -169,7 +149,7 @@ test "another producer's change stops a save, whether or not it has reached the 
 test "a grant that's tried during a slow save is still being tried after it" {
   play(() => {
     team = quintet()
-    tab = without_boreal(team)
+    tab = open_with_boreal_ticked(team)
     tab.click("Try this raise")
     tab.set_network(:late_request(3s))
     tab.click("Save these grants")
@@ -184,7 +164,7 @@ test "a grant that's tried during a slow save is still being tried after it" {
 test "tried grants follow a new answer, stay out of the address, and aren't lost unasked" {
   play(() => {
     team = quintet()
-    tab = without_boreal(team)
+    tab = open_with_boreal_ticked(team)
     address = tab.address()
     tab.click("Try this raise")
     _ = team.bo.send(recording(team.bo, team.ids["Delta"], :confirmed, 146))

@@ -3,7 +3,7 @@ import test_tabs { css }
 import server/scenarios { becomes_true, wait }
 import ./helpers/accounts { joined, signed_in }
 import ./helpers/requests { recording }
-import ./lineup_page { table_rows }
+import ./helpers/screens { table_rows }
 import ./main { play }
 import ./starlight { starlight }
 

@@ -4,17 +4,14 @@ import random
 import test_tabs { BrowserTab, css }
 import server/scenarios { TestClient, wait }
 import ../share/terms { Euros, Weights }
-import ./account { sign_in_by_form }
 import ./helpers/accounts { change_password_elsewhere, joined }
 import ./helpers/contests { Contest }
+import ./helpers/previews { asks_at_a_link, is_stopped, result, says_out_of_date, try_grant }
 import ./helpers/requests { granting, resizing }
-import ./leaving_page { asks_at_a_link }
+import ./helpers/screens { reconnect, sign_in_by_form }
 import ./main { play }
-import ./out_of_date_page { result, says_out_of_date }
-import ./overwrite_page { is_stopped, reconnect }
 import ./quintet { quintet, set_counted }
 import ./support
-import ./tried_grants_page { try_grant }
 import ./what_if
 
 with scenarios, test_tabs
