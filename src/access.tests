@@ -48,7 +48,7 @@ test "only a producer can tell what a liaison's email address is" with scenarios
 }
 
 // two_worlds would give Bo the author's password to sign in with, so that's left to the test above.
-test "nor can a liaison who reads a colleague's answers, or a demoted producer" with scenarios {
+test "a history gives no author's address to a liaison, or to a demoted producer" with scenarios {
   set_time_limit(5m)
   role = each(Role.liaison, :producer)
   two_worlds.run(play, worlds => inherit_an_answer(edit worlds, role), except: [
@@ -88,7 +88,8 @@ test "a liaison can't tell what another's broadcaster can pay, or read its notes
 
 // These pairs give the same line-up today, but not after every answer that Bo could record. He sees
 // who remains, so recording is the one thing that can tell him more (NOTES.md, rule 9).
-test "nor can they tell if it's close to the fee, unless they change who remains" with scenarios {
+test "a liaison can't tell if another's ceiling is near its fee, unless they change who remains"
+    with scenarios {
   set_time_limit(5m)
   (name, low, high) = each(("Delta", 121_000, 500_000), ("Fjord", 10, 57_000))
   two_worlds.run(play, worlds => record_secretly(edit worlds, name, low, high), except: [
@@ -163,7 +164,7 @@ test "a liaison can't tell whether another's fee is paid with a grant" with scen
   })
 }
 
-test "nor can one with a grant tell the fund's size, or what others are promised" with scenarios {
+test "a liaison with a grant can't tell the fund's size, or others' grants" with scenarios {
   set_time_limit(5m)
   two_worlds.run(play, worlds => {
     team = quintet()

@@ -30,7 +30,7 @@ test "grants that are first tried offline aren't lost unasked, at a link or a re
   })
 }
 
-test "nor is one while there's nothing to preview" {
+test "a tried grant isn't lost unasked while there's nothing to preview" {
   play(() => {
     team = quintet()
     tab = team.producer.open_tab("/what-if")
@@ -42,7 +42,7 @@ test "nor is one while there's nothing to preview" {
   })
 }
 
-test "nor is one that's tried during a slow save, if its broadcaster then declines" {
+test "a grant that's tried during a slow save isn't lost if its broadcaster then declines" {
   play(() => {
     team = quintet()
     tab = team.producer.open_tab("/what-if")
@@ -56,7 +56,7 @@ test "nor is one that's tried during a slow save, if its broadcaster then declin
   })
 }
 
-test "with nothing tried, or only a grant for one that's been removed, the page doesn't ask" {
+test "leaving a preview doesn't ask if nothing is tried, or only a removed broadcaster's grant" {
   play(() => {
     team = quintet()
     tab = team.producer.open_tab("/what-if")
@@ -86,7 +86,7 @@ test "a removed broadcaster's grant is dropped, and the others can still be save
   })
 }
 
-test "a grant that's typed and not yet tried is asked about too" {
+test "leaving a preview asks about a grant that's typed and not yet tried" {
   play(() => {
     tab = quintet().producer.open_tab("/what-if")
     has_tried = each(false, true)

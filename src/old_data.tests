@@ -48,7 +48,7 @@ test "an invitation whose sender wasn't recorded outlasts them" {
   })
 }
 
-test "such an invitation has a sender once it's sent again" {
+test "an invitation whose sender wasn't recorded has one once it's sent again" {
   play_on_old_data(() => {
     (me, pia) = (recovered("admin"), recovered("pia"))
     pia.send(Server.people.invite("Quin", "quin@example.com", :producer))
@@ -76,7 +76,7 @@ test "a broadcaster that was listed twice is charged twice, until one is removed
   })
 }
 
-test "either of that pair can answer, be resized and be renamed, and there can't be a third" {
+test "either of an old pair can answer, be resized and be renamed, and there can't be a third" {
   play_on_old_data(() => {
     (me, ann) = (recovered("admin"), recovered("ann"))
     id = twins(me)[each(0, 1)]

@@ -34,7 +34,7 @@ test "offline, a preview keeps its old heading and says that it's out of date, a
   })
 }
 
-test "so it does while the server is down" {
+test "while the server is down, a preview says that it's out of date, and then catches up" {
   play(() => {
     tab = quintet().producer.open_tab("/what-if")
     tab.resize(390, 800)

@@ -66,7 +66,7 @@ test "a raise that was tried offline doesn't cut a colleague's grant at the firs
   })
 }
 
-test "neither a double click nor a press that never arrived gets past the stop" {
+test "neither a double click nor a press that never arrived replaces a colleague's grant" {
   play(() => {
     team = quintet()
     (tab, pia) = (team.producer.open_tab("/what-if"), joined("Pia", :producer).0)
@@ -86,7 +86,7 @@ test "neither a double click nor a press that never arrived gets past the stop" 
   })
 }
 
-test "a stop only excuses the grants that were in that press" {
+test "after a stopped save, a colleague's change to a grant that wasn't in it stops the next" {
   play(() => {
     team = quintet()
     (tab, pia) = (team.producer.open_tab("/what-if"), joined("Pia", :producer).0)

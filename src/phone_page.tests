@@ -161,7 +161,7 @@ test "the counts stay in view below a long list of tried grants" {
   })
 }
 
-test "a wide screen shows the figures once, beside the ticks" {
+test "a wide screen shows a preview's figures once, beside the ticks" {
   set_time_limit(2m)
   play(() => {
     tab = open_preview(5, 960, 800)

@@ -30,7 +30,7 @@ test "a slip of the space bar doesn't list a broadcaster twice" {
   })
 }
 
-test "nor does it hide a namesake" {
+test "a slip of the space bar doesn't hide a namesake" {
   play(() => {
     me = quintet().producer
     for call in [adding("TV 2", "Denmark"), adding("TV  2", "Norway")] { _ = me.send(call) }
@@ -38,7 +38,7 @@ test "nor does it hide a namesake" {
   })
 }
 
-test "nor does it let someone take a colleague's name" {
+test "a slip of the space bar doesn't let someone take a colleague's name" {
   play(() => {
     team = quintet()
     _ = team.ann.send(renaming(team.ann, "Ann Lee"))

@@ -56,7 +56,7 @@ test "of two producers who promise the same money at once, exactly one succeeds"
   })
 }
 
-test "nor can one lower the fund while another promises it" {
+test "a producer can't lower the fund while another promises the same money" {
   play(() => {
     team = quintet()
     both = [
@@ -186,7 +186,7 @@ test "tried grants are saved all together or not at all, and nothing else is" {
   })
 }
 
-test "none is saved if one has been changed, or its broadcaster removed, since the preview" {
+test "no tried grant is saved if one has changed, or its broadcaster gone, since the preview" {
   play(() => {
     team = quintet()
     (late, pia) = (saving(team, [("Echo", 5), ("Delta", 10)]), joined("Pia", :producer).0)

@@ -9,7 +9,7 @@ import ./starlight { starlight }
 
 with scenarios, test_tabs
 
-test "with nobody chosen, it shows today's rounds and how many would follow each waverer" {
+test "with nobody chosen, a preview shows today's rounds and how many would follow each waverer" {
   play(() => {
     tab = starlight().producer.open_tab("/what-if")
     expect tab.texts(css(".choice strong")) == ["Boreal", "Echo"]
@@ -79,7 +79,7 @@ test "the suggested cut in the cost stops the chain" {
   })
 }
 
-test "several can leave at once, even one that has confirmed" {
+test "a preview can have several leave at once, even one that has confirmed" {
   play(() => {
     tab = starlight().producer.open_tab("/what-if")
     tab.click("Echo leaves")
