@@ -12,6 +12,7 @@ import ./people
 import ./quintet { quintet }
 import ./reset
 import ./roles { Role }
+import ./answers
 
 with scenarios, test_tabs
 
@@ -50,6 +51,24 @@ test "a producer who is disabled or demoted takes their open invitations with th
     new_link = mailed_code("rae", since)
     me.send(Server.people.set_disabled(pia_id, true))
     expect not can_join(rae) and can_join(new_link)
+  })
+}
+
+test "only a person's latest invitation counts, and a deleted one can be sent again" {
+  play(() => {
+    team = quintet()
+    (me, (pia, pia_id), echo) = (team.producer, joined("Pia", :producer), team.ids["Echo"])
+    (first_link, _) = (invite(pia, "Quin"), invite(pia, "Rae"))
+    second_link = invite(me, "Quin")
+    hand_over(me, echo, id_of(me, "rae"))
+    me.send(Server.people.set_disabled(pia_id, true))
+    expect disabled_names(me) == ["Pia", "Rae"]
+    expect not can_join(first_link) and can_join(second_link)
+
+    me.send(Server.people.withdraw(id_of(me, "rae")))
+    row = me.send(Server.answers.dossier(echo)).row
+    expect row.liaison == "Nobody" and row.fee == 100
+    expect can_join(invite(me, "Rae"))
   })
 }
 

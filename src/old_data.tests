@@ -11,7 +11,7 @@ import ./account
 import ./answers
 import ./broadcasters { Removal }
 import ./helpers/accounts { can_join, disabled_names, id_of, mailed_code, renaming, signed_in }
-import ./helpers/requests { adding, recording }
+import ./helpers/requests { adding, hand_over, recording }
 import ./lineup
 import ./main { play_on }
 import ./people
@@ -73,6 +73,22 @@ test "a broadcaster that was listed twice is charged twice, until one is removed
     removal = Removal { id: twins(me)[1], name: "TV  2", answer_count: 1 }
     me.send(Server.broadcasters.remove(Seen.of(removal)))
     expect fees(me) == [369, 369, 185, 93, 92, 92]
+  })
+}
+
+fn twins_labels(client: TestClient) -> List<Text> {
+  client.send(Server.lineup.current()).rows[5..].map(row => row.label)
+}
+
+test "an old pair has its country added, and one of it can be handed over under its name" {
+  play_on_old_data(() => {
+    me = recovered("admin")
+    expect twins_labels(me) == ["TV 2 (Denmark)", "TV  2 (Denmark)"]
+    id = twins(me)[1]
+    hand_over(me, id, id_of(me, "bo"))
+    expect me.send(Server.answers.dossier(id)).details.liaison_id == id_of(me, "bo")
+    me.send(Server.broadcasters.remove(Seen.of(Removal { id, name: "TV  2", answer_count: 1 })))
+    expect twins_labels(me) == ["TV 2"]
   })
 }
 

@@ -1,6 +1,6 @@
 // "Save these grants" and a colleague's change to one of them. quintet.tests has the contest.
 import test_tabs
-import server/scenarios { wait }
+import server/scenarios { becomes_true, wait }
 import ./helpers/accounts { change_password_elsewhere, joined }
 import ./helpers/contests { Contest, grants_of }
 import ./helpers/previews { is_stopped, open_with_boreal_ticked, tried, try_grant }
@@ -117,5 +117,59 @@ test "a producer's own slow save doesn't stop the next one" {
     expect tried(tab) == "Delta Saved: €5 €7"
     tab.click("Save these grants")
     expect grants_of(team) == [0, 0, 0, 7, 0]
+  })
+}
+
+test "trying another amount doesn't get past a colleague's change, but starting over does" {
+  play(() => {
+    team = quintet()
+    (tab, pia) = (team.producer.open_tab("/what-if"), joined("Pia", :producer).0)
+    try_grant(tab, "Delta", "5")
+    _ = pia.send(granting(team.ids["Delta"], 0, 20))
+    expect becomes_true(15s, () => tried(tab) == "Delta Saved: €20 €5")
+    starts_over = each(false, true)
+    if starts_over {
+      tab.click("Start over")
+      try_grant(tab, "Delta", "5")
+    } else {
+      try_grant(tab, "Delta", "8")
+      tab.click("Save these grants")
+      expect grants_of(team) == [0, 0, 0, 20, 0] and is_stopped(tab)
+    }
+
+    tab.click("Save these grants")
+    expect grants_of(team) == [0, 0, 0, if starts_over { 5 } else { 8 }, 0]
+  })
+}
+
+test "a grant that a colleague changed and changed back doesn't stop the first save" {
+  play(() => {
+    team = quintet()
+    (tab, pia) = (team.producer.open_tab("/what-if"), joined("Pia", :producer).0)
+    try_grant(tab, "Delta", "5")
+    for (was, now) in [(0, 20), (20, 0)] {
+      _ = pia.send(granting(team.ids["Delta"], was, now))
+      expect becomes_true(15s, () => tried(tab) == "Delta Saved: €{now} €5")
+    }
+
+    tab.click("Save these grants")
+    expect grants_of(team) == [0, 0, 0, 5, 0]
+  })
+}
+
+test "a stop that comes after Start over doesn't excuse the grant that's tried next" {
+  play(() => {
+    team = quintet()
+    (tab, pia) = (team.producer.open_tab("/what-if"), joined("Pia", :producer).0)
+    try_grant(tab, "Delta", "5")
+    tab.set_network(:late_request(3s))
+    tab.click("Save these grants")
+    _ = pia.send(granting(team.ids["Delta"], 0, 20))
+    tab.click("Start over")
+    try_grant(tab, "Delta", "7")
+    reconnect(tab)
+    expect tried(tab) == "Delta Saved: €20 €7"
+    tab.click("Save these grants")
+    expect grants_of(team) == [0, 0, 0, 20, 0] and is_stopped(tab)
   })
 }

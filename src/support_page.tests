@@ -60,6 +60,21 @@ test "each screen that shows a margin shows the grant that it counts" {
   })
 }
 
+test "with nobody left, a priced-out broadcaster's fee is the whole cost" {
+  play(() => {
+    team = quintet()
+    (coral, delta) = (team.ids["Coral"], team.ids["Delta"])
+    _ = team.producer.send(granting(delta, 0, 5))
+    _ = team.ann.send(recording(team.ann, team.ids["Boreal"], :declined, none))
+    tab = team.bo.open_tab("/mine")
+    expect tab.texts(css("[href$='{coral}'] p > span")) == ["Fee €1,200", "€880 short"]
+    expect tab.texts(css("[href$='{delta}'] p > span")) == ["Fee €1,200", "€1,055 short"]
+    expect tab.texts(css("[href$='{delta}'] p.muted")) == ["Ceiling €140 + €5 grant"]
+    tab.visit("/broadcasters/{delta}")
+    expect stats(tab)[1] == "Fee €1,200" and tab.is_visible("If it joined those who remain")
+  })
+}
+
 fn set_grant(tab: BrowserTab, name: Str, amount: Str) {
   tab.click("Set grant for {name}")
   tab.type("Most that the fund will pay", amount)

@@ -4,7 +4,7 @@ import server/scenarios { becomes_true, wait }
 import ../share/terms { Weights }
 import ./helpers/accounts { joined }
 import ./helpers/contests { grants_of }
-import ./helpers/previews { open_with_boreal_ticked, tried, try_grant, verdict }
+import ./helpers/previews { open_with_boreal_ticked, result, tried, try_grant, verdict }
 import ./helpers/requests { granting, recording, resizing }
 import ./helpers/screens { table_rows }
 import ./lineup
@@ -176,6 +176,41 @@ test "tried grants follow a new answer, stay out of the address, and aren't lost
     tab.click("Line-up")
     expect tab.browser_messages() == ["Leave without saving the grants that you've tried?"]
     expect tried(tab) == "Delta Saved: €0 €10"
+  })
+}
+
+test "a saved grant can be tried at 0, and saved so" {
+  play(() => {
+    team = quintet()
+    _ = team.producer.send(granting(team.ids["Delta"], 0, 10))
+    tab = open_with_boreal_ticked(team)
+    heading = "Without Boreal, at a cost of €1,200"
+    expect result(tab) == (heading, "4", "0") and verdict(tab) == ["The fund would pay €10."]
+
+    try_grant(tab, "Delta", "0")
+    expect result(tab) == (heading, "0", "4") and verdict(tab)[3..] == ["Delta", "+€10, to €10"]
+    tab.click("Save these grants")
+    expect grants_of(team) == [0, 0, 0, 0, 0]
+  })
+}
+
+test "a tried grant still counts against the fund once its broadcaster has declined" {
+  play(() => {
+    team = quintet()
+    tab = team.producer.open_tab("/what-if")
+    try_grant(tab, "Delta", "5")
+    try_grant(tab, "Echo", "98")
+    _ = team.bo.send(recording(team.bo, team.ids["Delta"], :declined, none))
+    expect becomes_true(15s, () => result(tab).1 == "4")
+    expect tried(tab) == "Delta Saved: €0 €5 Echo Saved: €0 €98"
+    expect tab.is_visible("The grants would be €3 over the fund.")
+    tab.click("Save these grants")
+    expect tab.texts(css(".form-error")) == ["That would put the grants €3 over the fund."]
+    expect grants_of(team) == [0, 0, 0, 0, 0]
+
+    try_grant(tab, "Echo", "95")
+    tab.click("Save these grants")
+    expect grants_of(team) == [0, 0, 0, 5, 95]
   })
 }
 
