@@ -14,8 +14,7 @@ import ./people
 import ./quintet { quintet }
 import ./roles { Role }
 import ./starlight { starlight }
-import ./support
-import ./what_if { TriedGrant }
+import ./support { GrantChange }
 
 // This finds each export by itself, and fails if a liaison can see or change what's another's, or
 // use what's only for producers.
@@ -185,7 +184,7 @@ test "a liaison with a grant can't tell the fund's size, or others' grants" with
 // An edit is compared with what's saved, and these are right in one world.
 fn try_guessing_the_fund(outsider: TestClient, id: Str) {
   for call in [resizing(100, 0), granting(id, 10, 200)] { _ = outsider.post_call(call) }
-  tried = TriedGrant { id, label: "Delta", saved: 10, amount: 200 }
+  tried = GrantChange { id, label: "Delta", replaces: 10, amount: 200 }
   _ = outsider.post_call(Server.support.save_tried(calls.Seen.of([tried])))
   try_removing_and_renaming(outsider, id)
 }

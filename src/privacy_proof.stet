@@ -14,8 +14,8 @@ import ./fund { Grants }
 import ./lineup
 import ./roles { Role }
 import ./state { State }
-import ./support { Money }
-import ./what_if { TriedGrant }
+import ./support { GrantChange, Money }
+import ./what_if
 
 // The two contests agree on all that this liaison may know (NOTES.md, rule 9). They may differ in
 // the fund, in others' ceilings, grants, notes and earlier answers, and in the rounds that those
@@ -188,7 +188,7 @@ pub fn fund_is_refused_alike(
   user: User,
   id: Text,
   change: Edit<Money>,
-  seen: Seen<List<TriedGrant>>,
+  seen: Seen<List<GrantChange>>,
 ) -> ProofOnly<Bool> fails nothing {
   proved require look_alike(one, other, user)
   claim result

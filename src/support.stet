@@ -1,5 +1,6 @@
 // How a producer sets the support fund, and gives grants from it.
 import calls { Edit, Seen }
+import json { Json }
 import server/backend { User }
 import ../share/terms { Euros }
 import ./access
@@ -8,7 +9,6 @@ import ./fund { Fund }
 import ./lineup { Row }
 import ./roles
 import ./state { State }
-import ./what_if { TriedGrant }
 
 // `paid` is what the fund pays today, and `rows` has every listed broadcaster.
 pub data Overview { size: Euros, promised: Int, free: Int, paid: Int, rows: List<Row> }
@@ -85,8 +85,15 @@ export mutation set_grant(user: User, edit db: State, grantee: Text, change: Edi
   typed
 }
 
+// A tried grant, as it's sent to be saved. `replaces` is the saved amount that the producer knows
+// of, which is older than the latest preview's if a colleague has changed it since.
+pub data GrantChange { id: Text, label: Text, replaces: Euros, amount: Euros }
+
+// A caller sends the fields of a preview's `what_if.TriedGrant`.
+pub GrantChange is Json { replaces as "saved" }
+
 // Saves all of a preview's tried grants, or none.
-export mutation save_tried(user: User, edit db: State, seen: Seen<List<TriedGrant>>) {
+export mutation save_tried(user: User, edit db: State, seen: Seen<List<GrantChange>>) {
   claim if fails { identical(db, old db) }
   claim changes_only_grants(old db, db)
   claim every id: Text {
@@ -99,7 +106,7 @@ export mutation save_tried(user: User, edit db: State, seen: Seen<List<TriedGran
     succeeds
       == (roles.is_producer(user.role)
         and seen.value.all(tried => is_up_to_date(old db, tried))
-        and facts.promised(old db) + seen.value.sum(tried => tried.amount - tried.saved)
+        and facts.promised(old db) + seen.value.sum(tried => tried.amount - tried.replaces)
           <= facts.fund_size(old db))
   }
 
@@ -127,16 +134,16 @@ export mutation save_tried(user: User, edit db: State, seen: Seen<List<TriedGran
     grants[tried.id] = tried.amount
   }
 
-  seen.check_unchanged(seen.value.map(tried => TriedGrant {
+  seen.check_unchanged(seen.value.map(tried => GrantChange {
     ..tried,
-    saved: saved.grant(tried.id),
+    replaces: saved.grant(tried.id),
   }))
 
   access.save_fund(edit db, user, Fund(saved.size, grants))
 }
 
-spec fn is_up_to_date(db: State, tried: TriedGrant) -> Bool {
-  db.broadcasters.row(tried.id) is not none and tried.saved == facts.grant(db, tried.id)
+spec fn is_up_to_date(db: State, tried: GrantChange) -> Bool {
+  db.broadcasters.row(tried.id) is not none and tried.replaces == facts.grant(db, tried.id)
 }
 
 // So no history, term or broadcaster changes.

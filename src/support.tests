@@ -8,6 +8,7 @@ import ./helpers/contests { Contest, grants_of }
 import ./helpers/requests { figures, granting, hand_over, positions, recording, resizing, totals }
 import ./main { play }
 import ./quintet { quintet }
+import ./what_if
 
 with scenarios
 
@@ -159,7 +160,12 @@ test "a grant and the split of a fee go with the broadcaster to a new liaison" {
 fn saving(team: Contest, amounts: [(Str, Euros)]) -> calls.ExportCall<()> {
   grants = Map.of(amounts, ((name, amount)) => (team.ids[name], amount))
   shown = team.producer.send(Server.what_if.preview([team.ids["Boreal"]], 1_360, none, grants))
-  Server.support.save_tried(Seen.of(shown.tried))
+  Server.support.save_tried(Seen.of(shown.tried.map(it => GrantChange {
+    id: it.id,
+    label: it.label,
+    replaces: it.saved,
+    amount: it.amount,
+  })))
 }
 
 test "tried grants are saved all together or not at all, and nothing else is" {

@@ -30,7 +30,7 @@ pub data Charge {
 
 pub Charge is fields.Fields
 
-// A grant that a preview uses in place of the one that's `saved`.
+// A grant that a preview uses in place of the one that's `saved` today.
 pub data TriedGrant { key id: Text, label: Text, saved: Euros, amount: Euros }
 
 // `grant` is what the raise brings it to.

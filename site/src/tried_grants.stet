@@ -4,7 +4,7 @@ import text_search
 import widgets/combobox { SearchableSelect }
 import widgets/toasts
 import ../../share/terms { Euros }
-import ../../src/support
+import ../../src/support { GrantChange }
 import ../../src/what_if { Candidate, Choices, Preview, Raise, TriedGrant }
 import ./figures { euros }
 import ./layout { AskBeforeLosing, EurosField }
@@ -73,7 +73,7 @@ pub view TriedGrants(
   choices: Choices,
   tries: Tries,
   on.result: Preview,
-  on.saved: List<TriedGrant>,
+  on.saved: List<GrantChange>,
   on.stopped: List<TriedGrant>,
 ) {
   live latest =
@@ -87,7 +87,7 @@ pub view TriedGrants(
   }
 
   // `calls.deciding_on` won't do, since it forgets a change that comes along with a new choice.
-  fn save(sent: List<TriedGrant>) {
+  fn save(sent: List<GrantChange>) {
     // allow(unchecked-edit): these saved amounts are from `tries`, which no refresh changes.
     await Server.support.save_tried(calls.Seen.of(sent)) catch error {
       if error.code == "changed_elsewhere" and @shown.value is some(preview) {

@@ -1,6 +1,7 @@
 // The grants that a producer is trying. Each remembers the saved amount that they know it would
 // replace, which doesn't follow the screen. The server refuses a save if that's no longer the one.
 import ../../share/terms { Euros }
+import ../../src/support { GrantChange }
 import ../../src/what_if { Preview, TriedGrant }
 
 data Try { amount: Euros, replaces: Euros }
@@ -26,10 +27,15 @@ pub fn Tries.set(edit self, id: Str, amount: Euros, saved: Euros) {
 }
 
 // What to send to save these.
-pub fn Tries.to_save(self, listed: [TriedGrant]) -> List<TriedGrant> {
-  claim every sent in result { @by_id.get(sent.id)?.replaces == sent.saved }
+pub fn Tries.to_save(self, listed: [TriedGrant]) -> List<GrantChange> {
+  claim every sent in result { @by_id.get(sent.id)?.replaces == sent.replaces }
 
-  listed.filter_map(grant => TriedGrant { ..grant, saved: (try @by_id.get(grant.id)).replaces })
+  listed.filter_map(grant => GrantChange {
+    id: grant.id,
+    label: grant.label,
+    replaces: (try @by_id.get(grant.id)).replaces,
+    amount: grant.amount,
+  })
 }
 
 // Call this only once the producer has been told of the new amount, or has saved it themselves.
@@ -38,7 +44,7 @@ pub fn Tries.learn(edit self, id: Str, saved: Euros) {
 }
 
 // Another amount may have been tried while the save was on its way.
-pub fn Tries.end_saved(edit self, saved: [TriedGrant]) {
+pub fn Tries.end_saved(edit self, saved: [GrantChange]) {
   @by_id.retain((id, it) => not saved.any(grant => grant.id == id and grant.amount == it.amount))
   for grant in saved { @learn(grant.id, grant.amount) }
 }

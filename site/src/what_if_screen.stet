@@ -4,7 +4,8 @@ import icons { Icon }
 import router
 import ../../share/terms { Euros, Weight, Weights }
 import ../../src/contest
-import ../../src/what_if { Choices, Preview, TriedGrant }
+import ../../src/support { GrantChange }
+import ../../src/what_if { Choices, Preview }
 import ./chain { Chain }
 import ./consequences { Consequences, FeeChanges, is_today, leavers_in }
 import ./layout { EurosField, Field, Shell }
@@ -56,7 +57,7 @@ view WhatIfScreen(
 
   fn clear_grants() { (@tries, @with_tried) = (Tries(), none) }
 
-  fn stop_trying(saved: [TriedGrant]) {
+  fn stop_trying(saved: [GrantChange]) {
     @tries.end_saved(saved)
     if @tries.is_empty() { clear_grants() }
   }
