@@ -1,14 +1,13 @@
-// Where a producer tries other grants in a preview, and saves them.
+// The forms in which a producer tries other grants and saves them. trial.stet keeps the tries.
 import calls
 import text_search
 import widgets/combobox { SearchableSelect }
 import widgets/toasts
 import ../../share/terms { Euros }
 import ../../src/support { GrantChange }
-import ../../src/what_if { Candidate, Choices, Preview, Raise, TriedGrant }
+import ../../src/what_if { Candidate, Preview, Raise }
 import ./figures { euros }
 import ./layout { AskBeforeLosing, EurosField }
-import ./tries { Tries }
 
 // `on.try_grant` is given a broadcaster's id and the amount.
 pub view GrantForm(candidates: List<Candidate>, has_tries: Bool, on.try_grant: (Text, Euros)) {
@@ -67,33 +66,21 @@ pub view RaiseOffer(raises: List<Raise>, on.try_raises) {
   </div>
 }
 
-// Previews these choices, and gives each result to `on.result`. If a colleague's change stops a
-// save, `on.stopped` is given its grants as they're now listed.
-pub view TriedGrants(
-  choices: Choices,
-  tries: Tries,
-  on.result: Preview,
+// Lists the preview's tried grants, and saves them as `changes`. Both handlers are given what was
+// sent. `is_stale` says that a newer try is on its way, which a save would leave out.
+pub view SaveForm(
+  preview: Preview,
+  changes: List<GrantChange>,
+  is_stale: Bool,
+  on.stopped: List<GrantChange>,
   on.saved: List<GrantChange>,
-  on.stopped: List<TriedGrant>,
 ) {
-  live latest =
-    Server.what_if.preview(choices.leaving, choices.cost, choices.weights, choices.grants)
-  live shown = calls.keep_previous(@latest)
-
-  task report {
-    restart on @latest
-
-    if @latest is some(preview) { await on.result(preview) }
-  }
-
   // `calls.deciding_on` won't do, since it forgets a change that comes along with a new choice.
   fn save(sent: List<GrantChange>) {
-    // allow(unchecked-edit): these saved amounts are from `tries`, which no refresh changes.
+    // allow(unchecked-edit): the amounts that these replace don't follow a refresh.
     await Server.support.save_tried(calls.Seen.of(sent)) catch error {
-      if error.code == "changed_elsewhere" and @shown.value is some(preview) {
-        on.stopped(preview.tried.filter(grant => sent.any(it => it.id == grant.id)))
-      }
-
+      // With no `await` this does nothing after Start over, so it can't excuse a later try.
+      if error.code == "changed_elsewhere" { on.stopped(sent) }
       fail error
     }
 
@@ -101,44 +88,19 @@ pub view TriedGrants(
     await on.saved(sent)
   }
 
-  if @latest.failure is some(error) { <p class="alert danger" role="alert">{error.message}</p> }
-  if @shown.value is some(preview) and not preview.tried.is_empty() {
-    <SaveForm
-      tried={preview.tried}
-      over_fund={preview.over_fund}
-      is_stale={@shown.is_stale}
-      on.save={await save(tries.to_save(preview.tried))}
-    />
-  }
-}
-
-// For when there's nothing to preview, and so no list. A result still tells of a removal.
-pub view UnlistedGrants(choices: Choices, on.result: Preview) {
-  live latest =
-    Server.what_if.preview(choices.leaving, choices.cost, choices.weights, choices.grants)
-
-  task report {
-    restart on @latest
-
-    if @latest is some(preview) { await on.result(preview) }
-  }
-}
-
-// `is_stale` says that a newer try is on its way, which Save would leave out.
-view SaveForm(tried: List<TriedGrant>, over_fund: Int, is_stale: Bool, on.save) {
-  <form class="card stack" on.submit={await on.save()}>
+  <form class="card stack" on.submit={await save(changes)}>
     <h2>"Tried grants"</h2>
     <ul class="list tried">
-      for grant in tried {
+      for grant in preview.tried {
         <li>
           <div>{grant.label}<small>"Saved: {euros(grant.saved)}"</small></div>
           <strong>{euros(grant.amount)}</strong>
         </li>
       }
     </ul>
-    if over_fund > 0 {
+    if preview.over_fund > 0 {
       <p class="alert warning" role="status">
-        "The grants would be {euros(over_fund)} over the fund."
+        "The grants would be {euros(preview.over_fund)} over the fund."
       </p>
     }
     <p class="muted">"Saving them saves no leaver, cost or weight."</p>

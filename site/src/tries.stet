@@ -1,5 +1,6 @@
-// The grants that a producer is trying. Each remembers the saved amount that they know it would
-// replace, which doesn't follow the screen. The server refuses a save if that's no longer the one.
+// What trial.stet keeps of the grants that a producer is trying. Each remembers the saved amount
+// that they know it would replace, which doesn't follow the screen. The server refuses a save if
+// that's no longer the one.
 import ../../share/terms { Euros }
 import ../../src/support { GrantChange }
 import ../../src/what_if { Preview, TriedGrant }

@@ -1,17 +1,15 @@
 // A producer's preview of who would follow whom out. The choices are in the address, to share,
 // apart from tried grants, which are as confidential as ceilings.
 import icons { Icon }
-import router
 import ../../share/terms { Euros, Weight, Weights }
 import ../../src/contest
-import ../../src/support { GrantChange }
-import ../../src/what_if { Choices, Preview }
+import ../../src/what_if { Preview }
 import ./chain { Chain }
 import ./consequences { Consequences, FeeChanges, is_today, leavers_in }
 import ./layout { EurosField, Field, Shell }
 import ./leaver_picker { LeaverPicker }
-import ./tried_grants { GrantForm, TriedGrants, UnlistedGrants }
-import ./tries { Tries }
+import ./trial { grant_trial, TriedGrants }
+import ./tried_grants { GrantForm }
 
 fn ids_in(text: Str) -> List<Text> { text.words().list().map(id => Text(id)) }
 
@@ -29,44 +27,12 @@ view WhatIfScreen(
 ) at "/what-if" in Shell {
   live candidates = await Server.what_if.candidates()
   live terms = await Server.contest.terms_to_edit()
-  live with_saved = await Server.what_if.preview(ids_in(@leaving), @cost, weights_in(@weights))
-  var tries = Tries()
-
-  // A query that's awaited can only use the address, so TriedGrants asks for this one.
-  var with_tried: Preview? = none
-  live preview = @with_tried else @with_saved
-  live choices = Choices {
-    leaving: ids_in(@leaving),
-    cost: @cost,
-    weights: weights_in(@weights),
-    grants: @tries.amounts(),
-  }
+  live untried = await Server.what_if.preview(ids_in(@leaving), @cost, weights_in(@weights))
+  live trial = grant_trial(ids_in(@leaving), @cost, weights_in(@weights), @untried)
+  live preview = @trial.preview
 
   // The old result stays until a new one comes, which takes as long as an outage does.
-  live is_out_of_date = @preview.choices != @choices
-
-  task ask {
-    run while not @tries.is_empty()
-
-    await router.ask_before_leaving("Leave without saving the grants that you've tried?")
-  }
-
-  fn try_grant(id: Str, amount: Euros) {
-    @tries.set(id, amount, saved: @preview.saved_grants.get(id) else 0)
-  }
-
-  fn clear_grants() { (@tries, @with_tried) = (Tries(), none) }
-
-  fn stop_trying(saved: [GrantChange]) {
-    @tries.end_saved(saved)
-    if @tries.is_empty() { clear_grants() }
-  }
-
-  fn show(result: Preview) {
-    @with_tried = result
-    @tries.end_removed(result)
-    if @tries.is_empty() { clear_grants() }
-  }
+  live is_out_of_date = @preview.choices != @trial.choices
 
   <title>"What if"</title>
   <header>
@@ -74,12 +40,12 @@ view WhatIfScreen(
       <h1>"What if someone leaves?"</h1>
       <p>"This is only a preview. It never changes a recorded answer."</p>
     </hgroup>
-    if not is_today(@choices, @candidates) {
+    if not is_today(@trial.choices, @candidates) {
       <button
         class="ghost"
         on.click={
           (@leaving, @cost, @weights) = ("", none, "")
-          clear_grants()
+          @trial.start_over()
         }
       >
         <Icon name={icons.rotate_ccw}/>"Start over"
@@ -90,9 +56,9 @@ view WhatIfScreen(
     <p class="empty">
       "There's nothing to preview until a broadcaster has confirmed or is wavering."
     </p>
-    if not @tries.is_empty() {
-      <UnlistedGrants choices={@choices} on.result={show(value)}/>
-    }
+
+    // The tries stay, and a result still tells of a removal.
+    if @trial.has_tries { <TriedGrants trial={@trial} is_listed={false}/> }
     return
   }
   <div class="with-aside aside-first">
@@ -100,7 +66,7 @@ view WhatIfScreen(
     <div class="stack roomy">
       <LeaverPicker
         candidates={@candidates}
-        leavers={leavers_in(@choices, @candidates)}
+        leavers={leavers_in(@trial.choices, @candidates)}
         on.change={@leaving = value.join(" ")}
       />
       <CostForm key={@cost} cost={@cost} on.try_cost={@cost = value}/>
@@ -111,8 +77,8 @@ view WhatIfScreen(
       />
       <GrantForm
         candidates={@candidates}
-        has_tries={not @tries.is_empty()}
-        on.try_grant={try_grant(value.0, value.1)}
+        has_tries={@trial.has_tries}
+        on.try_grant={@trial.try_grant(value.0, value.1)}
       />
     </div>
     <div class="stack roomy" class.faded={@is_out_of_date}>
@@ -121,17 +87,9 @@ view WhatIfScreen(
         candidates={@candidates}
         is_out_of_date={@is_out_of_date}
         on.try_cost={@cost = Euros.of(value)}
-        on.try_raises={for raise in @preview.raises { try_grant(raise.id, raise.grant) }}
+        on.try_raises={for raise in @preview.raises { @trial.try_grant(raise.id, raise.grant) }}
       />
-      if not @tries.is_empty() {
-        <TriedGrants
-          choices={@choices}
-          tries={@tries}
-          on.result={show(value)}
-          on.saved={stop_trying(value)}
-          on.stopped={for grant in value { @tries.learn(grant.id, grant.saved) }}
-        />
-      }
+      if @trial.has_tries { <TriedGrants trial={@trial}/> }
       <Chain preview={@preview}/>
       if not @preview.settled.is_empty() { <FeeChanges charges={@preview.settled}/> }
     </div>
