@@ -75,12 +75,11 @@ export mutation withdraw(staff: Staff, edit db: State, edit tx: Tx, id: Text) {
   db.names.remove(id)
   db.inviters.remove(id)
   for broadcaster_id in db.broadcasters.all_with_key(it => it.liaison, id).keys() {
+    // This renames and removes nobody. The proof of `State.rules` needs that, to know that no
+    // broadcaster gets another's name and country, and that none leaves its answers behind.
     invariant every key: Text {
-      if db.broadcasters.row(key) is some(row) {
-        (old db).broadcasters.row(key) is some(was)
-          and row.name == was.name
-          and row.country == was.country
-      }
+      db.broadcasters.row(key)?.name == (old db).broadcasters.row(key)?.name
+        and db.broadcasters.row(key)?.country == (old db).broadcasters.row(key)?.country
     }
 
     _ = db.broadcasters.update(broadcaster_id, broadcaster => { broadcaster.liaison_id = none })

@@ -107,106 +107,155 @@ pub State is saved_state.Stored {
   keeps_jobs = true
   staff_role = Role.producer.rank()  // The lowest rank for an export that takes `Staff`.
 
-  // This runs after every change, whichever mutation, job or sign-up made it. If a rule is broken,
-  // nothing is saved.
+  // This runs after every change, whichever mutation or job made it. If a rule is broken, nothing
+  // is saved. `keeps_rule` and `guard_rule` both check that. With `keeps_rule` and the line after
+  // it, `stet prove` also shows that no change can break the rule. So use `guard_rule` only where
+  // that proof is out of reach, and say why. The longer conditions are below, in the same order.
   fn rules(before: State, after: State, edit tx: saved_state.Tx) {
-    State { names, terms: _, broadcasters, answers, fund: _, inviters } = after
-    is_producer = roles.is_producer(tx.role)
+    // A new field won't compile until it's listed here.
+    State { names: _, terms, broadcasters: _, answers: _, fund, inviters: _ } = after
+    (user_id, is_producer) = (tx.user_id, roles.is_producer(tx.role))
 
-    only_own_name = names.all_changes(before.names, (member_id, _, _) => member_id == tx.user_id)
-    tx.guard_rule("only a producer can set someone else's name", only_own_name or is_producer)
+    // ## The team
+    only_own_name = is_producer or names_nobody_else(before, after, user_id)
+    kept_own_name = tx.keeps_rule("only a producer can set someone else's name", only_own_name)
+    proved require kept_own_name
 
-    // A producer may still invite two people of one name.
-    borrows_no_name = names.all_changes(before.names, (member_id, old_name, new_name) => {
-      (some(was), some(name)) = (old_name, new_name) else return true
-      member_id != tx.user_id or name == was or not before.has_colleague_named(member_id, name)
-    })
-
-    kept_names = tx.keeps_rule("nobody changes their name to a colleague's", borrows_no_name)
+    is_own_name = borrows_no_name(before, after, user_id)
+    kept_names = tx.keeps_rule("nobody changes their name to a colleague's", is_own_name)
     proved require kept_names
 
-    // Nobody but a producer can change an account's role, or disable or enable it.
-    invitations_stand = not is_producer
-      or inviters.all().to_list().all(((invitee_id, inviter_id)) => {
-        not has_open_invitation(tx.members, invitee_id)
-          or (tx.members.get(inviter_id) is some(inviter)
-            and not inviter.disabled
-            and roles.is_producer(inviter.role))
-      })
-
+    // Nobody but a producer can change an account's role, or disable or enable it. This is about
+    // every invitation, and a proof can't assume that it held before the change.
+    invitations_stand = not is_producer or has_no_stray_invitation(after, tx.members)
     tx.guard_rule("an open invitation is from an active producer", invitations_stand)
 
-    kept_terms = tx.keeps_rule(
-      "only a producer sets the cost and the weights",
-      is_producer or after.terms == before.terms,
-    )
-    proved require kept_terms
-
-    kept_fund = tx.keeps_rule(
-      "only a producer sets the fund and the grants",
-      is_producer or after.fund == before.fund,
-    )
-    proved require kept_fund
-
-    is_same_list = broadcasters.all_changes(before.broadcasters, (_, _, _) => false)
-    kept_list = tx.keeps_rule("only a producer changes the list", is_producer or is_same_list)
+    // ## The list
+    is_producers_list = is_producer or is_same_list(before, after)
+    kept_list = tx.keeps_rule("only a producer changes the list", is_producers_list)
     proved require kept_list
 
-    adds_no_twin = broadcasters.all_new_values(
-      before.broadcasters,
-      row => identity_of(row),
-      identity => broadcasters.count_by(it => it.identity, identity) == 1,
-    )
-
-    kept_distinct =
-      tx.keeps_rule("no broadcaster is given another's name and country", adds_no_twin)
+    is_distinct = adds_no_twin(before, after)
+    kept_distinct = tx.keeps_rule("no broadcaster is given another's name and country", is_distinct)
     proved require kept_distinct
 
-    is_by_liaison = answers.all_changes(before.answers, (key, _, new_entry) => {
-      entry = new_entry else return true
-      entry.author_id == tx.user_id and before.broadcasters.get(key.0)?.liaison_id == tx.user_id
-    })
+    kept_size = tx.keeps_rule("the list doesn't grow past its limit", list_has_room(before, after))
+    proved require kept_size
 
+    is_tidy = leaves_no_answers(before, after)
+    kept_tidy = tx.keeps_rule("a broadcaster's answers are removed with it", is_tidy)
+    proved require kept_tidy
+
+    // ## The answers
+    is_by_liaison = is_recorded_by_liaison(before, after, user_id)
     kept_authors = tx.keeps_rule("only its liaison records a broadcaster's answer", is_by_liaison)
     proved require kept_authors
 
-    is_only_added_to = answers.all_changes(before.answers, (key, old_entry, new_entry) => {
-      old_entry is none or (new_entry is none and not broadcasters.has(key.0))
-    })
-
+    is_only_added_to = rewrites_no_answer(before, after)
     kept_history = tx.keeps_rule("a recorded answer is never rewritten", is_only_added_to)
     proved require kept_history
 
-    // A broadcaster's last entry is taken as its answer, so one that sorted earlier would be
-    // ignored.
-    is_added_last = answers.all_changes(before.answers, (key, old_entry, _) => {
-      old_entry is not none or before.answers.all().under(key.0).after(key).count() == 0
-    })
+    // A proof doesn't know that a new id sorts after those that are saved.
+    tx.guard_rule("a new answer comes after the earlier ones", adds_answers_last(before, after))
 
-    tx.guard_rule("a new answer comes after the earlier ones", is_added_last)
-
-    // These two limit what the contest can grow to. Rows that are already saved can stay.
-    list_has_room = broadcasters.size() <= max(max_broadcasters, before.broadcasters.size())
-    tx.guard_rule("the list doesn't grow past its limit", list_has_room)
-
-    histories_have_room = answers.all_changes(before.answers, (key, old_entry, new_entry) => {
-      (none, some(entry)) = (old_entry, new_entry) else return true
-      count = answers.count_under(key.0)
-      is_only_new_one = count == before.answers.count_under(key.0) + 1
-      count <= max_answers or (is_only_new_one and access.is_withdrawal(before, key.0, entry))
-    })
-
-    kept_short = tx.keeps_rule("a full history only takes a withdrawal", histories_have_room)
+    has_room = histories_have_room(before, after)
+    kept_short = tx.keeps_rule("a full history only takes a withdrawal", has_room)
     proved require kept_short
 
-    leaves_nothing = broadcasters.all_changes(before.broadcasters, (id, _, _) => {
-      broadcasters.has(id) or answers.count_under(id) == 0
-    })
+    // ## The cost and the weights
+    is_producers_terms = is_producer or terms == before.terms
+    kept_terms = tx.keeps_rule("only a producer sets the cost and the weights", is_producers_terms)
+    proved require kept_terms
 
-    tx.guard_rule("a broadcaster's answers are removed with it", leaves_nothing)
+    // ## The fund, whose own type keeps the grants within it
+    is_producers_fund = is_producer or fund == before.fund
+    kept_fund = tx.keeps_rule("only a producer sets the fund and the grants", is_producers_fund)
+    proved require kept_fund
 
     // Nobody else can change the list or a grant, so the fund isn't opened for a liaison's change.
+    // This is about every grant, and a proof can't assume that it held before the change.
     grants_are_listed = not is_producer or access.has_no_stray_grant(after)
     tx.guard_rule("only a listed broadcaster has a grant", grants_are_listed)
   }
+}
+
+// ## The rules' conditions on the team
+
+fn names_nobody_else(before: State, after: State, user_id: Str) -> Bool {
+  after.names.all_changes(before.names, (member_id, _, _) => member_id == user_id)
+}
+
+// A producer may still invite two people of one name.
+fn borrows_no_name(before: State, after: State, user_id: Str) -> Bool {
+  after.names.all_changes(before.names, (member_id, old_name, new_name) => {
+    (some(was), some(name)) = (old_name, new_name) else return true
+    member_id != user_id or name == was or not before.has_colleague_named(member_id, name)
+  })
+}
+
+fn has_no_stray_invitation(db: State, team: members.Members) -> Bool {
+  db.inviters.all().to_list().all(((invitee_id, inviter_id)) => {
+    not has_open_invitation(team, invitee_id)
+      or (team.get(inviter_id) is some(inviter)
+        and not inviter.disabled
+        and roles.is_producer(inviter.role))
+  })
+}
+
+// ## On the list
+
+fn is_same_list(before: State, after: State) -> Bool {
+  after.broadcasters.all_changes(before.broadcasters, (_, _, _) => false)
+}
+
+// This only tests a name or a country that's new, so a pair that an older release let in can stay.
+fn adds_no_twin(before: State, after: State) -> Bool {
+  after.broadcasters.all_new_values(
+    before.broadcasters,
+    row => identity_of(row),
+    identity => after.broadcasters.count_by(it => it.identity, identity) == 1,
+  )
+}
+
+// A longer list that's already saved can stay.
+fn list_has_room(before: State, after: State) -> Bool {
+  after.broadcasters.size() <= max(max_broadcasters, before.broadcasters.size())
+}
+
+fn leaves_no_answers(before: State, after: State) -> Bool {
+  after.broadcasters.all_changes(before.broadcasters, (id, _, _) => {
+    after.broadcasters.has(id) or after.answers.count_under(id) == 0
+  })
+}
+
+// ## On the answers
+
+fn is_recorded_by_liaison(before: State, after: State, user_id: Str) -> Bool {
+  after.answers.all_changes(before.answers, (key, _, new_entry) => {
+    entry = new_entry else return true
+    entry.author_id == user_id and before.broadcasters.get(key.0)?.liaison_id == user_id
+  })
+}
+
+fn rewrites_no_answer(before: State, after: State) -> Bool {
+  after.answers.all_changes(before.answers, (key, old_entry, new_entry) => {
+    old_entry is none or (new_entry is none and not after.broadcasters.has(key.0))
+  })
+}
+
+// A broadcaster's last entry is taken as its answer, so one that sorted earlier would be ignored.
+fn adds_answers_last(before: State, after: State) -> Bool {
+  after.answers.all_changes(before.answers, (key, old_entry, _) => {
+    old_entry is not none or before.answers.all().under(key.0).after(key).count() == 0
+  })
+}
+
+// A longer history that's already saved can stay.
+fn histories_have_room(before: State, after: State) -> Bool {
+  after.answers.all_changes(before.answers, (key, old_entry, new_entry) => {
+    (none, some(entry)) = (old_entry, new_entry) else return true
+    count = after.answers.count_under(key.0)
+    is_only_new_one = count == before.answers.count_under(key.0) + 1
+    count <= max_answers or (is_only_new_one and access.is_withdrawal(before, key.0, entry))
+  })
 }
