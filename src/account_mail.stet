@@ -6,17 +6,11 @@ import server/members
 import server/password_reset
 import ./mail_settings { Mailer }
 
-// Keeps someone from waiting for a mail that can't come.
-pub fn check_can_send() {
-  if not can_send() { fail refusal() }
+// Returns what to fail with if mail can't be sent, so that nobody waits for one that can't come.
+pub fn refusal() -> calls.CallError? {
+  _ = read_settings() catch _ { return calls.forbidden("This site can't send email yet.") }
+  none
 }
-
-pub fn can_send() -> Bool {
-  _ = read_settings() catch _ { return false }
-  true
-}
-
-pub fn refusal() -> calls.CallError { calls.forbidden("This site can't send email yet.") }
 
 fn read_settings() -> (Mailer, Href) { (mail_settings.mailer(), mail_settings.site_url()) }
 

@@ -3,6 +3,7 @@
 //
 // Nothing here sets a password or an address, since whoever can do that can sign in as anyone, and
 // read what's private to them. People choose their own passwords, by a link that's mailed to them.
+import calls { CallError }
 import server/backend { After, Staff, Tx }
 import server/members
 import server/password_reset
@@ -53,7 +54,7 @@ export query list(staff: Staff) -> List<Person> {
 // Checking the mail settings needs a port, which a transaction can't use. So this returns `After`,
 // and Invitation's `save` is the transaction.
 export mutation invite(_: Staff, name: UserName, email: Text, role: Role) -> After<Invitation, ()> {
-  account_mail.check_can_send()
+  if account_mail.refusal() is some(refusal) { fail refusal }
   After(Invitation { name, email, role })
 }
 
@@ -91,30 +92,28 @@ export mutation set_role(staff: Staff, edit db: State, edit tx: Tx, id: Text, ro
   if role is not :producer { disable_invitees(staff, db, edit tx, id) }
 }
 
-// For someone who has left. They're signed out and can't sign in, and their rows stay. Enabling
-// someone may send mail, so this returns `After`, as `invite` does.
-export mutation set_disabled(_: Staff, id: Text, is_disabled: Bool) -> After<Disabling, ()> {
-  After(Disabling { id, is_disabled, can_mail: account_mail.can_send() })
+// Enabling someone may send mail, so this returns `After`, as `invite` does.
+export mutation set_disabled(_: Staff, id: Text, is_disabled: Bool) -> After<StatusChange, ()> {
+  if is_disabled { return After(StatusChange.disable(id)) }
+  After(StatusChange.enable(id, account_mail.refusal()))
 }
 
-data Disabling { id: Text, is_disabled: Bool, can_mail: Bool }
+// Only the transaction can tell whether they need a link, so it decides if `mail_refusal` applies.
+type StatusChange = disable(id: Text) | enable(id: Text, mail_refusal: CallError?)
 
-Disabling is backend.Change {
+StatusChange is backend.Change {
   fn save(self, staff: Staff, edit db: State, edit tx: Tx) {
-    if @is_disabled {
-      members.disable(edit tx, @id, members.as_staff(staff), database)
-      return disable_invitees(staff, db, edit tx, @id)
-    }
-
-    // Being disabled ended their link.
-    needs_link = tx.members.get(@id) is some(member) and member.invited and member.disabled
-    members.enable(edit tx, @id, members.as_staff(staff), database)
-    if needs_link {
-      if not @can_mail { fail account_mail.refusal() }
-      password_reset.queue_code(edit tx, @id, database)
-      db.inviters.put(@id, staff.id)
+    match self {
+      :disable(id) => disable(staff, db, edit tx, id)
+      :enable(id, mail_refusal) => enable(staff, edit db, edit tx, id, mail_refusal)
     }
   }
+}
+
+// For someone who has left. They're signed out and can't sign in, and their rows stay.
+fn disable(staff: Staff, db: State, edit tx: Tx, id: Str) {
+  members.disable(edit tx, id, members.as_staff(staff), database)
+  disable_invitees(staff, db, edit tx, id)
 }
 
 // Otherwise a producer could come back by a link that they'd sent to another address of theirs.
@@ -124,4 +123,14 @@ fn disable_invitees(staff: Staff, db: State, edit tx: Tx, producer_id: Str) {
       members.disable(edit tx, invitee_id, members.as_staff(staff), database)
     }
   }
+}
+
+// Being disabled ended the link of someone who hadn't accepted, so they're invited again.
+fn enable(staff: Staff, edit db: State, edit tx: Tx, id: Str, mail_refusal: CallError?) {
+  needs_link = tx.members.get(id) is some(member) and member.invited and member.disabled
+  members.enable(edit tx, id, members.as_staff(staff), database)
+  if not needs_link { return }
+  if mail_refusal is some(refusal) { fail refusal }
+  password_reset.queue_code(edit tx, id, database)
+  db.inviters.put(id, staff.id)
 }
