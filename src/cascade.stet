@@ -14,9 +14,6 @@ pub fn Entrant.limit(self) -> Int {
 
 pub fn Share.is_affordable(self) -> Bool { @fee <= @entrant.limit() }
 
-// An entrant pays its fee up to its ceiling, and the fund pays the rest.
-pub fn Share.fund_part(self) -> Int { max(0, @fee - @entrant.ceiling) }
-
 // One division of the cost, among those who are still in.
 pub data Round { shares: List<Share> }
 

@@ -34,6 +34,9 @@ pub fn excess(grants: Grants, size: Euros) -> Int {
   max(0, grants.values().sum() - size)
 }
 
+// A broadcaster pays its fee up to its ceiling, and the fund pays the rest.
+pub fn part_of(fee: Int, ceiling: Int) -> Int { max(0, fee - ceiling) }
+
 pub fn Fund.grant(self, id: Str) -> Euros { @grants.get(id) else 0 }
 
 // What the grants would be with these in place of the saved ones. They may exceed the fund.

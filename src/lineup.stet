@@ -7,6 +7,7 @@ import ../share/terms { Euros, Terms, Weight }
 import ./access { Payer }
 import ./account
 import ./facts
+import ./fund
 import ./state { State }
 
 // `fee` is none unless the broadcaster remains, and so are its two parts, `pays_itself` and
@@ -124,7 +125,7 @@ pub fn row_for(db: State, user: User, payers: [Payer], id: Str) -> Row {
   asked = fee else fee_to_join(db.terms.cost, payers, db.terms.weights.for_band(listed.band))
   ceiling = access.ceiling_of(db, user, id)
   grant = access.grant_of(db, user, id)
-  fund_pays = fund_part(fee, ceiling)
+  fund_pays = if fee is some(due) { ceiling.map(own => fund.part_of(due, own)) } else { none }
   Row {
     id,
     name: listed.name,
@@ -143,8 +144,6 @@ pub fn row_for(db: State, user: User, payers: [Payer], id: Str) -> Row {
     fund_pays,
   }
 }
-
-fn fund_part(fee: Int?, ceiling: Int?) -> Int? { max(0, try fee - try ceiling) }
 
 spec fn is_as_saved(db: State, row: Row) -> Bool {
   db.broadcasters.row(row.id) is some(saved)

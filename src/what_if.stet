@@ -177,7 +177,7 @@ export query preview(
       amount,
     }),
     saved_grants: saved.grants,
-    fund_pays: outcome.settled.shares.sum(share => share.fund_part()),
+    fund_pays: outcome.settled.shares.sum(share => fund.part_of(share.fee, share.entrant.ceiling)),
     over_fund: fund.excess(saved.grants_with(tried), saved.size),
   }
 }

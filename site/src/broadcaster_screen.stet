@@ -11,7 +11,7 @@ import ../../src/broadcasters { Removal }
 import ../../src/lineup { Row }
 import ./answer_form { AnswerForm, History }
 import ./broadcaster_dialogs { EditDialog }
-import ./figures { euros, Margin, Stat }
+import ./figures { euros, fee_asked, Margin, Stat }
 import ./grant_dialog { GrantDialog }
 import ./layout { Shell }
 
@@ -57,10 +57,8 @@ view Standing(row: Row) {
     </Stat>
     if row.fee is some(fee) {
       <Stat label="Fee" figure={euros(fee)}>"On today's answers"</Stat>
-    } else if (row.ceiling, row.grant, row.margin) is (some(ceiling), some(grant), some(margin)) {
-      <Stat label="Fee" figure={euros(ceiling + grant - margin)}>
-        "If it joined those who remain"
-      </Stat>
+    } else if fee_asked(row) is some(fee) {
+      <Stat label="Fee" figure={euros(fee)}>"If it joined those who remain"</Stat>
     }
     if (row.ceiling, row.grant, row.margin) is (some(ceiling), some(grant), some(margin)) {
       <Stat label="Ceiling" figure={euros(ceiling)}>

@@ -1,6 +1,7 @@
 // How amounts, answers and outlooks look, on every screen.
 import locale
 import ../../share/position { Answer, Outlook }
+import ../../src/lineup { Row }
 
 pub fn euros(amount: Int) -> Text { locale.money(amount, "EUR", decimals: 0) }
 
@@ -8,6 +9,11 @@ pub fn euros(amount: Int) -> Text { locale.money(amount, "EUR", decimals: 0) }
 pub fn ceiling_and_grant(ceiling: Int, grant: Int) -> Text {
   if grant == 0 { euros(ceiling) } else { "{euros(ceiling)} + {euros(grant)} grant" }
 }
+
+// The fee that a margin is measured against, or none if this person gets no margin. `Row.fee` won't
+// do, since it's none for a broadcaster that's priced out, whose margin goes by the fee for joining
+// those who remain.
+pub fn fee_asked(row: Row) -> Int? { try row.ceiling + try row.grant - try row.margin }
 
 // Names as many as fit in a short line.
 pub fn some_names(names: [Text]) -> Text {

@@ -2,7 +2,7 @@
 import locale
 import ../../share/position { Answer, Outlook }
 import ../../src/lineup { Row }
-import ./figures { AnswerStatus, ceiling_and_grant, euros, Margin, OutlookBadge }
+import ./figures { AnswerStatus, ceiling_and_grant, euros, fee_asked, Margin, OutlookBadge }
 import ./layout { Shell }
 
 table urgency(outlook: Outlook, answer: Answer) -> Int {
@@ -44,8 +44,8 @@ view BroadcasterCard(row: Row) {
     <div class="row spread">
       <span class="muted">{row.country}</span><AnswerStatus answer={row.answer}/>
     </div>
-    if row.ceiling is some(ceiling) and row.grant is some(grant) and row.margin is some(margin) {
-      fee = ceiling + grant - margin
+    if (row.ceiling, row.grant, row.margin) is (some(ceiling), some(grant), some(margin))
+        and fee_asked(row) is some(fee) {
       <progress
         aria-label="Fee, out of its ceiling"
         class.over={margin < 0}
