@@ -37,14 +37,6 @@ pub fn dossier_for(user: User, db: State, team: Members, id: Str) -> Dossier {
     (result.history is not none) == access.is_trusted(db, user, id)
   }
 
-  claim if succeeds {
-    access.is_trusted(db, user, id) or (result.row.ceiling is none and result.row.margin is none)
-  }
-
-  claim if succeeds and not access.is_trusted(db, user, id) {
-    result.row.grant is none and result.row.pays_itself is none and result.row.fund_pays is none
-  }
-
   // A producer gets every answer, with the address of the account that recorded it.
   spec newest_first = facts.entries(db, id).reversed()
   claim if succeeds and roles.is_producer(user.role) and result.history is some(history) {
@@ -54,7 +46,8 @@ pub fn dossier_for(user: User, db: State, team: Members, id: Str) -> Dossier {
     }
   }
 
-  // Anyone on the team can open any listed broadcaster, and gets the line-up's row for it.
+  // Anyone on the team can open any listed broadcaster, and gets the line-up's row for it. The
+  // claims of `row_for` say who gets its ceiling, its grant and what follows from them.
   claim succeeds == (db.broadcasters.row(id) is not none)
   claim if succeeds {
     result.row == lineup.row_for(db, user, access.payers(db), id)
