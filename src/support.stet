@@ -31,7 +31,9 @@ export query overview(user: User, db: State) -> Overview {
   saved = access.whole_fund(db, user)
   promised: Int = saved.grants.values().sum()
   payers = access.payers(db)
-  rows = db.broadcasters.all().keys().map(id => lineup.row_for(db, user, payers, id))
+  ids = db.broadcasters.all().keys()
+  prove every id in ids { db.broadcasters.row(id) is not none }
+  rows = ids.map(id => lineup.row_for(db, user, payers, id))
   paid = rows.sum(row => row.fund_pays else 0)
   Overview { size: saved.size, promised, free: saved.size - promised, paid, rows }
 }
