@@ -44,19 +44,20 @@ For a real contest, invite the liaisons under **Team**, and set the support fund
 
 ## What's proved, and what's only tested
 The numbers here are those of the rules in NOTES.md. `stet prove` shows the following of the server, for every input and any saved contest:
-- **The fees add up to the cost if anyone remains, and each is within a euro of its exact share** (1 to 3). Each round removes exactly those who can't pay, and the line-up is sent the fees that the rounds end with. A broadcaster pays up to its ceiling, and the fund pays the rest, within its grant.
+- **The fees add up to the cost if anyone remains, and each is within a euro of its exact share** (1 to 3). Each round removes exactly those who can't pay, and the line-up is sent the fees that the rounds end with, and the margins that follow from them. A broadcaster pays up to its ceiling, and the fund pays the rest, within its grant.
 - **A preview's final fees are those that the line-up would have** if its choices were saved (5), and its rounds follow the same rules. The compiler checks that it can't change anything (4).
 - **The raises that are worked out to keep some broadcasters do keep them,** and no smaller ones would (6). Picking whom to keep, and listing their raises, are only tested.
 - **A liaison is sent nothing that depends on what they may not know** (9), on the line-up, on a broadcaster's screen, in the spreadsheet's rows or when they record an answer. The same goes for their refusals from previews, removals and the fund. No other route can open a ceiling, a note or a grant. This doesn't cover timing, or an open page's hearing that something was saved.
 - **A producer is sent a broadcaster's whole history,** with each author's address (10). Only a producer gets a preview, or changes the cost, the weights, the fund, the grants or the list (11).
 - **Only its liaison records a broadcaster's answer, and no answer is rewritten** (12, 13). Their answer is accepted from an up-to-date screen if the history has room, and a new withdrawal is accepted even if it's full (14). A broadcaster isn't removed if it has more answers than the producer's page says that it showed.
 - **Nobody changes their name to a colleague's, no change lists a broadcaster twice, and namesakes are sent with their countries** (15, 17). Which spellings count as one name is only tested.
+- **No change takes the list past 200,** and a removed broadcaster's answers and grant go with it (13, 19).
 - **The grants never add up to more than the fund** (18). A producer's change to them is accepted just when it fits, its broadcasters are listed, and each old amount that the page sends is still the saved one (20). Tried grants are saved all together or not at all (21). Both hold for a list that names each broadcaster once, as a preview's does.
 - **The spreadsheet's amounts are those on the broadcasters' screens,** and each total adds up its column (22). Writing those rows to the file for the right person is only tested.
 
 The proofs trust Stet's store, and its accounts to say who is calling and in what role. They don't cover a call that panics. Three more rules aren't proved, but are checked on every change that could break them, even one that's called accepted above. A new answer has to come after the earlier ones, a grant has to be a listed broadcaster's, and an open invitation has to be from an active producer (16).
 
-Everything else is only tested, by `stet test --scripts`. That includes these things:
+Take anything else to be only tested, by `stet test --scripts`. That includes these things:
 - What the page shows and sends is tested against contests that were worked out by hand, in random sessions with outages, and in Chromium at a phone's size. That covers saying when a preview is out of date (7), sending the amount that each tried grant began from (20), and asking before one is lost.
 - Who pays the odd euros, whom a preview calls newly priced out, each waverer's followers and the suggested cut are compared with a plain model, on random contests.
 - src/access.tests finds every route, and checks that none gives away a secret or a colleague's address. It would miss a leak that takes a particular argument, such as a right guess.
